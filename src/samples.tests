@@ -1,0 +1,11 @@
+// Helpers that the tests share.
+import ./tables { Table }
+
+pub fn day(number: Int) -> Moment { Moment.epoch() + 24h * number }
+
+pub fn days(count: Size) -> List<Moment> { List.filled_by(count, number => day(number)) }
+
+// A table with one column, and a record on each day from day 0.
+pub fn daily(name: Str, numbers: [F64?]) -> Table {
+  Table(days(numbers.size)).with_numbers(name, numbers)
+}
