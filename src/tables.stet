@@ -25,7 +25,7 @@ pub data Column { name: Text, values: Frozen<List<Value>> }
 
 // Several records may have the same time.
 pub type Table { pub readonly times: Frozen<List<Moment>>, pub readonly columns: List<Column> }
-  where every column in columns { column.values.size == times.size }
+  claim every column in @columns { column.values.size == @times.size }
 
 pub type TableError =
   | no_such_column(Text)
@@ -63,14 +63,14 @@ pub fn Table.from_records(names: [Text], records: [Record]) -> Table fails Table
 }
 
 // Returns the table with one more column.
-pub fn Table.with_values(self, name: Str, take values: List<Value>) -> Table fails TableError {
+pub fn Table.with_values(take self, name: Str, take values: List<Value>) -> Table fails TableError {
   if @column(name) is not none { fail :duplicate_column(name) }
   if values.size != @times.size { fail :wrong_column_size(name) }
   Table { times: @times, columns: @columns + [Column { name, values: Frozen.of(values) }] }
 }
 
 // Returns the table with one more column, in which none is a missing value.
-pub fn Table.with_numbers(self, name: Str, numbers: [F64?]) -> Table fails TableError {
+pub fn Table.with_numbers(take self, name: Str, numbers: [F64?]) -> Table fails TableError {
   @with_values(name, numbers.map(cell => if cell is some(x) { Value.number(x) } else { :missing }))
 }
 

@@ -1,0 +1,80 @@
+// When each input becomes available, and what it means for two tables to agree at a cutoff.
+import ./tables { Table }
+
+// Whether something that arrives exactly at a cutoff is available there.
+pub type Inclusion = included | excluded
+
+pub data Timing {
+  // How long after a record's time each column's value arrives. It's negative if that's earlier.
+  delays: Map<Text, Duration>,
+  at_cutoff: Inclusion,
+  // How long after a record's time it's known to exist, if that can be before any of its values
+  // arrive. For a calendar that's fixed a week ahead, it's -168h.
+  timestamp_delay: Duration? = none,
+}
+
+pub fn Timing.new(delays: [(Text, Duration)], at_cutoff: Inclusion) -> Timing {
+  Timing { delays: Map.of_pairs(delays), at_cutoff }
+}
+
+// Whether something that's stamped `time`, and arrives `delay` later, may be used at the cutoff.
+pub fn Timing.is_available(self, time: Moment, delay: Duration, cutoff: Moment) -> Bool {
+  claim result == @has_arrived(time, delay, cutoff)
+
+  // Adding the delay to the time could be clamped, but the difference of two times is exact.
+  match @at_cutoff {
+    :included => delay <= cutoff - time
+    :excluded => delay < cutoff - time
+  }
+}
+
+pub fn Timing.delay(self, column: Str) -> Duration {
+  @delays.get(column) else panic("every column has a delay")
+}
+
+// How long after a record's time it's known to exist, which is no later than its first value.
+pub fn Timing.record_delay(self) -> Duration {
+  claim every time: Moment, cutoff: Moment {
+    @has_arrived(time, result, cutoff) == @knows_record(time, cutoff)
+  }
+
+  shortest = @delays.values().min() else return @timestamp_delay else 0s
+  min(shortest, @timestamp_delay else shortest)
+}
+
+// The claims are written in these terms, which follow the wording of SPEC.md.
+
+pub spec fn Timing.has_arrived(self, time: Moment, delay: Duration, cutoff: Moment) -> Bool {
+  arrival = time.micros() + delay.micros()
+  arrival < cutoff.micros() or (arrival == cutoff.micros() and @at_cutoff == :included)
+}
+
+pub spec fn Timing.knows_value(self, column: Str, time: Moment, cutoff: Moment) -> Bool {
+  @delays.get(column) is some(delay) and @has_arrived(time, delay, cutoff)
+}
+
+pub spec fn Timing.knows_record(self, time: Moment, cutoff: Moment) -> Bool {
+  (any _, delay in @delays { @has_arrived(time, delay, cutoff) })
+    or (@timestamp_delay is some(delay) and @has_arrived(time, delay, cutoff))
+    or (@delays.is_empty() and @timestamp_delay is none and @has_arrived(time, 0s, cutoff))
+}
+
+// Whether the tables are identical in everything that's available at the cutoff.
+pub spec fn Timing.agree(self, a: Table, b: Table, cutoff: Moment) -> Bool {
+  @is_kept(a, b, cutoff) and @is_kept(b, a, cutoff)
+}
+
+// Whether every column of `a`, and every record and value that's available, has its place in `b`.
+pub spec fn Timing.is_kept(self, a: Table, b: Table, cutoff: Moment) -> Bool {
+  a.columns.size == b.columns.size
+    and (every at, column in a.columns { column.name == b.columns[at].name })
+    and every row in 0..a.times.size {
+      if @knows_record(a.times[row], cutoff) {
+        row < b.times.size and b.times[row] == a.times[row] and every at, column in a.columns {
+          if @knows_value(column.name, a.times[row], cutoff) {
+            identical(column.values[row], b.columns[at].values[row])
+          }
+        }
+      }
+    }
+}

@@ -1,0 +1,27 @@
+import ./samples { day }
+
+test "only what arrives exactly at the cutoff depends on the rule" {
+  rule = each(Inclusion.all)
+  timing = Timing([], rule)
+  expect timing.is_available(day(1), 24h - 1us, day(2))
+  expect timing.is_available(day(1), 24h, day(2)) == (rule == :included)
+  expect not timing.is_available(day(1), 24h + 1us, day(2))
+}
+
+test "a negative delay makes a value available before its time" {
+  expect Timing([], :included).is_available(day(9), -168h, day(2))
+  expect not Timing([], :included).is_available(day(10), -168h, day(2))
+}
+
+test "a delay that passes the end of time is never over" {
+  last = Moment.checked_from_micros(1 << 59) else panic("that's the last moment")
+  expect not Timing([], :included).is_available(last, 1us, last)
+}
+
+test "a record is known from its first value, or from its timestamp if that's sooner" {
+  timing = Timing([("sales", 48h), ("price", 1h)], :included)
+  expect timing.record_delay() == 1h
+  expect Timing { ..timing, timestamp_delay: -24h }.record_delay() == -24h
+  expect Timing { ..timing, timestamp_delay: 24h }.record_delay() == 1h
+  expect Timing([], :included).record_delay() == 0s
+}
