@@ -1,0 +1,242 @@
+// Finds where two outputs of a calculation differ.
+import ./tables { Table, Value }
+
+// A part of the output: one of its columns, or which records it has at all.
+pub type Output = column(Text) | records
+
+// The earliest place at which a part of two outputs differs.
+pub data Difference { output: Output, time: Moment, change: Change }
+
+pub type Change =
+  | value(ValueChange)
+  // The row is in the first output, and nothing in the second corresponds to it.
+  | record_lost(Size)
+  // The row is in the second output, and nothing in the first corresponds to it.
+  | record_gained(Size)
+
+// A value is none if its output doesn't have the column at all.
+pub data ValueChange { row_before: Size, row_after: Size, before: Value?, after: Value? }
+
+// How outputs are compared. Records correspond if they have the same time and the same values in
+// the key columns. If several do, they correspond in the order in which they were returned.
+pub data Comparison { keys: List<Text> = [], tolerance: F64 = 0.0 }
+
+// Returns a difference for each part of the outputs that differs by `until`, or at all if it's
+// none.
+pub fn Comparison.differences(
+  self,
+  before: Table,
+  after: Table,
+  until: Moment?,
+) -> List<Difference> {
+  claim every difference in result {
+    difference.is_real(before, after) and is_by(difference.time, until)
+  }
+
+  Pairing { pairs, unpaired } = @pair_up(before, after, until)
+  var found = List<Difference>()
+  if unpaired is some(difference) { found.push(difference) }
+  for name in column_names(before, after) {
+    if @first_changed(name, before, after, pairs) is some(difference) { found.push(difference) }
+  }
+
+  found
+}
+
+fn column_names(before: Table, after: Table) -> List<Text> {
+  added = after.columns.filter(column => before.column(column.name) is none)
+  (before.columns + added).map(column => column.name)
+}
+
+fn Comparison.first_changed(
+  self,
+  name: Str,
+  before: Table,
+  after: Table,
+  pairs: [(Size, Size)],
+) -> Difference? {
+  proved require before.column(name) is not none or after.column(name) is not none
+  proved require every pair in pairs { is_pair(pair, before, after) }
+  claim if result is some(found) {
+    found.is_real(before, after) and any pair in pairs { before.times[pair.0] == found.time }
+  }
+
+  column_before = before.column(name)
+  column_after = after.column(name)
+  for (row_before, row_after) in pairs {
+    if column_before is some(a) and column_after is some(b) {
+      if @is_same(a.values[row_before], b.values[row_after]) { continue }
+    }
+
+    return Difference {
+      output: :column(name),
+      time: before.times[row_before],
+      change: :value(ValueChange {
+        row_before,
+        row_after,
+        before: column_before.map(column => column.values[row_before]),
+        after: column_after.map(column => column.values[row_after]),
+      }),
+    }
+  }
+
+  none
+}
+
+pub fn Comparison.is_same(self, a: Value, b: Value) -> Bool {
+  // Whatever the tolerance is, a value that's left alone never counts as a change, even a NaN.
+  claim if identical(a, b) { result }
+
+  if a is :number(x) and b is :number(y) {
+    if not x.is_finite() or not y.is_finite() { return x == y or (x.is_nan() and y.is_nan()) }
+    return x == y or (x - y).abs() <= @tolerance * max(1.0, max(x.abs(), y.abs()))
+  }
+
+  a == b
+}
+
+// The rows that correspond, in order of time, and the earliest row that has no partner.
+data Pairing { pairs: List<(Size, Size)>, unpaired: Difference? }
+
+fn Comparison.pair_up(self, before: Table, after: Table, until: Moment?) -> Pairing {
+  claim every pair in result.pairs {
+    is_pair(pair, before, after) and is_by(before.times[pair.0], until)
+  }
+
+  claim if result.unpaired is some(found) {
+    found.is_real(before, after) and is_by(found.time, until)
+  }
+
+  left = Index(before, @keys)
+  right = Index(after, @keys)
+  left_rows = left.rows_in_order(until)
+  right_rows = right.rows_in_order(until)
+
+  var pairs = List<(Size, Size)>(), unpaired: Difference? = none
+  var i = 0, j = 0
+  while i < left_rows.size or j < right_rows.size {
+    decreases left_rows.size + right_rows.size - i - j
+    invariant every pair in pairs {
+      is_pair(pair, before, after) and is_by(before.times[pair.0], until)
+    }
+
+    invariant if unpaired is some(found) {
+      found.is_real(before, after) and is_by(found.time, until)
+    }
+
+    if j == right_rows.size
+        or (i < left_rows.size and left.is_before(left_rows[i], right, right_rows[j])) {
+      row = left_rows[i]
+      if unpaired is none {
+        unpaired = Difference {
+          output: :records,
+          time: before.times[row],
+          change: :record_lost(row),
+        }
+      }
+
+      i += 1
+    } else if i == left_rows.size or right.is_before(right_rows[j], left, left_rows[i]) {
+      row = right_rows[j]
+      if unpaired is none {
+        unpaired = Difference {
+          output: :records,
+          time: after.times[row],
+          change: :record_gained(row),
+        }
+      }
+
+      j += 1
+    } else {
+      pairs.push((left_rows[i], right_rows[j]))
+      i += 1
+      j += 1
+    }
+  }
+
+  Pairing { pairs, unpaired }
+}
+
+// What identifies each record of an output. A key column that it lacks counts as missing values.
+type Index { times: Frozen<List<Moment>>, keys: List<Frozen<List<Value>>> }
+
+fn Index.new(table: Table, keys: [Text]) -> Index {
+  Index {
+    times: table.times,
+    keys: keys.map(
+      name => table.column(name)?.values else Frozen.of(List.filled(table.size(), Value.missing))
+    ),
+  }
+}
+
+fn Index.rows_in_order(self, until: Moment?) -> List<Size> {
+  claim every row in result { row < @times.size and is_by(@times[row], until) }
+
+  var rows = List<Size>()
+  for row, time in @times[..] {
+    if time <= (until else time) { rows.push(row) }
+  }
+
+  if not @keys.is_empty() or not @times.is_sorted() {
+    rows.sort_with((a, b) => @is_before(a, self, b))
+  }
+
+  rows
+}
+
+fn Index.is_before(self, row: Size, other: Index, other_row: Size) -> Bool {
+  claim if @times[row] < other.times[other_row] { result }
+
+  if @times[row] != other.times[other_row] { return @times[row] < other.times[other_row] }
+  for at, key in @keys {
+    if precedes(key[row], other.keys[at][other_row]) { return true }
+    if precedes(other.keys[at][other_row], key[row]) { return false }
+  }
+
+  false
+}
+
+// A total order for keys: missing, then numbers, then NaN, then text.
+fn precedes(a: Value, b: Value) -> Bool {
+  match (a, b) {
+    (:number(x), :number(y)) => x < y or (y.is_nan() and not x.is_nan())
+    (:text(x), :text(y)) => x < y
+    (_, :missing) | (:text(_), :number(_)) => false
+    (:missing, _) | (:number(_), :text(_)) => true
+  }
+}
+
+spec fn is_by(time: Moment, until: Moment?) -> Bool {
+  if until is some(cutoff) { time <= cutoff } else { true }
+}
+
+spec fn is_pair(pair: (Size, Size), before: Table, after: Table) -> Bool {
+  pair.0 < before.times.size and has_row(after, pair.1, before.times[pair.0])
+}
+
+// Whether the outputs have the records that a difference names, and its values really differ there.
+pub spec fn Difference.is_real(self, before: Table, after: Table) -> Bool {
+  match @change {
+    :record_lost(row) => has_row(before, row, @time)
+    :record_gained(row) => has_row(after, row, @time)
+    :value(change) => @output is :column(name)
+      and has_row(before, change.row_before, @time)
+      and has_row(after, change.row_after, @time)
+      and holds(before, name, change.row_before, change.before)
+      and holds(after, name, change.row_after, change.after)
+      and not identical(change.before, change.after)
+  }
+}
+
+spec fn has_row(table: Table, row: Int, time: Moment) -> Bool {
+  0 <= row < table.times.size and table.times[row] == time
+}
+
+spec fn holds(table: Table, name: Str, row: Int, value: Value?) -> Bool {
+  match value {
+    none => every column in table.columns { column.name != name }
+    some(held) => any column in table.columns {
+      column.name == name and 0 <= row < column.values.size and identical(column.values[row], held)
+    }
+  }
+}
