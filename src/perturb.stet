@@ -1,0 +1,81 @@
+// Makes up other values that a column could have had.
+import random
+import ./tables { Value }
+
+// No single perturbation shows every leak. A maximum ignores lower values, a threshold ignores
+// small changes, and a calculation may refuse values that are unlike the real ones.
+pub type Perturbation =
+  // Takes the value of another record, so it's as valid as the data is.
+  | resampled
+  // Multiplies a number by between 1/2 and 2, so it keeps its sign.
+  | rescaled
+  // Moves a number far above the whole column, or makes up text that sorts late.
+  | raised
+  // Moves a number far below the whole column, or makes up text that sorts early.
+  | lowered
+  // Withholds the value.
+  | blanked
+
+// How many times the column's largest magnitude "far" is. One such value has to move the mean of a
+// long column by more than a tolerance.
+const far = 1000.0
+
+// Returns a replacement for each value. The random draws depend only on the seed and the row, so
+// columns that are resampled or rescaled together keep their relations, such as low <= high.
+pub fn Perturbation.apply(self, values: [Value], seed: Int) -> List<Value> {
+  claim result.size == values.size
+
+  profile = Profile(values)
+  var rng = random.new(seed), replacements = List<Value>()
+  replacements.reserve(values.size)
+  for row, value in values {
+    other_row = (row + 1 + rng.below(max(1, values.size - 1))) % values.size
+    draw = rng.float()
+    replacements.push(match self {
+      :resampled => values[other_row]
+      :rescaled => profile.rescaled(value, 0.5 + 1.5 * draw)
+      :raised => profile.outlier(value, "~", 1.0 + draw)
+      :lowered => profile.outlier(value, "!", -1.0 - draw)
+      :blanked => :missing
+    })
+  }
+
+  replacements
+}
+
+// What a column's values are like. Replacements keep to its kind, so that a count stays whole and a
+// column of text gets no numbers.
+type Profile { magnitude: F64, is_whole: Bool, has_text: Bool }
+
+fn Profile.new(values: [Value]) -> Profile {
+  var profile = Profile { magnitude: 1.0, is_whole: true, has_text: false }
+  for value in values {
+    match value {
+      :number(number) if number.is_finite() => {
+        profile.magnitude = max(profile.magnitude, number.abs())
+        if number != number.trunc() { profile.is_whole = false }
+      }
+      :text(_) => profile.has_text = true
+      :number(_) | :missing => {}
+    }
+  }
+
+  profile
+}
+
+fn Profile.rescaled(self, value: Value, factor: F64) -> Value {
+  if value is :number(number) { @number(number * factor) } else { value }
+}
+
+// This fills in a missing value too, since a calculation may peek at whether there will be one.
+fn Profile.outlier(self, value: Value, prefix: Str, distance: F64) -> Value {
+  match value {
+    :text(text) => :text(prefix + text)
+    :missing if @has_text => :text(prefix)
+    :missing | :number(_) => @number(@magnitude * far * distance)
+  }
+}
+
+fn Profile.number(self, number: F64) -> Value {
+  :number(if @is_whole { number.round() } else { number })
+}
