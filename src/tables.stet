@@ -111,6 +111,26 @@ pub fn Table.sorted(self) -> Table {
   }
 }
 
+// Returns the first `count` records.
+pub fn Table.first_records(self, count: Size) -> Table {
+  require count <= @times.size
+
+  Table {
+    times: Frozen.of(copy @times[..count]),
+    columns: @columns.map(column => Column {
+      name: column.name,
+      values: Frozen.of(copy column.values[..count]),
+    }),
+  }
+}
+
+// Replaces the values of the column at a position.
+pub fn Table.set_values(edit self, at: Size, take values: List<Value>) {
+  require at < @columns.size and values.size == @times.size
+
+  @columns[at].values = Frozen.of(values)
+}
+
 Table is Equal
 
 Table is Shown {

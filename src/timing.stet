@@ -28,6 +28,11 @@ pub fn Timing.is_available(self, time: Moment, delay: Duration, cutoff: Moment) 
   }
 }
 
+// When something arrives, in microseconds since 1970. That may be out of a Moment's range.
+pub type Arrival = Int
+
+pub fn arrival(time: Moment, delay: Duration) -> Arrival { time.micros() + delay.micros() }
+
 pub fn Timing.delay(self, column: Str) -> Duration {
   @delays.get(column) else panic("every column has a delay")
 }
@@ -45,8 +50,8 @@ pub fn Timing.record_delay(self) -> Duration {
 // The claims are written in these terms, which follow the wording of SPEC.md.
 
 pub spec fn Timing.has_arrived(self, time: Moment, delay: Duration, cutoff: Moment) -> Bool {
-  arrival = time.micros() + delay.micros()
-  arrival < cutoff.micros() or (arrival == cutoff.micros() and @at_cutoff == :included)
+  due = time.micros() + delay.micros()
+  due < cutoff.micros() or (due == cutoff.micros() and @at_cutoff == :included)
 }
 
 pub spec fn Timing.knows_value(self, column: Str, time: Moment, cutoff: Moment) -> Bool {
