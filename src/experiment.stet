@@ -1,0 +1,86 @@
+// Runs a calculation on a table and on altered copies of it, and keeps the evidence.
+import ./alter { Alteration, Future }
+import ./compare { Comparison, Difference }
+import ./options { Options }
+import ./tables { Table }
+import ./timing { Timing }
+
+// Two datasets that are identical in everything that's available at the cutoff, and the outputs
+// that they gave, which differ by then.
+pub type Witness {
+  pub readonly timing: Timing,
+  pub readonly cutoff: Moment,
+  pub readonly original: Table,
+  pub readonly altered: Table,
+  pub readonly original_output: Table,
+  pub readonly altered_output: Table,
+  pub readonly difference: Difference,
+}
+  claim @timing.agree(@original, @altered, @cutoff)
+  claim @difference.time <= @cutoff and @difference.is_real(@original_output, @altered_output)
+
+// An input on which the calculation didn't repeat its first output.
+pub data Instability { input: Table, first_output: Table, variation: Variation }
+
+pub type Variation = differed(List<Difference>) | failed
+
+pub type Outcome =
+  // The calculation failed on the altered table, which is no evidence either way.
+  | refused
+  // There's a witness for each part of the output that changed by the cutoff.
+  | ran(List<Witness>)
+
+// A table, and the output that the calculation gave for it.
+pub data Experiment { table: Table, output: Table, timing: Timing, options: Options }
+
+pub fn Experiment.run<E>(
+  self,
+  alteration: Alteration,
+  future: Future,
+  calculate: fn(Table) -> Table fails E,
+) -> Outcome {
+  altered = alteration.apply(@table, @timing, future, @options.seed)
+  altered_output = calculate(altered) catch _ { return :refused }
+  differences = @comparison().differences(@output, altered_output, future.cutoff)
+  :ran(differences.map(difference => Witness {
+    timing: @timing,
+    cutoff: future.cutoff,
+    original: @table,
+    altered,
+    original_output: @output,
+    altered_output,
+    difference,
+  }))
+}
+
+// Fails unless the unaltered table still gives its first output.
+pub fn Experiment.check_stable<E>(self, calculate: fn(Table) -> Table fails E) fails Instability {
+  for _ in 0..@options.repeats { @check_repeats(@table, @output, calculate) }
+}
+
+// Fails unless both of a witness's datasets give their outputs again. Otherwise chance, or state
+// that the calculation keeps, could pass for a leak.
+pub fn Experiment.confirm<E>(self, witness: Witness, calculate: fn(Table) -> Table fails E)
+    fails Instability {
+  for _ in 0..@options.repeats {
+    @check_repeats(witness.original, witness.original_output, calculate)
+    @check_repeats(witness.altered, witness.altered_output, calculate)
+  }
+}
+
+fn Experiment.check_repeats<E>(
+  self,
+  input: Table,
+  first_output: Table,
+  calculate: fn(Table) -> Table fails E,
+) fails Instability {
+  output = calculate(input) catch _ { fail Instability { input, first_output, variation: :failed } }
+  differences = @comparison().differences(first_output, output, none)
+  if not differences.is_empty() {
+    fail Instability { input, first_output, variation: :differed(differences) }
+  }
+}
+
+fn Experiment.comparison(self) -> Comparison {
+  Comparison { keys: @options.output_keys, tolerance: @options.tolerance }
+}

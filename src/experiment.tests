@@ -1,0 +1,53 @@
+import ./samples { daily, day }
+
+fn total(table: Table) -> Table {
+  sum = table.numbers("x").sum(x => x else 0.0)
+  Table(table.times).with_numbers("total", table.times.map(_ => some(sum)))
+}
+
+fn experiment() -> Experiment {
+  table = daily("x", [1.0, 2.0, 3.0])
+  Experiment {
+    table,
+    output: total(table),
+    timing: Timing([("x", 0s)], :included),
+    options: Options {},
+  }
+}
+
+const after_day_1 = Future { cutoff: day(1), from: Int.min_value() }
+
+data Refusal {}
+
+test "a witness holds both datasets and both outputs" {
+  :ran([witness]) = experiment().run(:truncate, after_day_1, total) else panic("one output changes")
+  expect witness.original == daily("x", [1.0, 2.0, 3.0])
+    and witness.altered == daily("x", [1.0, 2.0])
+  expect witness.original_output == daily("total", [6.0, 6.0, 6.0])
+  expect witness.altered_output == daily("total", [3.0, 3.0])
+  expect witness.difference.time == day(0)
+  expect experiment().confirm(witness, total) succeeds
+}
+
+test "a failure on altered data is no witness" {
+  expect experiment().run(:truncate, after_day_1, _ => fail Refusal {}) is :refused
+}
+
+test "a witness that doesn't repeat is an instability" {
+  :ran([witness]) = experiment().run(:truncate, after_day_1, _ => daily("total", [9.0, 9.0]))
+    else panic("one output changes")
+  expect experiment().confirm(witness, total) fails Instability { variation: :differed(_), .. }
+}
+
+test "another output, or a failure, on the same table is an instability" {
+  expect experiment().check_stable(total) succeeds
+  expect experiment().check_stable(_ => daily("total", [6.0, 6.0, 7.0])) fails Instability {
+    variation: :differed(_),
+    ..,
+  }
+
+  expect experiment().check_stable(_ => fail Refusal {}) fails Instability {
+    variation: :failed,
+    ..,
+  }
+}

@@ -1,0 +1,66 @@
+// What the analyst can choose, and the checks on all that they supply.
+import ./cutoffs { Cutoffs }
+import ./perturb { Perturbation }
+import ./tables { Table }
+import ./timing { Timing }
+
+pub type Repeats = Int where it >= 1
+
+pub data Options {
+  cutoffs: Cutoffs = :spread(64),
+  // Leave one out if the calculation can't survive it.
+  perturbations: List<Perturbation> = [:resampled, :rescaled, :raised, :lowered, :blanked],
+  // Whether to try the calculation with later records removed.
+  truncate: Bool = true,
+  // The output columns that tell apart records with the same time, such as a shop or a ticker.
+  output_keys: List<Text> = [],
+  // Two numbers are the same if they differ by at most this much of the larger, or of 1 if that's
+  // more.
+  tolerance: F64 = 0.0,
+  // How many times a run is repeated to see whether it varies.
+  repeats: Repeats = 2,
+  seed: Int = 0,
+}
+
+pub type SetupError =
+  | out_of_order(Size)
+  | no_delay(Text)
+  | unknown_input(Text)
+  | unknown_output_key(Text)
+  | bad_tolerance
+
+SetupError is Shown {
+  fn text(self) -> Text {
+    match self {
+      :out_of_order(row) => "record {row} is earlier than the one before it, so sort the table"
+      :no_delay(name) => "no delay is declared for column {name}"
+      :unknown_input(name) => "a delay is declared for {name}, which isn't a column"
+      :unknown_output_key(name) => "the key {name} isn't a column of the output"
+      :bad_tolerance => "the tolerance has to be at least 0 and less than 1"
+    }
+  }
+}
+
+// A delay that was left out or misspelled is refused, since assuming 0 would hide its leaks.
+pub fn check_setup(table: Table, timing: Timing, options: Options) fails SetupError {
+  for row in 1..table.size() {
+    if table.times[row] < table.times[row - 1] { fail :out_of_order(row) }
+  }
+
+  for name, _ in timing.delays {
+    if table.column(name) is none { fail :unknown_input(name) }
+  }
+
+  for column in table.columns {
+    if not timing.delays.has(column.name) { fail :no_delay(column.name) }
+  }
+
+  // From 1 up, any two numbers of one sign would be the same.
+  if not (0.0 <= options.tolerance < 1.0) { fail :bad_tolerance }
+}
+
+pub fn check_output_keys(output: Table, options: Options) fails SetupError {
+  if options.output_keys.first_where(key => output.column(key) is none) is some(key) {
+    fail :unknown_output_key(key)
+  }
+}
