@@ -2,13 +2,62 @@
 
 pub module
 
+import ./src/availability
+import ./src/compare
+import ./src/cutoffs
+import ./src/evidence
+import ./src/experiment { Experiment }
+import ./src/inputs
+import ./src/perturb
+import ./src/report
+import ./src/search { Search }
+import ./src/setup { check_output_keys, check_setup }
 import ./src/tables
-import ./src/timing
 
-pub type Column = tables.Column
-pub type Inclusion = timing.Inclusion
-pub type Record = tables.Record
+// The data.
 pub type Table = tables.Table
-pub type TableError = tables.TableError
-pub type Timing = timing.Timing
+pub type Column = tables.Column
+pub type Record = tables.Record
 pub type Value = tables.Value
+pub type TableError = tables.TableError
+
+// What the analyst declares.
+pub type Timing = availability.Timing
+pub type Inclusion = availability.Inclusion
+pub type Options = setup.Options
+pub type Cutoffs = cutoffs.Cutoffs
+pub type Count = cutoffs.Count
+pub type Perturbation = perturb.Perturbation
+pub type SetupError = setup.SetupError
+
+// What's found.
+pub type Report = report.Report
+pub type Verdict = report.Verdict
+pub type Leak = report.Leak
+pub type Input = inputs.Input
+pub type Output = compare.Output
+pub type Witness = evidence.Witness
+pub type Difference = compare.Difference
+pub type Change = compare.Change
+pub type ValueChange = compare.ValueChange
+pub type Instability = experiment.Instability
+pub type Variation = experiment.Variation
+
+// Runs `calculate` on the table, and on copies in which what isn't available at a cutoff has been
+// altered or withheld, and reports the earlier outputs that change.
+//
+// The table has to be in order of time. If `calculate` fails on its first run, so does this.
+pub fn detect<E>(
+  table: Table,
+  timing: Timing,
+  calculate: fn(Table) -> Table fails E,
+  options: Options = Options {},
+) -> Report fails SetupError | E {
+  check_setup(table, timing, options)
+  output = calculate(table)
+  check_output_keys(output, options)
+
+  search = Search(Experiment { table, output, timing, options })
+  verdict = search.verdict(calculate) catch instability { Verdict.unstable(instability) }
+  Report { verdict, cutoffs: search.cutoffs }
+}

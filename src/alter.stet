@@ -1,7 +1,7 @@
 // Alters the part of a table that isn't available at a cutoff. Every altered dataset is made here.
+import ./availability { Arrival, Timing, arrival }
 import ./perturb { Perturbation }
 import ./tables { Table, Value }
-import ./timing { Arrival, Timing, arrival }
 
 pub type Alteration = truncate | perturb(List<Text>, Perturbation)
 

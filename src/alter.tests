@@ -1,5 +1,5 @@
+import ./availability { Inclusion }
 import ./samples { daily, day }
-import ./timing { Inclusion }
 
 fn shop() -> Table {
   daily("price", [1.0, 2.0, 3.0, 4.0]).with_numbers("sales", [5.0, 6.0, 7.0, 8.0])

@@ -12,7 +12,7 @@ pub type Cutoffs =
 
 // Returns the cutoffs in order. The times are those of the outputs and records at which some input
 // is still to come.
-pub fn Cutoffs.choose(
+internal fn Cutoffs.choose(
   self,
   output_times: [Moment],
   record_times: [Moment],

@@ -1,23 +1,10 @@
 // Runs a calculation on a table and on altered copies of it, and keeps the evidence.
 import ./alter { Alteration, Future }
+import ./availability { Timing }
 import ./compare { Comparison, Difference }
-import ./options { Options }
+import ./evidence { Trial, Witness }
+import ./setup { Options }
 import ./tables { Table }
-import ./timing { Timing }
-
-// Two datasets that are identical in everything that's available at the cutoff, and the outputs
-// that they gave, which differ by then.
-pub type Witness {
-  pub readonly timing: Timing,
-  pub readonly cutoff: Moment,
-  pub readonly original: Table,
-  pub readonly altered: Table,
-  pub readonly original_output: Table,
-  pub readonly altered_output: Table,
-  pub readonly difference: Difference,
-}
-  claim @timing.agree(@original, @altered, @cutoff)
-  claim @difference.time <= @cutoff and @difference.is_real(@original_output, @altered_output)
 
 // An input on which the calculation didn't repeat its first output.
 pub data Instability { input: Table, first_output: Table, variation: Variation }
@@ -39,18 +26,9 @@ pub fn Experiment.run<E>(
   future: Future,
   calculate: fn(Table) -> Table fails E,
 ) -> Outcome {
-  altered = alteration.apply(@table, @timing, future, @options.seed)
-  altered_output = calculate(altered) catch _ { return :refused }
-  differences = @comparison().differences(@output, altered_output, future.cutoff)
-  :ran(differences.map(difference => Witness {
-    timing: @timing,
-    cutoff: future.cutoff,
-    original: @table,
-    altered,
-    original_output: @output,
-    altered_output,
-    difference,
-  }))
+  trial = Trial(@table, @timing, alteration, future, @options.seed)
+  altered_output = calculate(trial.altered) catch _ { return :refused }
+  :ran(trial.witnesses(@output, altered_output, @comparison()))
 }
 
 // Fails unless the unaltered table still gives its first output.

@@ -22,7 +22,7 @@ const far = 1000.0
 
 // Returns a replacement for each value. The random draws depend only on the seed and the row, so
 // columns that are resampled or rescaled together keep their relations, such as low <= high.
-pub fn Perturbation.apply(self, values: [Value], seed: Int) -> List<Value> {
+internal fn Perturbation.apply(self, values: [Value], seed: Int) -> List<Value> {
   claim result.size == values.size
 
   profile = Profile(values)

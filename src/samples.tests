@@ -9,3 +9,8 @@ pub fn days(count: Size) -> List<Moment> { List.filled_by(count, number => day(n
 pub fn daily(name: Str, numbers: [F64?]) -> Table {
   Table(days(numbers.size)).with_numbers(name, numbers)
 }
+
+// Numbers that vary without a pattern, and are never equal.
+pub fn wiggles(count: Size) -> List<F64?> {
+  List.filled_by(count, at => some(100.0 + 10.0 * F64(at * at).sin()))
+}

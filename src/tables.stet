@@ -125,7 +125,7 @@ pub fn Table.first_records(self, count: Size) -> Table {
 }
 
 // Replaces the values of the column at a position.
-pub fn Table.set_values(edit self, at: Size, take values: List<Value>) {
+internal fn Table.set_values(edit self, at: Size, take values: List<Value>) {
   require at < @columns.size and values.size == @times.size
 
   @columns[at].values = Frozen.of(values)

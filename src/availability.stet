@@ -21,10 +21,13 @@ pub fn Timing.new(delays: [(Text, Duration)], at_cutoff: Inclusion) -> Timing {
 pub fn Timing.is_available(self, time: Moment, delay: Duration, cutoff: Moment) -> Bool {
   claim result == @has_arrived(time, delay, cutoff)
 
-  // Adding the delay to the time could be clamped, but the difference of two times is exact.
+  @is_due(arrival(time, delay), cutoff)
+}
+
+internal fn Timing.is_due(self, due: Arrival, cutoff: Moment) -> Bool {
   match @at_cutoff {
-    :included => delay <= cutoff - time
-    :excluded => delay < cutoff - time
+    :included => due <= cutoff.micros()
+    :excluded => due < cutoff.micros()
   }
 }
 
@@ -33,12 +36,17 @@ pub type Arrival = Int
 
 pub fn arrival(time: Moment, delay: Duration) -> Arrival { time.micros() + delay.micros() }
 
-pub fn Timing.delay(self, column: Str) -> Duration {
+// Returns the arrivals, which are in order, that aren't available at the cutoff.
+internal fn Timing.still_to_come(self, arrivals: [Arrival], cutoff: Moment) -> [Arrival] {
+  arrivals[arrivals.partition_point(due => @is_due(due, cutoff))..]
+}
+
+internal fn Timing.delay(self, column: Str) -> Duration {
   @delays.get(column) else panic("every column has a delay")
 }
 
 // How long after a record's time it's known to exist, which is no later than its first value.
-pub fn Timing.record_delay(self) -> Duration {
+internal fn Timing.record_delay(self) -> Duration {
   claim every time: Moment, cutoff: Moment {
     @has_arrived(time, result, cutoff) == @knows_record(time, cutoff)
   }

@@ -1,10 +1,8 @@
 // What the analyst can choose, and the checks on all that they supply.
-import ./cutoffs { Cutoffs }
+import ./availability { Timing }
+import ./cutoffs { Count, Cutoffs }
 import ./perturb { Perturbation }
 import ./tables { Table }
-import ./timing { Timing }
-
-pub type Repeats = Int where it >= 1
 
 pub data Options {
   cutoffs: Cutoffs = :spread(64),
@@ -18,7 +16,7 @@ pub data Options {
   // more.
   tolerance: F64 = 0.0,
   // How many times a run is repeated to see whether it varies.
-  repeats: Repeats = 2,
+  repeats: Count = 2,
   seed: Int = 0,
 }
 
