@@ -9,6 +9,7 @@ import ./src/evidence
 import ./src/experiment { Experiment }
 import ./src/inputs
 import ./src/perturb
+import ./src/reach
 import ./src/report
 import ./src/search { Search }
 import ./src/setup { check_output_keys, check_setup }
@@ -36,6 +37,8 @@ pub type Verdict = report.Verdict
 pub type Leak = report.Leak
 pub type Input = inputs.Input
 pub type Output = compare.Output
+pub type Reach = reach.Reach
+pub type Extent = reach.Extent
 pub type Witness = evidence.Witness
 pub type Difference = compare.Difference
 pub type Change = compare.Change

@@ -1,7 +1,7 @@
 // Runs a calculation on a table and on altered copies of it, and keeps the evidence.
 import ./alter { Alteration, Future }
 import ./availability { Timing }
-import ./compare { Comparison, Difference }
+import ./compare { Comparison, Difference, Output }
 import ./evidence { Trial, Witness }
 import ./setup { Options }
 import ./tables { Table }
@@ -11,7 +11,7 @@ pub data Instability { input: Table, first_output: Table, variation: Variation }
 
 pub type Variation = differed(List<Difference>) | failed
 
-pub type Outcome =
+type Outcome =
   // The calculation failed on the altered table, which is no evidence either way.
   | refused
   // There's a witness for each part of the output that changed by the cutoff.
@@ -20,7 +20,7 @@ pub type Outcome =
 // A table, and the output that the calculation gave for it.
 pub data Experiment { table: Table, output: Table, timing: Timing, options: Options }
 
-pub fn Experiment.run<E>(
+fn Experiment.run<E>(
   self,
   alteration: Alteration,
   future: Future,
@@ -29,6 +29,26 @@ pub fn Experiment.run<E>(
   trial = Trial(@table, @timing, alteration, future, @options.seed)
   altered_output = calculate(trial.altered) catch _ { return :refused }
   :ran(trial.witnesses(@output, altered_output, @comparison()))
+}
+
+// Tries each alteration, and returns the earliest change to each part of the output.
+pub fn Experiment.probe<E>(
+  self,
+  alterations: [Alteration],
+  future: Future,
+  calculate: fn(Table) -> Table fails E,
+) -> Map<Output, Witness> {
+  var earliest = Map<Output, Witness>()
+  for alteration in alterations {
+    :ran(witnesses) = @run(alteration, future, calculate) else continue
+    for witness in witnesses {
+      Difference { output, time, .. } = witness.difference
+      if earliest.get(output) is some(known) and known.difference.time <= time { continue }
+      earliest[output] = witness
+    }
+  }
+
+  earliest
 }
 
 // Fails unless the unaltered table still gives its first output.

@@ -3,6 +3,7 @@ import ./compare { Output }
 import ./evidence { Witness }
 import ./experiment { Instability }
 import ./inputs { Input }
+import ./reach { Reach }
 
 pub data Report { verdict: Verdict, cutoffs: List<Moment> }
 
@@ -13,4 +14,4 @@ pub type Verdict =
   // The calculation varied on unchanged input, so a change in its output would show nothing.
   | unstable(Instability)
 
-pub data Leak { input: Input, output: Output, witness: Witness }
+pub data Leak { input: Input, output: Output, reach: Reach, witness: Witness }

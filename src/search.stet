@@ -1,9 +1,8 @@
 // Traces each change in the earlier outputs to the input that causes it.
-import ./alter { Future }
 import ./compare { Output }
-import ./evidence { Witness }
 import ./experiment { Experiment, Instability }
 import ./inputs { Input, inputs_of }
+import ./reach { Reach, Sweep }
 import ./report { Leak, Verdict }
 import ./tables { Table }
 
@@ -39,43 +38,25 @@ fn Search.find_leaks<E>(self, calculate: fn(Table) -> Table fails E) -> List<Lea
   leaks
 }
 
-// Returns a leak for each part of the output that changes with this input's future.
+// Returns the longest peek into this input by each part of the output that has one.
 fn Search.leaks_from<E>(self, input: Input, calculate: fn(Table) -> Table fails E) -> List<Leak>
     fails Instability {
-  arrivals = input.arrivals(@experiment.table, @experiment.timing)
+  timing = @experiment.timing
+  arrivals = input.arrivals(@experiment.table, timing)
   var leaks = Map<Output, Leak>()
   for cutoff in @cutoffs {
-    from = @experiment.timing.still_to_come(arrivals, cutoff).first() else continue
-    for output, witness in probe(@experiment, input, Future { cutoff, from }, calculate) {
-      if leaks.has(output) { continue }
+    to_come = timing.still_to_come(arrivals, cutoff)
+    if to_come.is_empty() { continue }
+
+    var sweep = Sweep(@experiment, input, cutoff, to_come)
+    for output in sweep.changed_outputs(calculate) {
+      (due, witness) = sweep.farthest(output, calculate)
+      var reach = Reach(timing, arrivals, witness.difference.time, due)
+      if leaks.get(output) is some(known) { reach = known.reach.lengthened(reach) else continue }
       @experiment.confirm(witness, calculate)
-      leaks[output] = Leak { input, output, witness }
+      leaks[output] = Leak { input, output, reach, witness }
     }
   }
 
   leaks.values()
-}
-
-// Alters an input's future in every way, and returns the earliest change to each part of the
-// output.
-fn probe<E>(
-  experiment: Experiment,
-  input: Input,
-  future: Future,
-  calculate: fn(Table) -> Table fails E,
-) -> Map<Output, Witness> {
-  var earliest = Map<Output, Witness>()
-  for alteration in input.alterations(experiment.options) {
-    :ran(witnesses) = experiment.run(alteration, future, calculate) else continue
-    for witness in witnesses {
-      output = witness.difference.output
-      if earliest.get(output) is some(known) and known.difference.time <= witness.difference.time {
-        continue
-      }
-
-      earliest[output] = witness
-    }
-  }
-
-  earliest
 }

@@ -1,0 +1,107 @@
+// Measures how far an output peeks, by moving the start of the altered part later and later.
+import ./alter { Future }
+import ./availability { Arrival, Timing }
+import ./compare { Output }
+import ./evidence { Witness }
+import ./experiment { Experiment }
+import ./inputs { Input }
+import ./tables { Table }
+
+// What a witness shows, so the true reach may be longer but can't be shorter.
+pub data Reach {
+  // From the output that changed to the first arrival that was altered.
+  peek: Duration,
+  // The same, as a count of the input's arrivals. The next one after the output is 1.
+  steps: Size,
+  extent: Extent,
+}
+
+pub type Extent =
+  // Altering only what arrives later than the peek changed nothing.
+  | bounded
+  // The data ended before the peek did.
+  | to_end_of_data
+
+// The reach of an output at `time` that depends on what arrives from `due` on.
+internal fn Reach.new(timing: Timing, arrivals: [Arrival], time: Moment, due: Arrival) -> Reach {
+  Reach {
+    peek: 1us * (due - time.micros()),
+    steps: timing.still_to_come(arrivals, time).partition_point(other => other <= due),
+    extent: if arrivals.last() == due { :to_end_of_data } else { :bounded },
+  }
+}
+
+// Returns the reach to report once another has been measured, or none if that one adds nothing.
+internal fn Reach.lengthened(self, other: Reach) -> Reach? {
+  if (other.peek, other.steps) <= (@peek, @steps) { return none }
+
+  // A peek that was seen to stop after as many steps isn't endless just because the last gap in the
+  // data is the longest.
+  if @extent == :bounded and @steps >= other.steps {
+    Reach { ..other, extent: :bounded }
+  } else {
+    other
+  }
+}
+
+// The probes of one input at one cutoff. They're kept, since one probe answers for every output.
+pub type Sweep {
+  experiment: read Experiment,
+  input: read Input,
+  cutoff: Moment,
+  to_come: [Arrival],
+  probes: Map<Int, Map<Output, Witness>> = Map(),
+} where not to_come.is_empty()
+
+pub fn Sweep.new(
+  experiment: Experiment,
+  input: Input,
+  cutoff: Moment,
+  to_come: [Arrival],
+) -> Sweep {
+  require not to_come.is_empty()
+
+  Sweep { experiment, input, cutoff, to_come }
+}
+
+// The parts of the output that change by the cutoff when all that's still to come is altered.
+pub fn Sweep.changed_outputs<E>(edit self, calculate: fn(Table) -> Table fails E) -> List<Output> {
+  @probe(0, calculate)
+  @probes[0].keys()
+}
+
+// Returns the latest arrival from which altering still changes one of those parts, and its witness.
+pub fn Sweep.farthest<E>(
+  edit self,
+  output: Output,
+  calculate: fn(Table) -> Table fails E,
+) -> (Arrival, Witness) {
+  at = last_passing(@to_come.size, start => {
+    @probe(start, calculate)
+    @probes[start].has(output)
+  })
+
+  (@to_come[at], @probes[at][output])
+}
+
+fn Sweep.probe<E>(edit self, start: Int, calculate: fn(Table) -> Table fails E) {
+  if @probes.has(start) { return }
+  future = Future { cutoff: @cutoff, from: @to_come[start] }
+  @probes[start] = @experiment.probe(@input.alterations(@experiment.options), future, calculate)
+}
+
+// Returns a position that passes, and whose next one doesn't, given that 0 passes. Most peeks are
+// either short or endless, so it tries the end, and then takes doubling steps from the start.
+fn last_passing(count: Size, passes: fn(Int) -> Bool) -> Int {
+  if passes(count - 1) { return count - 1 }
+
+  var passing = 0, failing = count - 1
+  while failing - passing > 1 {
+    decreases failing - passing
+
+    next = passing + min(passing + 1, (failing - passing) / 2)
+    if passes(next) { passing = next } else { failing = next }
+  }
+
+  passing
+}
