@@ -20,6 +20,12 @@ type Outcome =
 // A table, and the output that the calculation gave for it.
 pub data Experiment { table: Table, output: Table, timing: Timing, options: Options }
 
+// Returns the same experiment on another table, or none if the calculation refuses that.
+pub fn Experiment.on<E>(self, table: Table, calculate: fn(Table) -> Table fails E) -> Experiment? {
+  output = calculate(table) catch _ { return none }
+  Experiment { table, output, timing: @timing, options: @options }
+}
+
 fn Experiment.run<E>(
   self,
   alteration: Alteration,

@@ -10,6 +10,12 @@ pub fn inputs_of(table: Table) -> List<Input> {
   table.columns.map(column => Input.column(column.name))
 }
 
+// The columns that this input is made of.
+internal fn Input.names(self) -> List<Text> {
+  :column(name) = self
+  [name]
+}
+
 // The ways to alter this input, and no other.
 internal fn Input.alterations(self, options: Options) -> List<Alteration> {
   :column(name) = self

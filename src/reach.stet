@@ -19,8 +19,10 @@ pub data Reach {
 pub type Extent =
   // Altering only what arrives later than the peek changed nothing.
   | bounded
-  // The data ended before the peek did.
+  // It reached the end of the data, so it may go further, but wasn't shown to be endless.
   | to_end_of_data
+  // It also depends on records that are added further away than the whole table is long.
+  | whole_dataset
 
 // The reach of an output at `time` that depends on what arrives from `due` on.
 internal fn Reach.new(timing: Timing, arrivals: [Arrival], time: Moment, due: Arrival) -> Reach {

@@ -1,6 +1,7 @@
 // Traces each change in the earlier outputs to the input that causes it.
 import ./compare { Output }
 import ./experiment { Experiment, Instability }
+import ./extend { Extension }
 import ./inputs { Input, inputs_of }
 import ./reach { Reach, Sweep }
 import ./report { Leak, Verdict }
@@ -58,5 +59,22 @@ fn Search.leaks_from<E>(self, input: Input, calculate: fn(Table) -> Table fails 
     }
   }
 
-  leaks.values()
+  @with_extents(leaks.values(), calculate)
+}
+
+// Marks the leaks that depend on the whole dataset.
+fn Search.with_extents<E>(
+  self,
+  take leaks: List<Leak>,
+  calculate: fn(Table) -> Table fails E,
+) -> List<Leak> fails Instability {
+  if leaks.is_empty() or not @experiment.options.extend { return leaks }
+  extension = Extension(@experiment, calculate) else return leaks
+  for edit leak in leaks {
+    if extension.is_reached(leak.input, leak.witness.difference, calculate) {
+      leak.reach.extent = :whole_dataset
+    }
+  }
+
+  leaks
 }

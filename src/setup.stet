@@ -10,6 +10,9 @@ pub data Options {
   perturbations: List<Perturbation> = [:resampled, :rescaled, :raised, :lowered, :blanked],
   // Whether to try the calculation with later records removed.
   truncate: Bool = true,
+  // Whether to try a leaking calculation on a longer table. Without that, no leak's extent is
+  // :whole_dataset.
+  extend: Bool = true,
   // The output columns that tell apart records with the same time, such as a shop or a ticker.
   output_keys: List<Text> = [],
   // Two numbers are the same if they differ by at most this much of the larger, or of 1 if that's

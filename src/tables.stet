@@ -102,8 +102,15 @@ pub fn Table.records(self) -> List<Record> {
 // Returns the records in order of time. Those with the same time keep their order.
 pub fn Table.sorted(self) -> Table {
   rows = List.filled_by(@size(), row => row).sorted_by(row => @times[row])
+  @picked(rows, rows.map(row => @times[row]))
+}
+
+// Returns a table with the values of these rows, at these times.
+internal fn Table.picked(self, rows: [Int], take times: List<Moment>) -> Table {
+  require rows.size == times.size
+
   Table {
-    times: Frozen.of(rows.map(row => @times[row])),
+    times: Frozen.of(times),
     columns: @columns.map(column => Column {
       name: column.name,
       values: Frozen.of(rows.map(row => column.values[row])),

@@ -1,0 +1,82 @@
+// Short peeks are told from dependence on the entire dataset.
+import lookahead { Extent, Options, Reach, Table, Timing, detect }
+import ../src/samples { daily, day }
+import ./calculations { average, mean, only_leak, output, prices, prompt }
+
+type Summary = mean | largest | smallest | median | last | total_from_here
+
+fn summarize(summary: Summary, table: Table) -> Table {
+  numbers = table.numbers("price")
+  sorted = numbers.filter_map(x => x).sorted_by(x => x)
+  output(table, List.filled_by(table.size(), row => match summary {
+    :mean => mean(numbers)
+    :largest => sorted.last()
+    :smallest => sorted.first()
+    :median => sorted.get(sorted.size / 2)
+    :last => numbers[numbers.size - 1]
+    :total_from_here => numbers[row..].sum(x => x else 0.0)
+  }))
+}
+
+test "a summary of the whole table depends on the whole dataset" {
+  summary = each(Summary.all)
+  leak = only_leak(detect(prices(12), prompt(), table => summarize(summary, table)))
+  expect leak.reach == Reach { peek: 24h * 11, steps: 11, extent: :whole_dataset }
+}
+
+test "so does a median whose ties hide the last records" {
+  table = daily("price", List.filled(12, some(5.0)))
+  leak = only_leak(detect(table, prompt(), records => summarize(:median, records)))
+  expect leak.reach.steps < 11 and leak.reach.extent == :whole_dataset
+}
+
+test "so does asking whether something will ever happen, even if it happens often" {
+  report = detect(daily("price", [1.0, 9.0, 1.0, 9.0, 1.0, 9.0]), prompt(), table => {
+    numbers = table.numbers("price")
+    output(table, List.filled_by(table.size(), row => {
+      if numbers[row..].any(cell => cell is some(x) and x > 5.0) { some(1.0) } else { 0.0 }
+    }))
+  })
+
+  expect only_leak(report).reach.extent == :whole_dataset
+}
+
+test "one cutoff near the end is enough to tell them apart" {
+  options = Options { cutoffs: :at([day(28)]) }
+  expect only_leak(
+    detect(prices(), prompt(), table => summarize(:mean, table), options)
+  ).reach.extent == :whole_dataset
+  expect only_leak(detect(prices(), prompt(), table => average(table, 0, 1), options)).reach.extent
+    == :to_end_of_data
+}
+
+test "a long window isn't the whole dataset" {
+  leak = only_leak(detect(prices(), prompt(), table => average(table, 0, 28)))
+  expect leak.reach == Reach { peek: 24h * 28, steps: 28, extent: :bounded }
+}
+
+test "nor is a delay that's longer than the table" {
+  timing = Timing([("price", 24h * 1000)], :included)
+  cutoff = each(day(0), day(500))
+  report =
+    detect(prices(), timing, table => average(table, 0, 0), Options { cutoffs: :at([cutoff]) })
+  expect only_leak(report).reach.extent != :whole_dataset
+}
+
+data TooLong {}
+
+test "if a longer table is refused or ruled out, the peek is only known to reach the end" {
+  extend = each(true, false)
+  report = detect(
+    prices(),
+    prompt(),
+    table => {
+      expect extend or table.size() <= 30
+      if table.size() > 30 { fail TooLong {} }
+      summarize(:mean, table)
+    },
+    Options { extend },
+  )
+
+  expect only_leak(report).reach.extent == :to_end_of_data
+}
