@@ -47,6 +47,8 @@ pub fn Extension.is_reached<E>(
 
   if changes(@experiment, input.alterations(options), far, difference, calculate) { return true }
 
+  if input is :records { return false }
+
   // A question such as "will it ever exceed this?" may be settled by the nearer records, so those
   // are moved out of the way, and the far ones are moved in the other direction.
   if not (options.perturbations.has(:raised) and options.perturbations.has(:lowered)) {

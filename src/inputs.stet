@@ -4,33 +4,48 @@ import ./availability { Arrival, Timing, arrival }
 import ./setup { Options }
 import ./tables { Table }
 
-pub type Input = column(Text)
+pub type Input =
+  | column(Text)
+  // Columns that show the leak only when they're altered together.
+  | columns(List<Text>)
+  // Which records there will be, such as how many, or when the next one comes.
+  | records
 
+// Each column by itself, and the records.
 pub fn inputs_of(table: Table) -> List<Input> {
-  table.columns.map(column => Input.column(column.name))
+  table.columns.map(column => Input.column(column.name)) + [:records]
+}
+
+internal fn Input.of_columns(names: [Text]) -> Input {
+  if names is [name] { :column(name) } else { :columns(copy names) }
 }
 
 // The columns that this input is made of.
 internal fn Input.names(self) -> List<Text> {
-  :column(name) = self
-  [name]
+  match self {
+    :column(name) => [name]
+    :columns(names) => names
+    :records => []
+  }
 }
 
-// The ways to alter this input, and no other.
+// The ways to alter this input.
 internal fn Input.alterations(self, options: Options) -> List<Alteration> {
-  :column(name) = self
-  options.perturbations.map(perturbation => Alteration.perturb([name], perturbation))
+  if self is :records {
+    return if options.truncate { [:truncate] } else { [] }
+  }
+
+  options.perturbations.map(perturbation => Alteration.perturb(@names(), perturbation))
 }
 
 internal fn Input.delays(self, timing: Timing) -> List<Duration> {
-  :column(name) = self
-  [timing.delay(name)]
+  if self is :records { [timing.record_delay()] } else { @names().map(name => timing.delay(name)) }
 }
 
 // The times at which more of this input arrives, in order and once each.
 internal fn Input.arrivals(self, table: Table, timing: Timing) -> List<Arrival> {
-  var arrivals =
-    Set.of(@delays(timing)).keys().flat_map(delay => table.times.map(time => arrival(time, delay)))
+  delays = Set.of(@delays(timing)).keys()
+  var arrivals = delays.flat_map(delay => table.times.map(time => arrival(time, delay)))
   arrivals.sort()
   arrivals.dedup()
   arrivals

@@ -46,6 +46,11 @@ internal fn Reach.lengthened(self, other: Reach) -> Reach? {
   }
 }
 
+// Whether this goes at least as far as another.
+internal fn Reach.covers(self, other: Reach) -> Bool {
+  @extent == :whole_dataset or (other.extent != :whole_dataset and @peek >= other.peek)
+}
+
 // The probes of one input at one cutoff. They're kept, since one probe answers for every output.
 pub type Sweep {
   experiment: read Experiment,

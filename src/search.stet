@@ -34,9 +34,46 @@ pub fn Search.verdict<E>(self, calculate: fn(Table) -> Table fails E) -> Verdict
 
 fn Search.find_leaks<E>(self, calculate: fn(Table) -> Table fails E) -> List<Leak>
     fails Instability {
+  names = @experiment.table.columns.map(column => column.name)
   var leaks = List<Leak>()
-  for input in inputs_of(@experiment.table) { leaks.append(@leaks_from(input, calculate)) }
-  leaks
+  for name in names { leaks.append(@leaks_from(:column(name), calculate)) }
+
+  // Altering every column, or removing records, repeats each leak of a single column. So those are
+  // reported only where they show a longer reach.
+  if names.size > 1 {
+    for leak in @leaks_from(:columns(names), calculate) {
+      if is_explained(leak, leaks) { continue }
+      narrowest = @narrowed(leak, leaks, calculate)
+      leaks.retain(known => (known.input, known.output) != (narrowest.input, narrowest.output))
+      leaks.push(narrowest)
+    }
+  }
+
+  leaks + @leaks_from(:records, calculate).filter(leak => not is_explained(leak, leaks))
+}
+
+fn is_explained(leak: Leak, known: [Leak]) -> Bool {
+  known.any(other => other.output == leak.output and other.reach.covers(leak.reach))
+}
+
+// Leaves out each column that isn't needed to show a leak of several.
+fn Search.narrowed<E>(
+  self,
+  take leak: Leak,
+  known: [Leak],
+  calculate: fn(Table) -> Table fails E,
+) -> Leak fails Instability {
+  at_its_cutoff = Search { experiment: @experiment, cutoffs: [leak.witness.cutoff] }
+  for name in leak.input.names() {
+    others = leak.input.names().filter(other => other != name)
+    if others.is_empty() { break }
+
+    for found in at_its_cutoff.leaks_from(Input.of_columns(others), calculate) {
+      if found.output == leak.output and not is_explained(found, known) { leak = found }
+    }
+  }
+
+  leak
 }
 
 // Returns the longest peek into this input by each part of the output that has one.

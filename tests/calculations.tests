@@ -1,11 +1,16 @@
 // Calculations for the detector to examine, and ways to read its reports.
-import lookahead { Input, Leak, Output, Report, Table, Timing }
+import lookahead { Inclusion, Input, Leak, Output, Report, Table, Timing }
 import ../src/samples { daily, wiggles }
 
 pub fn prices(count: Size = 30) -> Table { daily("price", wiggles(count)) }
 
 // Each price is available from its own time on.
 pub fn prompt() -> Timing { Timing([("price", 0s)], :included) }
+
+// Each price arrives after a delay, but it's known beforehand that there will be a record.
+pub fn scheduled(delay: Duration, rule: Inclusion) -> Timing {
+  Timing { ..Timing([("price", delay)], rule), timestamp_delay: -1h }
+}
 
 // The mean of the numbers that aren't missing.
 pub fn mean(numbers: [F64?]) -> F64? {

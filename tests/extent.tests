@@ -1,7 +1,7 @@
 // Short peeks are told from dependence on the entire dataset.
-import lookahead { Extent, Options, Reach, Table, Timing, detect }
+import lookahead { Extent, Options, Reach, Table, detect }
 import ../src/samples { daily, day }
-import ./calculations { average, mean, only_leak, output, prices, prompt }
+import ./calculations { average, mean, only_leak, output, prices, prompt, scheduled }
 
 type Summary = mean | largest | smallest | median | last | total_from_here
 
@@ -56,7 +56,7 @@ test "a long window isn't the whole dataset" {
 }
 
 test "nor is a delay that's longer than the table" {
-  timing = Timing([("price", 24h * 1000)], :included)
+  timing = scheduled(24h * 1000, :included)
   cutoff = each(day(0), day(500))
   report =
     detect(prices(), timing, table => average(table, 0, 0), Options { cutoffs: :at([cutoff]) })

@@ -1,7 +1,7 @@
 // How far a leak peeks.
-import lookahead { Inclusion, Options, Reach, Table, Timing, detect }
+import lookahead { Inclusion, Options, Reach, Table, detect }
 import ../src/samples { day, wiggles }
-import ./calculations { average, mean, only_leak, output, prices, prompt, window }
+import ./calculations { average, mean, only_leak, output, prices, prompt, scheduled, window }
 
 test "a centered average peeks by half of its width" {
   half = each(1, 2, 7)
@@ -18,15 +18,14 @@ test "the witness alters only what's as far away as the peek" {
 
 test "a peek includes the input's delay" {
   rule = each(Inclusion.all)
-  timing = Timing([("price", 48h)], rule)
+  timing = scheduled(48h, rule)
   leak = only_leak(detect(prices(), timing, table => average(table, 0, 1)))
   expect leak.reach
     == Reach { peek: 72h, steps: if rule == :included { 3 } else { 4 }, extent: :bounded }
 }
 
 test "using a value at an excluded cutoff is a peek of no time, and one step" {
-  leak =
-    only_leak(detect(prices(), Timing([("price", 0s)], :excluded), table => average(table, 0, 0)))
+  leak = only_leak(detect(prices(), scheduled(0s, :excluded), table => average(table, 0, 0)))
   expect leak.reach == Reach { peek: 0s, steps: 1, extent: :bounded }
 }
 

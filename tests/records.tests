@@ -1,0 +1,81 @@
+// Leaks that no single column explains.
+import lookahead { Inclusion, Options, Reach, Table, Timing, detect }
+import ../src/samples { daily, day, days }
+import ./calculations {
+  average, blamed, leaks, only_leak, output, prices, prompt, scheduled, window,
+}
+
+test "counting the records leaks which ones there will be" {
+  report = detect(
+    prices(),
+    prompt(),
+    table => output(table, table.times.map(_ => some(F64(table.size())))),
+  )
+  expect blamed(report) == [(:records, :column("out"))]
+  expect only_leak(report).reach.extent == :whole_dataset
+}
+
+test "the time until the next record leaks, even from a table with no columns" {
+  report = detect(Table(days(5)), Timing([], :included), table => {
+    output(table, List.filled_by(table.size(), row => {
+      table.times.get(row + 1).map(next => (next - table.times[row]).float_seconds())
+    }))
+  })
+
+  expect blamed(report) == [(:records, :column("out"))]
+  expect only_leak(report).reach == Reach { peek: 24h, steps: 1, extent: :bounded }
+}
+
+test "a short peek at a column doesn't hide a count of all the records" {
+  report = detect(prices(), prompt(), table => {
+    output(table, window(table, "price", 1, 1).map(next => next.map(x => x / F64(table.size()))))
+  })
+
+  expect leaks(report).map(leak => (leak.input, leak.reach.extent))
+    == [(:column("price"), :bounded), (:records, :whole_dataset)]
+}
+
+test "a record exactly at the cutoff follows the inclusion rule" {
+  rule = each(Inclusion.all)
+  report = detect(prices(), Timing([("price", 0s)], rule), table => Table(table.times))
+  match rule {
+    :included => expect report.verdict is :no_leak_found
+    :excluded => expect blamed(report) == [(:records, :records)]
+  }
+}
+
+test "an output for each record is fine if the calendar is known in advance" {
+  timing = scheduled(0s, :excluded)
+  expect detect(prices(), timing, table => average(table, -1, -1)).verdict is :no_leak_found
+}
+
+test "records aren't removed if that's ruled out" {
+  report = detect(
+    prices(),
+    prompt(),
+    table => {
+      expect table.size() == 30
+      average(table, -1, 0)
+    },
+    Options { truncate: false },
+  )
+
+  expect report.verdict is :no_leak_found
+}
+
+test "columns that hide each other's leak are blamed together, without the others" {
+  ones: List<F64?> = List.filled(6, some(1.0))
+  table = daily("a", ones).with_numbers("unused", ones).with_numbers("b", ones)
+  timing = Timing([("a", 0s), ("unused", 0s), ("b", 0s)], :included)
+  report = detect(table, timing, records => {
+    (a, b) = (window(records, "a", 1, 1), window(records, "b", 1, 1))
+    output(records, List.filled_by(a.size, row => if a[row] == 1.0 or b[row] == 1.0 {
+      some(1.0)
+    } else {
+      0.0
+    }))
+  })
+
+  expect blamed(report) == [(:columns(["a", "b"]), :column("out"))]
+  expect only_leak(report).reach == Reach { peek: 24h, steps: 1, extent: :bounded }
+}
