@@ -4,6 +4,7 @@ pub module
 
 import ./src/availability
 import ./src/compare
+import ./src/coverage
 import ./src/cutoffs
 import ./src/evidence
 import ./src/experiment { Experiment }
@@ -34,6 +35,7 @@ pub type SetupError = setup.SetupError
 // What's found.
 pub type Report = report.Report
 pub type Verdict = report.Verdict
+pub type Gap = coverage.Gap
 pub type Leak = report.Leak
 pub type Input = inputs.Input
 pub type Output = compare.Output
@@ -60,7 +62,6 @@ pub fn detect<E>(
   output = calculate(table)
   check_output_keys(output, options)
 
-  search = Search(Experiment { table, output, timing, options })
-  verdict = search.verdict(calculate) catch instability { Verdict.unstable(instability) }
-  Report { verdict, cutoffs: search.cutoffs }
+  var search = Search(Experiment { table, output, timing, options })
+  search.report(calculate)
 }

@@ -3,19 +3,24 @@ import ./alter { Alteration, Future }
 import ./availability { Timing }
 import ./compare { Comparison, Difference, Output }
 import ./evidence { Trial, Witness }
+import ./inputs { Input }
 import ./setup { Options }
-import ./tables { Table }
+import ./tables { Table, Value }
 
 // An input on which the calculation didn't repeat its first output.
 pub data Instability { input: Table, first_output: Table, variation: Variation }
 
 pub type Variation = differed(List<Difference>) | failed
 
-type Outcome =
-  // The calculation failed on the altered table, which is no evidence either way.
-  | refused
-  // There's a witness for each part of the output that changed by the cutoff.
-  | ran(List<Witness>)
+// What came of several alterations of one future.
+pub data Probe {
+  // The earliest change to each part of the output.
+  witnesses: Map<Output, Witness> = Map(),
+  // The inputs that were really altered in a run that gave an output.
+  tested: Set<Input> = Set(),
+  // How many runs failed. A failure on altered data is no evidence either way.
+  refusals: Int = 0,
+}
 
 // A table, and the output that the calculation gave for it.
 pub data Experiment { table: Table, output: Table, timing: Timing, options: Options }
@@ -26,35 +31,56 @@ pub fn Experiment.on<E>(self, table: Table, calculate: fn(Table) -> Table fails 
   Experiment { table, output, timing: @timing, options: @options }
 }
 
-fn Experiment.run<E>(
-  self,
-  alteration: Alteration,
-  future: Future,
-  calculate: fn(Table) -> Table fails E,
-) -> Outcome {
-  trial = Trial(@table, @timing, alteration, future, @options.seed)
-  altered_output = calculate(trial.altered) catch _ { return :refused }
-  :ran(trial.witnesses(@output, altered_output, @comparison()))
-}
-
-// Tries each alteration, and returns the earliest change to each part of the output.
 pub fn Experiment.probe<E>(
   self,
   alterations: [Alteration],
   future: Future,
   calculate: fn(Table) -> Table fails E,
-) -> Map<Output, Witness> {
-  var earliest = Map<Output, Witness>()
+) -> Probe {
+  var probe = Probe {}
   for alteration in alterations {
-    :ran(witnesses) = @run(alteration, future, calculate) else continue
-    for witness in witnesses {
+    trial = Trial(@table, @timing, alteration, future, @options.seed)
+    changed = changed_inputs(alteration, @table, trial.altered)
+    if changed.is_empty() { continue }
+
+    altered_output = calculate(trial.altered) catch _ {
+      probe.refusals += 1
+      continue
+    }
+
+    probe.tested.extend(changed)
+    for witness in trial.witnesses(@output, altered_output, @comparison()) {
       Difference { output, time, .. } = witness.difference
-      if earliest.get(output) is some(known) and known.difference.time <= time { continue }
-      earliest[output] = witness
+      if probe.witnesses.get(output) is some(known) and known.difference.time <= time { continue }
+      probe.witnesses[output] = witness
     }
   }
 
-  earliest
+  probe
+}
+
+// An alteration may change nothing, as when it blanks values that are already missing.
+fn changed_inputs(alteration: Alteration, original: Table, altered: Table) -> List<Input> {
+  :perturb(names, _) = alteration
+    else return if altered.size() < original.size() { [:records] } else { [] }
+  var changed = List<Input>()
+  for at, column in original.columns {
+    if names.has(column.name) and differs(column.values, altered.columns[at].values) {
+      changed.push(:column(column.name))
+    }
+  }
+
+  changed
+}
+
+// It starts at the end, since that's the part that gets altered.
+fn differs(original: [Value], altered: [Value]) -> Bool {
+  exact = Comparison {}
+  for row, value in reverse original {
+    if not exact.is_same(value, altered[row]) { return true }
+  }
+
+  false
 }
 
 // Fails unless the unaltered table still gives its first output.

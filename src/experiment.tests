@@ -20,7 +20,7 @@ const after_day_1 = Future { cutoff: day(1), from: Int.min_value() }
 data Refusal {}
 
 test "a witness holds both datasets and both outputs" {
-  :ran([witness]) = experiment().run(:truncate, after_day_1, total) else panic("one output changes")
+  witness = experiment().probe([:truncate], after_day_1, total).witnesses[:column("total")]
   expect witness.original == daily("x", [1.0, 2.0, 3.0])
     and witness.altered == daily("x", [1.0, 2.0])
   expect witness.original_output == daily("total", [6.0, 6.0, 6.0])
@@ -30,12 +30,12 @@ test "a witness holds both datasets and both outputs" {
 }
 
 test "a failure on altered data is no witness" {
-  expect experiment().run(:truncate, after_day_1, _ => fail Refusal {}) is :refused
+  expect experiment().probe([:truncate], after_day_1, _ => fail Refusal {}) == Probe { refusals: 1 }
 }
 
 test "a witness that doesn't repeat is an instability" {
-  :ran([witness]) = experiment().run(:truncate, after_day_1, _ => daily("total", [9.0, 9.0]))
-    else panic("one output changes")
+  witness = experiment()
+    .probe([:truncate], after_day_1, _ => daily("total", [9.0, 9.0])).witnesses[:column("total")]
   expect experiment().confirm(witness, total) fails Instability { variation: :differed(_), .. }
 }
 

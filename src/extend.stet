@@ -75,8 +75,8 @@ fn changes<E>(
   difference: Difference,
   calculate: fn(Table) -> Table fails E,
 ) -> Bool fails Instability {
-  witnesses = experiment.probe(alterations, future, calculate)
-  witness = witnesses.get(difference.output) else return false
+  probe = experiment.probe(alterations, future, calculate)
+  witness = probe.witnesses.get(difference.output) else return false
   experiment.confirm(witness, calculate)
   true
 }

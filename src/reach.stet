@@ -3,7 +3,7 @@ import ./alter { Future }
 import ./availability { Arrival, Timing }
 import ./compare { Output }
 import ./evidence { Witness }
-import ./experiment { Experiment }
+import ./experiment { Experiment, Probe }
 import ./inputs { Input }
 import ./tables { Table }
 
@@ -57,7 +57,7 @@ pub type Sweep {
   input: read Input,
   cutoff: Moment,
   to_come: [Arrival],
-  probes: Map<Int, Map<Output, Witness>> = Map(),
+  probes: Map<Int, Probe> = Map(),
 } where not to_come.is_empty()
 
 pub fn Sweep.new(
@@ -71,13 +71,14 @@ pub fn Sweep.new(
   Sweep { experiment, input, cutoff, to_come }
 }
 
-// The parts of the output that change by the cutoff when all that's still to come is altered.
-pub fn Sweep.changed_outputs<E>(edit self, calculate: fn(Table) -> Table fails E) -> List<Output> {
+// Alters all that's still to come.
+pub fn Sweep.start<E>(edit self, calculate: fn(Table) -> Table fails E) -> Probe {
   @probe(0, calculate)
-  @probes[0].keys()
+  @probes[0]
 }
 
-// Returns the latest arrival from which altering still changes one of those parts, and its witness.
+// For an output that changed at the start, returns the latest arrival from which altering still
+// changes it, and the witness.
 pub fn Sweep.farthest<E>(
   edit self,
   output: Output,
@@ -85,10 +86,10 @@ pub fn Sweep.farthest<E>(
 ) -> (Arrival, Witness) {
   at = last_passing(@to_come.size, start => {
     @probe(start, calculate)
-    @probes[start].has(output)
+    @probes[start].witnesses.has(output)
   })
 
-  (@to_come[at], @probes[at][output])
+  (@to_come[at], @probes[at].witnesses[output])
 }
 
 fn Sweep.probe<E>(edit self, start: Int, calculate: fn(Table) -> Table fails E) {

@@ -1,13 +1,14 @@
 // Traces each change in the earlier outputs to the input that causes it.
 import ./compare { Output }
+import ./coverage { Coverage }
 import ./experiment { Experiment, Instability }
 import ./extend { Extension }
 import ./inputs { Input, inputs_of }
 import ./reach { Reach, Sweep }
-import ./report { Leak, Verdict }
+import ./report { Leak, Report }
 import ./tables { Table }
 
-pub data Search { experiment: Experiment, cutoffs: List<Moment> }
+pub type Search { experiment: Experiment, cutoffs: List<Moment>, coverage: Coverage = Coverage() }
 
 pub fn Search.new(take experiment: Experiment) -> Search {
   Experiment { table, output, timing, options } = experiment
@@ -23,16 +24,22 @@ pub fn Search.new(take experiment: Experiment) -> Search {
   Search { experiment, cutoffs }
 }
 
-pub fn Search.verdict<E>(self, calculate: fn(Table) -> Table fails E) -> Verdict fails Instability {
-  @experiment.check_stable(calculate)
-  leaks = @find_leaks(calculate)
+pub fn Search.report<E>(edit self, calculate: fn(Table) -> Table fails E) -> Report {
+  leaks = {
+    @experiment.check_stable(calculate)
+    found = @find_leaks(calculate)
 
-  // A calculation that keeps state may only have begun to vary during the search.
-  @experiment.check_stable(calculate)
-  if leaks.is_empty() { :no_leak_found } else { :leaks(leaks) }
+    // A calculation that keeps state may only have begun to vary during the search.
+    @experiment.check_stable(calculate)
+    found
+  } catch instability {
+    return Report { verdict: :unstable(instability), cutoffs: [], gaps: [], refusals: 0 }
+  }
+
+  Report.of(leaks, @cutoffs, @coverage.gaps(@experiment, @cutoffs), @coverage.refusals)
 }
 
-fn Search.find_leaks<E>(self, calculate: fn(Table) -> Table fails E) -> List<Leak>
+fn Search.find_leaks<E>(edit self, calculate: fn(Table) -> Table fails E) -> List<Leak>
     fails Instability {
   names = @experiment.table.columns.map(column => column.name)
   var leaks = List<Leak>()
@@ -63,7 +70,7 @@ fn Search.narrowed<E>(
   known: [Leak],
   calculate: fn(Table) -> Table fails E,
 ) -> Leak fails Instability {
-  at_its_cutoff = Search { experiment: @experiment, cutoffs: [leak.witness.cutoff] }
+  var at_its_cutoff = Search { experiment: @experiment, cutoffs: [leak.witness.cutoff] }
   for name in leak.input.names() {
     others = leak.input.names().filter(other => other != name)
     if others.is_empty() { break }
@@ -77,8 +84,11 @@ fn Search.narrowed<E>(
 }
 
 // Returns the longest peek into this input by each part of the output that has one.
-fn Search.leaks_from<E>(self, input: Input, calculate: fn(Table) -> Table fails E) -> List<Leak>
-    fails Instability {
+fn Search.leaks_from<E>(
+  edit self,
+  input: Input,
+  calculate: fn(Table) -> Table fails E,
+) -> List<Leak> fails Instability {
   timing = @experiment.timing
   arrivals = input.arrivals(@experiment.table, timing)
   var leaks = Map<Output, Leak>()
@@ -87,7 +97,9 @@ fn Search.leaks_from<E>(self, input: Input, calculate: fn(Table) -> Table fails 
     if to_come.is_empty() { continue }
 
     var sweep = Sweep(@experiment, input, cutoff, to_come)
-    for output in sweep.changed_outputs(calculate) {
+    start = sweep.start(calculate)
+    @coverage.add(cutoff, start)
+    for output, _ in start.witnesses {
       (due, witness) = sweep.farthest(output, calculate)
       var reach = Reach(timing, arrivals, witness.difference.time, due)
       if leaks.get(output) is some(known) { reach = known.reach.lengthened(reach) else continue }
