@@ -17,6 +17,27 @@ pub type Change =
 // A value is none if its output doesn't have the column at all.
 pub data ValueChange { row_before: Size, row_after: Size, before: Value?, after: Value? }
 
+Output is Shown {
+  fn text(self) -> Text {
+    if self is :column(name) { "output {name}" } else { "the set of output records" }
+  }
+}
+
+Difference is Shown {
+  fn text(self) -> Text {
+    match @change {
+      :value(change) =>
+        "{@output} at {@time} goes from {shown(change.before)} to {shown(change.after)}"
+      :record_lost(_) => "an output record at {@time} disappears"
+      :record_gained(_) => "an output record at {@time} appears"
+    }
+  }
+}
+
+fn shown(cell: Value?) -> Text {
+  if cell is some(value) { "{value}" } else { "no such column" }
+}
+
 // How outputs are compared. Records correspond if they have the same time and the same values in
 // the key columns. If several do, they correspond in the order in which they were returned.
 pub data Comparison { keys: List<Text> = [], tolerance: F64 = 0.0 }

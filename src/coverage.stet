@@ -10,6 +10,16 @@ pub type Gap =
   // The same was true of every input at this cutoff.
   | cutoff(Moment)
 
+Gap is Shown {
+  fn text(self) -> Text {
+    match self {
+      :nothing_to_watch => "anything, since no cutoff has both an output by then and input to come"
+      :input(input) => "{input}"
+      :cutoff(cutoff) => "the cutoff {cutoff}"
+    }
+  }
+}
+
 pub type Coverage {
   // The inputs that were altered at each cutoff, in a run that gave an output.
   tested: Map<Moment, Set<Input>> = Map(),

@@ -11,6 +11,16 @@ pub type Input =
   // Which records there will be, such as how many, or when the next one comes.
   | records
 
+Input is Shown {
+  fn text(self) -> Text {
+    match self {
+      :column(name) => "input {name}"
+      :columns(names) => "inputs {names.join(", ")} together"
+      :records => "which records there will be"
+    }
+  }
+}
+
 // Each column by itself, and the records.
 pub fn inputs_of(table: Table) -> List<Input> {
   table.columns.map(column => Input.column(column.name)) + [:records]

@@ -24,6 +24,29 @@ pub type Extent =
   // It also depends on records that are added further away than the whole table is long.
   | whole_dataset
 
+Reach is Shown {
+  fn text(self) -> Text {
+    distance = "{in_largest_unit(@peek)} ({@steps.with_noun("step", "steps")})"
+    match @extent {
+      :bounded => "peeks {distance} ahead"
+      :to_end_of_data => "peeks at least {distance} ahead, to the end of the data"
+      :whole_dataset => "depends on the whole dataset"
+    }
+  }
+}
+
+// A Duration prints three days as 259200s.
+fn in_largest_unit(duration: Duration) -> Text {
+  units = [(24h, "day"), (1h, "hour"), (1m, "minute")]
+  for (unit, name) in units {
+    if duration >= unit and duration % unit == 0s {
+      return (duration / unit).with_noun(name, "{name}s")
+    }
+  }
+
+  "{duration}"
+}
+
 // The reach of an output at `time` that depends on what arrives from `due` on.
 internal fn Reach.new(timing: Timing, arrivals: [Arrival], time: Moment, due: Arrival) -> Reach {
   Reach {

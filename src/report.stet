@@ -43,3 +43,49 @@ internal fn Report.of(
 
   Report { verdict, cutoffs, gaps, refusals }
 }
+
+Report is Shown {
+  fn text(self) -> Text {
+    tried = @cutoffs.size.with_noun("cutoff", "cutoffs")
+    var lines: List<Text> = match @verdict {
+      :no_leak_found => ["No leak found at {tried}."]
+      :inconclusive => ["Inconclusive: no leak found, but not everything could be tested."]
+      :leaks(leaks) =>
+        ["{leaks.size.with_noun("leak", "leaks")} found at {tried}."] + leaks.map(leak => "{leak}")
+      :unstable(instability) =>
+        ["Unstable: the calculation varies on unchanged input."] + variations(instability)
+    }
+
+    for gap in @gaps { lines.push("Not tested: {gap}.") }
+    if @refusals > 0 {
+      lines.push(
+        "The calculation failed on {@refusals.with_noun("altered table", "altered tables")}."
+      )
+    }
+
+    lines.join("\n")
+  }
+}
+
+fn variations(instability: Instability) -> List<Text> {
+  match instability.variation {
+    :failed => ["- It failed on a table that it had accepted."]
+    :differed(differences) => differences.map(difference => "- On a second run, {difference}.")
+  }
+}
+
+Leak is Shown {
+  fn text(self) -> Text {
+    var lines: List<Text> = [
+      "- From {@input} to {@output}: {@reach}.",
+      "  With the same data available at {@witness.cutoff},",
+      "  {@witness.difference}.",
+    ]
+
+    if @input is :records and @witness.timing.timestamp_delay is none {
+      lines.push("  If the records' times are known in advance, declare a timestamp_delay.")
+    }
+
+    lines.join("\n")
+  }
+}
