@@ -17,3 +17,19 @@
 5. A leak names the input and output that are at fault, and never overstates how far it peeks.
 6. A short peek isn't confused with dependence on the entire dataset.
 7. I'm never told that no leak was found when an input couldn't be tested.
+
+## Other rules
+- Each pair of an input and an output is reported once, with its longest peek.
+- A leak of several columns, or of the records, is reported only if it reaches further than the other
+  leaks into that output. Mending those may uncover it.
+- A column that's in one output and not in the other is a difference, even if all its values are
+  missing. The order of columns, and of output records with different times, is ignored.
+- NaN is the same as NaN, and 0 as -0. A missing value differs from both.
+- A function that fails on its first run fails the whole call. One that fails on a table that it had
+  accepted is unstable.
+- An input is a gap only if it was tested at no cutoff, and a cutoff only if no input was tested
+  there. With `truncate: false`, the records aren't a gap.
+- A `timestamp_delay` can make a record known sooner than its first value, but never later. In a table
+  with no columns it defaults to 0.
+- To look for dependence on the whole dataset, the table is continued to four times its length, with
+  copies of itself.

@@ -1,3 +1,103 @@
 # lookahead
 A Stet package that finds where a calculation over time uses information that it couldn't yet have
-had, and measures how far it peeks.
+had, and measures how far it peeks. It alters and withholds what isn't available at a cutoff, runs
+your function again, and watches the outputs up to that cutoff.
+
+Add it with `stet add PATH_TO_THIS_FOLDER local/lookahead`, and then:
+
+```stet
+import local/lookahead { Table, Timing, detect }
+
+// A centered average, which reads tomorrow's price.
+fn smooth(records: Table) -> Table {
+  prices = records.numbers("price")
+  averages = List.filled_by(prices.size, day => {
+    if day == 0 or day == prices.size - 1 { return none }
+    some(((try prices[day - 1]) + (try prices[day]) + (try prices[day + 1])) / 3.0)
+  })
+
+  Table(records.times).with_numbers("average", averages)
+}
+
+fn main() -> u8 {
+  days = List.filled_by(6, day => Moment.epoch() + 24h * day)
+  records = Table(days).with_numbers("price", [3.0, 6.0, 9.0, 6.0, 12.0, 15.0])
+
+  // A price is available 0s after its record's time, and one exactly at the cutoff counts.
+  report = detect(records, Timing([("price", 0s)], :included), smooth)
+  Console.print("{report}")
+  if report.verdict is :no_leak_found { 0 } else { 1 }
+}
+```
+```text
+1 leak found at 5 cutoffs.
+- From input price to output average: peeks 1 day (1 step) ahead.
+  With the same data available at 1970-01-02T00:00:00.000Z,
+  output average at 1970-01-02T00:00:00.000Z goes from 6 to 4.
+```
+demo/main.stet is a longer example, with a delayed column and a total over the whole table.
+
+## What you supply
+- **A `Table`** in order of time (`sorted()` does that). Build it by columns, as above, or with
+  `Table.from_records`. A value is a number, a text or missing, and records may share a time.
+- **A function** from a `Table` to a `Table`, with any times and columns. It will be given missing
+  values, outliers, and shorter (even empty) or longer tables. It may fail on those, which only skips
+  that run, but a panic isn't caught.
+- **A `Timing`,** with a delay for every column, which is negative for one that's known in advance.
+  `:included` or `:excluded` says whether what arrives exactly at a cutoff is available there.
+
+A record is unknown until its first value arrives. So if you exclude the cutoff or delay every
+column, even having an output at each record's time is a leak. If the times are a calendar that's
+known beforehand, say so with `Timing { ..timing, timestamp_delay: -24h }`.
+
+`Options` is an optional last argument:
+
+| Field | Default | What it does |
+|-|-|-|
+| `cutoffs` | `:spread(64)` | Or `:every_time`, or `:at(moments)`. A leak that's confined to a few records, such as one gap that's filled backward, shows only at a cutoff there. |
+| `output_keys` | none | Output columns that identify records with the same time. Without them, those are matched by their order. |
+| `tolerance` | `0.0` | The difference to ignore, relative to the larger number or to 1. |
+| `perturbations` | all | Any of `:resampled`, `:rescaled`, `:raised`, `:lowered` and `:blanked`. |
+| `truncate`, `extend` | `true` | Whether the function may be given shorter tables, and longer ones. |
+| `repeats` | `2` | How many times a run is repeated to see whether it varies. |
+| `seed` | `0` | The same seed tries the same cutoffs and values. |
+
+## What you get
+| `report.verdict` | Meaning |
+|-|-|
+| `:leaks(leaks)` | Each has an `input`, an `output`, a `reach` and a `witness`. |
+| `:unstable(instability)` | The function varied on unchanged input, so nothing else can be said. |
+| `:inconclusive` | No leak was found, but `report.gaps` lists what couldn't be tested. |
+| `:no_leak_found` | Nothing that was tried changed an earlier output. That's evidence, and not proof. |
+
+- An **input** is a column, several columns that leak only together, or `:records`, which is which
+  records there will be. An **output** is a column, or `:records` if output records come or go.
+- A **reach** has the longest `peek` that was shown, from the output's time to the input's arrival,
+  and the same in `steps`. Its `extent` is `:bounded` if the effect stopped there, `:to_end_of_data`
+  if the data ran out first, or `:whole_dataset` if the output also follows records that are added
+  further away than the table is long.
+- A **witness** has a `cutoff`, the `original` and `altered` datasets, both outputs, and their
+  `difference`. Run your function on the two datasets to see the leak for yourself.
+
+A clean function is run about 5 times for each column at each cutoff, and each leak adds a search.
+In bench/main.stet, 100,000 records of 10 columns took 25 seconds when clean, and 2 minutes and
+500 MB with two leaks.
+
+## What's proved
+For every witness, whatever your function does:
+- Its two datasets have the same records and values wherever those are available at its cutoff, by
+  the timing that it carries.
+- Its difference is at or before the cutoff. If that's a changed value, the two outputs really hold
+  different values in that column, in records with that time, or one of them lacks the column. If
+  it's a record that came or went, only that the one output has it is proved.
+
+Also, what arrives exactly at a cutoff is available just when the rule is `:included`.
+
+**Checked at run time:** both of a witness's datasets are run again before it's reported, and the
+unaltered table is run again before and after the search. A function that varies too rarely to do so
+in those runs can't be seen to be unstable.
+
+**Only tested:** that a witness carries your table and timing and your function's outputs, which
+output records correspond, that leaks are found and blamed on the right columns, their reach and
+extent, and the gaps. tests/model.tests compares the columns, peeks and witnesses with generated
+calculations whose every read is known.
