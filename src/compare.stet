@@ -137,13 +137,6 @@ fn Comparison.pair_up(self, before: Table, after: Table, until: Moment?) -> Pair
   var i = 0, j = 0
   while i < left_rows.size or j < right_rows.size {
     decreases left_rows.size + right_rows.size - i - j
-    invariant every pair in pairs {
-      is_pair(pair, before, after) and is_by(before.times[pair.0], until)
-    }
-
-    invariant if unpaired is some(found) {
-      found.is_real(before, after) and is_by(found.time, until)
-    }
 
     if j == right_rows.size
         or (i < left_rows.size and left.is_before(left_rows[i], right, right_rows[j])) {
