@@ -106,3 +106,18 @@ test "outputs differ exactly when some day and key have other amounts" (
     .map(entry => day(entry.day))
   expect found.map(difference => difference.time).min() == changed_days.min()
 }
+
+test "an output that has lost its key column has lost those records" {
+  found =
+    Comparison { keys: ["shop"] }.differences(shops(["north"], [1.0]), daily("sales", [1.0]), none)
+  expect places(found) == [(:records, day(0))]
+}
+
+test "a difference says when a record or a column is new" {
+  narrow = daily("a", [1.0])
+  wide = daily("a", [1.0, 2.0]).with_values("b", [:text("x"), :missing])
+  expect exact.differences(narrow, wide, none).map(difference => "{difference}") == [
+    "an output record at 1970-01-02T00:00:00.000Z appears",
+    `output b at 1970-01-01T00:00:00.000Z goes from no such column to "x"`,
+  ]
+}
