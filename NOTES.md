@@ -1,13 +1,7 @@
 # Notes
 
 ## Open questions about the spec
-- **Does a delay belong to a column or to a record?** To a column. Values whose delays vary have to
-  be stamped with the time that they arrived.
-- **Does the inclusion rule cover outputs too?** No. An output stamped at the cutoff is always
-  watched, or else excluding the cutoff would forbid nothing.
-- **Is it known that a record exists before any of its values is available?** Not unless
-  `timestamp_delay` says so. Without it, when every column is delayed or the cutoff is excluded, a
-  calculation that gives one output at each record's time is reported for knowing of that record.
+None.
 
 ## Rules that must always hold
 1. The two datasets of a leak are identical in everything that's available at its cutoff.
@@ -19,6 +13,9 @@
 7. I'm never told that no leak was found when an input couldn't be tested.
 
 ## Other rules
+- A delay belongs to a column, and not to a record. Values whose delays vary have to be stamped with
+  the time that they arrived.
+- The inclusion rule doesn't cover outputs. One that's stamped at the cutoff is always watched.
 - Each pair of an input and an output is reported once, with its longest peek.
 - A leak of several columns, or of the records, is reported only if it reaches further than the other
   leaks into that output. Mending those may uncover it.
