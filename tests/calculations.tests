@@ -1,11 +1,13 @@
 // Calculations for the detector to examine, and ways to read its reports.
-import lookahead { Inclusion, Input, Leak, Output, Report, Table, Timing }
+import lookahead { Inclusion, Input, Leak, Output, Report, Table, Timing, Value }
 import ../src/samples { daily, wiggles }
 
 pub fn prices(count: Size = 30) -> Table { daily("price", wiggles(count)) }
 
 // Each price is available from its own time on.
 pub fn prompt() -> Timing { Timing([("price", 0s)], :included) }
+
+pub fn prompt_column(name: Str) -> Timing { Timing([(name, 0s)], :included) }
 
 // Each price arrives after a delay, but it's known beforehand that there will be a record.
 pub fn scheduled(delay: Duration, rule: Inclusion) -> Timing {
@@ -33,6 +35,23 @@ pub fn output(table: Table, numbers: [F64?]) -> Table {
 
 pub fn average(table: Table, first: Int, last: Int) -> Table {
   output(table, window(table, "price", first, last))
+}
+
+// The most common value that isn't missing. A tie goes to the smallest.
+pub fn most_common(values: [Value]) -> Value {
+  known = values.filter(value => value is not :missing)
+  known.min_by(value => {
+    (-known.count(other => other == value), value.to_number() else 0.0, "{value}")
+  }) else :missing
+}
+
+// Fills each gap with the most common value up to `last` records after it, or in the whole table.
+pub fn fill_gaps(table: Table, column: Str, last: Int?) -> Table {
+  values = table.values(column)
+  Table(table.times).with_values("out", List.filled_by(values.size, row => {
+    if values[row] is not :missing { return values[row] }
+    most_common(if last is some(offset) { values.first_items(row + offset + 1) } else { values })
+  }))
 }
 
 pub fn leaks(report: Report) -> List<Leak> {
