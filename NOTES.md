@@ -11,6 +11,7 @@ None.
 5. A leak names the input and output that are at fault, and never overstates how far it peeks.
 6. A short peek isn't confused with dependence on the entire dataset.
 7. I'm never told that no leak was found when an input couldn't be tested.
+8. Trying each of a column's few values at most doubles the runs of a clean calculation.
 
 ## Other rules
 - A delay belongs to a column, and not to a record. Values whose delays vary have to be stamped with
@@ -28,5 +29,8 @@ None.
   there. With `truncate: false`, the records aren't a gap.
 - A `timestamp_delay` can make a record known sooner than its first value, but never later. In a table
   with no columns it defaults to 0.
+- Fractions in records that never repeat aren't "a few values", however short the table is. Several
+  columns have a few values if they have at most 20 combinations.
+- A column that has just one value, apart from gaps, is also filled with a lowered or raised one.
 - To look for dependence on the whole dataset, the table is continued to four times its length, with
   copies of itself.

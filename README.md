@@ -79,7 +79,11 @@ known beforehand, say so with `Timing { ..timing, timestamp_delay: -24h }`.
 - A **witness** has a `cutoff`, the `original` and `altered` datasets, both outputs, and their
   `difference`. Run your function on the two datasets to see the leak for yourself.
 
-A clean function is run about 5 times for each column at each cutoff, and each leak adds a search.
+A column with **a few values** (up to 20, counting a missing one), such as a status, a flag or a
+rating, also has its future filled with each of them in turn. That's part of `:resampled`.
+
+A clean function is run about 5 times for each column at each cutoff, or up to twice that for a
+column with a few values, and each leak adds a search.
 In bench/main.stet, 100,000 records of 10 columns took 25 seconds when clean, and 2 minutes and
 500 MB with two leaks.
 

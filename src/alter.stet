@@ -3,7 +3,11 @@ import ./availability { Arrival, Timing, arrival }
 import ./perturb { Perturbation }
 import ./tables { Table, Value }
 
-pub type Alteration = truncate | perturb(List<Text>, Perturbation)
+pub type Alteration =
+  | truncate
+  | perturb(List<Text>, Perturbation)
+  // Gives each of the columns one value throughout.
+  | fill(List<Text>, List<Value>)
 
 // The part of a table to alter: what isn't available at the cutoff, and arrives at `from` or later.
 pub data Future { cutoff: Moment, from: Arrival }
@@ -17,7 +21,10 @@ pub fn Alteration.apply(self, table: Table, timing: Timing, future: Future, seed
 
   match self {
     :truncate => truncated(table, timing, future)
-    :perturb(names, perturbation) => perturbed(table, timing, future, names, perturbation, seed)
+    :perturb(names, perturbation) =>
+      replaced(table, timing, future, names, (_, values) => perturbation.apply(values, seed))
+    :fill(names, level) =>
+      replaced(table, timing, future, names, (at, values) => List.filled(values.size, level[at]))
   }
 }
 
@@ -29,21 +36,21 @@ fn truncated(table: Table, timing: Timing, future: Future) -> Table {
   table.first_records(last_kept + 1)
 }
 
-fn perturbed(
+// `replacements_for` is given a column's position among the names, and its values.
+fn replaced(
   table: Table,
   timing: Timing,
   future: Future,
   names: [Text],
-  perturbation: Perturbation,
-  seed: Int,
+  replacements_for: fn(Size, [Value]) -> List<Value>,
 ) -> Table {
   claim timing.agree(table, result, future.cutoff)
 
   var altered = copy table
   for at, column in table.columns {
-    if not names.has(column.name) { continue }
+    position = names.find(column.name) else continue
     delay = timing.delay(column.name)
-    replacements = perturbation.apply(column.values, seed)
+    replacements = replacements_for(position, column.values)
     altered.set_values(at, spliced(column.values, replacements, table.times, timing, delay, future))
   }
 

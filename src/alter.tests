@@ -33,3 +33,10 @@ test "only the chosen columns are perturbed, and only from the chosen arrival" {
   expect altered.numbers("price") == shop().numbers("price")
   expect altered.numbers("sales") == [5.0, 6.0, none, none]
 }
+
+test "a fill gives each column its own value, from its own delay on" {
+  fill = Alteration.fill(["sales", "price"], [:number(0.0), :number(9.0)])
+  altered = fill.apply(shop(), shop_timing(:included), after_day_2, 0)
+  expect altered.numbers("price") == [1.0, 2.0, 3.0, 9.0]
+  expect altered.numbers("sales") == [5.0, 0.0, 0.0, 0.0]
+}

@@ -210,8 +210,8 @@ fn Index.is_before(self, row: Size, other: Index, other_row: Size) -> Bool {
   false
 }
 
-// A total order for keys: missing, then numbers, then NaN, then text.
-fn precedes(a: Value, b: Value) -> Bool {
+// A total order for values: missing, then numbers, then NaN, then text.
+internal fn precedes(a: Value, b: Value) -> Bool {
   match (a, b) {
     (:number(x), :number(y)) => x < y or (y.is_nan() and not x.is_nan())
     (:text(x), :text(y)) => x < y

@@ -18,6 +18,8 @@ pub data Probe {
   witnesses: Map<Output, Witness> = Map(),
   // The inputs that were really altered in a run that gave an output.
   tested: Set<Input> = Set(),
+  // How many runs gave an output.
+  answers: Int = 0,
   // How many runs failed. A failure on altered data is no evidence either way.
   refusals: Int = 0,
 }
@@ -38,6 +40,18 @@ pub fn Experiment.probe<E>(
   calculate: fn(Table) -> Table fails E,
 ) -> Probe {
   var probe = Probe {}
+  @add_to(edit probe, alterations, future, calculate)
+  probe
+}
+
+// Tries more alterations of the same future.
+pub fn Experiment.add_to<E>(
+  self,
+  edit probe: Probe,
+  alterations: [Alteration],
+  future: Future,
+  calculate: fn(Table) -> Table fails E,
+) {
   for alteration in alterations {
     trial = Trial(@table, @timing, alteration, future, @options.seed)
     changed = changed_inputs(alteration, @table, trial.altered)
@@ -48,6 +62,7 @@ pub fn Experiment.probe<E>(
       continue
     }
 
+    probe.answers += 1
     probe.tested.extend(changed)
     for witness in trial.witnesses(@output, altered_output, @comparison()) {
       Difference { output, time, .. } = witness.difference
@@ -55,13 +70,11 @@ pub fn Experiment.probe<E>(
       probe.witnesses[output] = witness
     }
   }
-
-  probe
 }
 
 // An alteration may change nothing, as when it blanks values that are already missing.
 fn changed_inputs(alteration: Alteration, original: Table, altered: Table) -> List<Input> {
-  :perturb(names, _) = alteration
+  (:perturb(names, _) | :fill(names, _)) = alteration
     else return if altered.size() < original.size() { [:records] } else { [] }
   var changed = List<Input>()
   for at, column in original.columns {

@@ -8,14 +8,16 @@ import ./availability { arrival }
 import ./compare { Difference }
 import ./experiment { Experiment, Instability }
 import ./inputs { Input }
+import ./levels { Levels }
 import ./perturb { Perturbation }
+import ./report { Leak }
 import ./tables { Table }
 
 // The table itself, one copy to keep the distance, and two to alter. Altering half of the records
 // moves a median whatever its ties are.
 const copies = 4
 
-pub type Extension { experiment: Experiment, period: Duration, far_start: Moment }
+pub type Extension { original: Table, experiment: Experiment, period: Duration, far_start: Moment }
 
 // Returns none if the calculation refuses the longer table, or its times would be out of range.
 pub fn Extension.new<E>(
@@ -25,29 +27,31 @@ pub fn Extension.new<E>(
   period = try period_of(experiment.table.times)
   table = try repeated(experiment.table, period)
   Extension {
+    original: experiment.table,
     experiment: try experiment.on(table, calculate),
     period,
     far_start: table.times[0] + period * 2,
   }
 }
 
-// Whether the output that differed also depends on the far part of the input.
-pub fn Extension.is_reached<E>(
-  self,
-  input: Input,
-  difference: Difference,
-  calculate: fn(Table) -> Table fails E,
-) -> Bool fails Instability {
+// Whether a leak's output also depends on the far part of its input.
+pub fn Extension.is_reached<E>(self, leak: Leak, calculate: fn(Table) -> Table fails E) -> Bool
+    fails Instability {
+  input = leak.input
+  difference = leak.witness.difference
   Experiment { table, timing, options, .. } = @experiment
-  delay = input.delays(timing).max() else panic("an input has a delay")
   far = Future {
     cutoff: difference.time,
-    from: arrival(max(@far_start, difference.time + @period), delay),
+    from: arrival(max(@far_start, difference.time + @period), input.longest_delay(timing)),
   }
 
   if changes(@experiment, input.alterations(options), far, difference, calculate) { return true }
 
   if input is :records { return false }
+
+  fills = @levels_of(input).flat_map(levels => levels.fills())
+  watched = Future { ..far, cutoff: @last_watched(leak) }
+  if changes(@experiment, fills, watched, difference, calculate) { return true }
 
   // A question such as "will it ever exceed this?" may be settled by the nearer records, so those
   // are moved out of the way, and the far ones are moved in the other direction.
@@ -66,6 +70,23 @@ pub fn Extension.is_reached<E>(
   }
 
   false
+}
+
+// The levels of an input's columns together, or of each by itself if that would be too many.
+fn Extension.levels_of(self, input: Input) -> List<Levels> {
+  together = Levels(@original, input.names(), @experiment.options)
+  if together.size() > 0 { return [together] }
+  input.names().map(name => Levels(@original, [name], @experiment.options))
+}
+
+// A question about levels may be asked by other records than the one with the longest peek, such as
+// those with a gap to fill. So before a peek is called bounded, every output is watched that comes
+// by the table's last record, or by its arrival if that's earlier.
+fn Extension.last_watched(self, leak: Leak) -> Moment {
+  time = leak.witness.difference.time
+  if leak.reach.extent != :bounded { return time }
+  last = @original.times.last() else panic("a table that leaks has records")
+  max(time, last + min(0s, leak.input.longest_delay(@experiment.timing)))
 }
 
 fn changes<E>(

@@ -52,6 +52,11 @@ internal fn Input.delays(self, timing: Timing) -> List<Duration> {
   if self is :records { [timing.record_delay()] } else { @names().map(name => timing.delay(name)) }
 }
 
+// How long after a record's time all of this input has arrived.
+internal fn Input.longest_delay(self, timing: Timing) -> Duration {
+  @delays(timing).max() else panic("an input has a delay")
+}
+
 // The times at which more of this input arrives, in order and once each.
 internal fn Input.arrivals(self, table: Table, timing: Timing) -> List<Arrival> {
   delays = Set.of(@delays(timing)).keys()

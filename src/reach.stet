@@ -1,10 +1,11 @@
 // Measures how far an output peeks, by moving the start of the altered part later and later.
-import ./alter { Future }
+import ./alter { Alteration, Future }
 import ./availability { Arrival, Timing }
 import ./compare { Output }
 import ./evidence { Witness }
 import ./experiment { Experiment, Probe }
 import ./inputs { Input }
+import ./levels { Levels }
 import ./tables { Table }
 
 // What a witness shows, so the true reach may be longer but can't be shorter.
@@ -78,6 +79,7 @@ internal fn Reach.covers(self, other: Reach) -> Bool {
 pub type Sweep {
   experiment: read Experiment,
   input: read Input,
+  fills: [Alteration],
   cutoff: Moment,
   to_come: [Arrival],
   probes: Map<Int, Probe> = Map(),
@@ -86,18 +88,37 @@ pub type Sweep {
 pub fn Sweep.new(
   experiment: Experiment,
   input: Input,
+  fills: [Alteration],
   cutoff: Moment,
   to_come: [Arrival],
 ) -> Sweep {
   require not to_come.is_empty()
 
-  Sweep { experiment, input, cutoff, to_come }
+  Sweep { experiment, input, fills, cutoff, to_come }
 }
 
-// Alters all that's still to come.
-pub fn Sweep.start<E>(edit self, calculate: fn(Table) -> Table fails E) -> Probe {
-  @probe(0, calculate)
-  @probes[0]
+// Alters all that's still to come. Until the input is seen to leak, it gets no more fills than it
+// has had other runs, so that they can at most double the runs of a clean calculation.
+pub fn Sweep.start<E>(
+  edit self,
+  edit levels: Levels,
+  has_leaked: Bool,
+  calculate: fn(Table) -> Table fails E,
+) -> Probe {
+  Experiment { table, timing, options, .. } = @experiment
+  future = @future(0)
+  var probe = @experiment.probe(@input.alterations(options), future, calculate)
+  fills = if has_leaked or not probe.witnesses.is_empty() {
+    copy @fills
+  } else {
+    delay = @input.longest_delay(timing)
+    known = table.times.partition_point(time => timing.is_available(time, delay, @cutoff))
+    levels.next_fills(probe.answers + probe.refusals, known)
+  }
+
+  @experiment.add_to(edit probe, fills, future, calculate)
+  @probes[0] = probe
+  probe
 }
 
 // For an output that changed at the start, returns the latest arrival from which altering still
@@ -117,9 +138,11 @@ pub fn Sweep.farthest<E>(
 
 fn Sweep.probe<E>(edit self, start: Int, calculate: fn(Table) -> Table fails E) {
   if @probes.has(start) { return }
-  future = Future { cutoff: @cutoff, from: @to_come[start] }
-  @probes[start] = @experiment.probe(@input.alterations(@experiment.options), future, calculate)
+  alterations = @input.alterations(@experiment.options) + @fills
+  @probes[start] = @experiment.probe(alterations, @future(start), calculate)
 }
+
+fn Sweep.future(self, start: Int) -> Future { Future { cutoff: @cutoff, from: @to_come[start] } }
 
 // Returns a position that passes, and whose next one doesn't, given that 0 passes. Most peeks are
 // either short or endless, so it tries the end, and then takes doubling steps from the start.

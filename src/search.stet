@@ -4,6 +4,7 @@ import ./coverage { Coverage }
 import ./experiment { Experiment, Instability }
 import ./extend { Extension }
 import ./inputs { Input, inputs_of }
+import ./levels { Levels }
 import ./reach { Reach, Sweep }
 import ./report { Leak, Report }
 import ./tables { Table }
@@ -91,13 +92,15 @@ fn Search.leaks_from<E>(
 ) -> List<Leak> fails Instability {
   timing = @experiment.timing
   arrivals = input.arrivals(@experiment.table, timing)
+  var levels = Levels(@experiment.table, input.names(), @experiment.options)
+  fills = levels.fills()
   var leaks = Map<Output, Leak>()
   for cutoff in @cutoffs {
     to_come = timing.still_to_come(arrivals, cutoff)
     if to_come.is_empty() { continue }
 
-    var sweep = Sweep(@experiment, input, cutoff, to_come)
-    start = sweep.start(calculate)
+    var sweep = Sweep(@experiment, input, fills, cutoff, to_come)
+    start = sweep.start(edit levels, not leaks.is_empty(), calculate)
     @coverage.add(cutoff, start)
     for output, _ in start.witnesses {
       (due, witness) = sweep.farthest(output, calculate)
@@ -120,9 +123,7 @@ fn Search.with_extents<E>(
   if leaks.is_empty() or not @experiment.options.extend { return leaks }
   extension = Extension(@experiment, calculate) else return leaks
   for edit leak in leaks {
-    if extension.is_reached(leak.input, leak.witness.difference, calculate) {
-      leak.reach.extent = :whole_dataset
-    }
+    if extension.is_reached(leak, calculate) { leak.reach.extent = :whole_dataset }
   }
 
   leaks

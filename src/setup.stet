@@ -6,7 +6,8 @@ import ./tables { Table }
 
 pub data Options {
   cutoffs: Cutoffs = :spread(64),
-  // Leave one out if the calculation can't survive it.
+  // Leave one out if the calculation can't survive it. Without :resampled, a column of a few values
+  // isn't filled with each of them either.
   perturbations: List<Perturbation> = [:resampled, :rescaled, :raised, :lowered, :blanked],
   // Whether to try the calculation with later records removed.
   truncate: Bool = true,

@@ -1,7 +1,7 @@
 // Questions about columns that hold a few distinct values, such as statuses, flags and ratings.
-import lookahead { Extent, Input, Output, Report, Table, Value, detect }
+import lookahead { Extent, Input, Output, Report, Table, Timing, Value, detect }
 import ../src/samples { daily }
-import ./calculations { fill_gaps, leaks, prompt_column }
+import ./calculations { fill_gaps, leaks, output, prompt_column, window }
 
 fn extents(report: Report) -> List<(Input, Output, Extent)> {
   leaks(report).map(leak => (leak.input, leak.output, leak.reach.extent))
@@ -25,4 +25,33 @@ test "filling a gap with the most common rating depends on the whole dataset" {
 test "filling it with the most common rating before it is clean" {
   report = detect(ratings(), prompt_column("rating"), table => fill_gaps(table, "rating", -1))
   expect report.verdict is :no_leak_found and report.gaps.is_empty()
+}
+
+test "a gap is caught even if only the runner-up of many ratings could change its filling" {
+  numbers = [1, 2, 3, 4, 5, 6, 7, 8, 9, 10, 3, 3, 8].map(n => some(F64(n))) + [none, 3.0, 3.0]
+  table = daily("rating", numbers)
+  report = detect(table, prompt_column("rating"), records => fill_gaps(records, "rating", none))
+  expect is_whole_dataset(report, "rating")
+}
+
+data Mismatch {}
+
+test "columns that have to match are filled together" {
+  table = ratings().with_values("twin", ratings().values("rating"))
+  report = detect(table, Timing([("rating", 0s), ("twin", 0s)], :included), records => {
+    if records.values("rating") != records.values("twin") { fail Mismatch {} }
+    fill_gaps(records, "rating", none)
+  })
+
+  expect extents(report) == [(:columns(["rating", "twin"]), :column("out"), :whole_dataset)]
+  expect report.gaps.is_empty()
+}
+
+test "a short peek at the filled ratings doesn't hide how they were filled" {
+  table = daily("rating", List.filled_by(12, day => if day == 9 { none } else { F64(day / 11) }))
+  report = detect(table, prompt_column("rating"), records => {
+    output(records, window(fill_gaps(records, "rating", none), "out", 0, 1))
+  })
+
+  expect is_whole_dataset(report, "rating")
 }
