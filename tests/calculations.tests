@@ -54,6 +54,19 @@ pub fn fill_gaps(table: Table, column: Str, last: Int?) -> Table {
   }))
 }
 
+// Gives each record 1 if a value from `first` to `last` records after it is a wanted one, or
+// else 0.
+pub fn occurs(table: Table, column: Str, wanted: [Value], first: Int, last: Int) -> Table {
+  values = table.values(column)
+  output(table, List.filled_by(values.size, row => {
+    near = values[(row + first).clamp(0, values.size)..(row + last + 1).clamp(0, values.size)]
+    if near.any(value => wanted.has(value)) { some(1.0) } else { 0.0 }
+  }))
+}
+
+// More records than any table here has.
+pub const endless = 1_000_000
+
 pub fn leaks(report: Report) -> List<Leak> {
   :leaks(found) = report.verdict else panic("the calculation leaks")
   found

@@ -1,7 +1,9 @@
 // Questions about columns that hold a few distinct values, such as statuses, flags and ratings.
-import lookahead { Extent, Input, Output, Report, Table, Timing, Value, detect }
-import ../src/samples { daily }
-import ./calculations { fill_gaps, leaks, output, prompt_column, window }
+import lookahead { Extent, Input, Output, Reach, Report, Table, Timing, Value, detect }
+import ../src/samples { daily, days }
+import ./calculations {
+  endless, fill_gaps, leaks, occurs, only_leak, output, prompt_column, window,
+}
 
 fn extents(report: Report) -> List<(Input, Output, Extent)> {
   leaks(report).map(leak => (leak.input, leak.output, leak.reach.extent))
@@ -54,4 +56,48 @@ test "a short peek at the filled ratings doesn't hide how they were filled" {
   })
 
   expect is_whole_dataset(report, "rating")
+}
+
+const churn = Value.text("churn")
+
+fn statuses() -> Table {
+  Table(days(30))
+    .with_values("status", List.filled_by(30, day => if day == 4 { churn } else { :text("ok") }))
+}
+
+fn churn_report(first: Int, last: Int) -> Report {
+  detect(
+    statuses(),
+    prompt_column("status"),
+    table => occurs(table, "status", [churn], first, last),
+  )
+}
+
+test "whether any record churns depends on the whole dataset" {
+  expect is_whole_dataset(churn_report(-endless, endless), "status")
+}
+
+test "so does whether any flag equals 1" {
+  flags = daily("flag", List.filled_by(30, day => if day == 4 { some(1.0) } else { 0.0 }))
+  report = detect(flags, prompt_column("flag"), table => {
+    occurs(table, "flag", [:number(1.0)], -endless, endless)
+  })
+
+  expect is_whole_dataset(report, "flag")
+}
+
+test "so does whether a later record churns" {
+  expect is_whole_dataset(churn_report(1, endless), "status")
+}
+
+test "whether one of the next three churns is a short peek" {
+  report = churn_report(1, 3)
+  expect extents(report) == [(:column("status"), :column("out"), :bounded)]
+  expect only_leak(report).reach == Reach { peek: 72h, steps: 3, extent: :bounded }
+  expect report.gaps.is_empty()
+}
+
+test "whether this record or an earlier one churns is clean" {
+  report = churn_report(-endless, 0)
+  expect report.verdict is :no_leak_found and report.gaps.is_empty()
 }
