@@ -1,8 +1,8 @@
 // Draws columns of a few values, and works out what has to be reported without the detector's help.
-import lookahead { Options, Report, Table, Value, detect }
+import lookahead { Options, Reach, Report, Table, Value, detect }
 import random
 import ../src/samples { days }
-import ./calculations { fill_gaps, most_common, prompt_column }
+import ./calculations { endless, fill_gaps, most_common, occurs, only_leak, output, prompt_column }
 
 type Rows = Int where 2 <= it <= 24
 type Kinds = Int where 1 <= it <= 12
@@ -51,4 +51,76 @@ test "the most common value so far is never accused" (case: Case, gap_at: Percen
   var values = case.values()
   values[(case.rows - 1) * gap_at / 100] = :missing
   expect case.report(values, table => fill_gaps(table, "x", 0)).verdict is :no_leak_found
+}
+
+// The values of some of the records.
+type Picks = List<Percent> where 1 <= it.size <= 3
+
+fn picked(values: [Value], picks: Picks) -> List<Value> {
+  picks.map(pick => values[(values.size - 1) * pick / 100])
+}
+
+data Unknown {}
+
+test "whether some values ever occur depends on the whole dataset wherever the future could tell" (
+  case: Case,
+  picks: Picks,
+  is_only_later: Bool,
+  is_picky: Bool,
+) {
+  values = case.values()
+  wanted = picked(values, picks)
+  report = case.report(values, table => {
+    if is_picky and not table.values("x").all(value => values.has(value)) { fail Unknown {} }
+    occurs(table, "x", wanted, if is_only_later { 1 } else { -endless }, endless)
+  })
+
+  could_change = if is_only_later {
+    values.any(value => not wanted.has(value))
+  } else {
+    not wanted.has(values[0])
+  }
+
+  if could_change or not is_picky and is_only_later { expect is_whole_dataset(report) }
+}
+
+test "nor does a longer peek by other records hide that" (case: Case, pick: Percent, ahead: Kinds) {
+  values = case.values()
+  wanted = picked(values, [pick])
+  report = case.report(values, table => {
+    ever = occurs(table, "x", wanted, -endless, endless).numbers("out")
+    soon = occurs(table, "x", wanted, ahead, ahead).numbers("out")
+    output(table, List.filled_by(table.size(), row => 2.0 * (try ever[row]) + (try soon[row])))
+  })
+
+  if report.verdict is :leaks(leaks) { expect leaks.all(leak => leak.reach.extent != :bounded) }
+}
+
+test "whether a value occurs in the next few records is a peek of just that length" (
+  case: Case,
+  pick: Percent,
+  ahead: Kinds,
+) {
+  values = case.values()
+  wanted = picked(values, [pick])
+  report = case.report(values, table => occurs(table, "x", wanted, 1, ahead))
+
+  // The last record of a window matters only if none of the others has settled the answer.
+  is_unsettled = List
+    .filled_by(max(0, case.rows - ahead - 1), row => row)
+    .any(row => not values[row + 1..row + ahead].has(wanted[0]))
+  if is_unsettled {
+    expect only_leak(report).reach == Reach { peek: 24h * ahead, steps: ahead, extent: :bounded }
+  } else if ahead <= case.rows {
+    expect only_leak(report).reach.steps <= ahead
+      and only_leak(report).reach.extent != :whole_dataset
+  }
+
+  expect report.gaps.is_empty()
+}
+
+test "whether a value has occurred so far is never accused" (case: Case, picks: Picks) {
+  values = case.values()
+  report = case.report(values, table => occurs(table, "x", picked(values, picks), -endless, 0))
+  expect report.verdict is :no_leak_found
 }
