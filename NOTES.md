@@ -12,6 +12,9 @@ None.
 6. A short peek isn't confused with dependence on the entire dataset.
 7. I'm never told that no leak was found when an input couldn't be tested.
 8. Trying each of a column's few values at most doubles the runs of a clean calculation.
+9. A calculation that asks whether one of a column's few values ever occurs, or which is the most
+   common, is never called a short peek, unless the report says that this wasn't tested or I ruled
+   out the means of testing it.
 
 ## Other rules
 - A delay belongs to a column, and not to a record. Values whose delays vary have to be stamped with

@@ -39,7 +39,7 @@ pub fn Extension.is_reached<E>(self, leak: Leak, calculate: fn(Table) -> Table f
     fails Instability {
   input = leak.input
   difference = leak.witness.difference
-  Experiment { table, timing, options, .. } = @experiment
+  Experiment { timing, options, .. } = @experiment
   far = Future {
     cutoff: difference.time,
     from: arrival(max(@far_start, difference.time + @period), input.longest_delay(timing)),
@@ -49,9 +49,8 @@ pub fn Extension.is_reached<E>(self, leak: Leak, calculate: fn(Table) -> Table f
 
   if input is :records { return false }
 
-  fills = @levels_of(input).flat_map(levels => levels.fills())
-  watched = Future { ..far, cutoff: @last_watched(leak) }
-  if changes(@experiment, fills, watched, difference, calculate) { return true }
+  all_levels = @levels_of(input)
+  if all_levels.any(levels => @is_level_reached(levels, leak, far, calculate)) { return true }
 
   // A question such as "will it ever exceed this?" may be settled by the nearer records, so those
   // are moved out of the way, and the far ones are moved in the other direction.
@@ -59,17 +58,56 @@ pub fn Extension.is_reached<E>(self, leak: Leak, calculate: fn(Table) -> Table f
     return false
   }
 
+  // The far ones are also filled, for a question that any of several columns could settle.
+  fills = all_levels.flat_map(levels => levels.fills())
   for (away, back) in [(Perturbation.lowered, Perturbation.raised), (:raised, :lowered)] {
-    whole_future = Future { ..far, from: Int.min_value() }
-    cleared =
-      Alteration.perturb(input.names(), away).apply(table, timing, whole_future, options.seed)
+    cleared = @cleared(:perturb(input.names(), away), far.cutoff)
     experiment = @experiment.on(cleared, calculate) else continue
-    if changes(experiment, [:perturb(input.names(), back)], far, difference, calculate) {
+    if changes(
+      experiment,
+      [Alteration.perturb(input.names(), back)] + fills,
+      far,
+      difference,
+      calculate,
+    ) {
       return true
     }
   }
 
   false
+}
+
+// Whether filling the far part with one of the levels changes a leak's output.
+fn Extension.is_level_reached<E>(
+  self,
+  levels: Levels,
+  leak: Leak,
+  far: Future,
+  calculate: fn(Table) -> Table fails E,
+) -> Bool fails Instability {
+  difference = leak.witness.difference
+  watched = Future { ..far, cutoff: @last_watched(leak) }
+  if changes(@experiment, levels.fills(), watched, difference, calculate) { return true }
+
+  // Nearer records may have settled whether a level ever occurs. So the next level takes its place,
+  // first in just the records that have it, and then in the whole future. The latter is for a
+  // question about several levels, since one of those comes before one that isn't asked about.
+  for level in 0..levels.size() {
+    next = (level + 1) % levels.size()
+    swapped = levels.swapped(@experiment.table, level, next)
+    for table in [swapped, @cleared(levels.fill(next), far.cutoff)] {
+      experiment = @experiment.on(table, calculate) else continue
+      if changes(experiment, [levels.fill(level)], watched, difference, calculate) { return true }
+    }
+  }
+
+  false
+}
+
+// The longer table, altered in all that isn't available at the cutoff.
+fn Extension.cleared(self, alteration: Alteration, cutoff: Moment) -> Table {
+  Experiment { table, timing, options, .. } = @experiment
+  alteration.apply(table, timing, Future { cutoff, from: Int.min_value() }, options.seed)
 }
 
 // The levels of an input's columns together, or of each by itself if that would be too many.

@@ -78,7 +78,24 @@ pub fn Levels.size(self) -> Size { @levels.size }
 // An alteration for each level, which fills the future with it.
 pub fn Levels.fills(self) -> List<Alteration> { List.filled_by(@size(), level => @fill(level)) }
 
-fn Levels.fill(self, level: Size) -> Alteration { :fill(@names, @levels[level]) }
+pub fn Levels.fill(self, level: Size) -> Alteration { :fill(@names, @levels[level]) }
+
+// Returns the table with another level in place of one, in every record that has it. The table is
+// the one that the levels came from, or several copies of it.
+pub fn Levels.swapped(self, take table: Table, level: Size, other: Size) -> Table {
+  for position, name in @names {
+    at = table.columns.find_where(column => column.name == name)
+      else panic("an input is in its table")
+    values = List.filled_by(table.size(), row => {
+      held = @of_row[row % @of_row.size]
+      @levels[if held == level { other } else { held }][position]
+    })
+
+    table.set_values(at, values)
+  }
+
+  table
+}
 
 // Returns at most `count` fills, for a cutoff at which the first `known` records are available.
 // The level that's best placed to become the most common comes first, and the others take turns.

@@ -31,3 +31,8 @@ test "the runner-up so far is tried at every cutoff, and the other levels take t
   expect levels.next_fills(1, 8) == [fill(1.0)]
   expect levels.next_fills(0, 8).is_empty()
 }
+
+test "a level is swapped for another in every copy of its table" {
+  expect levels_of([1.0, none, 2.0]).swapped(daily("x", [1.0, none, 2.0, 1.0, none, 2.0]), 2, 1)
+    == daily("x", [1.0, none, 1.0, 1.0, none, 1.0])
+}

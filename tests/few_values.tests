@@ -1,5 +1,5 @@
 // Questions about columns that hold a few distinct values, such as statuses, flags and ratings.
-import lookahead { Extent, Input, Output, Reach, Report, Table, Timing, Value, detect }
+import lookahead { Extent, Inclusion, Input, Output, Reach, Report, Table, Timing, Value, detect }
 import ../src/samples { daily, days }
 import ./calculations {
   endless, fill_gaps, leaks, occurs, only_leak, output, prompt_column, window,
@@ -100,4 +100,31 @@ test "whether one of the next three churns is a short peek" {
 test "whether this record or an earlier one churns is clean" {
   report = churn_report(-endless, 0)
   expect report.verdict is :no_leak_found and report.gaps.is_empty()
+}
+
+test "whether either of two columns ever has a value depends on the whole dataset" {
+  // With 7 plans and 5 regions, there are too many combinations to fill the columns together.
+  (plans, regions) = each((2, 2), (7, 5))
+  table = Table(days(30))
+    .with_numbers("plan", List.filled_by(30, day => some(F64(day % plans))))
+    .with_numbers("region", List.filled_by(30, day => some(F64(day % regions))))
+  report = detect(table, Timing([("plan", 0s), ("region", 0s)], :included), records => {
+    [a, b] = ["plan", "region"].map(name => {
+      occurs(records, name, [:number(1.0)], -endless, endless).numbers("out")
+    }) else panic("there are two columns")
+
+    output(records, List.filled_by(records.size(), row => max(try a[row], try b[row])))
+  })
+
+  expect extents(report) == [(:columns(["plan", "region"]), :column("out"), :whole_dataset)]
+}
+
+test "a status that's delayed, or known in advance, is still traced to the whole dataset" {
+  timing = Timing {
+    ..Timing([("status", each(-48h, 0s, 48h))], each(Inclusion.all)),
+    timestamp_delay: -1000h,
+  }
+
+  report = detect(statuses(), timing, table => occurs(table, "status", [churn], -endless, endless))
+  expect is_whole_dataset(report, "status")
 }
