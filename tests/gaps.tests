@@ -1,7 +1,7 @@
 // What couldn't be tested is never passed as clean.
-import lookahead { Options, Table, Timing, detect }
+import lookahead { Options, Reach, Table, Timing, detect }
 import ../src/samples { daily, day, wiggles }
-import ./calculations { average, blamed, output, prices, prompt, window }
+import ./calculations { average, blamed, only_leak, output, prices, prompt, prompt_column, window }
 
 data Refusal {}
 
@@ -85,4 +85,42 @@ test "a column that's wholly known in advance leaves no gap" {
   timing = Timing([("price", 0s), ("holiday", -24h * 365)], :included)
   report = detect(table, timing, records => output(records, window(records, "holiday", 0, 7)))
   expect report.verdict is :no_leak_found
+}
+
+fn ratings() -> Table {
+  daily("rating", [3.0, 1.0, 3.0, 5.0, 3.0, 3.0, 3.0, 3.0, 3.0, 3.0, 3.0, 3.0])
+}
+
+fn check_calendar(table: Table) {
+  if table.times.any(time => time > day(11)) { fail Refusal {} }
+}
+
+fn median_by_calendar(table: Table) -> Table {
+  check_calendar(table)
+  sorted = table.numbers("rating").filter_map(x => x).sorted_by(x => x)
+  output(table, table.times.map(_ => sorted.get(sorted.size / 2)))
+}
+
+test "if the longer table is refused, the report says that the whole dataset wasn't tested" {
+  report = detect(ratings(), prompt_column("rating"), median_by_calendar)
+  expect blamed(report) == [(:column("rating"), :column("out"))]
+  expect only_leak(report).reach == Reach { peek: 24h * 7, steps: 7, extent: :bounded }
+  expect report.gaps.size == 1
+  expect "{report}".lines().last() == "Not tested: dependence on the whole dataset."
+}
+
+test "that's no gap if longer tables were ruled out" {
+  report = detect(ratings(), prompt_column("rating"), median_by_calendar, Options { extend: false })
+  expect blamed(report) == [(:column("rating"), :column("out"))]
+  expect only_leak(report).reach == Reach { peek: 24h * 7, steps: 7, extent: :bounded }
+  expect report.gaps.is_empty()
+}
+
+test "or if there's no leak" {
+  report = detect(ratings(), prompt_column("rating"), table => {
+    check_calendar(table)
+    output(table, table.numbers("rating"))
+  })
+
+  expect report.verdict is :no_leak_found and report.gaps.is_empty()
 }
