@@ -37,3 +37,7 @@ None.
 - A column that has just one value, apart from gaps, is also filled with a lowered or raised one.
 - To look for dependence on the whole dataset, the table is continued to four times its length, with
   copies of itself.
+- A leak also has the gap for the whole dataset if the longer table is accepted, but no alteration of
+  its far part gives an output. For an input with a few values, it has that gap if any run with one
+  of them filled in or swapped is refused, if the longer table no longer gives the output record that
+  leaked, or if that record is stamped later than the start of the table's second copy.

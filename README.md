@@ -76,6 +76,10 @@ known beforehand, say so with `Timing { ..timing, timestamp_delay: -24h }`.
   and the same in `steps`. Its `extent` is `:bounded` if the effect stopped there, `:to_end_of_data`
   if the data ran out first, or `:whole_dataset` if the output also follows records that are added
   further away than the table is long.
+- **`report.gaps`** can come with leaks too. It has `:whole_dataset`, once, if a leak couldn't be
+  tested for that extent, as when your function refuses the longer table or its times would be out of
+  range. The reaches are still given, but even a bounded one may then be endless. With
+  `extend: false` there's no such gap.
 - A **witness** has a `cutoff`, the `original` and `altered` datasets, both outputs, and their
   `difference`. Run your function on the two datasets to see the leak for yourself.
 

@@ -9,6 +9,9 @@ pub type Gap =
   | input(Input)
   // The same was true of every input at this cutoff.
   | cutoff(Moment)
+  // A leak may depend on the whole dataset, since the longer table that would show it was refused
+  // or couldn't be made.
+  | whole_dataset
 
 Gap is Shown {
   fn text(self) -> Text {
@@ -16,6 +19,7 @@ Gap is Shown {
       :nothing_to_watch => "anything, since no cutoff has both an output by then and input to come"
       :input(input) => "{input}"
       :cutoff(cutoff) => "the cutoff {cutoff}"
+      :whole_dataset => "dependence on the whole dataset"
     }
   }
 }

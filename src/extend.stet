@@ -5,8 +5,8 @@
 // only the part that's more than the table's whole length away from the output is altered.
 import ./alter { Alteration, Future }
 import ./availability { arrival }
-import ./compare { Difference }
-import ./experiment { Experiment, Instability }
+import ./compare { Output }
+import ./experiment { Experiment, Instability, Probe }
 import ./inputs { Input }
 import ./levels { Levels }
 import ./perturb { Perturbation }
@@ -34,74 +34,106 @@ pub fn Extension.new<E>(
   }
 }
 
-// Whether a leak's output also depends on the far part of its input.
-pub fn Extension.is_reached<E>(self, leak: Leak, calculate: fn(Table) -> Table fails E) -> Bool
-    fails Instability {
-  input = leak.input
-  difference = leak.witness.difference
+// Whether an output depends on the far part of an input.
+pub type Dependence = found | not_found | untested
+
+pub fn Extension.dependence<E>(
+  self,
+  leak: Leak,
+  calculate: fn(Table) -> Table fails E,
+) -> Dependence fails Instability {
+  Leak { input, output, .. } = leak
+  time = leak.witness.difference.time
   Experiment { timing, options, .. } = @experiment
   far = Future {
-    cutoff: difference.time,
-    from: arrival(max(@far_start, difference.time + @period), input.longest_delay(timing)),
+    cutoff: time,
+    from: arrival(max(@far_start, time + @period), input.longest_delay(timing)),
   }
 
-  if changes(@experiment, input.alterations(options), far, difference, calculate) { return true }
+  probe = confirmed_probe(@experiment, input.alterations(options), far, output, calculate)
+  if probe.witnesses.has(output) { return :found }
 
-  if input is :records { return false }
-
+  var is_tested = probe.answers > 0
   all_levels = @levels_of(input)
-  if all_levels.any(levels => @is_level_reached(levels, leak, far, calculate)) { return true }
-
-  // A question such as "will it ever exceed this?" may be settled by the nearer records, so those
-  // are moved out of the way, and the far ones are moved in the other direction.
-  if not (options.perturbations.has(:raised) and options.perturbations.has(:lowered)) {
-    return false
+  for levels in all_levels {
+    match @level_dependence(levels, leak, far, calculate) {
+      :found => return :found
+      :not_found => {}
+      :untested => is_tested = false
+    }
   }
 
-  // The far ones are also filled, for a question that any of several columns could settle.
   fills = all_levels.flat_map(levels => levels.fills())
+  if @passes_threshold(leak, fills, far, calculate) { return :found }
+  if is_tested { :not_found } else { :untested }
+}
+
+// A question such as "will it ever exceed this?" may be settled by the nearer records, so those are
+// moved out of the way, and the far ones are moved in the other direction. They're also filled, for
+// a question that any of several columns could settle.
+fn Extension.passes_threshold<E>(
+  self,
+  leak: Leak,
+  fills: [Alteration],
+  far: Future,
+  calculate: fn(Table) -> Table fails E,
+) -> Bool fails Instability {
+  Leak { input, output, .. } = leak
+  allowed = @experiment.options.perturbations
+  if input is :records or not (allowed.has(:raised) and allowed.has(:lowered)) { return false }
+
   for (away, back) in [(Perturbation.lowered, Perturbation.raised), (:raised, :lowered)] {
     cleared = @cleared(:perturb(input.names(), away), far.cutoff)
     experiment = @experiment.on(cleared, calculate) else continue
-    if changes(
-      experiment,
-      [Alteration.perturb(input.names(), back)] + fills,
-      far,
-      difference,
-      calculate,
-    ) {
-      return true
-    }
+    alterations = [Alteration.perturb(input.names(), back)] + fills
+    probe = confirmed_probe(experiment, alterations, far, output, calculate)
+    if probe.witnesses.has(output) { return true }
   }
 
   false
 }
 
-// Whether filling the far part with one of the levels changes a leak's output.
-fn Extension.is_level_reached<E>(
+// Fills the far part with each level. Any one of them may be the level that's asked about, so it's
+// untested if even one run is refused.
+fn Extension.level_dependence<E>(
   self,
   levels: Levels,
   leak: Leak,
   far: Future,
   calculate: fn(Table) -> Table fails E,
-) -> Bool fails Instability {
-  difference = leak.witness.difference
+) -> Dependence fails Instability {
+  output = leak.output
   watched = Future { ..far, cutoff: @last_watched(leak) }
-  if changes(@experiment, levels.fills(), watched, difference, calculate) { return true }
+  filled = confirmed_probe(@experiment, levels.fills(), watched, output, calculate)
+  if filled.witnesses.has(output) { return :found }
 
   // Nearer records may have settled whether a level ever occurs. So the next level takes its place,
   // first in just the records that have it, and then in the whole future. The latter is for a
   // question about several levels, since one of those comes before one that isn't asked about.
+  var refusals = filled.refusals
   for level in 0..levels.size() {
     next = (level + 1) % levels.size()
     swapped = levels.swapped(@experiment.table, level, next)
     for table in [swapped, @cleared(levels.fill(next), far.cutoff)] {
-      experiment = @experiment.on(table, calculate) else continue
-      if changes(experiment, [levels.fill(level)], watched, difference, calculate) { return true }
+      experiment = @experiment.on(table, calculate) else {
+        refusals += 1
+        continue
+      }
+
+      probe = confirmed_probe(experiment, [levels.fill(level)], watched, output, calculate)
+      if probe.witnesses.has(output) { return :found }
+      refusals += probe.refusals
     }
   }
 
-  false
+  if refusals == 0 and @can_show(leak) { :not_found } else { :untested }
+}
+
+// Whether the longer table still gives the output record that leaked, and early enough that half of
+// the table is far from it. With less, a level might not become the most common.
+fn Extension.can_show(self, leak: Leak) -> Bool {
+  time = leak.witness.difference.time
+  time + @period <= @far_start and (leak.output is :records or @experiment.output.times.has(time))
 }
 
 // The longer table, altered in all that isn't available at the cutoff.
@@ -114,7 +146,8 @@ fn Extension.cleared(self, alteration: Alteration, cutoff: Moment) -> Table {
 fn Extension.levels_of(self, input: Input) -> List<Levels> {
   together = Levels(@original, input.names(), @experiment.options)
   if together.size() > 0 { return [together] }
-  input.names().map(name => Levels(@original, [name], @experiment.options))
+  apart = input.names().map(name => Levels(@original, [name], @experiment.options))
+  apart.filter(levels => levels.size() > 0)
 }
 
 // A question about levels may be asked by other records than the one with the longest peek, such as
@@ -127,17 +160,17 @@ fn Extension.last_watched(self, leak: Leak) -> Moment {
   max(time, last + min(0s, leak.input.longest_delay(@experiment.timing)))
 }
 
-fn changes<E>(
+// A probe whose witness for this output, if it has one, is known to repeat.
+fn confirmed_probe<E>(
   experiment: Experiment,
   alterations: [Alteration],
   future: Future,
-  difference: Difference,
+  output: Output,
   calculate: fn(Table) -> Table fails E,
-) -> Bool fails Instability {
+) -> Probe fails Instability {
   probe = experiment.probe(alterations, future, calculate)
-  witness = probe.witnesses.get(difference.output) else return false
-  experiment.confirm(witness, calculate)
-  true
+  if probe.witnesses.get(output) is some(witness) { experiment.confirm(witness, calculate) }
+  probe
 }
 
 // How much later each copy is. It follows on after the table's shortest gap, which keeps daily

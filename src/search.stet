@@ -9,7 +9,14 @@ import ./reach { Reach, Sweep }
 import ./report { Leak, Report }
 import ./tables { Table }
 
-pub type Search { experiment: Experiment, cutoffs: List<Moment>, coverage: Coverage = Coverage() }
+pub type Search {
+  experiment: Experiment,
+  cutoffs: List<Moment>,
+  coverage: Coverage = Coverage(),
+  // The leaks that couldn't be tested for dependence on the whole dataset. Only those that end up
+  // in the report make a gap.
+  untested_extents: Set<(Input, Output)> = Set(),
+}
 
 pub fn Search.new(take experiment: Experiment) -> Search {
   Experiment { table, output, timing, options } = experiment
@@ -37,7 +44,12 @@ pub fn Search.report<E>(edit self, calculate: fn(Table) -> Table fails E) -> Rep
     return Report { verdict: :unstable(instability), cutoffs: [], gaps: [], refusals: 0 }
   }
 
-  Report.of(leaks, @cutoffs, @coverage.gaps(@experiment, @cutoffs), @coverage.refusals)
+  var gaps = @coverage.gaps(@experiment, @cutoffs)
+  if leaks.any(leak => @untested_extents.has((leak.input, leak.output))) {
+    gaps.push(:whole_dataset)
+  }
+
+  Report.of(leaks, @cutoffs, gaps, @coverage.refusals)
 }
 
 fn Search.find_leaks<E>(edit self, calculate: fn(Table) -> Table fails E) -> List<Leak>
@@ -66,7 +78,7 @@ fn is_explained(leak: Leak, known: [Leak]) -> Bool {
 
 // Leaves out each column that isn't needed to show a leak of several.
 fn Search.narrowed<E>(
-  self,
+  edit self,
   take leak: Leak,
   known: [Leak],
   calculate: fn(Table) -> Table fails E,
@@ -81,6 +93,7 @@ fn Search.narrowed<E>(
     }
   }
 
+  @untested_extents.add_all(at_its_cutoff.untested_extents)
   leak
 }
 
@@ -114,16 +127,24 @@ fn Search.leaks_from<E>(
   @with_extents(leaks.values(), calculate)
 }
 
-// Marks the leaks that depend on the whole dataset.
+// Marks the leaks that depend on the whole dataset, and notes those for which that can't be tested.
 fn Search.with_extents<E>(
-  self,
+  edit self,
   take leaks: List<Leak>,
   calculate: fn(Table) -> Table fails E,
 ) -> List<Leak> fails Instability {
   if leaks.is_empty() or not @experiment.options.extend { return leaks }
-  extension = Extension(@experiment, calculate) else return leaks
+  longer = Extension(@experiment, calculate)
   for edit leak in leaks {
-    if extension.is_reached(leak, calculate) { leak.reach.extent = :whole_dataset }
+    match if longer is some(extension) {
+      extension.dependence(leak, calculate)
+    } else {
+      :untested
+    } {
+      :found => leak.reach.extent = :whole_dataset
+      :not_found => {}
+      :untested => @untested_extents.add((leak.input, leak.output))
+    }
   }
 
   leaks

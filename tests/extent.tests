@@ -79,4 +79,5 @@ test "if a longer table is refused or ruled out, the peek is only known to reach
   )
 
   expect only_leak(report).reach.extent == :to_end_of_data
+  expect report.gaps.has(:whole_dataset) == extend
 }

@@ -57,7 +57,7 @@ test "a gap is reported beside the leaks" {
     average(table, 0, 1)
   })
 
-  expect report.verdict is :leaks(_) and report.gaps == [:input(:records)]
+  expect report.verdict is :leaks(_) and report.gaps == [:input(:records), :whole_dataset]
 }
 
 test "an alteration that changes nothing tests nothing" {
@@ -105,7 +105,7 @@ test "if the longer table is refused, the report says that the whole dataset was
   report = detect(ratings(), prompt_column("rating"), median_by_calendar)
   expect blamed(report) == [(:column("rating"), :column("out"))]
   expect only_leak(report).reach == Reach { peek: 24h * 7, steps: 7, extent: :bounded }
-  expect report.gaps.size == 1
+  expect report.gaps == [:whole_dataset]
   expect "{report}".lines().last() == "Not tested: dependence on the whole dataset."
 }
 
