@@ -25,6 +25,8 @@ pub type Levels {
   of_row: List<Size> = [],
   // The level whose turn is next.
   turn: Size = 0,
+  // Whether the last cutoff's fills left no room for a turn.
+  is_turn_owed: Bool = false,
 }
 
 pub fn Levels.new(table: Table, names: [Text], options: Options) -> Levels {
@@ -99,6 +101,7 @@ pub fn Levels.swapped(self, take table: Table, level: Size, other: Size) -> Tabl
 
 // Returns at most `count` fills, for a cutoff at which the first `known` records are available.
 // The level that's best placed to become the most common comes first, and the others take turns.
+// If there's room for just one, it's those two ways alternately.
 pub fn Levels.next_fills(edit self, count: Int, known: Size) -> List<Alteration> {
   claim result.size <= max(count, 0)
 
@@ -106,7 +109,9 @@ pub fn Levels.next_fills(edit self, count: Int, known: Size) -> List<Alteration>
 
   var chosen = List<Size>()
   leader = @most_common(@of_row, none)
-  if count > 0 and @most_common(@of_row[..known], leader) is some(rival) { chosen.push(rival) }
+  room = if @is_turn_owed { count - 1 } else { count }
+  if room > 0 and @most_common(@of_row[..known], leader) is some(rival) { chosen.push(rival) }
+  @is_turn_owed = chosen.size == count
   while chosen.size < count {
     chosen.push_unique(@turn)
     @turn = (@turn + 1) % @size()

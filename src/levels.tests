@@ -24,11 +24,13 @@ test "only values that the options allow are levels" {
   expect levels_of([1.0, 1.0], Options { perturbations: [:resampled, :raised] }).size() == 2
 }
 
-test "the runner-up so far is tried at every cutoff, and the other levels take turns" {
+test "the runner-up so far is tried first, and the other levels take turns" {
   var levels = levels_of([3.0, 5.0, 4.0, 3.0, 3.0, 1.0, 2.0, 1.0])
   expect levels.next_fills(3, 3) == [4.0, 1.0, 2.0].map(fill)
   expect levels.next_fills(3, 3) == [4.0, 3.0, 5.0].map(fill)
   expect levels.next_fills(1, 8) == [fill(1.0)]
+  expect levels.next_fills(1, 3) == [fill(1.0)]
+  expect levels.next_fills(1, 3) == [fill(4.0)]
   expect levels.next_fills(0, 8).is_empty()
 }
 

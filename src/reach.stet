@@ -97,7 +97,7 @@ pub fn Sweep.new(
   Sweep { experiment, input, fills, cutoff, to_come }
 }
 
-// Alters all that's still to come. Until the input is seen to leak, it gets no more fills than it
+// Alters all that's still to come. Until a leak is seen, the input gets no more fills than it
 // has had other runs, so that they can at most double the runs of a clean calculation.
 pub fn Sweep.start<E>(
   edit self,

@@ -13,6 +13,8 @@ pub type Search {
   experiment: Experiment,
   cutoffs: List<Moment>,
   coverage: Coverage = Coverage(),
+  // Once the calculation is known to leak, every level of an input is tried at every cutoff.
+  has_leaked: Bool = false,
   // The leaks that couldn't be tested for dependence on the whole dataset. Only those that end up
   // in the report make a gap.
   untested_extents: Set<(Input, Output)> = Set(),
@@ -54,6 +56,9 @@ pub fn Search.report<E>(edit self, calculate: fn(Table) -> Table fails E) -> Rep
 
 fn Search.find_leaks<E>(edit self, calculate: fn(Table) -> Table fails E) -> List<Leak>
     fails Instability {
+  // The records come first, so that if they leak, no column escapes the blame for want of a level.
+  from_records = @leaks_from(:records, calculate)
+
   names = @experiment.table.columns.map(column => column.name)
   var leaks = List<Leak>()
   for name in names { leaks.append(@leaks_from(:column(name), calculate)) }
@@ -69,7 +74,7 @@ fn Search.find_leaks<E>(edit self, calculate: fn(Table) -> Table fails E) -> Lis
     }
   }
 
-  leaks + @leaks_from(:records, calculate).filter(leak => not is_explained(leak, leaks))
+  leaks + from_records.filter(leak => not is_explained(leak, leaks))
 }
 
 fn is_explained(leak: Leak, known: [Leak]) -> Bool {
@@ -83,7 +88,12 @@ fn Search.narrowed<E>(
   known: [Leak],
   calculate: fn(Table) -> Table fails E,
 ) -> Leak fails Instability {
-  var at_its_cutoff = Search { experiment: @experiment, cutoffs: [leak.witness.cutoff] }
+  var at_its_cutoff = Search {
+    experiment: copy @experiment,
+    cutoffs: [leak.witness.cutoff],
+    has_leaked: true,
+  }
+
   for name in leak.input.names() {
     others = leak.input.names().filter(other => other != name)
     if others.is_empty() { break }
@@ -113,7 +123,7 @@ fn Search.leaks_from<E>(
     if to_come.is_empty() { continue }
 
     var sweep = Sweep(@experiment, input, fills, cutoff, to_come)
-    start = sweep.start(edit levels, not leaks.is_empty(), calculate)
+    start = sweep.start(edit levels, @has_leaked, calculate)
     @coverage.add(cutoff, start)
     for output, _ in start.witnesses {
       (due, witness) = sweep.farthest(output, calculate)
@@ -121,6 +131,7 @@ fn Search.leaks_from<E>(
       if leaks.get(output) is some(known) { reach = known.reach.lengthened(reach) else continue }
       @experiment.confirm(witness, calculate)
       leaks[output] = Leak { input, output, reach, witness }
+      @has_leaked = true
     }
   }
 

@@ -1,7 +1,7 @@
 // Draws columns of a few values, and works out what has to be reported without the detector's help.
-import lookahead { Options, Reach, Report, Table, Value, detect }
+import lookahead { Options, Perturbation, Reach, Report, Table, Timing, Value, detect }
 import random
-import ../src/samples { days }
+import ../src/samples { day, days }
 import ./calculations { endless, fill_gaps, most_common, occurs, only_leak, output, prompt_column }
 
 type Rows = Int where 2 <= it <= 24
@@ -123,4 +123,31 @@ test "whether a value has occurred so far is never accused" (case: Case, picks: 
   values = case.values()
   report = case.report(values, table => occurs(table, "x", picked(values, picks), -endless, 0))
   expect report.verdict is :no_leak_found
+}
+
+test "with any cutoff and few perturbations, a leak that's found is still its column's alone" (
+  case: Case,
+  pick: Percent,
+  cutoff_at: Percent,
+  others: Set<Perturbation>,
+  is_only_later: Bool,
+) {
+  values = case.values()
+  wanted = picked(values, [pick])
+  table = Table(days(case.rows))
+    .with_values("x", values)
+    .with_numbers("unused", List.filled_by(case.rows, row => some(F64(10 + row % 2))))
+  report = detect(
+    table,
+    Timing([("x", 0s), ("unused", 0s)], :included),
+    records => occurs(records, "x", wanted, if is_only_later { 1 } else { -endless }, endless),
+    Options {
+      cutoffs: :at([day((case.rows - 2) * cutoff_at / 100)]),
+      perturbations: [Perturbation.resampled] + others.keys(),
+    },
+  )
+
+  // Only a made-up value can take the place of a column's only one.
+  if values.all(value => wanted.has(value)) { return }
+  if report.verdict is :leaks(_) { expect is_whole_dataset(report) }
 }
