@@ -84,12 +84,32 @@ known beforehand, say so with `Timing { ..timing, timestamp_delay: -24h }`.
   `difference`. Run your function on the two datasets to see the leak for yourself.
 
 A column with **a few values** (up to 20, counting a missing one), such as a status, a flag or a
-rating, also has its future filled with each of them in turn. That's part of `:resampled`.
+rating, also has its future filled with each of them in turn. That's part of `:resampled`. It shows
+questions such as whether a value ever occurs, or which is the most common.
 
 A clean function is run about 5 times for each column at each cutoff, or up to twice that for a
 column with a few values, and each leak adds a search.
 In bench/main.stet, 100,000 records of 10 columns took 25 seconds when clean, and 2 minutes and
-500 MB with two leaks.
+500 MB with two leaks. Once a leak is seen, each of a column's few values is tried everywhere, so a
+column with 20 of them can take about ten times the runs of another.
+
+## What it can still miss
+**"No leak found"** can miss a leak that:
+- no future of your table could show. If the first record already churns, "ever churns" is 1 whatever
+  follows, and a gap near the end can't change the most common value. Longer tables are tried only
+  after a leak is found.
+- needs a value that isn't in the column, such as a status that never occurs, one particular value of
+  a column with more than 20, or a pattern, such as one status straight after another.
+- shows only at a cutoff that wasn't tried, or only for a value whose turn came at other cutoffs.
+  Until a leak is seen, a cutoff gets at most as many fills as other runs: usually 4 or 5.
+
+**A bounded reach** is the longest peek that was shown, so allow more if you can. It can be:
+- too short, if nearer records always settle the answer. "Is any of the next three ok?" peeks only 2
+  days in a table that never has two other statuses in a row.
+- really endless, if the far records matter only through a value or a pattern like those above, only
+  beyond four times the table's length, or your function silently drops the added records.
+- really endless, if the report has the gap `:whole_dataset`, or you ruled out `extend` or some of the
+  `perturbations`.
 
 ## What's proved
 For every witness, whatever your function does:
@@ -108,4 +128,5 @@ in those runs can't be seen to be unstable.
 **Only tested:** that a witness carries your table and timing and your function's outputs, which
 output records correspond, that leaks are found and blamed on the right columns, their reach and
 extent, and the gaps. tests/model.tests compares the columns, peeks and witnesses with generated
-calculations whose every read is known.
+calculations whose every read is known. tests/few_values_model.tests checks questions about generated
+columns of a few values, and src/search.tests that those at most double a clean function's runs.
