@@ -2,7 +2,7 @@
 import ./compare { Output }
 import ./coverage { Coverage }
 import ./experiment { Experiment, Instability }
-import ./extend { Extension }
+import ./extend { Dependence, Extension }
 import ./inputs { Input, inputs_of }
 import ./levels { Levels }
 import ./reach { Reach, Sweep }
@@ -147,11 +147,13 @@ fn Search.with_extents<E>(
   if leaks.is_empty() or not @experiment.options.extend { return leaks }
   longer = Extension(@experiment, calculate)
   for edit leak in leaks {
-    match if longer is some(extension) {
+    dependence: Dependence = if longer is some(extension) {
       extension.dependence(leak, calculate)
     } else {
       :untested
-    } {
+    }
+
+    match dependence {
       :found => leak.reach.extent = :whole_dataset
       :not_found => {}
       :untested => @untested_extents.add((leak.input, leak.output))
