@@ -1,0 +1,260 @@
+// Steps and extents, for measurements and for a few values, with delays, shared times, uneven gaps
+// and either inclusion rule.
+import lookahead { Extent, Inclusion, Leak, Options, Report, Table, Timing, Value, detect }
+import random
+import ./calculations { endless, fill_gaps, mean, most_common, occurs, output }
+import ./schedules { Distance, Spacing, has_arrived, hour, hour_of, known_values }
+
+type Rows = Int where 2 <= it <= 16
+type Kinds = Int where 2 <= it <= 6
+type Percent = Int where 0 <= it <= 100
+type Ahead = Int where 0 <= it <= 5
+type Delay = Int where -4 <= it <= 4
+
+data Case {
+  rows: Rows,
+  spacing: Spacing,
+  delay: Delay,
+  // Whether the delay is ten times that, which is longer than most of these tables.
+  is_delay_long: Bool,
+  rule: Inclusion,
+  knows_calendar: Bool,
+  seed: Int,
+}
+
+fn Case.hours(self) -> List<Int> { @spacing.hours(@rows, @seed) }
+
+fn Case.lag(self) -> Int {
+  if @is_delay_long { 10 * @delay } else { @delay }
+}
+
+fn Case.dues(self) -> List<Int> { @hours().map(time => time + @lag()) }
+
+fn Case.is_early(self, row: Int, read_row: Int) -> Bool {
+  not has_arrived(@dues()[read_row], @hours()[row], @rule)
+}
+
+fn Case.distance(self, row: Int, read_row: Int) -> Distance {
+  Distance.between(@hours()[row], @dues()[read_row], @dues(), @rule)
+}
+
+fn Case.report<E>(self, values: [Value], calculate: fn(Table) -> Table fails E) -> Report {
+  table = Table(@hours().map(hour)).with_values("x", copy values)
+  timing = Timing {
+    ..Timing([("x", 1h * @lag())], @rule),
+    timestamp_delay: if @knows_calendar { some(-10_000h) } else { none },
+  }
+
+  detect(table, timing, calculate, Options { seed: @seed })
+}
+
+// The leak from the column, if there is one. Without a calendar, having an output for each record
+// may be a leak too, but the records are never blamed for the output's values.
+fn Case.leak(self, report: Report) -> Leak? {
+  expect report.verdict is not :unstable(_) and report.gaps is [] | [:nothing_to_watch]
+  :leaks(leaks) = report.verdict else return none
+  for leak in leaks {
+    expect (leak.input, leak.output) == (:column("x"), :column("out"))
+      or (not @knows_calendar and (leak.input, leak.output) == (:records, :records))
+  }
+
+  leaks.first_where(leak => leak.input == :column("x"))
+}
+
+// Measurements, some of which are missing.
+fn Case.measurements(self) -> List<Value> {
+  var rng = random.new(@seed +% 1)
+  List.filled_by(@rows, _ => if rng.below(8) == 0 {
+    Value.missing
+  } else {
+    :number(20.0 + rng.normal())
+  })
+}
+
+type Summary = total | mean
+
+// Gives each record a summary of the records that `is_read` picks for it.
+fn Summary.of(self, table: Table, is_read: fn(Int, Int) -> Bool) -> Table {
+  numbers = table.numbers("x")
+  rows = List.filled_by(table.size(), row => row)
+  output(table, rows.map(row => {
+    picked = rows.filter(other => is_read(row, other)).map(other => numbers[other])
+    match self {
+      :total => some(picked.sum(number => number else 0.0))
+      :mean => mean(picked)
+    }
+  }))
+}
+
+test "a total or a mean of all the records, or of all later ones, depends on the whole dataset" (
+  case: Case,
+  summary: Summary,
+  is_only_later: Bool,
+) {
+  leak = case.leak(case.report(case.measurements(), table => {
+    summary.of(table, (row, other) => not is_only_later or other > row)
+  }))
+
+  last = case.rows - 1
+  expect (leak is not none) == case.is_early(0, last)
+  if leak is some(found) {
+    expect Distance.of(found.reach) == case.distance(0, last)
+      and found.reach.extent == :whole_dataset
+  }
+}
+
+test "one of the next few records or hours is a short peek, of just that length" (
+  case: Case,
+  summary: Summary,
+  ahead: Ahead,
+  is_in_hours: Bool,
+) {
+  leak = case.leak(case.report(case.measurements(), table => summary.of(table, (row, other) => {
+    other >= row - 2
+      and if is_in_hours {
+        table.times[other] <= table.times[row] + 1h * ahead
+      } else {
+        other <= row + ahead
+      }
+  })))
+
+  hours = case.hours()
+  last = case.rows - 1
+  early_reads = List
+    .filled_by(case.rows, row => {
+      (
+        row,
+        if is_in_hours {
+          hours.count(time => time <= hours[row] + ahead) - 1
+        } else {
+          min(row + ahead, last)
+        },
+      )
+    })
+    .filter(((row, farthest)) => case.is_early(row, farthest))
+
+  longest = early_reads.map(((row, farthest)) => case.distance(row, farthest)).max()
+  expect leak.map(found => Distance.of(found.reach)) == longest
+  extent = (leak else return).reach.extent
+
+  // It's known to stop if a longest peek is followed by another arrival.
+  stops = early_reads.any(((row, farthest)) => {
+    case.distance(row, farthest) == longest and hours[farthest] < hours[last]
+  })
+
+  if ahead <= if is_in_hours { hours[last] - hours[0] } else { last } {
+    expect extent == :bounded or (extent == :to_end_of_data and not stops)
+  }
+}
+
+// A column in which one value is the usual one, and each record may have another of its kinds.
+data Statuses { kinds: Kinds, usual_share: Percent, is_text: Bool }
+
+fn Case.values(self, statuses: Statuses) -> List<Value> {
+  var rng = random.new(@seed +% 1)
+  List.filled_by(@rows, _ => {
+    kind = if rng.below(100) < statuses.usual_share { 1 } else { rng.below(statuses.kinds) }
+    if statuses.is_text { Value.text("status {kind}") } else { :number(F64(kind)) }
+  })
+}
+
+// How many values have arrived by a record's time.
+fn Case.known_at(self, row: Int) -> Size {
+  @dues().count(due => has_arrived(due, @hours()[row], @rule))
+}
+
+test "the most common value depends on the whole dataset, whenever the values arrive" (
+  case: Case,
+  statuses: Statuses,
+  gap_at: Percent,
+) {
+  var values = case.values(statuses)
+  gap = (case.rows - 1) * gap_at / 100
+  values[gap] = :missing
+  known = case.known_at(gap)
+  could_change = values.any(value => {
+    altered = values[..known] + List.filled(case.rows - known, value)
+    value is not :missing and most_common(altered) != most_common(values)
+  })
+
+  leak = case.leak(case.report(values, table => fill_gaps(table, "x", none)))
+  if could_change or leak is not none { expect leak?.reach.extent == some(Extent.whole_dataset) }
+}
+
+test "so does whether a value ever occurs" (
+  case: Case,
+  statuses: Statuses,
+  pick: Percent,
+  is_only_later: Bool,
+) {
+  values = case.values(statuses)
+  wanted = values[(case.rows - 1) * pick / 100]
+  leak = case.leak(case.report(values, table => {
+    occurs(table, "x", [wanted], if is_only_later { 1 } else { -endless }, endless)
+  }))
+
+  // The records whose answers turn on what's still to come.
+  first_read = List.filled_by(case.rows, row => if is_only_later { row + 1 } else { 0 })
+  open = List.filled_by(case.rows, row => row).filter(row => {
+    known = max(first_read[row], case.known_at(row))
+    known < case.rows and not values[first_read[row]..known].has(wanted)
+  })
+
+  // If every such answer is no, only the wanted value can change it, so its turn has to come. Each
+  // cutoff has at least three fills, of which two take turns.
+  is_sure = open.any(row => values[first_read[row]..].has(wanted))
+    or Set.of(values.map(value => "{value}")).size
+      <= max(3, 2 * Set.of(open.map(row => case.hours()[row])).size)
+  if open.is_empty() { expect leak is none } else if is_sure { expect leak is not none }
+  if leak is some(found) { expect found.reach.extent == :whole_dataset }
+}
+
+test "whether one occurs in the next few records is a short peek, and never overstated" (
+  case: Case,
+  statuses: Statuses,
+  pick: Percent,
+  ahead: Ahead,
+) {
+  values = case.values(statuses)
+  wanted = values[(case.rows - 1) * pick / 100]
+  leak = case.leak(case.report(values, table => occurs(table, "x", [wanted], 0, ahead)))
+
+  // A value matters only if none that's in the window and arrives sooner has settled the answer.
+  hours = case.hours()
+  var early = List<Distance>(), decisive = List<Distance>()
+  for row in 0..case.rows {
+    for other in row..min(row + ahead + 1, case.rows) {
+      if not case.is_early(row, other) { continue }
+      early.push(case.distance(row, other))
+      sooner = max(row, hours.count(time => time < hours[other]))
+      if not values[row..sooner].has(wanted) { decisive.push(case.distance(row, other)) }
+    }
+  }
+
+  expect (leak is not none) == not decisive.is_empty()
+  reach = (leak else return).reach
+  expect decisive.has(Distance.of(reach))
+  expect Distance.of(reach) == decisive.max()
+  expect reach.extent != :whole_dataset or ahead > case.rows
+}
+
+test "the same questions about what has arrived are never accused" (
+  case: Case,
+  statuses: Statuses,
+  pick: Percent,
+) {
+  values = case.values(statuses)
+  wanted = values[(case.rows - 1) * pick / 100]
+  report = case.report(values, table => {
+    known = case.hours().map(now => known_values(table, "x", case.lag(), now, case.rule))
+    Table(case.hours().map(hour))
+      .with_values("usual", known.map(so_far => most_common(so_far)))
+      .with_values("has_occurred", known.map(so_far => Value.text("{so_far.has(wanted)}")))
+  })
+
+  if case.is_early(0, case.rows - 1) {
+    expect report.verdict is :no_leak_found
+  } else {
+    expect report.verdict is :inconclusive and report.gaps == [:nothing_to_watch]
+  }
+}
