@@ -27,6 +27,8 @@ pub type Levels {
   turn: Size = 0,
   // Whether the last cutoff's fills left no room for a turn.
   is_turn_owed: Bool = false,
+  // Whether some cutoff has had room for only some of the levels.
+  pub readonly were_rationed: Bool = false,
 }
 
 pub fn Levels.new(table: Table, names: [Text], options: Options) -> Levels {
@@ -107,6 +109,7 @@ pub fn Levels.next_fills(edit self, count: Int, known: Size) -> List<Alteration>
 
   if count >= @size() { return @fills() }
 
+  @were_rationed = true
   var chosen = List<Size>()
   leader = @most_common(@of_row, none)
   room = if @is_turn_owed { count - 1 } else { count }

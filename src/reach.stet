@@ -108,15 +108,17 @@ pub fn Sweep.start<E>(
   Experiment { table, timing, options, .. } = @experiment
   future = @future(0)
   var probe = @experiment.probe(@input.alterations(options), future, calculate)
-  fills = if has_leaked or not probe.witnesses.is_empty() {
-    copy @fills
-  } else {
+  if not has_leaked and probe.witnesses.is_empty() {
     delay = @input.longest_delay(timing)
     known = table.times.partition_point(time => timing.is_available(time, delay, @cutoff))
-    levels.next_fills(probe.answers + probe.refusals, known)
+    ration = levels.next_fills(probe.answers + probe.refusals, known)
+    @experiment.add_to(edit probe, ration, future, calculate)
   }
 
-  @experiment.add_to(edit probe, fills, future, calculate)
+  if has_leaked or not probe.witnesses.is_empty() {
+    @experiment.add_to(edit probe, @fills, future, calculate)
+  }
+
   @probes[0] = probe
   probe
 }

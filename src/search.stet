@@ -15,6 +15,8 @@ pub type Search {
   coverage: Coverage = Coverage(),
   // Once the calculation is known to leak, every level of an input is tried at every cutoff.
   has_leaked: Bool = false,
+  // The inputs that showed no leak, but didn't have every level tried at every cutoff.
+  rationed: Set<Input> = Set(),
   // The leaks that couldn't be tested for dependence on the whole dataset. Only those that end up
   // in the report make a gap.
   untested_extents: Set<(Input, Output)> = Set(),
@@ -60,18 +62,26 @@ fn Search.find_leaks<E>(edit self, calculate: fn(Table) -> Table fails E) -> Lis
   from_records = @leaks_from(:records, calculate)
 
   names = @experiment.table.columns.map(column => column.name)
+  var from_columns = names.map(name => @leaks_from(:column(name), calculate))
+  from_all: List<Leak> = if names.size > 1 { @leaks_from(:columns(names), calculate) } else { [] }
+
+  // A column that was searched before the first leak was seen gets the levels that it missed.
   var leaks = List<Leak>()
-  for name in names { leaks.append(@leaks_from(:column(name), calculate)) }
+  for at, name in names {
+    if @has_leaked and @rationed.has(:column(name)) {
+      from_columns[at] = @leaks_from(:column(name), calculate)
+    }
+
+    leaks.extend(from_columns[at])
+  }
 
   // Altering every column, or removing records, repeats each leak of a single column. So those are
   // reported only where they show a longer reach.
-  if names.size > 1 {
-    for leak in @leaks_from(:columns(names), calculate) {
-      if is_explained(leak, leaks) { continue }
-      narrowest = @narrowed(leak, leaks, calculate)
-      leaks.retain(known => (known.input, known.output) != (narrowest.input, narrowest.output))
-      leaks.push(narrowest)
-    }
+  for leak in take from_all {
+    if is_explained(leak, leaks) { continue }
+    narrowest = @narrowed(leak, leaks, calculate)
+    leaks.retain(known => (known.input, known.output) != (narrowest.input, narrowest.output))
+    leaks.push(narrowest)
   }
 
   leaks + from_records.filter(leak => not is_explained(leak, leaks))
@@ -113,29 +123,47 @@ fn Search.leaks_from<E>(
   input: Input,
   calculate: fn(Table) -> Table fails E,
 ) -> List<Leak> fails Instability {
-  timing = @experiment.timing
-  arrivals = input.arrivals(@experiment.table, timing)
-  var levels = Levels(@experiment.table, input.names(), @experiment.options)
+  leaks = @longest_peeks(input, copy @cutoffs, calculate)
+  @with_extents(leaks.values(), calculate)
+}
+
+fn Search.longest_peeks<E>(
+  edit self,
+  input: Input,
+  cutoffs: [Moment],
+  calculate: fn(Table) -> Table fails E,
+) -> Map<Output, Leak> fails Instability {
+  experiment = copy @experiment
+  Experiment { table, timing, options, .. } = experiment
+  arrivals = input.arrivals(table, timing)
+  var levels = Levels(table, input.names(), options)
   fills = levels.fills()
   var leaks = Map<Output, Leak>()
-  for cutoff in @cutoffs {
+  for at, cutoff in cutoffs {
     to_come = timing.still_to_come(arrivals, cutoff)
     if to_come.is_empty() { continue }
 
-    var sweep = Sweep(@experiment, input, fills, cutoff, to_come)
+    var sweep = Sweep(experiment, input, fills, cutoff, to_come)
     start = sweep.start(edit levels, @has_leaked, calculate)
     @coverage.add(cutoff, start)
+    if not @has_leaked and not start.witnesses.is_empty() {
+      @has_leaked = true
+
+      // A level whose turn hadn't come at an earlier cutoff may peek further there.
+      if levels.were_rationed { leaks = @longest_peeks(input, cutoffs[..at], calculate) }
+    }
+
     for output, _ in start.witnesses {
       (due, witness) = sweep.farthest(output, calculate)
       var reach = Reach(timing, arrivals, witness.difference.time, due)
       if leaks.get(output) is some(known) { reach = known.reach.lengthened(reach) else continue }
-      @experiment.confirm(witness, calculate)
+      experiment.confirm(witness, calculate)
       leaks[output] = Leak { input, output, reach, witness }
-      @has_leaked = true
     }
   }
 
-  @with_extents(leaks.values(), calculate)
+  if levels.were_rationed and not @has_leaked { @rationed.add(input) }
+  leaks
 }
 
 // Marks the leaks that depend on the whole dataset, and notes those for which that can't be tested.

@@ -181,6 +181,30 @@ test "the most common value depends on the whole dataset, whenever the values ar
   if could_change or leak is not none { expect leak?.reach.extent == some(Extent.whole_dataset) }
 }
 
+// Checks whether there's a leak, if each record asks whether the wanted value is among those from
+// `first` to `last` records after it.
+fn Case.check_found(self, leak: Leak?, values: [Value], wanted: Value, first: Int, last: Int) {
+  // The hours at which an answer turns on what's still to come.
+  var open = Set<Int>(), is_ever_yes = false
+  for row, now in @hours() {
+    (start, end) = (max(0, row + first), min(@rows, row + last + 1))
+    known = max(start, @known_at(row))
+    if known >= end or values[start..known].has(wanted) { continue }
+    open.add(now)
+    if values[known..end].has(wanted) { is_ever_yes = true }
+  }
+
+  // Only the wanted value can change a no, so its turn has to come, as README.md says. Each cutoff
+  // here has at least three fills, of which two take turns.
+  in_a_row = Set.of(@hours()).keys().split_where(now => not open.has(now)).map(run => run.size)
+  turns = max(3, 2 * (in_a_row.max() else 0))
+  if open.is_empty() {
+    expect leak is none
+  } else if is_ever_yes or Set.of(values.map(value => "{value}")).size <= turns {
+    expect leak is not none
+  }
+}
+
 test "so does whether a value ever occurs" (
   case: Case,
   statuses: Statuses,
@@ -193,23 +217,11 @@ test "so does whether a value ever occurs" (
     occurs(table, "x", [wanted], if is_only_later { 1 } else { -endless }, endless)
   }))
 
-  // The records whose answers turn on what's still to come.
-  first_read = List.filled_by(case.rows, row => if is_only_later { row + 1 } else { 0 })
-  open = List.filled_by(case.rows, row => row).filter(row => {
-    known = max(first_read[row], case.known_at(row))
-    known < case.rows and not values[first_read[row]..known].has(wanted)
-  })
-
-  // If every such answer is no, only the wanted value can change it, so its turn has to come. Each
-  // cutoff has at least three fills, of which two take turns.
-  is_sure = open.any(row => values[first_read[row]..].has(wanted))
-    or Set.of(values.map(value => "{value}")).size
-      <= max(3, 2 * Set.of(open.map(row => case.hours()[row])).size)
-  if open.is_empty() { expect leak is none } else if is_sure { expect leak is not none }
+  case.check_found(leak, values, wanted, if is_only_later { 1 } else { -endless }, endless)
   if leak is some(found) { expect found.reach.extent == :whole_dataset }
 }
 
-test "whether one occurs in the next few records is a short peek, and never overstated" (
+test "whether one occurs in the next few records is a short peek, of just that length" (
   case: Case,
   statuses: Statuses,
   pick: Percent,
@@ -219,21 +231,21 @@ test "whether one occurs in the next few records is a short peek, and never over
   wanted = values[(case.rows - 1) * pick / 100]
   leak = case.leak(case.report(values, table => occurs(table, "x", [wanted], 0, ahead)))
 
+  case.check_found(leak, values, wanted, 0, ahead)
+  reach = (leak else return).reach
+
   // A value matters only if none that's in the window and arrives sooner has settled the answer.
   hours = case.hours()
-  var early = List<Distance>(), decisive = List<Distance>()
+  var decisive = List<Distance>()
   for row in 0..case.rows {
     for other in row..min(row + ahead + 1, case.rows) {
-      if not case.is_early(row, other) { continue }
-      early.push(case.distance(row, other))
       sooner = max(row, hours.count(time => time < hours[other]))
-      if not values[row..sooner].has(wanted) { decisive.push(case.distance(row, other)) }
+      if case.is_early(row, other) and not values[row..sooner].has(wanted) {
+        decisive.push(case.distance(row, other))
+      }
     }
   }
 
-  expect (leak is not none) == not decisive.is_empty()
-  reach = (leak else return).reach
-  expect decisive.has(Distance.of(reach))
   expect Distance.of(reach) == decisive.max()
   expect reach.extent != :whole_dataset or ahead > case.rows
 }

@@ -1,8 +1,10 @@
 // Questions about columns that hold a few distinct values, such as statuses, flags and ratings.
-import lookahead { Extent, Inclusion, Input, Output, Reach, Report, Table, Timing, Value, detect }
-import ../src/samples { daily, days }
+import lookahead {
+  Extent, Inclusion, Input, Options, Output, Reach, Report, Table, Timing, Value, detect,
+}
+import ../src/samples { daily, day, days }
 import ./calculations {
-  endless, fill_gaps, leaks, occurs, only_leak, output, prompt_column, window,
+  blamed, endless, fill_gaps, leaks, occurs, only_leak, output, prompt_column, window,
 }
 
 fn extents(report: Report) -> List<(Input, Output, Extent)> {
@@ -127,4 +129,62 @@ test "a status that's delayed, or known in advance, is still traced to the whole
 
   report = detect(statuses(), timing, table => occurs(table, "status", [churn], -endless, endless))
   expect is_whole_dataset(report, "status")
+}
+
+// Twelve statuses, which is more than a cutoff has room for until a leak is seen.
+fn many_statuses() -> List<Value> { List.filled_by(12, kind => Value.text("status {kind}")) }
+
+// With the calendar known, removing records shows no leak ahead of the columns' own.
+fn by_calendar(names: [Text]) -> Timing {
+  Timing { ..Timing(names.map(name => (name, 0s)), :included), timestamp_delay: -1000h }
+}
+
+test "a status whose turn hadn't come at the longest gap is tried there once it leaks" {
+  wanted = many_statuses()[each(1..12)]
+  table = Table([day(0)] + List.filled_by(12, row => day(9 + row)))
+    .with_values("status", [Value.missing, :missing] + many_statuses()[1..])
+  report =
+    detect(table, by_calendar(["status"]), records => occurs(records, "status", [wanted], 1, 1))
+  expect only_leak(report).reach == Reach { peek: 24h * 9, steps: 1, extent: :bounded }
+}
+
+test "so is one of another column, whichever comes first in the table" {
+  wanted = many_statuses()[each(2..12)]
+  statuses_first = each(true, false)
+  prices = List.filled_by(12, row => Value.number(0.5 + F64(row)))
+  table = if statuses_first {
+    Table(days(12)).with_values("status", many_statuses()).with_values("price", prices)
+  } else {
+    Table(days(12)).with_values("price", prices).with_values("status", many_statuses())
+  }
+
+  report = detect(
+    table,
+    by_calendar(["status", "price"]),
+    records => {
+      occurs(records, "status", [wanted], 1, 1)
+        .with_numbers("next_price", window(records, "price", 1, 1))
+    },
+    Options { cutoffs: :at([day(0)]) },
+  )
+
+  expect Set.of(blamed(report)) == Set.of([
+    (Input.column("status"), Output.column("out")),
+    (:column("price"), :column("next_price")),
+  ])
+}
+
+test "and a status that leaks into one output doesn't use up the turn of another" {
+  (first, second) = (many_statuses()[10], many_statuses()[each(2..10)])
+  report = detect(
+    Table(days(12)).with_values("status", many_statuses()),
+    prompt_column("status"),
+    records => {
+      occurs(records, "status", [first], 1, 1)
+        .with_values("second", occurs(records, "status", [second], 1, 1).values("out"))
+    },
+    Options { cutoffs: :at([day(0)]) },
+  )
+
+  expect leaks(report).size == 2
 }
