@@ -1,7 +1,10 @@
 # Notes
 
 ## Open questions about the spec
-None.
+- Which runs have to be compared for a function to be "seen to vary", or to fail on a table that it had
+  accepted? The search sometimes gives it the same altered or longer table twice by chance, and doesn't
+  compare those runs, since that would mean keeping every output. For now, only the runs that are
+  repeated on purpose count.
 
 ## Rules that must always hold
 1. The two datasets of a leak are identical in everything that's available at its cutoff.
