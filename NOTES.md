@@ -31,6 +31,8 @@
 - NaN is the same as NaN, and 0 as -0. A missing value differs from both.
 - A function that fails on its first run fails the whole call. One that fails on a table that it had
   accepted is unstable.
+- Noise within the tolerance is ignored, unless it makes a witness whose datasets no longer differ
+  when they're run again. That's unstable.
 - An input is a gap only if it was tested at no cutoff, and a cutoff only if no input was tested
   there. With `truncate: false`, the records aren't a gap.
 - A `timestamp_delay` can make a record known sooner than its first value, but never later. In a table

@@ -98,27 +98,41 @@ fn differs(original: [Value], altered: [Value]) -> Bool {
 
 // Fails unless the unaltered table still gives its first output.
 pub fn Experiment.check_stable<E>(self, calculate: fn(Table) -> Table fails E) fails Instability {
-  for _ in 0..@options.repeats { @check_repeats(@table, @output, calculate) }
+  for _ in 0..@options.repeats { _ = @repeated(@table, @output, calculate) }
 }
 
-// Fails unless both of a witness's datasets give their outputs again. Otherwise chance, or state
-// that the calculation keeps, could pass for a leak.
+// Fails unless both of a witness's datasets give their outputs again, and those still differ.
+// Otherwise chance, or state that the calculation keeps, could pass for a leak.
 pub fn Experiment.confirm<E>(self, witness: Witness, calculate: fn(Table) -> Table fails E)
     fails Instability {
   for _ in 0..@options.repeats {
-    @check_repeats(witness.original, witness.original_output, calculate)
-    @check_repeats(witness.altered, witness.altered_output, calculate)
+    original_output = @repeated(witness.original, witness.original_output, calculate)
+    altered_output = @repeated(witness.altered, witness.altered_output, calculate)
+    differences = @comparison().differences(original_output, altered_output, witness.cutoff)
+    if differences.any(difference => difference.output == witness.difference.output) { continue }
+
+    // Each output varied by less than the tolerance, but that was enough to make the witness.
+    exact = Comparison { keys: @options.output_keys }
+    check_same(exact, witness.original, witness.original_output, original_output)
+    check_same(exact, witness.altered, witness.altered_output, altered_output)
   }
 }
 
-fn Experiment.check_repeats<E>(
+// Runs the calculation again, and fails unless it gives the same output within the tolerance.
+fn Experiment.repeated<E>(
   self,
   input: Table,
   first_output: Table,
   calculate: fn(Table) -> Table fails E,
-) fails Instability {
+) -> Table fails Instability {
   output = calculate(input) catch _ { fail Instability { input, first_output, variation: :failed } }
-  differences = @comparison().differences(first_output, output, none)
+  check_same(@comparison(), input, first_output, output)
+  output
+}
+
+fn check_same(comparison: Comparison, input: Table, first_output: Table, output: Table)
+    fails Instability {
+  differences = comparison.differences(first_output, output, none)
   if not differences.is_empty() {
     fail Instability { input, first_output, variation: :differed(differences) }
   }

@@ -1,6 +1,7 @@
 // A calculation that varies on unchanged input is unstable, and neither leaky nor clean.
-import lookahead { Table, detect }
-import ./calculations { average, output, prices, prompt }
+import lookahead { Options, Reach, Report, Table, detect }
+import random
+import ./calculations { average, only_leak, output, prices, prompt, window }
 
 data Outage {}
 
@@ -69,4 +70,47 @@ test "a NaN in the output isn't instability" {
     prompt(),
     table => output(table, table.times.map(_ => some(F64.nan()))),
   ).verdict is :no_leak_found
+}
+
+// Examines a calculation that ignores its input, and gives 0 plus an error that depends on the
+// call.
+fn report_with_errors(error_at: fn(Int) -> F64) -> Report {
+  var calls = 0
+  detect(
+    prices(4),
+    prompt(),
+    table => {
+      calls += 1
+      error = error_at(calls)
+      output(table, table.times.map(_ => some(error)))
+    },
+    Options { tolerance: 0.01 },
+  )
+}
+
+test "noise that strays past the tolerance once isn't a leak, though each repeat is within it" {
+  stray = each(2..20)
+  report =
+    report_with_errors(call => if call == 1 { 0.0 } else if call == stray { 0.012 } else { 0.006 })
+  expect report.verdict is :unstable(instability) and instability.variation is :differed([_])
+}
+
+test "noise that stays within the tolerance is ignored" (seed: Int) {
+  var rng = random.new(seed)
+  expect report_with_errors(_ => 0.0099 * rng.float()).verdict is :no_leak_found
+}
+
+test "and doesn't hide a leak, or make it unstable" (seed: Int) {
+  var rng = random.new(seed)
+  report = detect(
+    prices(6),
+    prompt(),
+    table => output(
+      table,
+      window(table, "price", 0, 1).map(cell => cell.map(x => x + 1e-12 * rng.float())),
+    ),
+    Options { tolerance: 1e-9 },
+  )
+
+  expect only_leak(report).reach == Reach { peek: 24h, steps: 1, extent: :bounded }
 }
