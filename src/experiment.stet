@@ -105,6 +105,7 @@ pub fn Experiment.check_stable<E>(self, calculate: fn(Table) -> Table fails E) f
 // Otherwise chance, or state that the calculation keeps, could pass for a leak.
 pub fn Experiment.confirm<E>(self, witness: Witness, calculate: fn(Table) -> Table fails E)
     fails Instability {
+  exact = Comparison { keys: @options.output_keys }
   for _ in 0..@options.repeats {
     original_output = @repeated(witness.original, witness.original_output, calculate)
     altered_output = @repeated(witness.altered, witness.altered_output, calculate)
@@ -112,7 +113,6 @@ pub fn Experiment.confirm<E>(self, witness: Witness, calculate: fn(Table) -> Tab
     if differences.any(difference => difference.output == witness.difference.output) { continue }
 
     // Each output varied by less than the tolerance, but that was enough to make the witness.
-    exact = Comparison { keys: @options.output_keys }
     check_same(exact, witness.original, witness.original_output, original_output)
     check_same(exact, witness.altered, witness.altered_output, altered_output)
   }

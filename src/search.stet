@@ -1,7 +1,8 @@
 // Traces each change in the earlier outputs to the input that causes it.
+import ./availability { Arrival }
 import ./compare { Output }
 import ./coverage { Coverage }
-import ./experiment { Experiment, Instability }
+import ./experiment { Experiment, Instability, Probe }
 import ./extend { Dependence, Extension }
 import ./inputs { Input, inputs_of }
 import ./levels { Levels }
@@ -123,47 +124,57 @@ fn Search.leaks_from<E>(
   input: Input,
   calculate: fn(Table) -> Table fails E,
 ) -> List<Leak> fails Instability {
-  leaks = @longest_peeks(input, copy @cutoffs, calculate)
-  @with_extents(leaks.values(), calculate)
-}
-
-fn Search.longest_peeks<E>(
-  edit self,
-  input: Input,
-  cutoffs: [Moment],
-  calculate: fn(Table) -> Table fails E,
-) -> Map<Output, Leak> fails Instability {
-  experiment = copy @experiment
-  Experiment { table, timing, options, .. } = experiment
-  arrivals = input.arrivals(table, timing)
-  var levels = Levels(table, input.names(), options)
+  timing = @experiment.timing
+  arrivals = input.arrivals(@experiment.table, timing)
+  var levels = Levels(@experiment.table, input.names(), @experiment.options)
   fills = levels.fills()
   var leaks = Map<Output, Leak>()
-  for at, cutoff in cutoffs {
+  for at, cutoff in @cutoffs {
     to_come = timing.still_to_come(arrivals, cutoff)
     if to_come.is_empty() { continue }
 
-    var sweep = Sweep(experiment, input, fills, cutoff, to_come)
+    var sweep = Sweep(@experiment, input, fills, cutoff, to_come)
     start = sweep.start(edit levels, @has_leaked, calculate)
     @coverage.add(cutoff, start)
-    if not @has_leaked and not start.witnesses.is_empty() {
-      @has_leaked = true
+    if start.witnesses.is_empty() { continue }
 
-      // A level whose turn hadn't come at an earlier cutoff may peek further there.
-      if levels.were_rationed { leaks = @longest_peeks(input, cutoffs[..at], calculate) }
+    // A level whose turn hadn't come at an earlier cutoff may peek further there.
+    if levels.were_rationed and not @has_leaked {
+      for earlier in @cutoffs[..at] {
+        var again =
+          Sweep(@experiment, input, fills, earlier, timing.still_to_come(arrivals, earlier))
+        restart = again.start(edit levels, true, calculate)
+        @coverage.add(earlier, restart)
+        @keep_longest(edit leaks, input, arrivals, edit again, restart, calculate)
+      }
     }
 
-    for output, _ in start.witnesses {
-      (due, witness) = sweep.farthest(output, calculate)
-      var reach = Reach(timing, arrivals, witness.difference.time, due)
-      if leaks.get(output) is some(known) { reach = known.reach.lengthened(reach) else continue }
-      experiment.confirm(witness, calculate)
-      leaks[output] = Leak { input, output, reach, witness }
-    }
+    @has_leaked = true
+    @keep_longest(edit leaks, input, arrivals, edit sweep, start, calculate)
   }
 
   if levels.were_rationed and not @has_leaked { @rationed.add(input) }
-  leaks
+  @with_extents(leaks.values(), calculate)
+}
+
+// Measures each change that a sweep's start showed, and keeps it if it's that output's longest
+// peek.
+fn Search.keep_longest<E>(
+  self,
+  edit leaks: Map<Output, Leak>,
+  input: Input,
+  arrivals: [Arrival],
+  edit sweep: Sweep,
+  start: Probe,
+  calculate: fn(Table) -> Table fails E,
+) fails Instability {
+  for output, _ in start.witnesses {
+    (due, witness) = sweep.farthest(output, calculate)
+    var reach = Reach(@experiment.timing, arrivals, witness.difference.time, due)
+    if leaks.get(output) is some(known) { reach = known.reach.lengthened(reach) else continue }
+    @experiment.confirm(witness, calculate)
+    leaks[output] = Leak { input, output, reach, witness }
+  }
 }
 
 // Marks the leaks that depend on the whole dataset, and notes those for which that can't be tested.
