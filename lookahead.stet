@@ -42,6 +42,7 @@ pub type Output = compare.Output
 pub type Reach = reach.Reach
 pub type Extent = reach.Extent
 pub type Witness = evidence.Witness
+pub type Comparison = compare.Comparison
 pub type Difference = compare.Difference
 pub type Change = compare.Change
 pub type ValueChange = compare.ValueChange

@@ -51,7 +51,7 @@ pub fn Comparison.differences(
   until: Moment?,
 ) -> List<Difference> {
   claim every difference in result {
-    difference.is_real(before, after) and is_by(difference.time, until)
+    @is_real(difference, before, after) and is_by(difference.time, until)
   }
 
   Pairing { pairs, unpaired } = @pair_up(before, after, until)
@@ -79,7 +79,7 @@ fn Comparison.first_changed(
   proved require before.column(name) is not none or after.column(name) is not none
   proved require every pair in pairs { is_pair(pair, before, after) }
   claim if result is some(found) {
-    found.is_real(before, after) and any pair in pairs { before.times[pair.0] == found.time }
+    @is_real(found, before, after) and any pair in pairs { before.times[pair.0] == found.time }
   }
 
   column_before = before.column(name)
@@ -105,6 +105,8 @@ fn Comparison.first_changed(
 }
 
 pub fn Comparison.is_same(self, a: Value, b: Value) -> Bool {
+  claim result == @are_close(a, b)
+
   // Whatever the tolerance is, a value that's left alone never counts as a change, even a NaN.
   claim if identical(a, b) { result }
 
@@ -125,7 +127,7 @@ fn Comparison.pair_up(self, before: Table, after: Table, until: Moment?) -> Pair
   }
 
   claim if result.unpaired is some(found) {
-    found.is_real(before, after) and is_by(found.time, until)
+    @is_real(found, before, after) and is_by(found.time, until)
   }
 
   left = Index(before, @keys)
@@ -229,16 +231,16 @@ spec fn is_pair(pair: (Size, Size), before: Table, after: Table) -> Bool {
 }
 
 // Whether the outputs have the records that a difference names, and its values really differ there.
-pub spec fn Difference.is_real(self, before: Table, after: Table) -> Bool {
-  match @change {
-    :record_lost(row) => has_row(before, row, @time)
-    :record_gained(row) => has_row(after, row, @time)
-    :value(change) => @output is :column(name)
-      and has_row(before, change.row_before, @time)
-      and has_row(after, change.row_after, @time)
-      and holds(before, name, change.row_before, change.before)
-      and holds(after, name, change.row_after, change.after)
-      and not identical(change.before, change.after)
+pub spec fn Comparison.is_real(self, difference: Difference, before: Table, after: Table) -> Bool {
+  match difference.change {
+    :record_lost(row) => difference.output == :records and has_row(before, row, difference.time)
+    :record_gained(row) => difference.output == :records and has_row(after, row, difference.time)
+    :value(change) => difference.output is :column(name)
+      and has_row(before, change.row_before, difference.time)
+      and has_row(after, change.row_after, difference.time)
+      and identical(change.before, cell(before, name, change.row_before))
+      and identical(change.after, cell(after, name, change.row_after))
+      and not @cells_match(change.before, change.after)
   }
 }
 
@@ -246,11 +248,27 @@ spec fn has_row(table: Table, row: Int, time: Moment) -> Bool {
   0 <= row < table.times.size and table.times[row] == time
 }
 
-spec fn holds(table: Table, name: Str, row: Int, value: Value?) -> Bool {
-  match value {
-    none => every column in table.columns { column.name != name }
-    some(held) => any column in table.columns {
-      column.name == name and 0 <= row < column.values.size and identical(column.values[row], held)
-    }
-  }
+// A record's value in a column, or none if the table doesn't have it.
+spec fn cell(table: Table, name: Str, row: Int) -> Value? {
+  column = try table.columns.first_where(column => column.name == name)
+  column.values.get(row)
+}
+
+spec fn Comparison.cells_match(self, a: Value?, b: Value?) -> Bool {
+  if a is some(x) and b is some(y) { @are_close(x, y) } else { a is none and b is none }
+}
+
+// NaN is the same as NaN, and 0 as -0.
+spec fn are_equal(a: Value, b: Value) -> Bool {
+  a == b or (a is :number(x) and b is :number(y) and x.is_nan() and y.is_nan())
+}
+
+// Whether the values are equal, or are finite numbers within the tolerance.
+pub spec fn Comparison.are_close(self, a: Value, b: Value) -> Bool {
+  are_equal(a, b)
+    or (a is :number(x)
+      and b is :number(y)
+      and x.is_finite()
+      and y.is_finite()
+      and (x - y).abs() <= @tolerance * max(1.0, max(x.abs(), y.abs())))
 }

@@ -18,10 +18,12 @@ pub type Witness {
   pub readonly altered: Table,
   pub readonly original_output: Table,
   pub readonly altered_output: Table,
+  pub readonly comparison: Comparison,
   pub readonly difference: Difference,
 }
   claim @timing.agree(@original, @altered, @cutoff)
-  claim @difference.time <= @cutoff and @difference.is_real(@original_output, @altered_output)
+  claim @difference.time <= @cutoff
+  claim @comparison.is_real(@difference, @original_output, @altered_output)
 
 pub fn Trial.new(
   table: Table,
@@ -48,6 +50,7 @@ pub fn Trial.witnesses(
     altered: @altered,
     original_output,
     altered_output,
+    comparison,
     difference,
   })
 }

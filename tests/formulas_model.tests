@@ -2,7 +2,8 @@
 // they add up several values, ask about two columns together and about later records, and are run
 // with sampled cutoffs, output keys and a tolerance.
 import lookahead {
-  Cutoffs, Inclusion, Input, Leak, Options, Output, Report, Table, Timing, Witness, detect,
+  Comparison, Cutoffs, Inclusion, Input, Leak, Options, Output, Report, Table, Timing, Witness,
+  detect,
 }
 import random
 import ./schedules { Distance, Spacing, has_arrived, hour, hour_of, known_times, known_values }
@@ -221,6 +222,8 @@ fn Case.check(self, witness: Witness) {
   Witness { original, altered, cutoff, .. } = witness
   now = hour_of(cutoff)
   expect original == @table() and witness.timing == @timing()
+  expect witness.comparison
+    == Comparison { keys: @options().output_keys, tolerance: @options().tolerance }
   expect witness.original_output == @calculate(original)
   expect witness.altered_output == @calculate(altered)
 
