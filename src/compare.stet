@@ -1,6 +1,8 @@
 // Finds where two outputs of a calculation differ.
 import ./tables { Table, Value }
 
+part proofs/compare
+
 // A part of the output: one of its columns, or which records it has at all.
 pub type Output = column(Text) | records
 
@@ -54,11 +56,18 @@ pub fn Comparison.differences(
     @is_real(difference, before, after) and is_by(difference.time, until)
   }
 
+  // An output never differs from itself.
+  claim if identical(before, after) { result.is_empty() }
+
   Pairing { pairs, unpaired } = @pair_up(before, after, until)
   var found = List<Difference>()
   if unpaired is some(difference) { found.push(difference) }
   for name in column_names(before, after) {
     if @first_changed(name, before, after, pairs) is some(difference) { found.push(difference) }
+  }
+
+  prove every difference in found { not identical(before, after) } by {
+    needs_two(self, difference, before, after)
   }
 
   found
@@ -77,7 +86,7 @@ fn Comparison.first_changed(
   pairs: [(Size, Size)],
 ) -> Difference? {
   proved require before.column(name) is not none or after.column(name) is not none
-  proved require every pair in pairs { is_pair(pair, before, after) }
+  proved require every pair in pairs { correspond(@keys, before, pair.0, after, pair.1) }
   claim if result is some(found) {
     @is_real(found, before, after) and any pair in pairs { before.times[pair.0] == found.time }
   }
@@ -123,7 +132,7 @@ data Pairing { pairs: List<(Size, Size)>, unpaired: Difference? }
 
 fn Comparison.pair_up(self, before: Table, after: Table, until: Moment?) -> Pairing {
   claim every pair in result.pairs {
-    is_pair(pair, before, after) and is_by(before.times[pair.0], until)
+    correspond(@keys, before, pair.0, after, pair.1) and is_by(before.times[pair.0], until)
   }
 
   claim if result.unpaired is some(found) {
@@ -139,9 +148,27 @@ fn Comparison.pair_up(self, before: Table, after: Table, until: Moment?) -> Pair
   var i = 0, j = 0
   while i < left_rows.size or j < right_rows.size {
     decreases left_rows.size + right_rows.size - i - j
+    invariant 0 <= i <= left_rows.size and 0 <= j <= right_rows.size
+    invariant is_behind(@keys, before, left_rows, i, after, right_rows, j)
+    invariant is_behind(@keys, after, right_rows, j, before, left_rows, i)
+    invariant every pair in pairs {
+      correspond(@keys, before, pair.0, after, pair.1) and is_by(before.times[pair.0], until)
+    }
 
-    if j == right_rows.size
-        or (i < left_rows.size and left.is_before(left_rows[i], right, right_rows[j])) {
+    invariant if unpaired is some(found) {
+      @is_real(found, before, after) and is_by(found.time, until)
+    }
+
+    sign = if j == right_rows.size {
+      -1
+    } else if i == left_rows.size {
+      1
+    } else {
+      left.compare(left_rows[i], right, right_rows[j])
+    }
+
+    if sign < 0 {
+      proof skip_one(@keys, until, before, left_rows, i, after, right_rows, j)
       row = left_rows[i]
       if unpaired is none {
         unpaired = Difference {
@@ -152,7 +179,8 @@ fn Comparison.pair_up(self, before: Table, after: Table, until: Moment?) -> Pair
       }
 
       i += 1
-    } else if i == left_rows.size or right.is_before(right_rows[j], left, left_rows[i]) {
+    } else if sign > 0 {
+      proof skip_one(@keys, until, after, right_rows, j, before, left_rows, i)
       row = right_rows[j]
       if unpaired is none {
         unpaired = Difference {
@@ -164,6 +192,7 @@ fn Comparison.pair_up(self, before: Table, after: Table, until: Moment?) -> Pair
 
       j += 1
     } else {
+      proof take_both(@keys, until, before, left_rows, i, after, right_rows, j)
       pairs.push((left_rows[i], right_rows[j]))
       i += 1
       j += 1
@@ -174,42 +203,106 @@ fn Comparison.pair_up(self, before: Table, after: Table, until: Moment?) -> Pair
 }
 
 // What identifies each record of an output. A key column that it lacks counts as missing values.
-type Index { times: Frozen<List<Moment>>, keys: List<Frozen<List<Value>>> }
+type Index { table: read Table, keys: [Text], columns: List<Frozen<List<Value>>> }
+  claim @columns.size == @keys.size and every at, values in @columns {
+    values.size == @table.times.size
+      and every row, value in values { identical(value, key_value(@table, @keys[at], row)) }
+  }
 
 fn Index.new(table: Table, keys: [Text]) -> Index {
   Index {
-    times: table.times,
-    keys: keys.map(
+    table,
+    keys,
+    columns: keys.map(
       name => table.column(name)?.values else Frozen.of(List.filled(table.size(), Value.missing))
     ),
   }
 }
 
 fn Index.rows_in_order(self, until: Moment?) -> List<Size> {
-  claim every row in result { row < @times.size and is_by(@times[row], until) }
+  claim is_listing(@keys, @table, until, result)
+
+  var rows = rows_by(@table, until)
+  spec unsorted = rows
+  if not @keys.is_empty() or not @table.times.is_sorted() { @sort(edit rows) }
+  proof in_strict_order(@keys, @table, until, unsorted, rows)
+  rows
+}
+
+fn rows_by(table: Table, until: Moment?) -> List<Size> {
+  claim has_just(table, until, result) and ascends(result)
 
   var rows = List<Size>()
-  for row, time in @times[..] {
-    if time <= (until else time) { rows.push(row) }
-  }
+  for row, time in table.times[..] {
+    invariant every done in rows { done < row and is_by(table.times[done], until) }
+    invariant every done in 0..row {
+      if is_by(table.times[done], until) { rows.has(done) }
+    }
 
-  if not @keys.is_empty() or not @times.is_sorted() {
-    rows.sort_with((a, b) => @is_before(a, self, b))
+    invariant ascends(rows)
+
+    if time <= (until else time) { rows.push(row) }
   }
 
   rows
 }
 
-fn Index.is_before(self, row: Size, other: Index, other_row: Size) -> Bool {
-  claim if @times[row] < other.times[other_row] { result }
+fn Index.sort(self, edit rows: List<Size>) {
+  proved require every row in rows { row < @table.times.size }
+  claim is_permutation(rows, old rows) and is_sorted_out(@keys, @table, rows)
 
-  if @times[row] != other.times[other_row] { return @times[row] < other.times[other_row] }
-  for at, key in @keys {
-    if precedes(key[row], other.keys[at][other_row]) { return true }
-    if precedes(other.keys[at][other_row], key[row]) { return false }
+  proof is_an_order(@keys, @table, rows)
+  prove every a in rows {
+    every b in rows { @is_before(a, b) == sorts_first(@keys, @table, a, b) }
   }
 
-  false
+  prove is_strict_weak_order(rows, (a, b) => @is_before(a, b))
+  rows.sort_with((a, b) => @is_before(a, b))
+  prove every row in rows { row < @table.times.size }
+  prove rows.sorted((a, b) => @is_before(a, b))
+  prove every j in 0..rows.size {
+    every i in 0..j { not @is_before(rows[j], rows[i]) }
+  }
+
+  prove every j in 0..rows.size {
+    every i in 0..j { not sorts_first(@keys, @table, rows[j], rows[i]) }
+  }
+}
+
+// Records that are alike stay in the order in which they were returned. The sort only passes rows
+// that exist, but its proof needs an answer for any two.
+fn Index.is_before(self, a: Size, b: Size) -> Bool {
+  claim never panics
+  claim if a < @table.times.size and b < @table.times.size {
+    result == sorts_first(@keys, @table, a, b)
+  }
+
+  if a >= @table.times.size or b >= @table.times.size { return false }
+  sign = @compare(a, self, b)
+  sign < 0 or (sign == 0 and a < b)
+}
+
+// Orders records by time and then by keys, and returns -1, 0 or 1.
+fn Index.compare(self, row: Size, other: Index, other_row: Size) -> Int {
+  proved require @keys == other.keys
+  proved require row < @table.times.size and other_row < other.table.times.size
+  claim never panics
+  claim result == order(@keys, @table, row, other.table, other_row)
+
+  (time, other_time) = (@table.times[row], other.table.times[other_row])
+  if time != other_time {
+    return if time < other_time { -1 } else { 1 }
+  }
+
+  for at, values in @columns {
+    invariant key_order(@keys, 0, @table, row, other.table, other_row)
+      == key_order(@keys, at, @table, row, other.table, other_row)
+
+    if precedes(values[row], other.columns[at][other_row]) { return -1 }
+    if precedes(other.columns[at][other_row], values[row]) { return 1 }
+  }
+
+  0
 }
 
 // A total order for values: missing, then numbers, then NaN, then text.
@@ -226,23 +319,45 @@ spec fn is_by(time: Moment, until: Moment?) -> Bool {
   if until is some(cutoff) { time <= cutoff } else { true }
 }
 
-spec fn is_pair(pair: (Size, Size), before: Table, after: Table) -> Bool {
-  pair.0 < before.times.size and has_row(after, pair.1, before.times[pair.0])
-}
-
-// Whether the outputs have the records that a difference names, and its values really differ there.
+// Whether the outputs really differ in the way that a difference says.
 pub spec fn Comparison.is_real(self, difference: Difference, before: Table, after: Table) -> Bool {
   match difference.change {
-    :record_lost(row) => difference.output == :records and has_row(before, row, difference.time)
-    :record_gained(row) => difference.output == :records and has_row(after, row, difference.time)
+    :record_lost(row) => difference.output == :records
+      and has_row(before, row, difference.time)
+      and not has_partner(@keys, before, row, after)
+    :record_gained(row) => difference.output == :records
+      and has_row(after, row, difference.time)
+      and not has_partner(@keys, after, row, before)
     :value(change) => difference.output is :column(name)
       and has_row(before, change.row_before, difference.time)
-      and has_row(after, change.row_after, difference.time)
+      and correspond(@keys, before, change.row_before, after, change.row_after)
       and identical(change.before, cell(before, name, change.row_before))
       and identical(change.after, cell(after, name, change.row_after))
       and not @cells_match(change.before, change.after)
   }
 }
+
+spec fn has_partner(keys: [Text], a: Table, row: Int, b: Table) -> Bool {
+  any other in 0..b.times.size { correspond(keys, a, row, b, other) }
+}
+
+// Records correspond if they're alike, and each follows as many like it in its own output.
+spec fn correspond(keys: [Text], a: Table, i: Int, b: Table, j: Int) -> Bool {
+  are_alike(keys, a, i, b, j) and rank(keys, a, i) == rank(keys, b, j)
+}
+
+spec fn rank(keys: [Text], table: Table, row: Int) -> Int {
+  range_list(0, row).count(earlier => are_alike(keys, table, earlier, table, row))
+}
+
+// Whether both records exist, and have the same time and keys.
+spec fn are_alike(keys: [Text], a: Table, i: Int, b: Table, j: Int) -> Bool {
+  0 <= i < a.times.size
+    and has_row(b, j, a.times[i])
+    and every key in keys { are_equal(key_value(a, key, i), key_value(b, key, j)) }
+}
+
+spec fn key_value(table: Table, key: Str, row: Int) -> Value { cell(table, key, row) else :missing }
 
 spec fn has_row(table: Table, row: Int, time: Moment) -> Bool {
   0 <= row < table.times.size and table.times[row] == time

@@ -24,6 +24,7 @@ pub type Witness {
   claim @timing.agree(@original, @altered, @cutoff)
   claim @difference.time <= @cutoff
   claim @comparison.is_real(@difference, @original_output, @altered_output)
+  claim not identical(@original_output, @altered_output)
 
 pub fn Trial.new(
   table: Table,
