@@ -56,14 +56,24 @@ pub fn Comparison.differences(
     @is_real(difference, before, after) and is_by(difference.time, until)
   }
 
-  // An output never differs from itself.
+  // No difference is overlooked, and an output never differs from itself.
+  claim if result.is_empty() { @are_same(before, after, until) }
   claim if identical(before, after) { result.is_empty() }
 
   Pairing { pairs, unpaired } = @pair_up(before, after, until)
   var found = List<Difference>()
   if unpaired is some(difference) { found.push(difference) }
-  for name in column_names(before, after) {
+  names = column_names(before, after)
+  for at, name in names {
+    invariant if found.is_empty() {
+      unpaired is none and every done in 0..at { @is_unchanged(names[done], before, after, pairs) }
+    }
+
     if @first_changed(name, before, after, pairs) is some(difference) { found.push(difference) }
+  }
+
+  prove if found.is_empty() { @are_same(before, after, until) } by {
+    nothing_differs(self, before, after, until, pairs, names)
   }
 
   prove every difference in found { not identical(before, after) } by {
@@ -74,6 +84,13 @@ pub fn Comparison.differences(
 }
 
 fn column_names(before: Table, after: Table) -> List<Text> {
+  claim every name in result {
+    before.column(name) is not none or after.column(name) is not none
+  }
+
+  claim every column in before.columns { result.has(column.name) }
+  claim every column in after.columns { result.has(column.name) }
+
   added = after.columns.filter(column => before.column(column.name) is none)
   (before.columns + added).map(column => column.name)
 }
@@ -90,6 +107,8 @@ fn Comparison.first_changed(
   claim if result is some(found) {
     @is_real(found, before, after) and any pair in pairs { before.times[pair.0] == found.time }
   }
+
+  claim if result is none { @is_unchanged(name, before, after, pairs) }
 
   column_before = before.column(name)
   column_after = after.column(name)
@@ -139,6 +158,8 @@ fn Comparison.pair_up(self, before: Table, after: Table, until: Moment?) -> Pair
     @is_real(found, before, after) and is_by(found.time, until)
   }
 
+  claim if result.unpaired is none { are_all_paired(before, after, until, result.pairs) }
+
   left = Index(before, @keys)
   right = Index(after, @keys)
   left_rows = left.rows_in_order(until)
@@ -157,6 +178,12 @@ fn Comparison.pair_up(self, before: Table, after: Table, until: Moment?) -> Pair
 
     invariant if unpaired is some(found) {
       @is_real(found, before, after) and is_by(found.time, until)
+    }
+
+    invariant if unpaired is none {
+      i == pairs.size
+        and j == pairs.size
+        and every at, pair in pairs { pair.0 == left_rows[at] and pair.1 == right_rows[at] }
     }
 
     sign = if j == right_rows.size {
@@ -197,6 +224,10 @@ fn Comparison.pair_up(self, before: Table, after: Table, until: Moment?) -> Pair
       i += 1
       j += 1
     }
+  }
+
+  prove if unpaired is none { are_all_paired(before, after, until, pairs) } by {
+    pairs_cover(before, after, until, left_rows, right_rows, pairs)
   }
 
   Pairing { pairs, unpaired }
@@ -334,6 +365,26 @@ pub spec fn Comparison.is_real(self, difference: Difference, before: Table, afte
       and identical(change.before, cell(before, name, change.row_before))
       and identical(change.after, cell(after, name, change.row_after))
       and not @cells_match(change.before, change.after)
+  }
+}
+
+// Whether each record of either output, up to `until`, has a partner with the same values.
+pub spec fn Comparison.are_same(self, before: Table, after: Table, until: Moment?) -> Bool {
+  (every row, time in before.times[..] {
+    if is_by(time, until) {
+      any other in 0..after.times.size { @are_twins(before, row, after, other) }
+    }
+  })
+    and every row, time in after.times[..] {
+      if is_by(time, until) {
+        any other in 0..before.times.size { @are_twins(before, other, after, row) }
+      }
+    }
+}
+
+spec fn Comparison.are_twins(self, a: Table, i: Int, b: Table, j: Int) -> Bool {
+  correspond(@keys, a, i, b, j) and every column in a.columns + b.columns {
+    @cells_match(cell(a, column.name, i), cell(b, column.name, j))
   }
 }
 

@@ -416,3 +416,62 @@ proof fn needs_two(comparison: Comparison, difference: Difference, before: Table
     }
   }
 }
+
+spec fn Comparison.is_unchanged(
+  self,
+  name: Str,
+  before: Table,
+  after: Table,
+  pairs: [(Int, Int)],
+) -> Bool {
+  every pair in pairs {
+    @cells_match(cell(before, name, pair.0), cell(after, name, pair.1))
+  }
+}
+
+spec fn are_all_paired(before: Table, after: Table, until: Moment?, pairs: [(Int, Int)]) -> Bool {
+  (every row, time in before.times[..] {
+    if is_by(time, until) {
+      any pair in pairs { pair.0 == row }
+    }
+  })
+    and every row, time in after.times[..] {
+      if is_by(time, until) {
+        any pair in pairs { pair.1 == row }
+      }
+    }
+}
+
+proof fn pairs_cover(
+  before: Table,
+  after: Table,
+  until: Moment?,
+  left: [Int],
+  right: [Int],
+  pairs: [(Int, Int)],
+) {
+  require has_just(before, until, left), has_just(after, until, right)
+  require left.size == pairs.size, right.size == pairs.size
+  require every at, pair in pairs { pair.0 == left[at] and pair.1 == right[at] }
+  claim are_all_paired(before, after, until, pairs)
+
+  prove every at, row in left { pairs[at].0 == row }
+  prove every at, row in right { pairs[at].1 == row }
+}
+
+proof fn nothing_differs(
+  comparison: Comparison,
+  before: Table,
+  after: Table,
+  until: Moment?,
+  pairs: [(Int, Int)],
+  names: [Text],
+) {
+  require are_all_paired(before, after, until, pairs)
+  require every pair in pairs { correspond(comparison.keys, before, pair.0, after, pair.1) }
+  require every column in before.columns + after.columns { names.has(column.name) }
+  require every name in names { comparison.is_unchanged(name, before, after, pairs) }
+  claim comparison.are_same(before, after, until)
+
+  prove every pair in pairs { comparison.are_twins(before, pair.0, after, pair.1) }
+}
