@@ -98,6 +98,9 @@ fn differs(original: [Value], altered: [Value]) -> Bool {
 
 // Fails unless the unaltered table still gives its first output.
 pub fn Experiment.check_stable<E>(self, calculate: fn(Table) -> Table fails E) fails Instability {
+  claim fails == (check_repeat failed _)
+  claim if succeeds { check_repeat.calls.size == @options.repeats }
+
   for _ in 0..@options.repeats { _ = @repeated(@table, @output, calculate) }
 }
 
@@ -105,6 +108,8 @@ pub fn Experiment.check_stable<E>(self, calculate: fn(Table) -> Table fails E) f
 // Otherwise chance, or state that the calculation keeps, could pass for a leak.
 pub fn Experiment.confirm<E>(self, witness: Witness, calculate: fn(Table) -> Table fails E)
     fails Instability {
+  claim fails == (check_repeat failed _)
+
   exact = Comparison { keys: @options.output_keys }
   for _ in 0..@options.repeats {
     original_output = @repeated(witness.original, witness.original_output, calculate)
@@ -113,8 +118,8 @@ pub fn Experiment.confirm<E>(self, witness: Witness, calculate: fn(Table) -> Tab
     if differences.any(difference => difference.output == witness.difference.output) { continue }
 
     // Each output varied by less than the tolerance, but that was enough to make the witness.
-    check_same(exact, witness.original, witness.original_output, original_output)
-    check_same(exact, witness.altered, witness.altered_output, altered_output)
+    _ = check_repeat(exact, witness.original, witness.original_output, original_output)
+    _ = check_repeat(exact, witness.altered, witness.altered_output, altered_output)
   }
 }
 
@@ -125,17 +130,31 @@ fn Experiment.repeated<E>(
   first_output: Table,
   calculate: fn(Table) -> Table fails E,
 ) -> Table fails Instability {
-  output = calculate(input) catch _ { fail Instability { input, first_output, variation: :failed } }
-  check_same(@comparison(), input, first_output, output)
-  output
+  output = some(calculate(input)) catch _ { none }
+  check_repeat(@comparison(), input, first_output, output)
 }
 
-fn check_same(comparison: Comparison, input: Table, first_output: Table, output: Table)
-    fails Instability {
-  differences = comparison.differences(first_output, output, none)
+// Returns the output of a repeated run, which is none if that was refused. Every instability is
+// found here.
+internal fn check_repeat(
+  comparison: Comparison,
+  input: Table,
+  first_output: Table,
+  take output: Table?,
+) -> Table fails Instability {
+  claim if succeeds {
+    identical(output, some(result)) and comparison.are_same(first_output, result, none)
+  }
+
+  claim if identical(output, some(first_output)) { succeeds }
+
+  given = output else fail Instability { input, first_output, variation: :failed }
+  differences = comparison.differences(first_output, given, none)
   if not differences.is_empty() {
     fail Instability { input, first_output, variation: :differed(differences) }
   }
+
+  given
 }
 
 fn Experiment.comparison(self) -> Comparison {

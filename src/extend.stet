@@ -6,7 +6,7 @@
 import ./alter { Alteration, Future }
 import ./availability { arrival }
 import ./compare { Output }
-import ./experiment { Experiment, Instability, Probe }
+import ./experiment { Experiment, Instability, Probe, check_repeat }
 import ./inputs { Input }
 import ./levels { Levels }
 import ./perturb { Perturbation }
@@ -42,6 +42,8 @@ pub fn Extension.dependence<E>(
   leak: Leak,
   calculate: fn(Table) -> Table fails E,
 ) -> Dependence fails Instability {
+  claim fails == (check_repeat failed _)
+
   Leak { input, output, .. } = leak
   time = leak.witness.difference.time
   Experiment { timing, options, .. } = @experiment
@@ -78,6 +80,8 @@ fn Extension.passes_threshold<E>(
   far: Future,
   calculate: fn(Table) -> Table fails E,
 ) -> Bool fails Instability {
+  claim fails == (check_repeat failed _)
+
   Leak { input, output, .. } = leak
   allowed = @experiment.options.perturbations
   if input is :records or not (allowed.has(:raised) and allowed.has(:lowered)) { return false }
@@ -102,6 +106,8 @@ fn Extension.level_dependence<E>(
   far: Future,
   calculate: fn(Table) -> Table fails E,
 ) -> Dependence fails Instability {
+  claim fails == (check_repeat failed _)
+
   output = leak.output
   watched = Future { ..far, cutoff: @last_watched(leak) }
   filled = confirmed_probe(@experiment, levels.fills(), watched, output, calculate)

@@ -2,7 +2,7 @@
 import ./availability { Arrival }
 import ./compare { Output }
 import ./coverage { Coverage }
-import ./experiment { Experiment, Instability, Probe }
+import ./experiment { Experiment, Instability, Probe, check_repeat }
 import ./extend { Dependence, Extension }
 import ./inputs { Input, inputs_of }
 import ./levels { Levels }
@@ -38,6 +38,10 @@ pub fn Search.new(take experiment: Experiment) -> Search {
 }
 
 pub fn Search.report<E>(edit self, calculate: fn(Table) -> Table fails E) -> Report {
+  // Wherever in the search a repeated run differs or is refused, nothing overrules that.
+  claim (result.verdict is :unstable(_)) == (check_repeat failed _)
+  claim if result.verdict is not :unstable(_) { Experiment.check_stable.calls.size == 2 }
+
   leaks = {
     @experiment.check_stable(calculate)
     found = @find_leaks(calculate)
@@ -59,6 +63,8 @@ pub fn Search.report<E>(edit self, calculate: fn(Table) -> Table fails E) -> Rep
 
 fn Search.find_leaks<E>(edit self, calculate: fn(Table) -> Table fails E) -> List<Leak>
     fails Instability {
+  claim fails == (check_repeat failed _)
+
   // The records come first, so that if they leak, no column escapes the blame for want of a level.
   from_records = @leaks_from(:records, calculate)
 
@@ -99,6 +105,8 @@ fn Search.narrowed<E>(
   known: [Leak],
   calculate: fn(Table) -> Table fails E,
 ) -> Leak fails Instability {
+  claim fails == (check_repeat failed _)
+
   var at_its_cutoff = Search {
     experiment: copy @experiment,
     cutoffs: [leak.witness.cutoff],
@@ -124,6 +132,8 @@ fn Search.leaks_from<E>(
   input: Input,
   calculate: fn(Table) -> Table fails E,
 ) -> List<Leak> fails Instability {
+  claim fails == (check_repeat failed _)
+
   timing = @experiment.timing
   arrivals = input.arrivals(@experiment.table, timing)
   var levels = Levels(@experiment.table, input.names(), @experiment.options)
@@ -168,6 +178,8 @@ fn Search.keep_longest<E>(
   start: Probe,
   calculate: fn(Table) -> Table fails E,
 ) fails Instability {
+  claim fails == (check_repeat failed _)
+
   for output, _ in start.witnesses {
     (due, witness) = sweep.farthest(output, calculate)
     var reach = Reach(@experiment.timing, arrivals, witness.difference.time, due)
@@ -183,6 +195,8 @@ fn Search.with_extents<E>(
   take leaks: List<Leak>,
   calculate: fn(Table) -> Table fails E,
 ) -> List<Leak> fails Instability {
+  claim fails == (check_repeat failed _)
+
   if leaks.is_empty() or not @experiment.options.extend { return leaks }
   longer = Extension(@experiment, calculate)
   for edit leak in leaks {
