@@ -38,19 +38,33 @@ pub fn Coverage.add(edit self, cutoff: Moment, probe: Probe) {
 }
 
 pub fn Coverage.gaps(self, experiment: Experiment, cutoffs: [Moment]) -> List<Gap> {
+  claim if result.is_empty() { @is_complete(experiment, cutoffs) }
+
   Experiment { table, output, timing, options } = experiment
   first_output = output.times.min() else return [:nothing_to_watch]
   watched = cutoffs.filter(cutoff => cutoff >= first_output)
 
   var gaps = List<Gap>(), with_future = Set<Moment>()
-  for input in inputs_of(table) {
+  inputs = inputs_of(table)
+  for at, input in inputs {
+    invariant if gaps.is_empty() {
+      every done in 0..at { @covers(inputs[done], experiment, cutoffs) }
+    }
+
     if input is :records and not options.truncate { continue }
-    last = input.arrivals(table, timing).last() else continue
+    last = input.last_arrival(table, timing) else continue
     testable = watched.filter(cutoff => not timing.is_due(last, cutoff))
+    prove every cutoff in cutoffs {
+      if could_leak(input, experiment, cutoff) { testable.has(cutoff) }
+    }
+
+    prove every cutoff in testable { cutoffs.has(cutoff) and has_output_by(experiment, cutoff) }
     with_future.extend(testable)
-    if not testable.is_empty() and not testable.any(cutoff => @tested_at(cutoff).has(input)) {
+    if not testable.is_empty() and not testable.any(cutoff => @was_tested(input, cutoff)) {
       gaps.push(:input(input))
     }
+
+    prove if gaps.is_empty() { @covers(input, experiment, cutoffs) }
   }
 
   if with_future.is_empty() { return [:nothing_to_watch] }
@@ -58,4 +72,37 @@ pub fn Coverage.gaps(self, experiment: Experiment, cutoffs: [Moment]) -> List<Ga
   gaps + untested.map(Gap.cutoff)
 }
 
+fn Coverage.was_tested(self, input: Input, cutoff: Moment) -> Bool {
+  @tested.get(cutoff) is some(inputs) and inputs.has(input)
+}
+
 fn Coverage.tested_at(self, cutoff: Moment) -> Set<Input> { @tested.get(cutoff) else Set() }
+
+// Whether every column that could leak at one of the cutoffs was tested, and the records too unless
+// they were ruled out.
+pub spec fn Coverage.is_complete(self, experiment: Experiment, cutoffs: [Moment]) -> Bool {
+  @covers(:records, experiment, cutoffs) and every column in experiment.table.columns {
+    @covers(:column(column.name), experiment, cutoffs)
+  }
+}
+
+spec fn Coverage.covers(self, input: Input, experiment: Experiment, cutoffs: [Moment]) -> Bool {
+  (every cutoff in cutoffs { not could_leak(input, experiment, cutoff) }) or any cutoff in cutoffs {
+    has_output_by(experiment, cutoff) and @tested.get(cutoff) is some(inputs) and inputs.has(input)
+  }
+}
+
+// Whether there's an output by the cutoff, and some of the input isn't available there.
+spec fn could_leak(input: Input, experiment: Experiment, cutoff: Moment) -> Bool {
+  has_output_by(experiment, cutoff) and any time in experiment.table.times[..] {
+    match input {
+      :column(name) => not experiment.timing.knows_value(name, time, cutoff)
+      :records => experiment.options.truncate and not experiment.timing.knows_record(time, cutoff)
+      :columns(_) => false
+    }
+  }
+}
+
+spec fn has_output_by(experiment: Experiment, cutoff: Moment) -> Bool {
+  any time in experiment.output.times[..] { time <= cutoff }
+}

@@ -57,6 +57,11 @@ internal fn Input.longest_delay(self, timing: Timing) -> Duration {
   @delays(timing).max() else panic("an input has a delay")
 }
 
+// When all of this input has arrived, or none if the table is empty.
+internal fn Input.last_arrival(self, table: Table, timing: Timing) -> Arrival? {
+  arrival(try table.times.max(), @longest_delay(timing))
+}
+
 // The times at which more of this input arrives, in order and once each.
 internal fn Input.arrivals(self, table: Table, timing: Timing) -> List<Arrival> {
   delays = Set.of(@delays(timing)).keys()

@@ -33,6 +33,9 @@ internal fn Report.of(
   gaps: [Gap],
   refusals: Int,
 ) -> Report {
+  claim (result.verdict is :no_leak_found) == (leaks.is_empty() and gaps.is_empty())
+  claim result.verdict is not :unstable(_) and result.cutoffs == cutoffs
+
   verdict: Verdict = if not leaks.is_empty() {
     :leaks(leaks)
   } else if gaps.is_empty() {

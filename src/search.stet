@@ -25,7 +25,7 @@ pub type Search {
 
 pub fn Search.new(take experiment: Experiment) -> Search {
   Experiment { table, output, timing, options } = experiment
-  last_arrival = inputs_of(table).filter_map(input => input.arrivals(table, timing).last()).max()
+  last_arrival = inputs_of(table).filter_map(input => input.last_arrival(table, timing)).max()
   last = last_arrival
     else return Search { experiment, cutoffs: options.cutoffs.choose([], [], options.seed) }
   cutoffs = options.cutoffs.choose(
@@ -41,6 +41,9 @@ pub fn Search.report<E>(edit self, calculate: fn(Table) -> Table fails E) -> Rep
   // Wherever in the search a repeated run differs or is refused, nothing overrules that.
   claim (result.verdict is :unstable(_)) == (check_repeat failed _)
   claim if result.verdict is not :unstable(_) { Experiment.check_stable.calls.size == 2 }
+
+  // It's never clean if an input went untested.
+  claim if result.verdict is :no_leak_found { @coverage.is_complete(@experiment, result.cutoffs) }
 
   leaks = {
     @experiment.check_stable(calculate)
