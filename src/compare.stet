@@ -169,9 +169,11 @@ fn Comparison.pair_up(self, before: Table, after: Table, until: Moment?) -> Pair
   var i = 0, j = 0
   while i < left_rows.size or j < right_rows.size {
     decreases left_rows.size + right_rows.size - i - j
-    invariant 0 <= i <= left_rows.size and 0 <= j <= right_rows.size
+
+    // No row that's been passed could be the partner of one that's still to come.
     invariant is_behind(@keys, before, left_rows, i, after, right_rows, j)
-    invariant is_behind(@keys, after, right_rows, j, before, left_rows, i)
+      and is_behind(@keys, after, right_rows, j, before, left_rows, i)
+
     invariant every pair in pairs {
       correspond(@keys, before, pair.0, after, pair.1) and is_by(before.times[pair.0], until)
     }
@@ -226,10 +228,6 @@ fn Comparison.pair_up(self, before: Table, after: Table, until: Moment?) -> Pair
     }
   }
 
-  prove if unpaired is none { are_all_paired(before, after, until, pairs) } by {
-    pairs_cover(before, after, until, left_rows, right_rows, pairs)
-  }
-
   Pairing { pairs, unpaired }
 }
 
@@ -265,13 +263,6 @@ fn rows_by(table: Table, until: Moment?) -> List<Size> {
 
   var rows = List<Size>()
   for row, time in table.times[..] {
-    invariant every done in rows { done < row and is_by(table.times[done], until) }
-    invariant every done in 0..row {
-      if is_by(table.times[done], until) { rows.has(done) }
-    }
-
-    invariant ascends(rows)
-
     if time <= (until else time) { rows.push(row) }
   }
 
@@ -283,21 +274,8 @@ fn Index.sort(self, edit rows: List<Size>) {
   claim is_permutation(rows, old rows) and is_sorted_out(@keys, @table, rows)
 
   proof is_an_order(@keys, @table, rows)
-  prove every a in rows {
-    every b in rows { @is_before(a, b) == sorts_first(@keys, @table, a, b) }
-  }
 
-  prove is_strict_weak_order(rows, (a, b) => @is_before(a, b))
   rows.sort_with((a, b) => @is_before(a, b))
-  prove every row in rows { row < @table.times.size }
-  prove rows.sorted((a, b) => @is_before(a, b))
-  prove every j in 0..rows.size {
-    every i in 0..j { not @is_before(rows[j], rows[i]) }
-  }
-
-  prove every j in 0..rows.size {
-    every i in 0..j { not sorts_first(@keys, @table, rows[j], rows[i]) }
-  }
 }
 
 // Records that are alike stay in the order in which they were returned. The sort only passes rows

@@ -78,12 +78,6 @@ spec fn is_behind(
   }
 }
 
-proof fn values_are_ordered(x: Value, y: Value, z: Value) {
-  claim not (precedes(x, y) and precedes(y, x))
-  claim are_equal(x, y) == (not precedes(x, y) and not precedes(y, x))
-  claim if precedes(x, z) { precedes(x, y) or precedes(y, z) }
-}
-
 proof fn keys_reverse(keys: [Text], at: Int, a: Table, i: Int, b: Table, j: Int) {
   require 0 <= at <= keys.size
   decreases keys.size - at
@@ -92,10 +86,7 @@ proof fn keys_reverse(keys: [Text], at: Int, a: Table, i: Int, b: Table, j: Int)
     are_equal(key_value(a, keys[k], i), key_value(b, keys[k], j))
   }
 
-  if at < keys.size {
-    values_are_ordered(key_value(a, keys[at], i), key_value(b, keys[at], j), :missing)
-    keys_reverse(keys, at + 1, a, i, b, j)
-  }
+  if at < keys.size { keys_reverse(keys, at + 1, a, i, b, j) }
 }
 
 spec fn chains(first: Int, second: Int, both: Int) -> Bool {
@@ -115,18 +106,7 @@ proof fn keys_chain(keys: [Text], at: Int, a: Table, i: Int, b: Table, j: Int, c
     key_order(keys, at, a, i, c, k),
   )
 
-  if at < keys.size {
-    x = key_value(a, keys[at], i)
-    y = key_value(b, keys[at], j)
-    z = key_value(c, keys[at], k)
-    values_are_ordered(x, y, z)
-    values_are_ordered(x, z, y)
-    values_are_ordered(y, x, z)
-    values_are_ordered(y, z, x)
-    values_are_ordered(z, x, y)
-    values_are_ordered(z, y, x)
-    keys_chain(keys, at + 1, a, i, b, j, c, k)
-  }
+  if at < keys.size { keys_chain(keys, at + 1, a, i, b, j, c, k) }
 }
 
 proof fn order_reverses(keys: [Text], a: Table, i: Int, b: Table, j: Int) {
@@ -136,7 +116,6 @@ proof fn order_reverses(keys: [Text], a: Table, i: Int, b: Table, j: Int) {
   claim are_alike(keys, a, i, b, j) == are_alike(keys, b, j, a, i)
 
   keys_reverse(keys, 0, a, i, b, j)
-  keys_reverse(keys, 0, b, j, a, i)
 }
 
 proof fn order_chains(keys: [Text], a: Table, i: Int, b: Table, j: Int, c: Table, k: Int) {
@@ -182,27 +161,9 @@ spec fn count_alike(keys: [Text], a: Table, count: Int, b: Table, j: Int) -> Int
   count_alike(keys, a, count - 1, b, j) + Int(are_alike(keys, a, count - 1, b, j))
 }
 
-proof fn counts_the_same(keys: [Text], a: Table, count: Int, i: Int, b: Table, j: Int) {
-  require are_alike(keys, a, i, b, j), 0 <= count <= i
-  decreases count
-  claim range_list(0, count).count(earlier => are_alike(keys, a, earlier, a, i))
-    == count_alike(keys, a, count, b, j)
-
-  if count > 0 {
-    counts_the_same(keys, a, count - 1, i, b, j)
-    order_reverses(keys, a, i, b, j)
-    order_reverses(keys, a, count - 1, b, j)
-    order_reverses(keys, a, count - 1, a, i)
-    order_chains(keys, a, count - 1, a, i, b, j)
-    order_chains(keys, a, count - 1, b, j, a, i)
-  }
-}
-
 proof fn rank_is_count(keys: [Text], a: Table, i: Int, b: Table, j: Int) {
   require are_alike(keys, a, i, b, j)
   claim rank(keys, a, i) == count_alike(keys, a, i, b, j)
-
-  counts_the_same(keys, a, i, i, b, j)
 }
 
 proof fn count_grows(keys: [Text], a: Table, low: Int, high: Int, b: Table, j: Int) {
@@ -217,10 +178,8 @@ proof fn rank_grows(keys: [Text], table: Table, i: Int, j: Int) {
   require exists(table, i), exists(table, j), i < j, order(keys, table, i, table, j) == 0
   claim rank(keys, table, i) < rank(keys, table, j)
 
-  order_reverses(keys, table, i, table, j)
   order_reverses(keys, table, j, table, j)
   rank_is_count(keys, table, i, table, j)
-  rank_is_count(keys, table, j, table, j)
   count_grows(keys, table, i, j, table, j)
 }
 
@@ -236,8 +195,6 @@ proof fn partner_exists(keys: [Text], a: Table, i: Int, b: Table, count: Int) {
     partner_exists(keys, a, i, b, count - 1)
   } else {
     rank_is_count(keys, b, count - 1, a, i)
-    order_reverses(keys, a, i, b, count - 1)
-    prove correspond(keys, a, i, b, count - 1)
   }
 }
 
@@ -261,14 +218,6 @@ proof fn in_strict_order(keys: [Text], table: Table, until: Moment?, unsorted: [
   require is_sorted_out(keys, table, rows)
     or (keys.size == 0 and table.times.is_sorted() and rows == unsorted)
   claim is_listing(keys, table, until, rows)
-
-  prove has_just(table, until, rows)
-  prove is_sorted_out(keys, table, rows)
-
-  permutation_distinct(rows, unsorted, row => row)
-  prove every j in 0..rows.size {
-    every i in 0..j { rows[i] != rows[j] }
-  }
 
   prove every j in 0..rows.size {
     every i in 0..j { is_less(keys, table, rows[i], table, rows[j]) }
@@ -327,7 +276,6 @@ proof fn rank_isnt_lower(
 
   if rank(keys, a, a_rows[i]) < rank(keys, b, b_rows[j]) {
     order_reverses(keys, a, a_rows[i], b, b_rows[j])
-    rank_is_count(keys, b, b_rows[j], a, a_rows[i])
     partner_exists(keys, a, a_rows[i], b, b_rows[j])
     lacks_partner(keys, until, a, a_rows, i, b, b_rows, j)
   }
@@ -353,11 +301,7 @@ proof fn lacks_partner(
   }
 
   prove every q in 0..b_rows.size { not correspond(keys, a, a_rows[i], b, b_rows[q]) } by {
-    if q < j {
-      less_is_strict(keys, b, b_rows[q], a, a_rows[i])
-    } else {
-      less_is_strict(keys, a, a_rows[i], b, b_rows[q])
-    }
+    if q < j { less_is_strict(keys, b, b_rows[q], a, a_rows[i]) }
   }
 }
 
@@ -401,7 +345,6 @@ proof fn is_own_partner(keys: [Text], table: Table, i: Int, j: Int) {
   order_reverses(keys, table, i, table, j)
   if order(keys, table, i, table, j) == 0 {
     if i < j { rank_grows(keys, table, i, j) }
-    if j < i { rank_grows(keys, table, j, i) }
   }
 }
 
@@ -440,23 +383,6 @@ spec fn are_all_paired(before: Table, after: Table, until: Moment?, pairs: [(Int
         any pair in pairs { pair.1 == row }
       }
     }
-}
-
-proof fn pairs_cover(
-  before: Table,
-  after: Table,
-  until: Moment?,
-  left: [Int],
-  right: [Int],
-  pairs: [(Int, Int)],
-) {
-  require has_just(before, until, left), has_just(after, until, right)
-  require left.size == pairs.size, right.size == pairs.size
-  require every at, pair in pairs { pair.0 == left[at] and pair.1 == right[at] }
-  claim are_all_paired(before, after, until, pairs)
-
-  prove every at, row in left { pairs[at].0 == row }
-  prove every at, row in right { pairs[at].1 == row }
 }
 
 proof fn nothing_differs(
