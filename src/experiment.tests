@@ -29,6 +29,20 @@ test "a witness holds both datasets and both outputs" {
   expect experiment().confirm(witness, total) succeeds
 }
 
+// The first output is whether the table has three records, and the second is the total.
+fn size_then_total(table: Table) -> Table {
+  daily("out", [some(F64(Int(table.size() == 3))), total(table).numbers("total")[0]])
+}
+
+test "of several alterations, the one that changes the earliest output is kept" {
+  raise = Alteration.perturb(["x"], :raised)
+  alterations: List<Alteration> = each([raise, :truncate], [:truncate, raise])
+  probe = Experiment { ..experiment(), output: size_then_total(experiment().table) }.probe(
+    alterations, after_day_1, size_then_total,
+  )
+  expect probe.witnesses[:column("out")].difference.time == day(0)
+}
+
 test "a failure on altered data is no witness" {
   expect experiment().probe([:truncate], after_day_1, _ => fail Refusal {}) == Probe { refusals: 1 }
 }

@@ -135,15 +135,19 @@ test "one of the next few records or hours is a short peek, of just that length"
 
   longest = early_reads.map(((row, farthest)) => case.distance(row, farthest)).max()
   expect leak.map(found => Distance.of(found.reach)) == longest
-  extent = (leak else return).reach.extent
+  reach = (leak else return).reach
 
-  // It's known to stop if a longest peek is followed by another arrival.
-  stops = early_reads.any(((row, farthest)) => {
-    case.distance(row, farthest) == longest and hours[farthest] < hours[last]
-  })
+  // The peeks that are seen to stop, since another arrival follows them.
+  stopping = early_reads
+    .filter(((_, farthest)) => hours[farthest] < hours[last])
+    .map(((row, farthest)) => case.distance(row, farthest))
+  if reach.extent == :bounded {
+    expect stopping.any(distance => distance.steps >= reach.steps)
+  }
 
   if ahead <= if is_in_hours { hours[last] - hours[0] } else { last } {
-    expect extent == :bounded or (extent == :to_end_of_data and not stops)
+    expect reach.extent == :bounded
+      or (reach.extent == :to_end_of_data and not stopping.has(Distance.of(reach)))
   }
 }
 

@@ -1,5 +1,5 @@
 // A calculation that varies on unchanged input is unstable, and neither leaky nor clean.
-import lookahead { Options, Reach, Report, Table, detect }
+import lookahead { Options, Reach, Report, Table, Timing, detect }
 import random
 import ./calculations { average, only_leak, output, prices, prompt, window }
 
@@ -41,6 +41,21 @@ test "a single glitch isn't taken for a leak" {
   })
 
   expect report.verdict is :unstable(_)
+}
+
+test "nor does one on the longer table make a short peek depend on the whole dataset" {
+  glitch = each(1..=6)
+  var longer_calls = 0
+  report = detect(prices(8), Timing { ..prompt(), timestamp_delay: -1000h }, table => {
+    if table.size() > 8 { longer_calls += 1 }
+    if table.size() > 8 and longer_calls == glitch {
+      constant(table, 0)
+    } else {
+      average(table, 0, 1)
+    }
+  })
+
+  expect report.verdict is :unstable(instability) and instability.input.size() > 8
 }
 
 test "varying only on altered data is unstable" {
