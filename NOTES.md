@@ -28,6 +28,7 @@
   leaks into that output. Mending those may uncover it.
 - A column that's in one output and not in the other is a difference, even if all its values are
   missing. The order of columns, and of output records with different times, is ignored.
+- Output keys are matched exactly, whatever the tolerance.
 - NaN is the same as NaN, and 0 as -0. A missing value differs from both.
 - A function that fails on its first run fails the whole call. One that fails on a table that it had
   accepted is unstable.

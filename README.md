@@ -81,7 +81,8 @@ known beforehand, say so with `Timing { ..timing, timestamp_delay: -24h }`.
   range. The reaches are still given, but even a bounded one may then be endless. With
   `extend: false` there's no such gap.
 - A **witness** has a `cutoff`, the `original` and `altered` datasets, both outputs, and their
-  `difference`. Run your function on the two datasets to see the leak for yourself.
+  `difference`, by the keys and tolerance in its `comparison`. Run your function on the two datasets
+  to see the leak for yourself.
 
 A column with **a few values** (up to 20, counting a missing one), such as a status, a flag or a
 rating, also has its future filled with each of them in turn. That's part of `:resampled`. It shows
@@ -115,18 +116,44 @@ column with 20 of them can take about ten times the runs of another.
 For every witness, whatever your function does:
 - Its two datasets have the same records and values wherever those are available at its cutoff, by
   the timing that it carries.
-- Its difference is at or before the cutoff. If that's a changed value, the two outputs really hold
-  different values in that column, in records with that time, or one of them lacks the column. If
-  it's a record that came or went, only that the one output has it is proved.
+- Its two outputs really differ at or before the cutoff, by the comparison that it carries. Either a
+  record of one has no partner in the other, or two partners differ in the named column by more than
+  the tolerance, or only one of them has that column. Partners have the same time and keys, and the
+  same place among the records that share those. So identical outputs never make a witness.
 
-Also, what arrives exactly at a cutoff is available just when the rule is `:included`.
+And also:
+- What arrives exactly at a cutoff is available just when the rule is `:included`.
+- If comparing two outputs finds nothing, every record that's watched has a partner with the same
+  values, within the tolerance. That the difference it does find is the earliest is only tested.
+- The verdict is `:unstable` just when a check of a repeated run fails, anywhere in the search. Such a
+  check fails if the run was refused or its output differs, and never if it's identical. That the
+  right runs are repeated is only tested.
+- The verdict is `:no_leak_found` only if every column that could leak at one of the report's cutoffs
+  is marked as tested, and the records too unless you ruled out `truncate`. An input could leak if
+  there's an output by then and some of it is still to come. That it's marked only when your function
+  accepted a table with it altered is only tested.
 
-**Checked at run time:** both of a witness's datasets are run again before it's reported, and the
-unaltered table is run again before and after the search. A function that varies too rarely to do so
-in those runs can't be seen to be unstable.
+The last two are proved with the functions that this project's own programs pass, and take it that
+yours doesn't call `detect` itself.
 
-**Only tested:** that a witness carries your table and timing and your function's outputs, which
-output records correspond, that leaks are found and blamed on the right columns, their reach and
-extent, and the gaps. tests/model.tests compares the columns, peeks and witnesses with generated
-calculations whose every read is known. tests/few_values_model.tests checks questions about generated
-columns of a few values, and src/search.tests that those at most double a clean function's runs.
+**Checked at run time:** both of a witness's datasets are run again before it's reported, and have to
+give the same outputs, which have to differ again. The unaltered table is run again before and after
+the search. A function that varies too rarely to do so in those runs can't be seen to be unstable.
+
+**Only tested:** that a witness carries your table, timing and options and your function's outputs,
+that leaks are found and blamed on the right inputs, their reach and extent, and which gaps are listed.
+Besides examples, these draw their cases:
+
+| Tests | What's drawn | What it's judged by |
+|-|-|-|
+| tests/model.tests | Copies of one value, with delays and shared times | Every read is known |
+| tests/formulas_model.tests | Totals of values, two columns together and later records, with sampled cutoffs, keys and a tolerance | Every read is known |
+| tests/extent_model.tests | Totals, means and questions about a few values, with delays, shared times and uneven gaps | The peek, steps and extent are worked out |
+| tests/few_values_model.tests | Questions about up to 12 values, with refusals and fewer perturbations | The same |
+| tests/untested_extent.tests | Obstacles to testing the longer table | The gap has to be reported |
+| tests/stability_model.tests | Glitches, drift and outages | A log of every run |
+| tests/gaps_model.tests | Reasons to refuse a table | A log of the accepted tables |
+| tests/odd_input.tests | Any times, delays and values at all | An honest function and a leaky one |
+| src/search.tests | Columns of a few values | A clean function's runs at most double |
+
+None of those tables has more than 30 records.
