@@ -1,6 +1,6 @@
 // Short peeks are told from dependence on the entire dataset.
 import lookahead { Extent, Options, Reach, Table, detect }
-import ../src/samples { daily, day }
+import ../src/samples { daily, day, wiggles }
 import ./calculations { average, mean, only_leak, output, prices, prompt, scheduled }
 
 type Summary = mean | largest | smallest | median | last | total_from_here
@@ -39,6 +39,41 @@ test "so does asking whether something will ever happen, even if it happens ofte
   })
 
   expect only_leak(report).reach.extent == :whole_dataset
+}
+
+// Gives each record 1 if a later price passes the test, or else 0.
+fn ever(table: Table, passes: fn(F64?) -> Bool) -> Table {
+  numbers = table.numbers("price")
+  output(table, List.filled_by(table.size(), row => {
+    if numbers[row + 1..].any(cell => passes(cell)) { some(1.0) } else { 0.0 }
+  }))
+}
+
+data Negative {}
+
+test "even if the calculation refuses the low prices that would put it off" {
+  report = detect(prices(), prompt(), table => {
+    if table.numbers("price").any(cell => cell is some(x) and x < 0.0) { fail Negative {} }
+    ever(table, cell => cell is some(x) and x > 105.0)
+  })
+
+  expect only_leak(report).reach.extent == :whole_dataset and report.gaps.is_empty()
+}
+
+test "and so does asking whether a price will ever be inside a range, or outside it" {
+  is_inside = each(true, false)
+  report = detect(prices(), prompt(), table => {
+    ever(table, cell => cell is some(x) and (95.0 < x < 105.0) == is_inside)
+  })
+
+  expect only_leak(report).reach.extent == :whole_dataset and report.gaps.is_empty()
+}
+
+test "or whether one will ever be missing" {
+  var numbers = wiggles(30)
+  for row in 5..30 by 6 { numbers[row] = none }
+  report = detect(daily("price", numbers), prompt(), table => ever(table, cell => cell is none))
+  expect only_leak(report).reach.extent == :whole_dataset and report.gaps.is_empty()
 }
 
 test "one cutoff near the end is enough to tell them apart" {
