@@ -151,6 +151,38 @@ test "one of the next few records or hours is a short peek, of just that length"
   }
 }
 
+// What a calculation makes of a value that the real column doesn't have.
+type Stranger = ignored | counted | refused
+
+data Unknown {}
+
+test "whether a measurement of any kind ever occurs depends on the whole dataset" (
+  case: Case,
+  wanted_share: Percent,
+  stranger: Stranger,
+  is_only_later: Bool,
+) {
+  values = case.measurements()
+  var rng = random.new(case.seed +% 2)
+
+  // If only missing values left the question open, it would be a backward fill (see NOTES.md).
+  wanted = values.filter(value => {
+    rng.below(100) < wanted_share or (value is :missing and stranger != :ignored)
+  })
+
+  report = case.report(values, table => {
+    given = table.values("x")
+    if stranger == :refused and not given.all(value => values.has(value)) { fail Unknown {} }
+    strangers = given.filter(value => stranger == :counted and not values.has(value))
+    occurs(table, "x", wanted + strangers, if is_only_later { 1 } else { -endless }, endless)
+  })
+
+  // The records may be blamed too, if every value that's tried and accepted is a wanted one.
+  :leaks(leaks) = report.verdict else return
+  expect leaks.all(leak => leak.input != :column("x") or leak.reach.extent == :whole_dataset)
+  expect report.gaps.is_empty()
+}
+
 // A column in which one value is the usual one, and each record may have another of its kinds.
 data Statuses { kinds: Kinds, usual_share: Percent, is_text: Bool }
 
