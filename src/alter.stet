@@ -9,11 +9,12 @@ pub type Alteration =
   // Gives each of the columns one value throughout.
   | fill(List<Text>, List<Value>)
 
-// The part of a table to alter: what isn't available at the cutoff, and arrives at `from` or later.
-pub data Future { cutoff: Moment, from: Arrival }
+// The part of a table to alter: what isn't available at the cutoff, and arrives at `from` or later
+// but before `until`.
+pub data Future { cutoff: Moment, from: Arrival, until: Arrival = Int.max_value() }
 
 fn Future.has(self, timing: Timing, time: Moment, delay: Duration) -> Bool {
-  not timing.is_available(time, delay, @cutoff) and arrival(time, delay) >= @from
+  not timing.is_available(time, delay, @cutoff) and @from <= arrival(time, delay) < @until
 }
 
 pub fn Alteration.apply(self, table: Table, timing: Timing, future: Future, seed: Int) -> Table {

@@ -6,12 +6,13 @@
 import ./alter { Alteration, Future }
 import ./availability { arrival }
 import ./compare { Output }
+import ./evidence { Witness }
 import ./experiment { Experiment, Instability, Probe, check_repeat }
 import ./inputs { Input }
 import ./levels { Levels }
 import ./perturb { Perturbation }
 import ./report { Leak }
-import ./tables { Table }
+import ./tables { Table, Value }
 
 // The table itself, one copy to keep the distance, and two to alter. Altering half of the records
 // moves a median whatever its ties are.
@@ -65,14 +66,74 @@ pub fn Extension.dependence<E>(
     }
   }
 
+  match @lull_dependence(leak, far, calculate) {
+    :found => return :found
+    :not_found => {}
+    :untested => is_tested = false
+  }
+
   fills = all_levels.flat_map(levels => levels.fills())
   if @passes_threshold(leak, fills, far, calculate) { return :found }
   if is_tested { :not_found } else { :untested }
 }
 
+// Whether something will ever happen is usually settled by the nearer records. So from where the
+// peek ended, those are held at a value with which it doesn't happen. The far ones still have every
+// real value, and the answer changes if they're held too.
+fn Extension.lull_dependence<E>(
+  self,
+  leak: Leak,
+  far: Future,
+  calculate: fn(Table) -> Table fails E,
+) -> Dependence fails Instability {
+  claim fails == (check_repeat failed _)
+
+  if not @experiment.options.perturbations.has(:resampled) { return :not_found }
+  lull = Future { cutoff: far.cutoff, from: leak.due(), until: far.from }
+  var refusals = 0
+  for hold in holds(leak) {
+    experiment = @experiment.on(@altered(hold, lull), calculate) else {
+      refusals += 1
+      continue
+    }
+
+    probe = confirmed_probe(experiment, [hold], far, leak.output, calculate)
+    if probe.witnesses.has(leak.output) { return :found }
+    refusals += probe.refusals
+  }
+
+  if refusals == 0 { :not_found } else { :untested }
+}
+
+// Fills with the values that may leave a leak's question open. The records before the end of its
+// peek didn't settle it, and if it's a yes or a no, one of the witness's datasets never does.
+fn holds(leak: Leak) -> List<Alteration> {
+  Witness { timing, original, altered, .. } = leak.witness
+  names = leak.input.names()
+  delay = leak.input.longest_delay(timing)
+  passed = original.times.partition_point(time => arrival(time, delay) < leak.due())
+  var fills = List<Alteration>()
+  for table in [original.first_records(passed), original, altered] {
+    if latest_values(table, names) is some(values) { fills.push_unique(:fill(names, values)) }
+  }
+
+  fills
+}
+
+// Missing values are passed over, or else filling a gap from the next value would be endless.
+fn latest_values(table: Table, names: [Text]) -> List<Value>? {
+  columns = names.map(name => table.column(name)?.values else panic("an input is in its table"))
+  for row in reverse 0..table.size() {
+    values = columns.map(column => column[row])
+    if values.any(value => value is not :missing) { return values }
+  }
+
+  none
+}
+
 // A question such as "will it ever exceed this?" may be settled by the nearer records, so those are
-// moved out of the way, and the far ones are moved in the other direction. They're also filled, for
-// a question that any of several columns could settle.
+// moved out of the way, and the far ones are moved in each direction. They're also filled, for a
+// question that any of several columns could settle.
 fn Extension.passes_threshold<E>(
   self,
   leak: Leak,
@@ -86,10 +147,11 @@ fn Extension.passes_threshold<E>(
   allowed = @experiment.options.perturbations
   if input is :records or not (allowed.has(:raised) and allowed.has(:lowered)) { return false }
 
+  near = Future { cutoff: far.cutoff, from: Int.min_value(), until: far.from }
   for (away, back) in [(Perturbation.lowered, Perturbation.raised), (:raised, :lowered)] {
-    cleared = @cleared(:perturb(input.names(), away), far.cutoff)
-    experiment = @experiment.on(cleared, calculate) else continue
-    alterations = [Alteration.perturb(input.names(), back)] + fills
+    clear = Alteration.perturb(input.names(), away)
+    experiment = @experiment.on(@altered(clear, near), calculate) else continue
+    alterations = [clear, :perturb(input.names(), back)] + fills
     probe = confirmed_probe(experiment, alterations, far, output, calculate)
     if probe.witnesses.has(output) { return true }
   }
@@ -144,8 +206,12 @@ fn Extension.can_show(self, leak: Leak) -> Bool {
 
 // The longer table, altered in all that isn't available at the cutoff.
 fn Extension.cleared(self, alteration: Alteration, cutoff: Moment) -> Table {
+  @altered(alteration, Future { cutoff, from: Int.min_value() })
+}
+
+fn Extension.altered(self, alteration: Alteration, future: Future) -> Table {
   Experiment { table, timing, options, .. } = @experiment
-  alteration.apply(table, timing, Future { cutoff, from: Int.min_value() }, options.seed)
+  alteration.apply(table, timing, future, options.seed)
 }
 
 // The levels of an input's columns together, or of each by itself if that would be too many.

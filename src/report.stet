@@ -1,4 +1,5 @@
 // What the detector found.
+import ./availability { Arrival, arrival }
 import ./compare { Output }
 import ./coverage { Gap }
 import ./evidence { Witness }
@@ -26,6 +27,9 @@ pub type Verdict =
   | inconclusive
 
 pub data Leak { input: Input, output: Output, reach: Reach, witness: Witness }
+
+// When the first thing arrives that the witness alters.
+internal fn Leak.due(self) -> Arrival { arrival(@witness.difference.time, @reach.peek) }
 
 internal fn Report.of(
   take leaks: List<Leak>,

@@ -76,6 +76,25 @@ test "or whether one will ever be missing" {
   expect only_leak(report).reach.extent == :whole_dataset and report.gaps.is_empty()
 }
 
+test "or whether the column's only price will ever come" {
+  report = detect(daily("price", [none, 20.5]), prompt(), table => {
+    ever(table, cell => cell == some(20.5))
+  })
+
+  expect only_leak(report).reach.extent == :whole_dataset
+}
+
+test "but filling a gap from the next price is still a short peek" {
+  var numbers = wiggles(30)
+  numbers[10] = none
+  report = detect(daily("price", numbers), prompt(), table => {
+    cells = table.numbers("price")
+    output(table, List.filled_by(cells.size, row => cells[row..].filter_map(x => x).first()))
+  })
+
+  expect only_leak(report).reach == Reach { peek: 24h, steps: 1, extent: :bounded }
+}
+
 test "one cutoff near the end is enough to tell them apart" {
   options = Options { cutoffs: :at([day(28)]) }
   expect only_leak(

@@ -180,7 +180,7 @@ test "whether a measurement of any kind ever occurs depends on the whole dataset
   // The records may be blamed too, if every value that's tried and accepted is a wanted one.
   :leaks(leaks) = report.verdict else return
   expect leaks.all(leak => leak.input != :column("x") or leak.reach.extent == :whole_dataset)
-  expect report.gaps.is_empty()
+  expect report.gaps.is_empty() or (report.gaps == [:input(:column("x"))] and stranger == :refused)
 }
 
 // A column in which one value is the usual one, and each record may have another of its kinds.
