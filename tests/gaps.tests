@@ -109,6 +109,20 @@ test "if the longer table is refused, the report says that the whole dataset was
   expect "{report}".lines().last() == "Not tested: dependence on the whole dataset."
 }
 
+test "so it does if the longer table gives only its latest outputs" {
+  report = detect(prices(), prompt(), table => {
+    numbers = table.numbers("price")
+    ever_high = List.filled_by(table.size(), row => {
+      if numbers[row + 1..].any(cell => cell is some(x) and x > 105.0) { some(1.0) } else { 0.0 }
+    })
+
+    Table(table.times.last_items(30)).with_numbers("out", ever_high.last_items(30))
+  })
+
+  expect blamed(report) == [(:column("price"), :column("out"))]
+  expect report.gaps == [:whole_dataset]
+}
+
 test "that's no gap if longer tables were ruled out" {
   report = detect(ratings(), prompt_column("rating"), median_by_calendar, Options { extend: false })
   expect blamed(report) == [(:column("rating"), :column("out"))]
