@@ -1,6 +1,6 @@
 // Whatever stands in the way of the check for the whole dataset, a report never hides it.
-import lookahead { Options, Report, Table, Timing, Value, detect }
-import ../src/samples { day }
+import lookahead { Options, Record, Report, Table, Timing, Value, detect }
+import ../src/samples { daily, day }
 import ./calculations { endless, fill_gaps, occurs, prompt_column }
 
 type Rating = Int where 1 <= it <= 4
@@ -60,16 +60,31 @@ type Obstacle =
   | answers_only_for_the_latest
   | answers_long_afterward
 
+// A measurement that's just above each rating, and never repeats.
+fn measured(ratings: Ratings) -> Table {
+  daily("x", List.filled_by(ratings.size, row => F64(ratings[row] else 4) + 0.01 * F64(row + 1)))
+}
+
+fn rounded(table: Table) -> Table {
+  Table(table.times).with_numbers("x", table.numbers("x").map(cell => cell.map(x => x.round())))
+}
+
+const yes: List<Value> = [:number(1.0)]
+
 test "a question about the whole table is never called a short peek without that gap" (
   ratings: Ratings,
   is_most_common: Bool,
   obstacle: Obstacle,
+  // Whether the column holds measurements, of which the lowest stand for a rating of 1.
+  is_measured: Bool,
+  // Whether a yes is given by having an output record, and not by its value.
+  is_alert: Bool,
 ) {
-  table = table_of(ratings, day(0))
+  table = if is_measured { measured(ratings) } else { table_of(ratings, day(0)) }
   size = table.size()
   lateness = if obstacle == :answers_long_afterward { 24h * 2 * size } else { 0s }
   timing = Timing { ..Timing([("x", lateness)], :included), timestamp_delay: -10_000h }
-  question: Question = if is_most_common { :most_common } else { :ever_occurs }
+  question: Question = if is_most_common and not is_measured { :most_common } else { :ever_occurs }
   report = detect(table, timing, records => {
     values = records.values("x")
     is_refused = match obstacle {
@@ -81,8 +96,12 @@ test "a question about the whole table is never called a short peek without that
 
     if is_refused { fail Refusal {} }
     count = if obstacle == :answers_only_for_the_latest { size } else { values.size }
-    Table(records.times.last_items(count).map(time => time + lateness))
-      .with_values("out", copy question.answer(records).values("out").last_items(count))
+    answers = question.answer(if is_measured { rounded(records) } else { records }).records()
+    given = answers.last_items(count).filter(answer => not is_alert or answer.values == yes)
+    Table.from_records(["out"], given.map(answer => Record {
+      ..answer,
+      time: answer.time + lateness,
+    }))
   })
 
   :leaks(leaks) = report.verdict else return
