@@ -74,7 +74,26 @@ pub fn Extension.dependence<E>(
 
   fills = all_levels.flat_map(levels => levels.fills())
   if @passes_threshold(leak, fills, far, calculate) { return :found }
-  if is_tested { :not_found } else { :untested }
+  if is_tested and @shows(leak, fills, calculate) { :not_found } else { :untested }
+}
+
+// Whether the longer table shows the leak at all. If it doesn't, as when the calculation gives only
+// its latest outputs, it means nothing that the far part changes none of them.
+fn Extension.shows<E>(
+  self,
+  leak: Leak,
+  fills: [Alteration],
+  calculate: fn(Table) -> Table fails E,
+) -> Bool fails Instability {
+  claim fails == (check_repeat failed _)
+
+  future = Future { cutoff: leak.witness.difference.time, from: leak.due() }
+  for alteration in leak.input.alterations(@experiment.options) + fills {
+    probe = confirmed_probe(@experiment, [alteration], future, leak.output, calculate)
+    if probe.witnesses.has(leak.output) { return true }
+  }
+
+  false
 }
 
 // Whether something will ever happen is usually settled by the nearer records. So from where the
@@ -194,14 +213,9 @@ fn Extension.level_dependence<E>(
     }
   }
 
-  if refusals == 0 and @can_show(leak) { :not_found } else { :untested }
-}
-
-// Whether the longer table still gives the output record that leaked, and early enough that half of
-// the table is far from it. With less, a level might not become the most common.
-fn Extension.can_show(self, leak: Leak) -> Bool {
-  time = leak.witness.difference.time
-  time + @period <= @far_start and (leak.output is :records or @experiment.output.times.has(time))
+  // Unless half of the table is far from the output, a level might not become the most common.
+  is_half_far = far.cutoff + @period <= @far_start
+  if refusals == 0 and is_half_far { :not_found } else { :untested }
 }
 
 // The longer table, altered in all that isn't available at the cutoff.
