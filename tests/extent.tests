@@ -84,6 +84,17 @@ test "or whether the column's only price will ever come" {
   expect only_leak(report).reach.extent == :whole_dataset
 }
 
+test "or whether one will ever be in a range that only a lucky alteration hits" (seed: Int) {
+  report = detect(
+    prices(8),
+    prompt(),
+    table => ever(table, cell => cell is some(x) and 120.0 < x < 130.0),
+    Options { seed },
+  )
+
+  if report.verdict is :leaks(_) { expect only_leak(report).reach.extent == :whole_dataset }
+}
+
 test "but filling a gap from the next price is still a short peek" {
   var numbers = wiggles(30)
   numbers[10] = none
