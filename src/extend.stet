@@ -4,7 +4,7 @@
 // and a median may ignore the last record. So the table is continued with copies of itself, and
 // only the part that's more than the table's whole length away from the output is altered.
 import ./alter { Alteration, Future }
-import ./availability { arrival }
+import ./availability { Arrival, arrival }
 import ./compare { Output }
 import ./evidence { Witness }
 import ./experiment { Experiment, Instability, Probe, check_repeat }
@@ -53,7 +53,10 @@ pub fn Extension.dependence<E>(
     from: arrival(max(@far_start, time + @period), input.longest_delay(timing)),
   }
 
-  probe = confirmed_probe(@experiment, input.alterations(options), far, output, calculate)
+  // The value that showed the leak may have been a lucky draw, which no other alteration repeats.
+  alterations = input.alterations(options)
+    + @holds(leak, [arrived_before(leak, leak.witness.altered, leak.due() + 1)])
+  probe = confirmed_probe(@experiment, alterations, far, output, calculate)
   if probe.witnesses.has(output) { return :found }
 
   var is_tested = probe.answers > 0
@@ -74,7 +77,7 @@ pub fn Extension.dependence<E>(
 
   fills = all_levels.flat_map(levels => levels.fills())
   if @passes_threshold(leak, fills, far, calculate) { return :found }
-  if is_tested and @shows(leak, fills, calculate) { :not_found } else { :untested }
+  if is_tested and @shows(leak, alterations + fills, calculate) { :not_found } else { :untested }
 }
 
 // Whether the longer table shows the leak at all. If it doesn't, as when the calculation gives only
@@ -82,13 +85,13 @@ pub fn Extension.dependence<E>(
 fn Extension.shows<E>(
   self,
   leak: Leak,
-  fills: [Alteration],
+  alterations: [Alteration],
   calculate: fn(Table) -> Table fails E,
 ) -> Bool fails Instability {
   claim fails == (check_repeat failed _)
 
   future = Future { cutoff: leak.witness.difference.time, from: leak.due() }
-  for alteration in leak.input.alterations(@experiment.options) + fills {
+  for alteration in alterations {
     probe = confirmed_probe(@experiment, [alteration], future, leak.output, calculate)
     if probe.witnesses.has(leak.output) { return true }
   }
@@ -107,10 +110,14 @@ fn Extension.lull_dependence<E>(
 ) -> Dependence fails Instability {
   claim fails == (check_repeat failed _)
 
-  if not @experiment.options.perturbations.has(:resampled) { return :not_found }
+  // The records before the end of the peek didn't settle the question, and if it's a yes or a no,
+  // one of the witness's datasets never does.
+  Witness { original, altered, .. } = leak.witness
+  holds = @holds(leak, [arrived_before(leak, original, leak.due()), original, altered])
+
   lull = Future { cutoff: far.cutoff, from: leak.due(), until: far.from }
   var refusals = 0
-  for hold in holds(leak) {
+  for hold in holds {
     experiment = @experiment.on(@altered(hold, lull), calculate) else {
       refusals += 1
       continue
@@ -124,19 +131,22 @@ fn Extension.lull_dependence<E>(
   if refusals == 0 { :not_found } else { :untested }
 }
 
-// Fills with the values that may leave a leak's question open. The records before the end of its
-// peek didn't settle it, and if it's a yes or a no, one of the witness's datasets never does.
-fn holds(leak: Leak) -> List<Alteration> {
-  Witness { timing, original, altered, .. } = leak.witness
+// Fills a leak's input with its latest values in each of the tables. That's part of resampling.
+fn Extension.holds(self, leak: Leak, tables: [Table]) -> List<Alteration> {
+  if not @experiment.options.perturbations.has(:resampled) { return [] }
   names = leak.input.names()
-  delay = leak.input.longest_delay(timing)
-  passed = original.times.partition_point(time => arrival(time, delay) < leak.due())
   var fills = List<Alteration>()
-  for table in [original.first_records(passed), original, altered] {
+  for table in tables {
     if latest_values(table, names) is some(values) { fills.push_unique(:fill(names, values)) }
   }
 
   fills
+}
+
+// The records in which all of a leak's input arrives before `end`.
+fn arrived_before(leak: Leak, table: Table, end: Arrival) -> Table {
+  delay = leak.input.longest_delay(leak.witness.timing)
+  table.first_records(table.times.partition_point(time => arrival(time, delay) < end))
 }
 
 // Missing values are passed over, or else filling a gap from the next value would be endless.
