@@ -106,6 +106,19 @@ test "but filling a gap from the next price is still a short peek" {
   expect only_leak(report).reach == Reach { peek: 24h, steps: 1, extent: :bounded }
 }
 
+test "a week's peek by other records doesn't hide a late gap that's filled with the whole mean" {
+  var numbers = wiggles(30)
+  numbers[26] = none
+  report = detect(daily("price", numbers), prompt(), table => {
+    cells = table.numbers("price")
+    output(table, List.filled_by(cells.size, row => {
+      mean(if cells[row] is none { cells[..] } else { cells[row..].first_items(8) })
+    }))
+  })
+
+  expect only_leak(report).reach.extent == :whole_dataset
+}
+
 test "one cutoff near the end is enough to tell them apart" {
   options = Options { cutoffs: :at([day(28)]) }
   expect only_leak(

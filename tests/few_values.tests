@@ -60,6 +60,22 @@ test "a short peek at the filled ratings doesn't hide how they were filled" {
   expect is_whole_dataset(report, "rating")
 }
 
+test "nor does it if the ratings are delayed, and each output is stamped when its rating arrives" {
+  table = daily("rating", List.filled_by(20, day => if day == 17 { none } else { F64(day % 3) }))
+  report = detect(table, Timing([("rating", 120h)], :included), records => {
+    usual = fill_gaps(records, "rating", none).numbers("out")
+    soon = window(records, "rating", 0, 7)
+    Table(records.times.map(time => time + 120h))
+      .with_numbers("out", List.filled_by(soon.size, row => if row == 17 {
+        usual[row]
+      } else {
+        soon[row]
+      }))
+  })
+
+  expect is_whole_dataset(report, "rating")
+}
+
 const churn = Value.text("churn")
 
 fn statuses() -> Table {
