@@ -151,6 +151,41 @@ test "one of the next few records or hours is a short peek, of just that length"
   }
 }
 
+// When a record's output is stamped. The last is further back than any of these tables is long.
+type Stamp = on_time | on_arrival | early | long_before
+
+fn Case.shift(self, stamp: Stamp) -> Int {
+  match stamp {
+    :on_time => 0
+    :on_arrival => @lag()
+    :early => -3
+    :long_before => -200
+  }
+}
+
+test "a peek is bounded only if no record's total is of the whole table, however it's stamped" (
+  case: Case,
+  stamp: Stamp,
+  ahead: Ahead,
+  asker_at: Percent?,
+) {
+  shift = case.shift(stamp)
+  asker = asker_at.map(percent => (case.rows - 1) * percent / 100)
+  report = case.report(case.measurements(), table => {
+    totals = Summary.total.of(table, (row, other) => asker == row or row <= other <= row + ahead)
+    Table(table.times.map(time => time + 1h * shift)).with_values("out", totals.values("out"))
+  })
+
+  :leaks(leaks) = report.verdict else return
+  leak = leaks.first_where(leak => leak.input == :column("x")) else return
+  if asker is some(row) {
+    is_early = not has_arrived(case.dues()[case.rows - 1], case.hours()[row] + shift, case.rule)
+    if is_early { expect leak.reach.extent != :bounded }
+  } else if ahead < case.rows {
+    expect leak.reach.extent != :whole_dataset
+  }
+}
+
 // What a calculation makes of a value that the real column doesn't have.
 type Stranger = ignored | counted | refused
 
