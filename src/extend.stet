@@ -18,7 +18,13 @@ import ./tables { Table, Value }
 // moves a median whatever its ties are.
 const copies = 4
 
-pub type Extension { original: Table, experiment: Experiment, period: Duration, far_start: Moment }
+pub type Extension {
+  original: Table,
+  original_output: Table,
+  experiment: Experiment,
+  period: Duration,
+  far_start: Moment,
+}
 
 // Returns none if the calculation refuses the longer table, or its times would be out of range.
 pub fn Extension.new<E>(
@@ -29,6 +35,7 @@ pub fn Extension.new<E>(
   table = try repeated(experiment.table, period)
   Extension {
     original: experiment.table,
+    original_output: experiment.output,
     experiment: try experiment.on(table, calculate),
     period,
     far_start: table.times[0] + period * 2,
@@ -46,11 +53,10 @@ pub fn Extension.dependence<E>(
   claim fails == (check_repeat failed _)
 
   Leak { input, output, .. } = leak
-  time = leak.witness.difference.time
   Experiment { timing, options, .. } = @experiment
   far = Future {
-    cutoff: time,
-    from: arrival(max(@far_start, time + @period), input.longest_delay(timing)),
+    cutoff: @last_watched(leak),
+    from: arrival(max(@far_start, leak.time() + @period), input.longest_delay(timing)),
   }
 
   // The value that showed the leak may have been a lucky draw, which no other alteration repeats.
@@ -90,7 +96,7 @@ fn Extension.shows<E>(
 ) -> Bool fails Instability {
   claim fails == (check_repeat failed _)
 
-  future = Future { cutoff: leak.witness.difference.time, from: leak.due() }
+  future = Future { cutoff: leak.time(), from: leak.due() }
   for alteration in alterations {
     probe = confirmed_probe(@experiment, [alteration], future, leak.output, calculate)
     if probe.witnesses.has(leak.output) { return true }
@@ -115,7 +121,7 @@ fn Extension.lull_dependence<E>(
   Witness { original, altered, .. } = leak.witness
   holds = @holds(leak, [arrived_before(leak, original, leak.due()), original, altered])
 
-  lull = Future { cutoff: far.cutoff, from: leak.due(), until: far.from }
+  lull = Future { cutoff: leak.time(), from: leak.due(), until: far.from }
   var refusals = 0
   for hold in holds {
     experiment = @experiment.on(@altered(hold, lull), calculate) else {
@@ -176,7 +182,7 @@ fn Extension.passes_threshold<E>(
   allowed = @experiment.options.perturbations
   if input is :records or not (allowed.has(:raised) and allowed.has(:lowered)) { return false }
 
-  near = Future { cutoff: far.cutoff, from: Int.min_value(), until: far.from }
+  near = Future { cutoff: leak.time(), from: Int.min_value(), until: far.from }
   for (away, back) in [(Perturbation.lowered, Perturbation.raised), (:raised, :lowered)] {
     clear = Alteration.perturb(input.names(), away)
     experiment = @experiment.on(@altered(clear, near), calculate) else continue
@@ -200,8 +206,7 @@ fn Extension.level_dependence<E>(
   claim fails == (check_repeat failed _)
 
   output = leak.output
-  watched = Future { ..far, cutoff: @last_watched(leak) }
-  filled = confirmed_probe(@experiment, levels.fills(), watched, output, calculate)
+  filled = confirmed_probe(@experiment, levels.fills(), far, output, calculate)
   if filled.witnesses.has(output) { return :found }
 
   // Nearer records may have settled whether a level ever occurs. So the next level takes its place,
@@ -211,20 +216,20 @@ fn Extension.level_dependence<E>(
   for level in 0..levels.size() {
     next = (level + 1) % levels.size()
     swapped = levels.swapped(@experiment.table, level, next)
-    for table in [swapped, @cleared(levels.fill(next), far.cutoff)] {
+    for table in [swapped, @cleared(levels.fill(next), leak.time())] {
       experiment = @experiment.on(table, calculate) else {
         refusals += 1
         continue
       }
 
-      probe = confirmed_probe(experiment, [levels.fill(level)], watched, output, calculate)
+      probe = confirmed_probe(experiment, [levels.fill(level)], far, output, calculate)
       if probe.witnesses.has(output) { return :found }
       refusals += probe.refusals
     }
   }
 
   // Unless half of the table is far from the output, a level might not become the most common.
-  is_half_far = far.cutoff + @period <= @far_start
+  is_half_far = leak.time() + @period <= @far_start
   if refusals == 0 and is_half_far { :not_found } else { :untested }
 }
 
@@ -246,14 +251,21 @@ fn Extension.levels_of(self, input: Input) -> List<Levels> {
   apart.filter(levels => levels.size() > 0)
 }
 
-// A question about levels may be asked by other records than the one with the longest peek, such as
-// those with a gap to fill. So before a peek is called bounded, every output is watched that comes
-// by the table's last record, or by its arrival if that's earlier.
+// Other records than the one with the longest peek may ask about the whole table, such as those
+// with a gap to fill. So before a peek is called bounded, all of the real table's outputs are
+// watched, as far as any of the input was still to come. Those of its copies aren't, as they're
+// near the far part.
 fn Extension.last_watched(self, leak: Leak) -> Moment {
-  time = leak.witness.difference.time
-  if leak.reach.extent != :bounded { return time }
-  last = @original.times.last() else panic("a table that leaks has records")
-  max(time, last + min(0s, leak.input.longest_delay(@experiment.timing)))
+  if leak.reach.extent != :bounded { return leak.time() }
+  last_record = @original.times.last() else panic("a table that leaks has records")
+  last_arrival = last_record + leak.input.longest_delay(@experiment.timing)
+  last_output = @original_output.times.max() else last_record
+  var last = min(last_arrival, max(last_record, last_output))
+  if @experiment.output.times.filter(time => time > last_output).min() is some(first_added) {
+    last = min(last, first_added - 1us)
+  }
+
+  max(leak.time(), last)
 }
 
 // A probe whose witness for this output, if it has one, is known to repeat.

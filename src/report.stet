@@ -28,8 +28,11 @@ pub type Verdict =
 
 pub data Leak { input: Input, output: Output, reach: Reach, witness: Witness }
 
+// The time of the output that has the longest peek.
+internal fn Leak.time(self) -> Moment { @witness.difference.time }
+
 // When the first thing arrives that the witness alters.
-internal fn Leak.due(self) -> Arrival { arrival(@witness.difference.time, @reach.peek) }
+internal fn Leak.due(self) -> Arrival { arrival(@time(), @reach.peek) }
 
 internal fn Report.of(
   take leaks: List<Leak>,

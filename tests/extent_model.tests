@@ -180,7 +180,12 @@ test "a peek is bounded only if no record's total is of the whole table, however
   leak = leaks.first_where(leak => leak.input == :column("x")) else return
   if asker is some(row) {
     is_early = not has_arrived(case.dues()[case.rows - 1], case.hours()[row] + shift, case.rule)
-    if is_early { expect leak.reach.extent != :bounded }
+
+    // An output that's stamped after all of the records may have none that's far from it.
+    is_late = leak.witness.difference.time > hour(case.hours()[case.rows - 1])
+    if is_early {
+      expect leak.reach.extent != :bounded or (is_late and report.gaps == [:whole_dataset])
+    }
   } else if ahead < case.rows {
     expect leak.reach.extent != :whole_dataset
   }
