@@ -79,3 +79,19 @@ test "columns that hide each other's leak are blamed together, without the other
   expect blamed(report) == [(:columns(["a", "b"]), :column("out"))]
   expect only_leak(report).reach == Reach { peek: 24h, steps: 1, extent: :bounded }
 }
+
+test "of two such pairs, the one that peeks further is blamed, whichever comes first" {
+  names: List<Text> = each(["a", "b", "c", "d"], ["c", "d", "a", "b"])
+  var table = Table(days(12))
+  for name in names { table = table.with_numbers(name, List.filled(12, some(1.0))) }
+  report = detect(table, Timing(names.map(name => (name, 0s)), :included), records => {
+    (a, b) = (window(records, "a", 5, 5), window(records, "b", 5, 5))
+    (c, d) = (window(records, "c", 1, 1), window(records, "d", 1, 1))
+    output(records, List.filled_by(a.size, row => {
+      some(F64(Int(a[row] == 1.0 or b[row] == 1.0) + Int(c[row] == 1.0 or d[row] == 1.0)))
+    }))
+  })
+
+  expect blamed(report) == [(:columns(["a", "b"]), :column("out"))]
+  expect only_leak(report).reach == Reach { peek: 24h * 5, steps: 5, extent: :bounded }
+}
