@@ -1,6 +1,7 @@
 // Compares the detector with formulas whose every read is known. Unlike the copies in model.tests,
 // they add up several values, ask about two columns together and about later records, and are run
 // with sampled cutoffs, output keys and a tolerance.
+import arrays
 import lookahead {
   Comparison, Cutoffs, Inclusion, Input, Leak, Options, Output, Report, Table, Timing, Witness,
   detect,
@@ -25,8 +26,10 @@ fn Spike.cells(self) -> List<Cell> {
   [Cell { source: names[0], offset: @offsets.0 }, Cell { source: names[1], offset: @offsets.1 }]
 }
 
-// The total of the cells, plus 1 for a spike, plus 1 if there's a record that far ahead.
-data Formula { cells: Cells, spike: Spike?, record: Ahead? }
+type Spikes = List<Spike> where it.size <= 2
+
+// The total of the cells, plus 1 for each spike, plus 1 if there's a record that far ahead.
+data Formula { cells: Cells, spikes: Spikes, record: Ahead? }
 
 // Every table is longer than a formula's reach.
 type Rows = Int where 4 <= it <= 30
@@ -99,8 +102,8 @@ fn Case.results(self, table: Table) -> List<List<F64>> {
   @formulas.map(formula => List.filled_by(table.size(), row => {
     var total = 0.0
     for cell in formula.cells { total += cell.read(columns, row) }
-    if formula.spike is some(spike) and spike.cells().all(cell => cell.read(columns, row) > 500.0) {
-      total += 1.0
+    for spike in formula.spikes {
+      if spike.cells().all(cell => cell.read(columns, row) > 500.0) { total += 1.0 }
     }
 
     if formula.record is some(ahead) and row + ahead < table.size() { total += 1.0 }
@@ -178,15 +181,17 @@ fn Case.reads(self) -> List<Read> {
       }
 
       // Once either value has arrived, there's known to be no spike.
-      cells = (formula.spike else continue).cells()
-      dues = cells.filter_map(cell => (try hours.get(row + cell.offset)) + @delay(cell.source))
-      if dues is [first, second] {
-        reads.push(Read {
-          input: :columns(cells.map(cell => Text(cell.source.name))),
-          output,
-          now,
-          due: min(first, second),
-        })
+      for spike in formula.spikes {
+        cells = spike.cells()
+        dues = cells.filter_map(cell => (try hours.get(row + cell.offset)) + @delay(cell.source))
+        if dues is [first, second] {
+          reads.push(Read {
+            input: :columns(cells.map(cell => Text(cell.source.name))),
+            output,
+            now,
+            due: min(first, second),
+          })
+        }
       }
     }
   }
@@ -263,6 +268,18 @@ test "each leak is a real read, at its true distance, with a true witness" (case
 test "each read that's early at a cutoff is reported, unless a longer leak stands for it" (
   case: Case,
 ) {
+  check_reported(case)
+}
+
+test "that holds where an output has nothing but spikes, of any two pairs of columns" (
+  case: Case,
+  spikes: [(Spike, Spike); 2],
+) {
+  formulas = arrays.map(spikes, ((a, b)) => Formula { cells: [], spikes: [a, b], record: none })
+  check_reported(Case { ..case, formulas })
+}
+
+fn check_reported(case: Case) {
   report = case.report()
   leaks = leaks_of(report)
   for read in case.reads() {
