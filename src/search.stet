@@ -89,7 +89,7 @@ fn Search.find_leaks<E>(edit self, calculate: fn(Table) -> Table fails E) -> Lis
   // reported only where they show a longer reach.
   for leak in take from_all {
     if is_explained(leak, leaks) { continue }
-    narrowest = @narrowed(leak, leaks, calculate)
+    narrowest = @narrowed(leak, calculate)
     leaks.retain(known => (known.input, known.output) != (narrowest.input, narrowest.output))
     leaks.push(narrowest)
   }
@@ -101,13 +101,9 @@ fn is_explained(leak: Leak, known: [Leak]) -> Bool {
   known.any(other => other.output == leak.output and other.reach.covers(leak.reach))
 }
 
-// Leaves out each column that isn't needed to show a leak of several.
-fn Search.narrowed<E>(
-  edit self,
-  take leak: Leak,
-  known: [Leak],
-  calculate: fn(Table) -> Table fails E,
-) -> Leak fails Instability {
+// Leaves out each column that isn't needed to show all of the reach of a leak of several.
+fn Search.narrowed<E>(edit self, take leak: Leak, calculate: fn(Table) -> Table fails E) -> Leak
+    fails Instability {
   claim fails == (check_repeat failed _)
 
   var at_its_cutoff = Search {
@@ -121,7 +117,7 @@ fn Search.narrowed<E>(
     if others.is_empty() { break }
 
     for found in at_its_cutoff.leaks_from(Input.of_columns(others), calculate) {
-      if found.output == leak.output and not is_explained(found, known) { leak = found }
+      if found.output == leak.output and found.reach.covers(leak.reach) { leak = found }
     }
   }
 
