@@ -101,6 +101,19 @@ test "a column for each category leaks the categories that are still to come" {
   expect blamed(report).has((:column("kind"), :column("jam")))
 }
 
+test "the name that sorts last in the whole table leaks, in any alphabet" {
+  word = each("name", "имя", "名前")
+  table =
+    Table(days(30)).with_values("name", List.filled_by(30, row => Value.text("{word} {99 - row}")))
+  report = detect(table, Timing([("name", 0s)], :included), records => {
+    names = records.values("name")
+    last = names.filter_map(name => if name is :text(text) { some(text) } else { none }).max()
+    Table(records.times).with_values("last", names.map(_ => Value.text(last else "")))
+  })
+
+  expect report.verdict is :leaks([leak]) and leak.reach.extent == :whole_dataset
+}
+
 test "with keys, the order of simultaneous outputs isn't a leak" {
   table = Table([day(0), day(0), day(1), day(1)])
     .with_values("shop", ["north", "south", "north", "south"].map(Value.text))
