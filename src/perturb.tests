@@ -33,6 +33,23 @@ test "text stays text" {
   expect Perturbation.rescaled.apply([:text("a"), :missing], 1) == [:text("a"), :missing]
 }
 
+fn texts(values: [Value]) -> List<Text> {
+  values.filter_map(value => if value is :text(text) { some(text) } else { none })
+}
+
+test "raised text sorts after the whole column, and lowered text before all but an empty one" (
+  cells: List<Text?>,
+  seed: Int,
+) {
+  values = cells.map(cell => if cell is some(text) { Value.text(text) } else { :missing })
+  raised = texts(Perturbation.raised.apply(values, seed))
+  lowered = texts(Perturbation.lowered.apply(values, seed))
+  for real in texts(values) {
+    expect raised.size == values.size and raised.all(text => text > real)
+    expect lowered.size == values.size and (real.is_empty() or lowered.all(text => text < real))
+  }
+}
+
 test "any column can be perturbed" (values: List<Value>, perturbation: Perturbation, seed: Int) {
   expect perturbation.apply(values, seed).size == values.size
 }
