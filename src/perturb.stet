@@ -9,9 +9,9 @@ pub type Perturbation =
   | resampled
   // Multiplies a number by between 1/2 and 2, so it keeps its sign.
   | rescaled
-  // Moves a number far above the whole column, or makes up text that sorts late.
+  // Moves a number far above the whole column, or makes up text that sorts after it.
   | raised
-  // Moves a number far below the whole column, or makes up text that sorts early.
+  // Moves a number far below the whole column, or makes up text that sorts before it.
   | lowered
   // Withholds the value.
   | blanked
@@ -34,8 +34,8 @@ internal fn Perturbation.apply(self, values: [Value], seed: Int) -> List<Value> 
     replacements.push(match self {
       :resampled => values[other_row]
       :rescaled => profile.rescaled(value, 0.5 + 1.5 * draw)
-      :raised => profile.outlier(value, "~", 1.0 + draw)
-      :lowered => profile.outlier(value, "!", -1.0 - draw)
+      :raised => profile.outlier(value, 1.0 + draw, text => profile.late(text))
+      :lowered => profile.outlier(value, -1.0 - draw, text => profile.early(text))
       :blanked => :missing
     })
   }
@@ -45,17 +45,27 @@ internal fn Perturbation.apply(self, values: [Value], seed: Int) -> List<Value> 
 
 // What a column's values are like. Replacements keep to its kind, so that a count stays whole and a
 // column of text gets no numbers.
-type Profile { magnitude: F64, is_whole: Bool, has_text: Bool }
+type Profile {
+  magnitude: F64 = 1.0,
+  is_whole: Bool = true,
+  // The text that sorts last, if there's any.
+  last_text: Text? = none,
+  // Whether a "!" in front wouldn't be enough to sort before every text that isn't empty.
+  has_early_text: Bool = false,
+}
 
 fn Profile.new(values: [Value]) -> Profile {
-  var profile = Profile { magnitude: 1.0, is_whole: true, has_text: false }
+  var profile = Profile {}
   for value in values {
     match value {
       :number(number) if number.is_finite() => {
         profile.magnitude = max(profile.magnitude, number.abs())
         if number != number.trunc() { profile.is_whole = false }
       }
-      :text(_) => profile.has_text = true
+      :text(text) => {
+        if profile.last_text is not some(last) or text > last { profile.last_text = text }
+        if text.get(0) is some(first) and first <= '!' { profile.has_early_text = true }
+      }
       :number(_) | :missing => {}
     }
   }
@@ -68,12 +78,21 @@ fn Profile.rescaled(self, value: Value, factor: F64) -> Value {
 }
 
 // This fills in a missing value too, since a calculation may peek at whether there will be one.
-fn Profile.outlier(self, value: Value, prefix: Str, distance: F64) -> Value {
+fn Profile.outlier(self, value: Value, distance: F64, moved: fn(Str) -> Text) -> Value {
   match value {
-    :text(text) => :text(prefix + text)
-    :missing if @has_text => :text(prefix)
+    :text(text) => :text(moved(text))
+    :missing if @last_text is not none => :text(moved(""))
     :missing | :number(_) => @number(@magnitude * far * distance)
   }
+}
+
+// A "~" sorts after the letters of ASCII, but before those of every other alphabet.
+fn Profile.late(self, text: Str) -> Text {
+  if @last_text is some(last) and last >= "~" { "{last}~{text}" } else { "~{text}" }
+}
+
+fn Profile.early(self, text: Str) -> Text {
+  if @has_early_text { "" } else { "!{text}" }
 }
 
 fn Profile.number(self, number: F64) -> Value {
