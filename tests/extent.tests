@@ -1,6 +1,6 @@
 // Short peeks are told from dependence on the entire dataset.
 import lookahead { Extent, Options, Reach, Table, detect }
-import ../src/samples { daily, day, wiggles }
+import ../src/samples { daily, day, days, wiggles }
 import ./calculations { average, mean, only_leak, output, prices, prompt, scheduled }
 
 type Summary = mean | largest | smallest | median | last | total_from_here
@@ -139,6 +139,17 @@ test "nor is a delay that's longer than the table" {
   report =
     detect(prices(), timing, table => average(table, 0, 0), Options { cutoffs: :at([cutoff]) })
   expect only_leak(report).reach.extent != :whole_dataset
+}
+
+test "nor is a short peek by outputs whose calendar runs on after the table" {
+  count = each(25, 100)
+  report = detect(prices(10), prompt(), table => {
+    numbers = table.numbers("price")
+    Table(days(count)).with_numbers("out", List.filled_by(count, row => try numbers.get(row + 1)))
+  })
+
+  expect only_leak(report).reach == Reach { peek: 24h, steps: 1, extent: :bounded }
+  expect report.gaps.is_empty()
 }
 
 data TooLong {}
