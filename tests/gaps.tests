@@ -123,6 +123,16 @@ test "so it does if the longer table gives only its latest outputs" {
   expect report.gaps == [:whole_dataset]
 }
 
+test "or if a price that stays the same for long is refused" {
+  report = detect(prices(), prompt(), table => {
+    numbers = table.numbers("price")
+    if numbers.chunks_by(cell => "{cell else 0.0}").any(run => run.size > 30) { fail Refusal {} }
+    average(table, 0, 1)
+  })
+
+  expect only_leak(report).reach.extent == :bounded and report.gaps == [:whole_dataset]
+}
+
 test "that's no gap if longer tables were ruled out" {
   report = detect(ratings(), prompt_column("rating"), median_by_calendar, Options { extend: false })
   expect blamed(report) == [(:column("rating"), :column("out"))]
