@@ -69,6 +69,22 @@ test "and so does asking whether a price will ever be inside a range, or outside
   expect only_leak(report).reach.extent == :whole_dataset and report.gaps.is_empty()
 }
 
+test "or which of two limits it will reach first" {
+  table = daily("price", List.filled_by(30, row => {
+    some(0.01 * F64(row) + if row % 4 == 1 { 120.0 } else { 100.0 })
+  }))
+
+  report = detect(table, prompt(), records => {
+    numbers = records.numbers("price")
+    output(records, List.filled_by(numbers.size, row => {
+      first = numbers[row + 1..].filter_map(x => x).first_where(x => not (90.0 < x < 110.0))
+      if first is some(x) and x < 100.0 { some(-1.0) } else { 1.0 }
+    }))
+  })
+
+  expect only_leak(report).reach.extent == :whole_dataset
+}
+
 test "or whether one will ever be missing" {
   var numbers = wiggles(30)
   for row in 5..30 by 6 { numbers[row] = none }
