@@ -2,7 +2,10 @@
 // and either inclusion rule.
 import lookahead { Extent, Inclusion, Leak, Options, Report, Table, Timing, Value, detect }
 import random
-import ./calculations { endless, fill_gaps, mean, most_common, occurs, output }
+import ../src/samples { daily }
+import ./calculations {
+  endless, fill_gaps, mean, most_common, occurs, only_leak, output, prompt_column,
+}
 import ./schedules { Distance, Spacing, has_arrived, hour, hour_of, known_values }
 
 type Rows = Int where 2 <= it <= 16
@@ -221,6 +224,34 @@ test "whether a measurement of any kind ever occurs depends on the whole dataset
   :leaks(leaks) = report.verdict else return
   expect leaks.all(leak => leak.input != :column("x") or leak.reach.extent == :whole_dataset)
   expect report.gaps.is_empty() or (report.gaps == [:input(:column("x"))] and stranger == :refused)
+}
+
+// Where a measurement is: below one limit, between the two, or above the other.
+type Side = Int where -1 <= it <= 1
+type Sides = List<Side> where 3 <= it.size <= 12
+
+test "so does which limit is reached first, whatever the answer is if neither is" (
+  sides: Sides,
+  default: Side,
+  seed: Int,
+) {
+  table =
+    daily("x", List.filled_by(sides.size, row => some(20.0 * F64(sides[row]) + 0.01 * F64(row))))
+  report = detect(
+    table,
+    prompt_column("x"),
+    records => {
+      numbers = records.numbers("x")
+      output(records, List.filled_by(numbers.size, row => {
+        first = numbers[row + 1..].filter_map(x => x).first_where(x => x.abs() > 10.0)
+        some(if first is some(x) { x / x.abs() } else { F64(default) })
+      }))
+    },
+    Options { seed },
+  )
+
+  // It takes a later measurement between the limits to show that the question can stay open.
+  if sides[1..].has(0) { expect only_leak(report).reach.extent == :whole_dataset }
 }
 
 // A column in which one value is the usual one, and each record may have another of its kinds.
