@@ -59,9 +59,7 @@ pub fn Extension.dependence<E>(
     from: arrival(max(@far_start, leak.time() + @period), input.longest_delay(timing)),
   }
 
-  // The value that showed the leak may have been a lucky draw, which no other alteration repeats.
-  alterations = input.alterations(options)
-    + @holds(leak, [arrived_before(leak, leak.witness.altered, leak.due() + 1)])
+  alterations = input.alterations(options) + @decisive_holds(leak)
   probe = confirmed_probe(@experiment, alterations, far, output, calculate)
   if probe.witnesses.has(output) { return :found }
 
@@ -75,7 +73,7 @@ pub fn Extension.dependence<E>(
     }
   }
 
-  match @lull_dependence(leak, far, calculate) {
+  match @lull_dependence(leak, alterations, far, calculate) {
     :found => return :found
     :not_found => {}
     :untested => is_tested = false
@@ -111,6 +109,7 @@ fn Extension.shows<E>(
 fn Extension.lull_dependence<E>(
   self,
   leak: Leak,
+  alterations: [Alteration],
   far: Future,
   calculate: fn(Table) -> Table fails E,
 ) -> Dependence fails Instability {
@@ -129,12 +128,23 @@ fn Extension.lull_dependence<E>(
       continue
     }
 
-    probe = confirmed_probe(experiment, [hold], far, leak.output, calculate)
+    held = confirmed_probe(experiment, [hold], far, leak.output, calculate)
+    if held.witnesses.has(leak.output) { return :found }
+    refusals += held.refusals
+
+    // What happens in the real data may give the same answer as nothing happening.
+    probe = confirmed_probe(experiment, alterations, far, leak.output, calculate)
     if probe.witnesses.has(leak.output) { return :found }
-    refusals += probe.refusals
   }
 
   if refusals == 0 { :not_found } else { :untested }
+}
+
+// Fills with the values where the peek ends, which gave the witness its two answers. One of them
+// may have been a lucky draw, which no other alteration repeats.
+fn Extension.decisive_holds(self, leak: Leak) -> List<Alteration> {
+  Witness { original, altered, .. } = leak.witness
+  @holds(leak, [original, altered].map(table => arrived_before(leak, table, leak.due() + 1)))
 }
 
 // Fills a leak's input with its latest values in each of the tables. That's part of resampling.
