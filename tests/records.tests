@@ -35,6 +35,13 @@ test "a short peek at a column doesn't hide a count of all the records" {
     == [(:column("price"), :bounded), (:records, :whole_dataset)]
 }
 
+test "the records aren't blamed for a window that's longer than a table which ends with a gap" {
+  table = daily("price", [20.5, 19.5, 18.5, none])
+  report = detect(table, prompt(), records => average(records, 0, 5))
+  expect blamed(report) == [(:column("price"), :column("out"))]
+  expect only_leak(report).reach.extent == :to_end_of_data
+}
+
 test "a record exactly at the cutoff follows the inclusion rule" {
   rule = each(Inclusion.all)
   report = detect(prices(), Timing([("price", 0s)], rule), table => Table(table.times))
