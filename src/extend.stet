@@ -266,7 +266,8 @@ fn Extension.levels_of(self, input: Input) -> List<Levels> {
 // watched, as far as any of the input was still to come. Those of its copies aren't, as they're
 // near the far part.
 fn Extension.last_watched(self, leak: Leak) -> Moment {
-  if leak.reach.extent != :bounded { return leak.time() }
+  // A leak of the records mostly repeats a column's, and mustn't outdo it just by being bounded.
+  if leak.reach.extent != :bounded or leak.input is :records { return leak.time() }
   last_record = @original.times.last() else panic("a table that leaks has records")
   last_arrival = last_record + leak.input.longest_delay(@experiment.timing)
   last_output = @original_output.times.max() else last_record
