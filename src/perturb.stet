@@ -46,31 +46,31 @@ internal fn Perturbation.apply(self, values: [Value], seed: Int) -> List<Value> 
 // What a column's values are like. Replacements keep to its kind, so that a count stays whole and a
 // column of text gets no numbers.
 type Profile {
-  magnitude: F64 = 1.0,
-  is_whole: Bool = true,
+  magnitude: F64,
+  is_whole: Bool,
   // The text that sorts last, if there's any.
-  last_text: Text? = none,
+  last_text: Text?,
   // Whether a "!" in front wouldn't be enough to sort before every text that isn't empty.
-  has_early_text: Bool = false,
+  has_early_text: Bool,
 }
 
 fn Profile.new(values: [Value]) -> Profile {
-  var profile = Profile {}
+  var magnitude = 1.0, is_whole = true, last_text: Str? = none, has_early_text = false
   for value in values {
     match value {
       :number(number) if number.is_finite() => {
-        profile.magnitude = max(profile.magnitude, number.abs())
-        if number != number.trunc() { profile.is_whole = false }
+        magnitude = max(magnitude, number.abs())
+        if number != number.trunc() { is_whole = false }
       }
       :text(text) => {
-        if profile.last_text is not some(last) or text > last { profile.last_text = text }
-        if text.get(0) is some(first) and first <= '!' { profile.has_early_text = true }
+        if last_text is not some(last) or text > last { last_text = text }
+        if text.get(0) is some(first) and first <= '!' { has_early_text = true }
       }
       :number(_) | :missing => {}
     }
   }
 
-  profile
+  Profile { magnitude, is_whole, last_text, has_early_text }
 }
 
 fn Profile.rescaled(self, value: Value, factor: F64) -> Value {
