@@ -1,10 +1,26 @@
 # Notes
 
 ## Open questions about the spec
+- Is a column tested if its alterations were refused at all but one cutoff? For now it is. A function
+  that insists on a rising meter reading, and gives each Monday the coming week's use, gets "No leak
+  found" if the calendar is known and the table has any other column. With an unknown calendar, the
+  records get the blame. A gap for each such cutoff would make every strict function inconclusive.
+- Should a peek be called bounded if the next alteration beyond it was refused? For now it is. A
+  function that takes only whole weeks and looks 20 records ahead can be said to peek 7 days. The
+  alternative is a new kind of gap.
 - Which runs have to be compared for a function to be "seen to vary", or to fail on a table that it had
   accepted? The search sometimes gives it the same altered or longer table twice by chance, and doesn't
   compare those runs, since that would mean keeping every output. For now, only the runs that are
-  repeated on purpose count.
+  repeated on purpose count. On 12 records of a flag, 16 of 79 runs are such chance repeats, and a
+  function that refuses all of those, or changes its last output in them, gets "No leak found".
+- Is filling a gap from the next value a short peek? It would wait for ever, like "will this ever
+  happen?", but seldom has to. For now it's short for measurements, and depends on the whole dataset
+  for a column of a few values.
+- Should the longer table repeat a column that labels periods, such as a week's number? For now it
+  does, so a mean by that label depends on the whole dataset, though one by the records' times doesn't.
+- Should output columns that only an altered table gives be reported one by one? For now they are. A
+  column for each of 50 categories makes 149 leaks, 100 of them with made-up names such as "!tea", and
+  3,000 records take 3 GB. Reporting one for all of them would save much of that.
 
 ## Rules that must always hold
 1. The two datasets of a leak are identical in everything that's available at its cutoff.
@@ -22,10 +38,12 @@
 ## Other rules
 - A delay belongs to a column, and not to a record. Values whose delays vary have to be stamped with
   the time that they arrived.
+- If a column's delay is declared twice, the last one counts.
 - The inclusion rule doesn't cover outputs. One that's stamped at the cutoff is always watched.
 - Each pair of an input and an output is reported once, with its longest peek.
 - A leak of several columns, or of the records, is reported only if it reaches further than the other
-  leaks into that output. Mending those may uncover it.
+  leaks into that output. Mending those may uncover it. Of two sets of columns that each leak only
+  together, the one that reaches further is reported.
 - A column that's in one output and not in the other is a difference, even if all its values are
   missing. The order of columns, and of output records with different times, is ignored.
 - Output keys are matched exactly, whatever the tolerance.
@@ -43,7 +61,9 @@
 - A column that has just one value, apart from gaps, is also filled with a lowered or raised one.
 - To look for dependence on the whole dataset, the table is continued to four times its length, with
   copies of itself.
-- A leak also has the gap for the whole dataset if the longer table is accepted, but no alteration of
-  its far part gives an output. For an input with a few values, it has that gap if any run with one
-  of them filled in or swapped is refused, if the longer table no longer gives the output record that
-  leaked, or if that record is stamped later than the start of the table's second copy.
+- A bounded leak of columns depends on the whole dataset if any of the real table's outputs does. For
+  any other leak, only the outputs up to the one with the longest peek count.
+- A leak also has the gap for the whole dataset if the longer table is accepted, but doesn't show the
+  leak, or no alteration of its far part gives an output, or it's refused with the input held at one
+  value. For an input with a few values, it has that gap if any run with one of them filled in or
+  swapped is refused, or if the output that leaked is stamped later than the start of the second copy.

@@ -75,11 +75,12 @@ known beforehand, say so with `Timing { ..timing, timestamp_delay: -24h }`.
 - A **reach** has the longest `peek` that was shown, from the output's time to the input's arrival,
   and the same in `steps`. Its `extent` is `:bounded` if the effect stopped there, `:to_end_of_data`
   if the data ran out first, or `:whole_dataset` if the output also follows records that are added
-  further away than the table is long.
+  further away than the table is long. That includes a question that stays open until something
+  happens, such as whether a price ever leaves a range, however soon the real data answers it.
 - **`report.gaps`** can come with leaks too. It has `:whole_dataset`, once, if a leak couldn't be
-  tested for that extent, as when your function refuses the longer table or its times would be out of
-  range. The reaches are still given, but even a bounded one may then be endless. With
-  `extend: false` there's no such gap.
+  tested for that extent, as when your function refuses the longer table or gives only its latest
+  outputs, or the times would be out of range. The reaches are still given, but even a bounded one may
+  then be endless. With `extend: false` there's no such gap.
 - A **witness** has a `cutoff`, the `original` and `altered` datasets, both outputs, and their
   `difference`, by the keys and tolerance in its `comparison`. Run your function on the two datasets
   to see the leak for yourself.
@@ -92,7 +93,8 @@ A clean function is run about 5 times for each column at each cutoff, or up to t
 column with a few values, and each leak adds a search.
 In bench/main.stet, 100,000 records of 10 columns took 25 seconds when clean, and 2 minutes and
 500 MB with two leaks. Once a leak is seen, each of a column's few values is tried everywhere, so a
-column with 20 of them can take about ten times the runs of another.
+column with 20 of them can take about ten times the runs of another. Each leak keeps a whole output,
+so making a column for each of 50 categories took 3 GB for just 3,000 records.
 
 ## What it can still miss
 **"No leak found"** can miss a leak that:
@@ -103,12 +105,17 @@ column with 20 of them can take about ten times the runs of another.
   a column with more than 20, or a pattern, such as one status straight after another.
 - shows only at a cutoff that wasn't tried, or only for a value whose turn came at other cutoffs.
   Until a leak is seen, a cutoff gets at most as many fills as other runs: usually 4 or 5.
+- shows only at cutoffs where your function refused every alteration of that column, as it may if a
+  meter's readings have to rise. So look at `report.refusals`, and turn such checks off if you can.
 
 **A bounded reach** is the longest peek that was shown, so allow more if you can. It can be:
 - too short, if nearer records always settle the answer. "Is any of the next three ok?" peeks only 2
   days in a table that never has two other statuses in a row.
+- too short, if your function refused the alterations that would have shown more.
 - really endless, if the far records matter only through a value or a pattern like those above, only
   beyond four times the table's length, or your function silently drops the added records.
+- really endless, if only a run of missing values would keep the question open, as when a gap is filled
+  from the next measurement. So can a leak of `:records`, as in the mean time between even records.
 - really endless, if the report has the gap `:whole_dataset`, or you ruled out `extend` or some of the
   `perturbations`.
 
@@ -129,9 +136,10 @@ And also:
   check fails if the run was refused or its output differs, and never if it's identical. That the
   right runs are repeated is only tested.
 - The verdict is `:no_leak_found` only if every column that could leak at one of the report's cutoffs
-  is marked as tested, and the records too unless you ruled out `truncate`. An input could leak if
-  there's an output by then and some of it is still to come. That it's marked only when your function
-  accepted a table with it altered is only tested.
+  is marked as tested, and the records too unless you ruled out `truncate`. One mark is enough, and it
+  needn't be at the cutoff where a leak would show. An input could leak if there's an output by then
+  and some of it is still to come. That it's marked only when your function accepted a table with it
+  altered is only tested.
 
 The last two are proved with the functions that this project's own programs pass, and take it that
 yours doesn't call `detect` itself.
@@ -148,12 +156,13 @@ Besides examples, these draw their cases:
 |-|-|-|
 | tests/model.tests | Copies of one value, with delays and shared times | Every read is known |
 | tests/formulas_model.tests | Totals of values, two columns together and later records, with sampled cutoffs, keys and a tolerance | Every read is known |
-| tests/extent_model.tests | Totals, means and questions about a few values, with delays, shared times and uneven gaps | The peek, steps and extent are worked out |
+| tests/extent_model.tests | Totals, means and questions about measurements or a few values, with delays, shared times, uneven gaps and shifted outputs | The peek, steps and extent are worked out |
 | tests/few_values_model.tests | Questions about up to 12 values, with refusals and fewer perturbations | The same |
 | tests/untested_extent.tests | Obstacles to testing the longer table | The gap has to be reported |
 | tests/stability_model.tests | Glitches, drift and outages | A log of every run |
 | tests/gaps_model.tests | Reasons to refuse a table | A log of the accepted tables |
 | tests/odd_input.tests | Any times, delays and values at all | An honest function and a leaky one |
+| src/perturb.tests | Any column of text | Raised and lowered text sorts beyond it |
 | src/search.tests | Columns of a few values | A clean function's runs at most double |
 
 None of those tables has more than 30 records.
