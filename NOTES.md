@@ -4,7 +4,7 @@
 - Is a column tested if its alterations were refused at all but one cutoff? For now it is. A function
   that insists on a rising meter reading, and gives each Monday the coming week's use, gets "No leak
   found" if the calendar is known and the table has any other column. With an unknown calendar, the
-  records get the blame. A gap for each such cutoff would make every strict function inconclusive.
+  records get the blame. A gap for each such cutoff would make many strict functions inconclusive.
 - Should a peek be called bounded if the next alteration beyond it was refused? For now it is. A
   function that takes only whole weeks and looks 20 records ahead can be said to peek 7 days. The
   alternative is a new kind of gap.
@@ -20,7 +20,7 @@
   does, so a mean by that label depends on the whole dataset, though one by the records' times doesn't.
 - Should output columns that only an altered table gives be reported one by one? For now they are. A
   column for each of 50 categories makes 149 leaks, 100 of them with made-up names such as "!tea", and
-  3,000 records take 3 GB. Reporting one for all of them would save much of that.
+  3,000 records take 3 GB. Reporting one for all of them should save much of that.
 
 ## Rules that must always hold
 1. The two datasets of a leak are identical in everything that's available at its cutoff.
