@@ -1,7 +1,6 @@
 // Compares the detector with formulas whose every read is known. Unlike the copies in model.tests,
 // they add up several values, ask about two columns together and about later records, and are run
 // with sampled cutoffs, output keys and a tolerance.
-import arrays
 import lookahead {
   Comparison, Cutoffs, Inclusion, Input, Leak, Options, Output, Report, Table, Timing, Witness,
   detect,
@@ -273,10 +272,14 @@ test "each read that's early at a cutoff is reported, unless a longer leak stand
 
 test "that holds where an output has nothing but spikes, of any two pairs of columns" (
   case: Case,
-  spikes: [(Spike, Spike); 2],
+  first: (Spike, Spike),
+  second: (Spike, Spike),
 ) {
-  formulas = arrays.map(spikes, ((a, b)) => Formula { cells: [], spikes: [a, b], record: none })
-  check_reported(Case { ..case, formulas })
+  check_reported(Case { ..case, formulas: [only_spikes(first), only_spikes(second)] })
+}
+
+fn only_spikes(pair: (Spike, Spike)) -> Formula {
+  Formula { cells: [], spikes: [pair.0, pair.1], record: none }
 }
 
 fn check_reported(case: Case) {
