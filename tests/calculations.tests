@@ -14,6 +14,23 @@ pub fn scheduled(delay: Duration, rule: Inclusion) -> Timing {
   Timing { ..Timing([("price", delay)], rule), timestamp_delay: -1h }
 }
 
+// Each value is available from its own time on, and the records' times a year before. So removing
+// records shows no leak ahead of the columns' own.
+pub fn by_calendar(names: [Text]) -> Timing {
+  Timing { ..Timing(names.map(name => (name, 0s)), :included), timestamp_delay: -24h * 365 }
+}
+
+pub data BadReading {}
+
+// Fails if a reading is missing, or has run backward since the one before.
+pub fn check_meter(readings: [F64?], is_rising: Bool) {
+  numbers = readings.map(cell => cell else fail BadReading {})
+  for row in 1..numbers.size {
+    (earlier, later) = (numbers[row - 1], numbers[row])
+    if (is_rising and later < earlier) or (not is_rising and later > earlier) { fail BadReading {} }
+  }
+}
+
 // The mean of the numbers that aren't missing.
 pub fn mean(numbers: [F64?]) -> F64? {
   known = numbers.filter_map(number => number)

@@ -4,7 +4,7 @@ import lookahead {
 }
 import ../src/samples { daily, day, days }
 import ./calculations {
-  blamed, endless, fill_gaps, leaks, occurs, only_leak, output, prompt_column, window,
+  blamed, by_calendar, endless, fill_gaps, leaks, occurs, only_leak, output, prompt_column, window,
 }
 
 fn extents(report: Report) -> List<(Input, Output, Extent)> {
@@ -149,11 +149,6 @@ test "a status that's delayed, or known in advance, is still traced to the whole
 
 // Twelve statuses, which is more than a cutoff has room for until a leak is seen.
 fn many_statuses() -> List<Value> { List.filled_by(12, kind => Value.text("status {kind}")) }
-
-// With the calendar known, removing records shows no leak ahead of the columns' own.
-fn by_calendar(names: [Text]) -> Timing {
-  Timing { ..Timing(names.map(name => (name, 0s)), :included), timestamp_delay: -1000h }
-}
 
 test "a status whose turn hadn't come at the longest gap is tried there once it leaks" {
   wanted = many_statuses()[each(1..12)]
