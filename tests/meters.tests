@@ -101,3 +101,15 @@ test "several meters in one column, each checked by itself, are tested too" {
   expect from_meter.map(leak => (leak.output, leak.reach)) == [(:column("use"), bounded(7))]
   expect detect(two_meters(), timing, table => usage_by_name(table, -7)).verdict is :no_leak_found
 }
+
+test "a calculation that refuses nothing gets no runs for meters" {
+  var runs = 0
+  report = detect(meter_table(), by_calendar(["meter", "temp"]), table => {
+    runs += 1
+    table
+  })
+
+  // Each column, and the two together, get five perturbations at each cutoff. The real table is run
+  // once, and twice more both before and after the search.
+  expect report.verdict is :no_leak_found and runs <= 3 * 5 * report.cutoffs.size + 5
+}
