@@ -59,6 +59,10 @@
 - Fractions in records that never repeat aren't "a few values", however short the table is. Several
   columns have a few values if they have at most 20 combinations.
 - A column that has just one value, apart from gaps, is also filled with a lowered or raised one.
+- A calculation that insists only that a column's numbers are present and never fall, or never rise,
+  is tested like any other. One that refuses nothing gets no more runs for that.
+- Any calculation that refuses `:raised` or `:lowered` gets the alterations for meters, whatever its
+  reason was. Those that it refuses count among the report's refusals.
 - To look for dependence on the whole dataset, the table is continued to four times its length, with
   copies of itself.
 - A bounded leak of columns depends on the whole dataset if any of the real table's outputs does. For

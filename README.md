@@ -89,8 +89,15 @@ A column with **a few values** (up to 20, counting a missing one), such as a sta
 rating, also has its future filled with each of them in turn. That's part of `:resampled`. It shows
 questions such as whether a value ever occurs, or which is the most common.
 
+A **meter** is a column whose numbers your function insists never fall, or never rise, such as
+readings or a running total. One column may hold several that are each checked by themselves. If
+`:raised` or `:lowered` is refused, two alterations that keep readings in order are tried in its
+place: they race ahead, or they stall. The longer table starts each meter again, so expect the gap
+`:whole_dataset` beside a leak.
+
 A clean function is run about 5 times for each column at each cutoff, or up to twice that for a
-column with a few values, and each leak adds a search.
+column with a few values, and each leak adds a search. Refusing `:raised` or `:lowered` adds up to 2
+runs each.
 In bench/main.stet, 100,000 records of 10 columns took 25 seconds when clean, and 2 minutes and
 500 MB with two leaks. Once a leak is seen, each of a column's few values is tried everywhere, so a
 column with 20 of them can take about ten times the runs of another. Each leak keeps a whole output,
@@ -158,11 +165,13 @@ Besides examples, these draw their cases:
 | tests/formulas_model.tests | Totals of values, two columns together and later records, with sampled cutoffs, keys and a tolerance | Every read is known |
 | tests/extent_model.tests | Totals, means and questions about measurements or a few values, with delays, shared times, uneven gaps and shifted outputs | The peek, steps and extent are worked out |
 | tests/few_values_model.tests | Questions about up to 12 values, with refusals and fewer perturbations | The same |
+| tests/meters_model.tests | Rising and falling meters, several to a column, with delays and shared times | The same function without its checks |
 | tests/untested_extent.tests | Obstacles to testing the longer table | The gap has to be reported |
 | tests/stability_model.tests | Glitches, drift and outages | A log of every run |
 | tests/gaps_model.tests | Reasons to refuse a table | A log of the accepted tables |
 | tests/odd_input.tests | Any times, delays and values at all | An honest function and a leaky one |
 | src/perturb.tests | Any column of text | Raised and lowered text sorts beyond it |
+| src/meters.tests | Any readings | Two that were in order still are |
 | src/search.tests | Columns of a few values | A clean function's runs at most double |
 
 None of those tables has more than 30 records.

@@ -1,5 +1,6 @@
 // Alters the part of a table that isn't available at a cutoff. Every altered dataset is made here.
 import ./availability { Arrival, Timing, arrival }
+import ./meters { Move, Trend, moves_in_place_of }
 import ./perturb { Perturbation }
 import ./tables { Table, Value }
 
@@ -8,6 +9,8 @@ pub type Alteration =
   | perturb(List<Text>, Perturbation)
   // Gives each of the columns one value throughout.
   | fill(List<Text>, List<Value>)
+  // Moves each of the columns in its own way, so that meters stay in order.
+  | steer(List<Text>, List<Move>)
 
 // The part of a table to alter: what isn't available at the cutoff, and arrives at `from` or later
 // but before `until`.
@@ -26,6 +29,26 @@ pub fn Alteration.apply(self, table: Table, timing: Timing, future: Future, seed
       replaced(table, timing, future, names, (_, values) => perturbation.apply(values, seed))
     :fill(names, level) =>
       replaced(table, timing, future, names, (at, values) => List.filled(values.size, level[at]))
+    :steer(names, moves) => replaced(table, timing, future, names, (at, values) => {
+      delay = timing.delay(names[at])
+      kept = table.times.find_where(time => future.has(timing, time, delay)) else values.size
+      moves[at].apply(values, kept, seed)
+    })
+  }
+}
+
+// The alterations to try if this one is refused, in case that was for putting a meter out of order.
+pub fn Alteration.stand_ins(self, meters: Map<Text, Trend>) -> List<Alteration> {
+  :perturb(names, perturbation) = self else return []
+  moves_in_place_of(perturbation, names, meters).map(moves => Alteration.steer(names, moves))
+}
+
+// If this sends just one column far up or far down, returns that column and which way.
+pub fn Alteration.trend(self) -> (Text, Trend)? {
+  match self {
+    :perturb([name], perturbation) => (name, try Trend.of(perturbation))
+    :steer([name], [:racing(trend)]) => (name, trend)
+    else => none
   }
 }
 

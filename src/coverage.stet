@@ -40,7 +40,7 @@ pub fn Coverage.add(edit self, cutoff: Moment, probe: Probe) {
 pub fn Coverage.gaps(self, experiment: Experiment, cutoffs: [Moment]) -> List<Gap> {
   claim if result.is_empty() { @is_complete(experiment, cutoffs) }
 
-  Experiment { table, output, timing, options } = experiment
+  Experiment { table, output, timing, options, .. } = experiment
   first_output = output.times.min() else return [:nothing_to_watch]
   watched = cutoffs.filter(cutoff => cutoff >= first_output)
 

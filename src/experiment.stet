@@ -4,6 +4,7 @@ import ./availability { Timing }
 import ./compare { Comparison, Difference, Output }
 import ./evidence { Trial, Witness }
 import ./inputs { Input }
+import ./meters { Trend }
 import ./setup { Options }
 import ./tables { Table, Value }
 
@@ -22,15 +23,24 @@ pub data Probe {
   answers: Int = 0,
   // How many runs failed. A failure on altered data is no evidence either way.
   refusals: Int = 0,
+  // The way that a column was allowed to go, if it took stand-ins to alter it.
+  meters: Map<Text, Trend> = Map(),
 }
 
 // A table, and the output that the calculation gave for it.
-pub data Experiment { table: Table, output: Table, timing: Timing, options: Options }
+pub data Experiment {
+  table: Table,
+  output: Table,
+  timing: Timing,
+  options: Options,
+  // The columns that the calculation has been seen to treat as meters.
+  meters: Map<Text, Trend> = Map(),
+}
 
 // Returns the same experiment on another table, or none if the calculation refuses that.
 pub fn Experiment.on<E>(self, table: Table, calculate: fn(Table) -> Table fails E) -> Experiment? {
   output = calculate(table) catch _ { return none }
-  Experiment { table, output, timing: @timing, options: @options }
+  Experiment { table, output, timing: @timing, options: @options, meters: @meters }
 }
 
 pub fn Experiment.probe<E>(
@@ -44,7 +54,7 @@ pub fn Experiment.probe<E>(
   probe
 }
 
-// Tries more alterations of the same future.
+// Tries more alterations of the same future, and then the stand-ins for any that are refused.
 pub fn Experiment.add_to<E>(
   self,
   edit probe: Probe,
@@ -52,29 +62,56 @@ pub fn Experiment.add_to<E>(
   future: Future,
   calculate: fn(Table) -> Table fails E,
 ) {
+  var stand_ins = List<Alteration>(), trend: (Text, Trend)? = none
   for alteration in alterations {
-    trial = Trial(@table, @timing, alteration, future, @options.seed)
-    changed = changed_inputs(alteration, @table, trial.altered)
-    if changed.is_empty() { continue }
-
-    altered_output = calculate(trial.altered) catch _ {
-      probe.refusals += 1
-      continue
-    }
-
-    probe.answers += 1
-    probe.tested.extend(changed)
-    for witness in trial.witnesses(@output, altered_output, @comparison()) {
-      Difference { output, time, .. } = witness.difference
-      if probe.witnesses.get(output) is some(known) and known.difference.time <= time { continue }
-      probe.witnesses[output] = witness
+    match @attempt(edit probe, alteration, future, calculate) {
+      :accepted => trend = alteration.trend() else trend
+      :refused => for other in alteration.stand_ins(@meters) { stand_ins.push_unique(other) }
+      :changed_nothing => {}
     }
   }
+
+  for stand_in in stand_ins {
+    if @attempt(edit probe, stand_in, future, calculate) == :accepted {
+      trend = stand_in.trend() else trend
+    }
+  }
+
+  if not stand_ins.is_empty() and trend is some((name, way)) { probe.meters[name] = way }
+}
+
+type Outcome = accepted | refused | changed_nothing
+
+fn Experiment.attempt<E>(
+  self,
+  edit probe: Probe,
+  alteration: Alteration,
+  future: Future,
+  calculate: fn(Table) -> Table fails E,
+) -> Outcome {
+  trial = Trial(@table, @timing, alteration, future, @options.seed)
+  changed = changed_inputs(alteration, @table, trial.altered)
+  if changed.is_empty() { return :changed_nothing }
+
+  altered_output = calculate(trial.altered) catch _ {
+    probe.refusals += 1
+    return :refused
+  }
+
+  probe.answers += 1
+  probe.tested.extend(changed)
+  for witness in trial.witnesses(@output, altered_output, @comparison()) {
+    Difference { output, time, .. } = witness.difference
+    if probe.witnesses.get(output) is some(known) and known.difference.time <= time { continue }
+    probe.witnesses[output] = witness
+  }
+
+  :accepted
 }
 
 // An alteration may change nothing, as when it blanks values that are already missing.
 fn changed_inputs(alteration: Alteration, original: Table, altered: Table) -> List<Input> {
-  (:perturb(names, _) | :fill(names, _)) = alteration
+  (:perturb(names, _) | :fill(names, _) | :steer(names, _)) = alteration
     else return if altered.size() < original.size() { [:records] } else { [] }
   var changed = List<Input>()
   for at, column in original.columns {

@@ -24,7 +24,7 @@ pub type Search {
 }
 
 pub fn Search.new(take experiment: Experiment) -> Search {
-  Experiment { table, output, timing, options } = experiment
+  Experiment { table, output, timing, options, .. } = experiment
   last_arrival = inputs_of(table).filter_map(input => input.last_arrival(table, timing)).max()
   last = last_arrival
     else return Search { experiment, cutoffs: options.cutoffs.choose([], [], options.seed) }
@@ -137,7 +137,7 @@ fn Search.leaks_from<E>(
   arrivals = input.arrivals(@experiment.table, timing)
   var levels = Levels(@experiment.table, input.names(), @experiment.options)
   fills = levels.fills()
-  var leaks = Map<Output, Leak>()
+  var leaks = Map<Output, Leak>(), meters = @experiment.meters
   for at, cutoff in @cutoffs {
     to_come = timing.still_to_come(arrivals, cutoff)
     if to_come.is_empty() { continue }
@@ -145,6 +145,7 @@ fn Search.leaks_from<E>(
     var sweep = Sweep(@experiment, input, fills, cutoff, to_come)
     start = sweep.start(edit levels, @has_leaked, calculate)
     @coverage.add(cutoff, start)
+    for name, trend in start.meters { meters[name] = trend }
     if start.witnesses.is_empty() { continue }
 
     // A level whose turn hadn't come at an earlier cutoff may peek further there.
@@ -162,6 +163,7 @@ fn Search.leaks_from<E>(
     @keep_longest(edit leaks, input, arrivals, edit sweep, start, calculate)
   }
 
+  @experiment.meters = meters
   if levels.were_rationed and not @has_leaked { @rationed.add(input) }
   @with_extents(leaks.values(), calculate)
 }

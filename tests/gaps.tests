@@ -14,7 +14,7 @@ test "a calculation that refuses all altered data is inconclusive" {
   expect report.verdict is :inconclusive
   expect report.gaps
     == [:input(:column("price")), :input(:records), :cutoff(day(0)), :cutoff(day(1))]
-  expect report.refusals == 12
+  expect report.refusals == 20
 }
 
 test "one that refuses short tables and odd prices is tested in the other ways" {

@@ -67,6 +67,6 @@ test "an inconclusive report lists its gaps" {
     "Not tested: input price.",
     "Not tested: which records there will be.",
     "Not tested: the cutoff 1970-01-01T00:00:00.000Z.",
-    "The calculation failed on 6 altered tables.",
+    "The calculation failed on 10 altered tables.",
   ]
 }
