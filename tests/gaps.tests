@@ -1,7 +1,9 @@
 // What couldn't be tested is never passed as clean.
 import lookahead { Options, Reach, Table, Timing, detect }
 import ../src/samples { daily, day, wiggles }
-import ./calculations { average, blamed, only_leak, output, prices, prompt, prompt_column, window }
+import ./calculations {
+  average, blamed, by_calendar, only_leak, output, prices, prompt, prompt_column, window,
+}
 
 data Refusal {}
 
@@ -144,6 +146,45 @@ test "or if there's no leak" {
   report = detect(ratings(), prompt_column("rating"), table => {
     check_calendar(table)
     output(table, table.numbers("rating"))
+  })
+
+  expect report.verdict is :no_leak_found and report.gaps.is_empty()
+}
+
+fn readings() -> Table {
+  daily("meter", List.filled_by(28, day => some(F64(day * day))))
+    .with_numbers("temp", List.filled_by(28, day => some(F64(day) + 0.5)))
+}
+
+fn copy_temp_if_settled(table: Table) -> Table {
+  if table.values("meter").first_items(21) != readings().values("meter")[..21] { fail Refusal {} }
+  output(table, table.numbers("temp"))
+}
+
+test "a column that can be altered only at the later cutoffs is a gap at the others" {
+  report = detect(readings(), by_calendar(["meter", "temp"]), copy_temp_if_settled)
+  expect report.verdict is :inconclusive and report.gaps.size == 1
+}
+
+test "a cutoff where nothing changes a column isn't a refusal" {
+  table = daily("price", [1.5, 2.5, none])
+  report = detect(table, prompt(), records => records, Options { perturbations: [:blanked] })
+  expect report.verdict is :no_leak_found
+}
+
+test "prices that have to stay within their low and high are tested at every cutoff" {
+  closes = List.filled_by(28, day => F64(100 + 11 * day % 28))
+  table = daily("close", closes.map(x => some(x)))
+    .with_numbers("low", closes.map(x => some(x - 1.0)))
+    .with_numbers("high", closes.map(x => some(x + 1.0)))
+  report = detect(table, Timing([("close", 0s), ("low", 0s), ("high", 0s)], :included), records => {
+    if records.size() < 10 { fail Refusal {} }
+    for record in records.records() {
+      [:number(close), :number(low), :number(high)] = record.values else fail Refusal {}
+      if not (low <= close <= high) { fail Refusal {} }
+    }
+
+    output(records, records.numbers("close"))
   })
 
   expect report.verdict is :no_leak_found and report.gaps.is_empty()
