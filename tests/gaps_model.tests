@@ -98,17 +98,17 @@ fn Case.open_inputs(self, now: Int) -> List<Input> {
   })
 }
 
-data Outcome { report: Report, accepted: List<Table>, refusals: Int }
+data Outcome { report: Report, accepted: List<Table>, refused: List<Table> }
 
 fn Case.outcome(self, cutoffs: Cutoffs) -> Outcome {
   real = @table()
-  var accepted = List<Table>(), refusals = 0
+  var accepted = List<Table>(), refused = List<Table>()
   report = detect(
     real,
     Timing([("a", 1h * @delays[0]), ("b", 1h * @delays[1])], @inclusion),
     table => {
       if table != real and not @rules.all(rule => rule.accepts(real, table)) {
-        refusals += 1
+        refused.push(table)
         fail Refusal {}
       }
 
@@ -125,7 +125,7 @@ fn Case.outcome(self, cutoffs: Cutoffs) -> Outcome {
     },
   )
 
-  Outcome { report, accepted, refusals }
+  Outcome { report, accepted, refused }
 }
 
 // Whether an accepted table had this input altered, and was the real one as far as `now` can tell.
@@ -166,7 +166,7 @@ test "at one cutoff, the gaps are just what no accepted table altered" (case: Ca
     outcome.report.verdict is :inconclusive
   }
 
-  expect outcome.report.refusals == outcome.refusals
+  expect outcome.report.refusals == outcome.refused.size
 }
 
 type Count = Int where 1 <= it <= 4
@@ -187,6 +187,40 @@ test "at several, an input that no accepted table altered is a gap, and never cl
 
   expect gaps.has(:nothing_to_watch) == open.is_empty()
   expect (verdict is :no_leak_found) == (gaps.is_empty() and verdict is not :leaks(_))
+}
+
+// Whether a table has this column altered, and each column that it alters is altered in just what's
+// still to come at `now`.
+fn Case.alters_from(self, table: Table, name: Str, now: Int) -> Bool {
+  real = @table()
+  alters(table, real, :column(name)) and ["a", "b"].all(other => {
+    not alters(table, real, :column(other)) or List.filled_by(@rows, row => row).all(row => {
+      (table.values(other)[row] == real.values(other)[row])
+        == has_arrived(@hours()[row] + @delay(:column(other)), now, @inclusion)
+    })
+  })
+}
+
+test "a column has a gap if every alteration of it was refused at even one cutoff" (
+  drawn: Case,
+  count: Count?,
+) {
+  // Every alteration of these changes all that's to come, so the log shows which cutoff it's for.
+  case = Case { ..drawn, contents: [:measurements, :measurements], does_leak: false }
+  outcome = case.outcome(if count is some(most) { :spread(most) } else { :every_time })
+  Report { verdict, cutoffs, gaps, .. } = outcome.report
+  for name in ["a", "b"] {
+    refused = cutoffs.filter(cutoff => {
+      now = hour_of(cutoff)
+      case.open_inputs(now).has(:column(name))
+        and outcome.refused.any(table => case.alters_from(table, name, now))
+        and not outcome.accepted.any(table => case.alters_from(table, name, now))
+    })
+
+    if refused.is_empty() { continue }
+    expect verdict is :inconclusive
+    expect gaps.count(gap => "{gap}".starts_with("input {name}")) == 1
+  }
 }
 
 test "a cutoff is a gap just when its whole future is refused" (case: Case, last: Row) {
