@@ -1,10 +1,6 @@
 # Notes
 
 ## Open questions about the spec
-- Is a column tested if its alterations were refused at all but one cutoff? For now it is. A function
-  that insists on a rising meter reading, and gives each Monday the coming week's use, gets "No leak
-  found" if the calendar is known and the table has any other column. With an unknown calendar, the
-  records get the blame. A gap for each such cutoff would make many strict functions inconclusive.
 - Should a peek be called bounded if the next alteration beyond it was refused? For now it is. A
   function that takes only whole weeks and looks 20 records ahead can be said to peek 7 days. The
   alternative is a new kind of gap.
@@ -34,6 +30,8 @@
 9. A calculation that asks whether one of a column's few values ever occurs, or which is the most
    common, is never called a short peek, unless the report says that this wasn't tested or I ruled
    out the means of testing it.
+10. I'm never told that no leak was found if my calculation refused every alteration of a column at a
+    cutoff where it could leak.
 
 ## Other rules
 - A delay belongs to a column, and not to a record. Values whose delays vary have to be stamped with
@@ -52,8 +50,9 @@
   accepted is unstable.
 - Noise within the tolerance is ignored, unless it makes a witness whose datasets no longer differ
   when they're run again. That's unstable.
-- An input is a gap only if it was tested at no cutoff, and a cutoff only if no input was tested
-  there. With `truncate: false`, the records aren't a gap.
+- A cutoff where no alteration changed a column isn't a refusal. Such a column is a gap only if it was
+  tested at no cutoff, and so are the records, even if they're refused. A cutoff is a gap only if no
+  input was tested there. With `truncate: false`, the records aren't a gap.
 - A `timestamp_delay` can make a record known sooner than its first value, but never later. In a table
   with no columns it defaults to 0.
 - Fractions in records that never repeat aren't "a few values", however short the table is. Several

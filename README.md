@@ -77,10 +77,14 @@ known beforehand, say so with `Timing { ..timing, timestamp_delay: -24h }`.
   if the data ran out first, or `:whole_dataset` if the output also follows records that are added
   further away than the table is long. That includes a question that stays open until something
   happens, such as whether a price ever leaves a range, however soon the real data answers it.
-- **`report.gaps`** can come with leaks too. It has `:whole_dataset`, once, if a leak couldn't be
-  tested for that extent, as when your function refuses the longer table or gives only its latest
-  outputs, or the times would be out of range. The reaches are still given, but even a bounded one may
-  then be endless. With `extend: false` there's no such gap.
+- **`report.gaps`** can come with leaks too.
+  - It has `:refused_column(name, cutoffs)`, once for the column, with the cutoffs where that could leak
+    and your function refused every alteration of it, alone or with other columns. The records need only
+    be tested at one cutoff, so you may refuse a table that's too short.
+  - It has `:whole_dataset`, once, if a leak couldn't be tested for that extent, as when your function
+    refuses the longer table or gives only its latest outputs, or the times would be out of range. The
+    reaches are still given, but even a bounded one may then be endless. With `extend: false` there's
+    no such gap.
 - A **witness** has a `cutoff`, the `original` and `altered` datasets, both outputs, and their
   `difference`, by the keys and tolerance in its `comparison`. Run your function on the two datasets
   to see the leak for yourself.
@@ -112,8 +116,8 @@ so making a column for each of 50 categories took 3 GB for just 3,000 records.
   a column with more than 20, or a pattern, such as one status straight after another.
 - shows only at a cutoff that wasn't tried, or only for a value whose turn came at other cutoffs.
   Until a leak is seen, a cutoff gets at most as many fills as other runs: usually 4 or 5.
-- shows only at cutoffs where your function refused every alteration of that column, as it may if a
-  meter's readings have to rise. So look at `report.refusals`, and turn such checks off if you can.
+- shows only in alterations that your function refused, while it accepted others, or only at cutoffs
+  where it refused a shorter table. So look at `report.refusals`, and turn checks off if you can.
 
 **A bounded reach** is the longest peek that was shown, so allow more if you can. It can be:
 - too short, if nearer records always settle the answer. "Is any of the next three ok?" peeks only 2
@@ -143,10 +147,10 @@ And also:
   check fails if the run was refused or its output differs, and never if it's identical. That the
   right runs are repeated is only tested.
 - The verdict is `:no_leak_found` only if every column that could leak at one of the report's cutoffs
-  is marked as tested, and the records too unless you ruled out `truncate`. One mark is enough, and it
-  needn't be at the cutoff where a leak would show. An input could leak if there's an output by then
-  and some of it is still to come. That it's marked only when your function accepted a table with it
-  altered is only tested.
+  is marked as tested at some cutoff, and the records too unless you ruled out `truncate`. A column also
+  has to be marked as tested at each cutoff where it could leak and is marked as refused. An input
+  could leak if there's an output by then and some of it is still to come. That the marks match the
+  tables that your function accepted and refused is only tested.
 
 The last two are proved with the functions that this project's own programs pass, and take it that
 yours doesn't call `detect` itself.
@@ -168,7 +172,7 @@ Besides examples, these draw their cases:
 | tests/meters_model.tests | Rising and falling meters, several to a column, with delays and shared times | The same function without its checks |
 | tests/untested_extent.tests | Obstacles to testing the longer table | The gap has to be reported |
 | tests/stability_model.tests | Glitches, drift and outages | A log of every run |
-| tests/gaps_model.tests | Reasons to refuse a table | A log of the accepted tables |
+| tests/gaps_model.tests | Reasons to refuse a table | A log of the accepted and refused tables |
 | tests/odd_input.tests | Any times, delays and values at all | An honest function and a leaky one |
 | src/perturb.tests | Any column of text | Raised and lowered text sorts beyond it |
 | src/meters.tests | Any readings | Two that were in order still are |

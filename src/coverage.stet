@@ -5,9 +5,13 @@ import ./inputs { Input, inputs_of }
 pub type Gap =
   // No cutoff had both an output to watch and some input still to come.
   | nothing_to_watch
-  // The calculation refused every alteration of this input, or none of them changed it.
+  // At each of these cutoffs, which are in order, the column could leak and the calculation refused
+  // every alteration of it, alone or with other columns.
+  | refused_column(Text, List<Moment>)
+  // No alteration changed this input at any cutoff, or it's the records and all that did were
+  // refused.
   | input(Input)
-  // The same was true of every input at this cutoff.
+  // Every alteration at this cutoff was refused, or changed nothing.
   | cutoff(Moment)
   // A leak may depend on the whole dataset, since the longer table that would show it was refused
   // or couldn't be made.
@@ -17,6 +21,11 @@ Gap is Shown {
   fn text(self) -> Text {
     match self {
       :nothing_to_watch => "anything, since no cutoff has both an output by then and input to come"
+      :refused_column(name, cutoffs) => {
+        count = cutoffs.size.with_noun("cutoff", "cutoffs")
+        first = cutoffs.first() else panic("a column is refused at some cutoff")
+        "input {name}, whose every alteration was refused at {count}, the first being {first}"
+      }
       :input(input) => "{input}"
       :cutoff(cutoff) => "the cutoff {cutoff}"
       :whole_dataset => "dependence on the whole dataset"
@@ -27,6 +36,8 @@ Gap is Shown {
 pub type Coverage {
   // The inputs that were altered at each cutoff, in a run that gave an output.
   tested: Map<Moment, Set<Input>> = Map(),
+  // Those that were in a run that failed.
+  refused: Map<Moment, Set<Input>> = Map(),
   pub readonly refusals: Int = 0,
 }
 
@@ -34,6 +45,7 @@ pub fn Coverage.new() -> Coverage { Coverage {} }
 
 pub fn Coverage.add(edit self, cutoff: Moment, probe: Probe) {
   @tested.get_or_insert(cutoff, Set()).add_all(probe.tested)
+  @refused.get_or_insert(cutoff, Set()).add_all(probe.refused)
   @refusals += probe.refusals
 }
 
@@ -60,7 +72,13 @@ pub fn Coverage.gaps(self, experiment: Experiment, cutoffs: [Moment]) -> List<Ga
 
     prove every cutoff in testable { cutoffs.has(cutoff) and has_output_by(experiment, cutoff) }
     with_future.extend(testable)
-    if not testable.is_empty() and not testable.any(cutoff => @was_tested(input, cutoff)) {
+
+    // The records needn't be tested at every cutoff, since many honest calculations refuse a table
+    // that's too short.
+    refused = testable.filter(cutoff => @was_only_refused(input, cutoff))
+    if input is :column(name) and not refused.is_empty() {
+      gaps.push(:refused_column(name, refused))
+    } else if not testable.is_empty() and not testable.any(cutoff => @was_tested(input, cutoff)) {
       gaps.push(:input(input))
     }
 
@@ -76,10 +94,14 @@ fn Coverage.was_tested(self, input: Input, cutoff: Moment) -> Bool {
   @tested.get(cutoff) is some(inputs) and inputs.has(input)
 }
 
+fn Coverage.was_only_refused(self, input: Input, cutoff: Moment) -> Bool {
+  @refused.get(cutoff) is some(inputs) and inputs.has(input) and not @was_tested(input, cutoff)
+}
+
 fn Coverage.tested_at(self, cutoff: Moment) -> Set<Input> { @tested.get(cutoff) else Set() }
 
 // Whether every column that could leak at one of the cutoffs was tested, and the records too unless
-// they were ruled out.
+// they were ruled out. A column also has to be tested at each such cutoff where it was refused.
 pub spec fn Coverage.is_complete(self, experiment: Experiment, cutoffs: [Moment]) -> Bool {
   @covers(:records, experiment, cutoffs) and every column in experiment.table.columns {
     @covers(:column(column.name), experiment, cutoffs)
@@ -87,9 +109,21 @@ pub spec fn Coverage.is_complete(self, experiment: Experiment, cutoffs: [Moment]
 }
 
 spec fn Coverage.covers(self, input: Input, experiment: Experiment, cutoffs: [Moment]) -> Bool {
-  (every cutoff in cutoffs { not could_leak(input, experiment, cutoff) }) or any cutoff in cutoffs {
-    has_output_by(experiment, cutoff) and @tested.get(cutoff) is some(inputs) and inputs.has(input)
-  }
+  ((every cutoff in cutoffs { not could_leak(input, experiment, cutoff) })
+      or any cutoff in cutoffs {
+        has_output_by(experiment, cutoff) and is_marked(@tested, input, cutoff)
+      })
+    and every cutoff in cutoffs {
+      if input is :column(_)
+          and could_leak(input, experiment, cutoff)
+          and is_marked(@refused, input, cutoff) {
+        is_marked(@tested, input, cutoff)
+      }
+    }
+}
+
+spec fn is_marked(marks: Map<Moment, Set<Input>>, input: Input, cutoff: Moment) -> Bool {
+  marks.get(cutoff) is some(inputs) and inputs.has(input)
 }
 
 // Whether there's an output by the cutoff, and some of the input isn't available there.

@@ -19,6 +19,8 @@ pub data Probe {
   witnesses: Map<Output, Witness> = Map(),
   // The inputs that were really altered in a run that gave an output.
   tested: Set<Input> = Set(),
+  // Those that were in a run that failed.
+  refused: Set<Input> = Set(),
   // How many runs gave an output.
   answers: Int = 0,
   // How many runs failed. A failure on altered data is no evidence either way.
@@ -95,6 +97,7 @@ fn Experiment.attempt<E>(
 
   altered_output = calculate(trial.altered) catch _ {
     probe.refusals += 1
+    probe.refused.extend(changed)
     return :refused
   }
 

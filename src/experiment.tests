@@ -44,7 +44,8 @@ test "of several alterations, the one that changes the earliest output is kept" 
 }
 
 test "a failure on altered data is no witness" {
-  expect experiment().probe([:truncate], after_day_1, _ => fail Refusal {}) == Probe { refusals: 1 }
+  expect experiment().probe([:truncate], after_day_1, _ => fail Refusal {})
+    == Probe { refused: Set.of([Input.records]), refusals: 1 }
 }
 
 test "a witness that doesn't repeat is an instability" {

@@ -1,6 +1,6 @@
 // What couldn't be tested is never passed as clean.
 import lookahead { Options, Reach, Table, Timing, detect }
-import ../src/samples { daily, day, wiggles }
+import ../src/samples { daily, day, days, wiggles }
 import ./calculations {
   average, blamed, by_calendar, only_leak, output, prices, prompt, prompt_column, window,
 }
@@ -15,7 +15,7 @@ test "a calculation that refuses all altered data is inconclusive" {
 
   expect report.verdict is :inconclusive
   expect report.gaps
-    == [:input(:column("price")), :input(:records), :cutoff(day(0)), :cutoff(day(1))]
+    == [:refused_column("price", days(2)), :input(:records), :cutoff(day(0)), :cutoff(day(1))]
   expect report.refusals == 20
 }
 
@@ -163,7 +163,20 @@ fn copy_temp_if_settled(table: Table) -> Table {
 
 test "a column that can be altered only at the later cutoffs is a gap at the others" {
   report = detect(readings(), by_calendar(["meter", "temp"]), copy_temp_if_settled)
-  expect report.verdict is :inconclusive and report.gaps.size == 1
+  expect report.verdict is :inconclusive and report.gaps == [:refused_column("meter", days(20))]
+  expect "{report}".lines().filter(line => line.starts_with("Not tested")) == [
+    "Not tested: input meter, whose every alteration was refused at 20 cutoffs, the first being "
+      + "1970-01-01T00:00:00.000Z.",
+  ]
+}
+
+test "that gap comes with another column's leak too" {
+  report = detect(readings(), by_calendar(["meter", "temp"]), table => {
+    output(table, window(copy_temp_if_settled(table), "out", 1, 1))
+  })
+
+  expect blamed(report) == [(:column("temp"), :column("out"))]
+  expect report.gaps == [:refused_column("meter", days(20))]
 }
 
 test "a cutoff where nothing changes a column isn't a refusal" {

@@ -128,10 +128,10 @@ fn Case.outcome(self, cutoffs: Cutoffs) -> Outcome {
   Outcome { report, accepted, refused }
 }
 
-// Whether an accepted table had this input altered, and was the real one as far as `now` can tell.
-fn Case.was_tested(self, outcome: Outcome, input: Input, now: Int) -> Bool {
+// Whether one of the tables had this input altered, and was the real one as far as `now` can tell.
+fn Case.was_altered(self, tables: [Table], input: Input, now: Int) -> Bool {
   real = @table()
-  outcome.accepted.any(table => {
+  tables.any(table => {
     alters(table, real, input)
       and known_times(table, @delay(:records), now, @inclusion)
         == known_times(real, @delay(:records), now, @inclusion)
@@ -146,9 +146,14 @@ fn Case.was_tested(self, outcome: Outcome, input: Input, now: Int) -> Bool {
 test "at one cutoff, the gaps are just what no accepted table altered" (case: Case, now: Hour) {
   outcome = case.outcome(:at([hour(now)]))
   open = case.open_inputs(now)
-  untested = open.filter(input => not case.was_tested(outcome, input, now))
+  untested = open.filter(input => not case.was_altered(outcome.accepted, input, now))
 
-  var gaps = untested.map(Gap.input)
+  var gaps = untested.map(input => match input {
+    :column(name) if case.was_altered(outcome.refused, input, now) =>
+      Gap.refused_column(name, [hour(now)])
+    else => :input(input)
+  })
+
   if untested == open {
     gaps.push(if open.is_empty() { :nothing_to_watch } else { :cutoff(hour(now)) })
   }
@@ -169,6 +174,18 @@ test "at one cutoff, the gaps are just what no accepted table altered" (case: Ca
   expect outcome.report.refusals == outcome.refused.size
 }
 
+// The cutoffs in a column's gap for refusals, which is its only gap.
+fn refused_at(report: Report, column: Str) -> List<Moment> {
+  lists = report.gaps.filter_map(gap => match gap {
+    :refused_column(name, cutoffs) if name == column => some(cutoffs)
+    else => none
+  })
+
+  cutoffs = lists.first() else return []
+  expect lists.size == 1 and not report.gaps.has(:input(:column(column)))
+  cutoffs
+}
+
 type Count = Int where 1 <= it <= 4
 
 test "at several, an input that no accepted table altered is a gap, and never clean" (
@@ -182,7 +199,12 @@ test "at several, an input that no accepted table altered is a gap, and never cl
   // one.
   open = case.open_inputs(case.first_output)
   for input in open {
-    if not case.was_tested(outcome, input, case.first_output) { expect gaps.has(:input(input)) }
+    if case.was_altered(outcome.accepted, input, case.first_output) { continue }
+    if input is :column(name) and case.was_altered(outcome.refused, input, case.first_output) {
+      expect not refused_at(outcome.report, name).is_empty()
+    } else {
+      expect gaps.has(:input(input))
+    }
   }
 
   expect gaps.has(:nothing_to_watch) == open.is_empty()
@@ -208,7 +230,7 @@ test "a column has a gap if every alteration of it was refused at even one cutof
   // Every alteration of these changes all that's to come, so the log shows which cutoff it's for.
   case = Case { ..drawn, contents: [:measurements, :measurements], does_leak: false }
   outcome = case.outcome(if count is some(most) { :spread(most) } else { :every_time })
-  Report { verdict, cutoffs, gaps, .. } = outcome.report
+  Report { verdict, cutoffs, .. } = outcome.report
   for name in ["a", "b"] {
     refused = cutoffs.filter(cutoff => {
       now = hour_of(cutoff)
@@ -217,9 +239,13 @@ test "a column has a gap if every alteration of it was refused at even one cutof
         and not outcome.accepted.any(table => case.alters_from(table, name, now))
     })
 
-    if refused.is_empty() { continue }
-    expect verdict is :inconclusive
-    expect gaps.count(gap => "{gap}".starts_with("input {name}")) == 1
+    reported = refused_at(outcome.report, name)
+    expect refused.all(cutoff => reported.has(cutoff))
+    if not refused.is_empty() { expect verdict is :inconclusive }
+
+    // With two delays, a table that's for a cutoff where only this column is to come could pass for
+    // an earlier one's.
+    if case.delays[0] == case.delays[1] { expect reported == refused }
   }
 }
 
@@ -245,4 +271,13 @@ test "a cutoff is a gap just when its whole future is refused" (case: Case, last
 
   expect report.gaps.filter(gap => gap is :cutoff(_)) == refused.map(Gap.cutoff)
   if not refused.is_empty() { expect report.verdict is :inconclusive }
+
+  // So is each column, at just the cutoffs where a settled value of its own is still to come.
+  for name in ["a", "b"] {
+    expect refused_at(report, name) == report.cutoffs.filter(cutoff => {
+      now = hour_of(cutoff)
+      now >= case.first_output
+        and not has_arrived(settled + case.delay(:column(name)), now, case.inclusion)
+    })
+  }
 }

@@ -64,7 +64,8 @@ test "an inconclusive report lists its gaps" {
 
   expect "{report}".lines() == [
     "Inconclusive: no leak found, but not everything could be tested.",
-    "Not tested: input price.",
+    "Not tested: input price, whose every alteration was refused at 1 cutoff, the first being "
+      + "1970-01-01T00:00:00.000Z.",
     "Not tested: which records there will be.",
     "Not tested: the cutoff 1970-01-01T00:00:00.000Z.",
     "The calculation failed on 10 altered tables.",
