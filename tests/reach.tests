@@ -1,7 +1,9 @@
 // How far a leak peeks.
 import lookahead { Inclusion, Options, Reach, Table, detect }
-import ../src/samples { day, wiggles }
-import ./calculations { average, mean, only_leak, output, prices, prompt, scheduled, window }
+import ../src/samples { daily, day, wiggles }
+import ./calculations {
+  average, blamed, by_calendar, mean, only_leak, output, prices, prompt, scheduled, window,
+}
 
 test "a centered average peeks by half of its width" {
   half = each(1, 2, 7)
@@ -65,4 +67,61 @@ test "a peek that's cut off by the end of the data says so" {
     Options { cutoffs: :at([day(28)]) },
   )
   expect only_leak(report).reach.extent == :to_end_of_data
+}
+
+data Refusal {}
+
+fn eight_weeks() -> Table {
+  daily("price", List.filled_by(56, day => some(F64(day) + 0.5)))
+}
+
+test "a peek at the records isn't bounded if one more record was refused" {
+  report = detect(
+    eight_weeks(),
+    prompt(),
+    table => {
+      if table.size() % 7 != 0 { fail Refusal {} }
+      output(table, List.filled_by(table.size(), row => some(F64(Int(row + 20 < table.size())))))
+    },
+    Options { cutoffs: :at([day(6)]) },
+  )
+
+  expect blamed(report) == [(:records, :column("out"))]
+  expect "{only_leak(report).reach}".starts_with("peeks at least 7 days")
+}
+
+// Fails unless the first price that isn't the real one is at the start of a week.
+fn check_restated_by_week(table: Table) {
+  (prices, real) = (table.values("price"), eight_weeks().values("price"))
+  first = List.filled_by(prices.size, row => prices[row] == real[row % 56]).find(false) else 0
+  if first % 7 != 0 { fail Refusal {} }
+}
+
+test "nor is a peek at a column, if every alteration from the next record on was refused" {
+  report = detect(
+    eight_weeks(),
+    by_calendar(["price"]),
+    table => {
+      check_restated_by_week(table)
+      average(table, 0, 20)
+    },
+    Options { cutoffs: :at([day(6)]) },
+  )
+
+  expect blamed(report) == [(:column("price"), :column("out"))]
+  expect "{only_leak(report).reach}".starts_with("peeks at least 7 days")
+}
+
+test "dependence on the whole dataset comes before that" {
+  report = detect(
+    eight_weeks(),
+    prompt(),
+    table => {
+      check_restated_by_week(table)
+      average(table, 0, 1000)
+    },
+    Options { cutoffs: :at([day(6)]) },
+  )
+
+  expect only_leak(report).reach.extent == :whole_dataset
 }
