@@ -1,0 +1,109 @@
+// Draws the records at which a calculation won't let an alteration begin, and judges each reach by
+// a log of where the accepted ones began.
+import lookahead { Cutoffs, Leak, Options, Table, Timing, detect }
+import random
+import ./calculations { output }
+import ./schedules { Spacing, hour, hour_of }
+
+type Rows = Int where 3 <= it <= 12
+type Row = Int where 0 <= it <= 11
+type Ahead = Int where 1 <= it <= 8
+type Delay = Int where 0 <= it <= 2
+
+data Case {
+  rows: Rows,
+  spacing: Spacing,
+  // With these, an alteration may leave its first values as they were, and so begin later.
+  has_few_values: Bool,
+  delay: Delay,
+  // Whether the output counts the next few records, or adds up their values.
+  counts_records: Bool,
+  ahead: Ahead,
+  refused_starts: Set<Row>,
+  only_cutoff: Row?,
+  seed: Int,
+}
+
+fn Case.hours(self) -> List<Int> { @spacing.hours(@rows, @seed) }
+
+fn Case.table(self) -> Table {
+  var rng = random.new(@seed)
+  Table(@hours().map(hour)).with_numbers("x", List.filled_by(@rows, _ => {
+    some(if @has_few_values { F64(1 + rng.below(2)) } else { 1.0 + rng.float() })
+  }))
+}
+
+fn Case.calculate(self, table: Table) -> Table {
+  numbers = table.numbers("x")
+  output(table, List.filled_by(table.size(), row => {
+    near = numbers[row..].first_items(@ahead + 1)
+    some(if @counts_records { F64(near.size) } else { near.sum(cell => cell else 0.0) })
+  }))
+}
+
+// Whether an alteration removed records, and the first row that it removed or changed.
+data Start { removes_records: Bool, row: Int }
+
+fn start_of(table: Table, real: Table) -> Start? {
+  if table.size() < real.size() { return Start { removes_records: true, row: table.size() } }
+  are_real = List.filled_by(real.size(), row => table.values("x")[row] == real.values("x")[row])
+  Start { removes_records: false, row: try are_real.find(false) }
+}
+
+data Refusal {}
+
+fn Case.leaks(self, edit accepted: List<Start>) -> List<Leak> {
+  real = @table()
+  cutoffs: Cutoffs = if @only_cutoff is some(row) {
+    :at([real.times[row % @rows]])
+  } else {
+    :every_time
+  }
+
+  report = detect(
+    real,
+    Timing { ..Timing([("x", 1h * @delay)], :included), timestamp_delay: 0s },
+    table => {
+      if start_of(table, real) is some(start) {
+        if @refused_starts.has(start.row) { fail Refusal {} }
+        accepted.push(start)
+      }
+
+      @calculate(table)
+    },
+    Options { cutoffs, extend: false, seed: @seed },
+  )
+
+  if report.verdict is :leaks(leaks) { leaks } else { [] }
+}
+
+// The hour of the last record that a leak is shown to peek at.
+fn Case.last_shown(self, leak: Leak) -> Int {
+  hour_of(leak.witness.difference.time + leak.reach.peek)
+    - if leak.input == :records { 0 } else { @delay }
+}
+
+test "a peek is bounded only if an alteration that begins just beyond it was accepted" (
+  case: Case,
+) {
+  var accepted = List<Start>()
+  hours = case.hours()
+  for leak in case.leaks(edit accepted) {
+    next = hours.first_where(time => time > case.last_shown(leak)) else continue
+    was_accepted = accepted.any(start => {
+      start.removes_records == (leak.input == :records) and hours[start.row] == next
+    })
+
+    expect (leak.reach.extent == :bounded) == was_accepted
+  }
+}
+
+test "a margin of a bounded peek keeps its output from reading any further" (case: Case) {
+  var accepted = List<Start>()
+  hours = case.hours()
+  for leak in case.leaks(edit accepted) {
+    if leak.reach.extent != :bounded or (leak.input == :records) != case.counts_records { continue }
+    :value(change) = leak.witness.difference.change else panic("no output record comes or goes")
+    expect hours[min(change.row_before + case.ahead, case.rows - 1)] == case.last_shown(leak)
+  }
+}
