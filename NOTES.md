@@ -1,9 +1,9 @@
 # Notes
 
 ## Open questions about the spec
-- Should a peek be called bounded if the next alteration beyond it was refused? For now it is. A
-  function that takes only whole weeks and looks 20 records ahead can be said to peek 7 days. The
-  alternative is a new kind of gap.
+- Should a leak of the records that peeks "at least" 7 days be reported beside a column's bounded peek
+  of 7 days into the same output? For now it isn't, since it wasn't shown to reach further. Reporting it
+  would blame the records for every leak of a calculation that takes only whole weeks.
 - Which runs have to be compared for a function to be "seen to vary", or to fail on a table that it had
   accepted? The search sometimes gives it the same altered or longer table twice by chance, and doesn't
   compare those runs, since that would mean keeping every output. For now, only the runs that are
@@ -32,13 +32,16 @@
    out the means of testing it.
 10. I'm never told that no leak was found if my calculation refused every alteration of a column at a
     cutoff where it could leak.
+11. A peek is never called bounded if my calculation refused every alteration just beyond it.
 
 ## Other rules
 - A delay belongs to a column, and not to a record. Values whose delays vary have to be stamped with
   the time that they arrived.
 - If a column's delay is declared twice, the last one counts.
 - The inclusion rule doesn't cover outputs. One that's stamped at the cutoff is always watched.
-- Each pair of an input and an output is reported once, with its longest peek.
+- Each pair of an input and an output is reported once, with its longest peek. Of two that are as long,
+  one that was cut short by refusals is reported in place of a bounded one.
+- An alteration begins just beyond a peek only if it really changes something that arrives next.
 - A leak of several columns, or of the records, is reported only if it reaches further than the other
   leaks into that output. Mending those may uncover it. Of two sets of columns that each leak only
   together, the one that reaches further is reported.
@@ -64,8 +67,9 @@
   reason was. Those that it refuses count among the report's refusals.
 - To look for dependence on the whole dataset, the table is continued to four times its length, with
   copies of itself.
-- A bounded leak of columns depends on the whole dataset if any of the real table's outputs does. For
-  any other leak, only the outputs up to the one with the longest peek count.
+- A leak of columns that's bounded, or cut short by refusals, depends on the whole dataset if any of the
+  real table's outputs does. For any other leak, only the outputs up to the one with the longest peek
+  count.
 - A leak also has the gap for the whole dataset if the longer table is accepted, but doesn't show the
   leak, or no alteration of its far part gives an output, or it's refused with the input held at one
   value. For an input with a few values, it has that gap if any run with one of them filled in or

@@ -74,9 +74,11 @@ known beforehand, say so with `Timing { ..timing, timestamp_delay: -24h }`.
   records there will be. An **output** is a column, or `:records` if output records come or go.
 - A **reach** has the longest `peek` that was shown, from the output's time to the input's arrival,
   and the same in `steps`. Its `extent` is `:bounded` if the effect stopped there, `:to_end_of_data`
-  if the data ran out first, or `:whole_dataset` if the output also follows records that are added
-  further away than the table is long. That includes a question that stays open until something
-  happens, such as whether a price ever leaves a range, however soon the real data answers it.
+  if the data ran out first, or `:refused_beyond` if your function refused every alteration that begins
+  just beyond it. Those two print as "peeks at least". Ahead of them all, it's `:whole_dataset` if the
+  output also follows records that are added further away than the table is long. That includes a
+  question that stays open until something happens, such as whether a price ever leaves a range, however
+  soon the real data answers it.
 - **`report.gaps`** can come with leaks too.
   - It has `:refused_column(name, cutoffs)`, once for the column, with the cutoffs where that could leak
     and your function refused every alteration of it, alone or with other columns. The records need only
@@ -122,7 +124,9 @@ so making a column for each of 50 categories took 3 GB for just 3,000 records.
 **A bounded reach** is the longest peek that was shown, so allow more if you can. It can be:
 - too short, if nearer records always settle the answer. "Is any of the next three ok?" peeks only 2
   days in a table that never has two other statuses in a row.
-- too short, if your function refused the alterations that would have shown more.
+- too short, if your function accepted some alterations just beyond it and refused those that would
+  have shown more. Refusals may also cut short a longer peek by another output record, or into the
+  records, which then isn't reported.
 - really endless, if the far records matter only through a value or a pattern like those above, only
   beyond four times the table's length, or your function silently drops the added records.
 - really endless, if only a run of missing values would keep the question open, as when a gap is filled
@@ -170,6 +174,7 @@ Besides examples, these draw their cases:
 | tests/extent_model.tests | Totals, means and questions about measurements or a few values, with delays, shared times, uneven gaps and shifted outputs | The peek, steps and extent are worked out |
 | tests/few_values_model.tests | Questions about up to 12 values, with refusals and fewer perturbations | The same |
 | tests/meters_model.tests | Rising and falling meters, several to a column, with delays and shared times | The same function without its checks |
+| tests/refused_reach_model.tests | Records at which an alteration may not begin | A log of the accepted tables, and every read is known |
 | tests/untested_extent.tests | Obstacles to testing the longer table | The gap has to be reported |
 | tests/stability_model.tests | Glitches, drift and outages | A log of every run |
 | tests/gaps_model.tests | Reasons to refuse a table | A log of the accepted and refused tables |

@@ -1,6 +1,6 @@
 // Runs a calculation on a table and on altered copies of it, and keeps the evidence.
 import ./alter { Alteration, Future }
-import ./availability { Timing }
+import ./availability { Arrival, Timing, arrival }
 import ./compare { Comparison, Difference, Output }
 import ./evidence { Trial, Witness }
 import ./inputs { Input }
@@ -25,9 +25,15 @@ pub data Probe {
   answers: Int = 0,
   // How many runs failed. A failure on altered data is no evidence either way.
   refusals: Int = 0,
+  // Whether a run that gave an output had the very start of the future altered. An alteration may
+  // happen to leave its first values as they were.
+  is_start_tested: Bool = false,
   // The way that a column was allowed to go, if it took stand-ins to alter it.
   meters: Map<Text, Trend> = Map(),
 }
+
+// Whether the calculation refused every alteration that begins where the future does.
+pub fn Probe.is_start_refused(self) -> Bool { @refusals > 0 and not @is_start_tested }
 
 // A table, and the output that the calculation gave for it.
 pub data Experiment {
@@ -103,6 +109,10 @@ fn Experiment.attempt<E>(
 
   probe.answers += 1
   probe.tested.extend(changed)
+  if not probe.is_start_tested {
+    probe.is_start_tested = @is_altered_at(trial.altered, future.from)
+  }
+
   for witness in trial.witnesses(@output, altered_output, @comparison()) {
     Difference { output, time, .. } = witness.difference
     if probe.witnesses.get(output) is some(known) and known.difference.time <= time { continue }
@@ -124,6 +134,19 @@ fn changed_inputs(alteration: Alteration, original: Table, altered: Table) -> Li
   }
 
   changed
+}
+
+// Whether an alteration that begins at `due` changed anything that arrives just then.
+fn Experiment.is_altered_at(self, altered: Table, due: Arrival) -> Bool {
+  if altered.size() < @table.size() { return true }
+  for at, column in @table.columns {
+    delay = @timing.delay(column.name)
+    start = @table.times.partition_point(time => arrival(time, delay) < due)
+    end = @table.times.partition_point(time => arrival(time, delay) <= due)
+    if differs(column.values[start..end], altered.columns[at].values[start..end]) { return true }
+  }
+
+  false
 }
 
 // It starts at the end, since that's the part that gets altered.

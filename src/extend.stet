@@ -262,12 +262,12 @@ fn Extension.levels_of(self, input: Input) -> List<Levels> {
 }
 
 // Other records than the one with the longest peek may ask about the whole table, such as those
-// with a gap to fill. So before a peek is called bounded, all of the real table's outputs are
-// watched, as far as any of the input was still to come. Those of its copies aren't, as they're
-// near the far part.
+// with a gap to fill. So if a peek stopped before the end of the data, all of the real table's
+// outputs are watched, as far as any of the input was still to come. Those of its copies aren't, as
+// they're near the far part.
 fn Extension.last_watched(self, leak: Leak) -> Moment {
   // A leak of the records mostly repeats a column's, and mustn't outdo it just by being bounded.
-  if leak.reach.extent != :bounded or leak.input is :records { return leak.time() }
+  if leak.reach.extent == :to_end_of_data or leak.input is :records { return leak.time() }
   last_record = @original.times.last() else panic("a table that leaks has records")
   last_arrival = last_record + leak.input.longest_delay(@experiment.timing)
   last_output = @original_output.times.max() else last_record

@@ -22,6 +22,9 @@ pub type Extent =
   | bounded
   // It reached the end of the data, so it may go further, but wasn't shown to be endless.
   | to_end_of_data
+  // The calculation refused every alteration that begins just beyond the peek, so it may go
+  // further.
+  | refused_beyond
   // It also depends on records that are added further away than the whole table is long.
   | whole_dataset
 
@@ -31,6 +34,8 @@ Reach is Shown {
     match @extent {
       :bounded => "peeks {distance} ahead"
       :to_end_of_data => "peeks at least {distance} ahead, to the end of the data"
+      :refused_beyond =>
+        "peeks at least {distance} ahead, and the calculation refused what would have shown more"
       :whole_dataset => "depends on the whole dataset"
     }
   }
@@ -49,21 +54,32 @@ fn in_largest_unit(duration: Duration) -> Text {
 }
 
 // The reach of an output at `time` that depends on what arrives from `due` on.
-internal fn Reach.new(timing: Timing, arrivals: [Arrival], time: Moment, due: Arrival) -> Reach {
+internal fn Reach.new(
+  timing: Timing,
+  arrivals: [Arrival],
+  time: Moment,
+  due: Arrival,
+  extent: Extent,
+) -> Reach {
   Reach {
     peek: 1us * (due - time.micros()),
     steps: timing.still_to_come(arrivals, time).partition_point(other => other <= due),
-    extent: if arrivals.last() == due { :to_end_of_data } else { :bounded },
+    extent,
   }
 }
 
 // Returns the reach to report once another has been measured, or none if that one adds nothing.
 internal fn Reach.lengthened(self, other: Reach) -> Reach? {
-  if (other.peek, other.steps) <= (@peek, @steps) { return none }
+  // A peek that was cut short by refusals isn't bounded just because one as long was.
+  if (other.peek, other.steps) == (@peek, @steps) {
+    return if @extent == :bounded and other.extent == :refused_beyond { other } else { none }
+  }
+
+  if (other.peek, other.steps) < (@peek, @steps) { return none }
 
   // A peek that was seen to stop after as many steps isn't endless just because the last gap in the
   // data is the longest.
-  if @extent == :bounded and @steps >= other.steps {
+  if other.extent == :to_end_of_data and @extent == :bounded and @steps >= other.steps {
     Reach { ..other, extent: :bounded }
   } else {
     other
@@ -124,18 +140,26 @@ pub fn Sweep.start<E>(
 }
 
 // For an output that changed at the start, returns the latest arrival from which altering still
-// changes it, and the witness.
+// changes it, why the search went no further, and the witness.
 pub fn Sweep.farthest<E>(
   edit self,
   output: Output,
   calculate: fn(Table) -> Table fails E,
-) -> (Arrival, Witness) {
+) -> (Arrival, Extent, Witness) {
   at = last_passing(@to_come.size, start => {
     @probe(start, calculate)
     @probes[start].witnesses.has(output)
   })
 
-  (@to_come[at], @probes[at].witnesses[output])
+  extent: Extent = if at == @to_come.size - 1 {
+    :to_end_of_data
+  } else if @probes[at + 1].is_start_refused() {
+    :refused_beyond
+  } else {
+    :bounded
+  }
+
+  (@to_come[at], extent, @probes[at].witnesses[output])
 }
 
 fn Sweep.probe<E>(edit self, start: Int, calculate: fn(Table) -> Table fails E) {

@@ -182,8 +182,8 @@ fn Search.keep_longest<E>(
   claim fails == (check_repeat failed _)
 
   for output, _ in start.witnesses {
-    (due, witness) = sweep.farthest(output, calculate)
-    var reach = Reach(@experiment.timing, arrivals, witness.difference.time, due)
+    (due, extent, witness) = sweep.farthest(output, calculate)
+    var reach = Reach(@experiment.timing, arrivals, witness.difference.time, due, extent)
     if leaks.get(output) is some(known) { reach = known.reach.lengthened(reach) else continue }
     @experiment.confirm(witness, calculate)
     leaks[output] = Leak { input, output, reach, witness }

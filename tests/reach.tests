@@ -87,7 +87,9 @@ test "a peek at the records isn't bounded if one more record was refused" {
   )
 
   expect blamed(report) == [(:records, :column("out"))]
-  expect "{only_leak(report).reach}".starts_with("peeks at least 7 days")
+  expect only_leak(report).reach == Reach { peek: 24h * 7, steps: 7, extent: :refused_beyond }
+  expect "{only_leak(report).reach}"
+    == "peeks at least 7 days (7 steps) ahead, and the calculation refused what would have shown more"
 }
 
 // Fails unless the first price that isn't the real one is at the start of a week.
@@ -109,7 +111,7 @@ test "nor is a peek at a column, if every alteration from the next record on was
   )
 
   expect blamed(report) == [(:column("price"), :column("out"))]
-  expect "{only_leak(report).reach}".starts_with("peeks at least 7 days")
+  expect only_leak(report).reach == Reach { peek: 24h * 7, steps: 7, extent: :refused_beyond }
 }
 
 test "dependence on the whole dataset comes before that" {
@@ -124,4 +126,40 @@ test "dependence on the whole dataset comes before that" {
   )
 
   expect only_leak(report).reach.extent == :whole_dataset
+}
+
+test "even if it's a later output that depends on it" {
+  report = detect(
+    eight_weeks(),
+    by_calendar(["price"]),
+    table => {
+      check_restated_by_week(table)
+      var means = window(table, "price", 0, 20)
+      means[50] = mean(table.numbers("price"))
+      output(table, means)
+    },
+    Options { cutoffs: :at([day(6)]) },
+  )
+
+  expect only_leak(report).reach.extent == :whole_dataset
+}
+
+test "a bounded peek at one cutoff doesn't vouch for one as long that was cut short at another" {
+  far_peeker = each(10, 30)
+  report = detect(
+    eight_weeks(),
+    by_calendar(["price"]),
+    table => {
+      numbers = table.numbers("price")
+      real = eight_weeks().numbers("price")
+      first = List.filled_by(56, row => numbers[row] == real[row]).find(false) else 0
+      if first > far_peeker + 3 and first <= far_peeker + 9 { fail Refusal {} }
+      output(table, List.filled_by(56, row => {
+        mean(numbers[row..].first_items(if row == far_peeker { 10 } else { 4 }))
+      }))
+    },
+    Options { cutoffs: :at([day(far_peeker), day(20)]), extend: false },
+  )
+
+  expect only_leak(report).reach == Reach { peek: 72h, steps: 3, extent: :refused_beyond }
 }

@@ -94,7 +94,7 @@ test "a peek is bounded only if an alteration that begins just beyond it was acc
       start.removes_records == (leak.input == :records) and hours[start.row] == next
     })
 
-    expect (leak.reach.extent == :bounded) == was_accepted
+    expect leak.reach.extent == if was_accepted { :bounded } else { :refused_beyond }
   }
 }
 
@@ -103,6 +103,13 @@ test "a margin of a bounded peek keeps its output from reading any further" (cas
   hours = case.hours()
   for leak in case.leaks(edit accepted) {
     if leak.reach.extent != :bounded or (leak.input == :records) != case.counts_records { continue }
+
+    // If records share the next time, the accepted alterations may spare the one that's read.
+    next = hours.first_where(time => time > case.last_shown(leak))
+    next_rows = List.filled_by(case.rows, row => row).filter(row => hours[row] == next)
+    refused = next_rows.count(row => case.refused_starts.has(row))
+    if case.has_few_values and 0 < refused < next_rows.size { continue }
+
     :value(change) = leak.witness.difference.change else panic("no output record comes or goes")
     expect hours[min(change.row_before + case.ahead, case.rows - 1)] == case.last_shown(leak)
   }
