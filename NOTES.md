@@ -14,9 +14,6 @@
   for a column of a few values.
 - Should the longer table repeat a column that labels periods, such as a week's number? For now it
   does, so a mean by that label depends on the whole dataset, though one by the records' times doesn't.
-- Should output columns that only an altered table gives be reported one by one? For now they are. A
-  column for each of 50 categories makes 149 leaks, 100 of them with made-up names such as "!tea", and
-  3,000 records take 3 GB. Reporting one for all of them should save much of that.
 
 ## Rules that must always hold
 1. The two datasets of a leak are identical in everything that's available at its cutoff.
@@ -45,8 +42,10 @@
 - A leak of several columns, or of the records, is reported only if it reaches further than the other
   leaks into that output. Mending those may uncover it. Of two sets of columns that each leak only
   together, the one that reaches further is reported.
-- A column that's in one output and not in the other is a difference, even if all its values are
-  missing. The order of columns, and of output records with different times, is ignored.
+- A column that's in one output and not in the other is a difference in the set of output columns, even
+  if all its values are missing. It's stamped with the earliest record that both outputs have, so the
+  peek is measured from there. The order of columns, and of output records with different times, is
+  ignored.
 - Output keys are matched exactly, whatever the tolerance.
 - NaN is the same as NaN, and 0 as -0. A missing value differs from both.
 - A function that fails on its first run fails the whole call. One that fails on a table that it had

@@ -71,7 +71,9 @@ known beforehand, say so with `Timing { ..timing, timestamp_delay: -24h }`.
 | `:no_leak_found` | Nothing that was tried changed an earlier output. That's evidence, and not proof. |
 
 - An **input** is a column, several columns that leak only together, or `:records`, which is which
-  records there will be. An **output** is a column, or `:records` if output records come or go.
+  records there will be. An **output** is a column that both outputs have, `:records` if output records
+  come or go, or `:columns` if output columns do. That's one leak for each input, however many columns
+  it is, and its witness names one of them.
 - A **reach** has the longest `peek` that was shown, from the output's time to the input's arrival,
   and the same in `steps`. Its `extent` is `:bounded` if the effect stopped there, `:to_end_of_data`
   if the data ran out first, or `:refused_beyond` if your function refused every alteration that begins
@@ -106,8 +108,9 @@ column with a few values, and each leak adds a search. Refusing `:raised` or `:l
 runs each.
 In bench/main.stet, 100,000 records of 10 columns took 25 seconds when clean, and 2 minutes and
 500 MB with two leaks. Once a leak is seen, each of a column's few values is tried everywhere, so a
-column with 20 of them can take about ten times the runs of another. Each leak keeps a whole output,
-so making a column for each of 50 categories took 3 GB for just 3,000 records.
+column with 20 of them can take about ten times the runs of another. Each leak keeps a whole output.
+Making a column for each of 50 categories in 3,000 records is one leak, and took under a second and
+93 MB.
 
 ## What it can still miss
 **"No leak found"** can miss a leak that:
@@ -140,13 +143,14 @@ For every witness, whatever your function does:
   the timing that it carries.
 - Its two outputs really differ at or before the cutoff, by the comparison that it carries. Either a
   record of one has no partner in the other, or two partners differ in the named column by more than
-  the tolerance, or only one of them has that column. Partners have the same time and keys, and the
+  the tolerance, or only one output has the named column. Partners have the same time and keys, and the
   same place among the records that share those. So identical outputs never make a witness.
 
 And also:
 - What arrives exactly at a cutoff is available just when the rule is `:included`.
 - If comparing two outputs finds nothing, every record that's watched has a partner with the same
-  values, within the tolerance. That the difference it does find is the earliest is only tested.
+  values, within the tolerance. It finds at most one difference for the set of columns, one for the set
+  of records, and one for each column that both have. That the difference it does find is the earliest is only tested.
 - The verdict is `:unstable` just when a check of a repeated run fails, anywhere in the search. Such a
   check fails if the run was refused or its output differs, and never if it's identical. That the
   right runs are repeated is only tested.
@@ -175,6 +179,7 @@ Besides examples, these draw their cases:
 | tests/few_values_model.tests | Questions about up to 12 values, with refusals and fewer perturbations | The same |
 | tests/meters_model.tests | Rising and falling meters, several to a column, with delays and shared times | The same function without its checks |
 | tests/refused_reach_model.tests | Records at which an alteration may not begin | A log of the accepted tables, and every read is known |
+| tests/output_columns.tests | Columns that are named after an input's values | The peek and extent are worked out |
 | tests/untested_extent.tests | Obstacles to testing the longer table | The gap has to be reported |
 | tests/stability_model.tests | Glitches, drift and outages | A log of every run |
 | tests/gaps_model.tests | Reasons to refuse a table | A log of the accepted and refused tables |

@@ -3,8 +3,9 @@ import ./tables { Table, Value }
 
 part proofs/compare
 
-// A part of the output: one of its columns, or which records it has at all.
-pub type Output = column(Text) | records
+// A part of the output: the values of one of its columns, or which records or columns it has at
+// all.
+pub type Output = column(Text) | records | columns
 
 // The earliest place at which a part of two outputs differs.
 pub data Difference { output: Output, time: Moment, change: Change }
@@ -15,29 +16,33 @@ pub type Change =
   | record_lost(Size)
   // The row is in the second output, and nothing in the first corresponds to it.
   | record_gained(Size)
+  // Only the first output has this column. Others may have come or gone too.
+  | column_lost(Text)
+  // Only the second has it.
+  | column_gained(Text)
 
-// A value is none if its output doesn't have the column at all.
-pub data ValueChange { row_before: Size, row_after: Size, before: Value?, after: Value? }
+pub data ValueChange { row_before: Size, row_after: Size, before: Value, after: Value }
 
 Output is Shown {
   fn text(self) -> Text {
-    if self is :column(name) { "output {name}" } else { "the set of output records" }
+    match self {
+      :column(name) => "output {name}"
+      :records => "the set of output records"
+      :columns => "the set of output columns"
+    }
   }
 }
 
 Difference is Shown {
   fn text(self) -> Text {
     match @change {
-      :value(change) =>
-        "{@output} at {@time} goes from {shown(change.before)} to {shown(change.after)}"
+      :value(change) => "{@output} at {@time} goes from {change.before} to {change.after}"
       :record_lost(_) => "an output record at {@time} disappears"
       :record_gained(_) => "an output record at {@time} appears"
+      :column_lost(name) => "output column {name} at {@time} disappears"
+      :column_gained(name) => "output column {name} at {@time} appears"
     }
   }
-}
-
-fn shown(cell: Value?) -> Text {
-  if cell is some(value) { "{value}" } else { "no such column" }
 }
 
 // How outputs are compared. Records correspond if they have the same time and the same values in
@@ -60,6 +65,11 @@ pub fn Comparison.differences(
   claim if result.is_empty() { @are_same(before, after, until) }
   claim if identical(before, after) { result.is_empty() }
 
+  // However many records or columns come or go, each part of the output differs only once.
+  claim every at, difference in result {
+    every earlier in 0..at { result[earlier].output != difference.output }
+  }
+
   Pairing { pairs, unpaired } = @pair_up(before, after, until)
   var found = List<Difference>()
   if unpaired is some(difference) { found.push(difference) }
@@ -69,7 +79,8 @@ pub fn Comparison.differences(
       unpaired is none and every done in 0..at { @is_unchanged(names[done], before, after, pairs) }
     }
 
-    if @first_changed(name, before, after, pairs) is some(difference) { found.push(difference) }
+    difference = @first_changed(name, before, after, pairs) else continue
+    if not found.any(known => known.output == difference.output) { found.push(difference) }
   }
 
   prove if found.is_empty() { @are_same(before, after, until) } by {
@@ -113,18 +124,20 @@ fn Comparison.first_changed(
   column_before = before.column(name)
   column_after = after.column(name)
   for (row_before, row_after) in pairs {
-    if column_before is some(a) and column_after is some(b) {
-      if @is_same(a.values[row_before], b.values[row_after]) { continue }
-    }
+    time = before.times[row_before]
+    a = column_before
+      else return Difference { output: :columns, time, change: :column_gained(name) }
+    b = column_after else return Difference { output: :columns, time, change: :column_lost(name) }
+    if @is_same(a.values[row_before], b.values[row_after]) { continue }
 
     return Difference {
       output: :column(name),
-      time: before.times[row_before],
+      time,
       change: :value(ValueChange {
         row_before,
         row_after,
-        before: column_before.map(column => column.values[row_before]),
-        after: column_after.map(column => column.values[row_after]),
+        before: a.values[row_before],
+        after: b.values[row_after],
       }),
     }
   }
@@ -337,12 +350,20 @@ pub spec fn Comparison.is_real(self, difference: Difference, before: Table, afte
     :record_gained(row) => difference.output == :records
       and has_row(after, row, difference.time)
       and not has_partner(@keys, after, row, before)
+    :column_lost(name) => difference.output == :columns
+      and has_pair_at(@keys, before, after, difference.time)
+      and before.column(name) is not none
+      and after.column(name) is none
+    :column_gained(name) => difference.output == :columns
+      and has_pair_at(@keys, before, after, difference.time)
+      and before.column(name) is none
+      and after.column(name) is not none
     :value(change) => difference.output is :column(name)
       and has_row(before, change.row_before, difference.time)
       and correspond(@keys, before, change.row_before, after, change.row_after)
-      and identical(change.before, cell(before, name, change.row_before))
-      and identical(change.after, cell(after, name, change.row_after))
-      and not @cells_match(change.before, change.after)
+      and identical(some(change.before), cell(before, name, change.row_before))
+      and identical(some(change.after), cell(after, name, change.row_after))
+      and not @are_close(change.before, change.after)
   }
 }
 
@@ -364,6 +385,10 @@ spec fn Comparison.are_twins(self, a: Table, i: Int, b: Table, j: Int) -> Bool {
   correspond(@keys, a, i, b, j) and every column in a.columns + b.columns {
     @cells_match(cell(a, column.name, i), cell(b, column.name, j))
   }
+}
+
+spec fn has_pair_at(keys: [Text], a: Table, b: Table, time: Moment) -> Bool {
+  any row in 0..a.times.size { has_row(a, row, time) and has_partner(keys, a, row, b) }
 }
 
 spec fn has_partner(keys: [Text], a: Table, row: Int, b: Table) -> Bool {

@@ -38,9 +38,17 @@ test "a record that comes or goes doesn't shift the others" {
 
 test "a column that comes or goes differs, but only once there's a record" {
   wide = daily("a", [1.0]).with_numbers("b", [none])
-  expect places(exact.differences(daily("a", [1.0]), wide, none)) == [(:column("b"), day(0))]
-  expect places(exact.differences(wide, daily("a", [1.0]), none)) == [(:column("b"), day(0))]
+  expect places(exact.differences(daily("a", [1.0]), wide, none)) == [(:columns, day(0))]
+  expect places(exact.differences(wide, daily("a", [1.0]), none)) == [(:columns, day(0))]
   expect exact.differences(wide, daily("a", [1.0]), day(-1)).is_empty()
+}
+
+test "several that come or go are one difference, which names one of them" {
+  before = daily("a", [1.0]).with_numbers("b", [1.0]).with_numbers("c", [1.0])
+  after = daily("d", [1.0]).with_numbers("c", [2.0])
+  found = exact.differences(before, after, none)
+  expect places(found) == [(:columns, day(0)), (:column("c"), day(0))]
+  expect "{found[0]}" == "output column a at 1970-01-01T00:00:00.000Z disappears"
 }
 
 test "the order of columns, and of records with different times, doesn't matter" {
@@ -118,6 +126,6 @@ test "a difference says when a record or a column is new" {
   wide = daily("a", [1.0, 2.0]).with_values("b", [:text("x"), :missing])
   expect exact.differences(narrow, wide, none).map(difference => "{difference}") == [
     "an output record at 1970-01-02T00:00:00.000Z appears",
-    `output b at 1970-01-01T00:00:00.000Z goes from no such column to "x"`,
+    "output column b at 1970-01-01T00:00:00.000Z appears",
   ]
 }

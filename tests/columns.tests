@@ -98,7 +98,7 @@ test "a column for each category leaks the categories that are still to come" {
     encoded
   })
 
-  expect blamed(report).has((:column("kind"), :column("jam")))
+  expect blamed(report) == [(:column("kind"), :columns)]
 }
 
 test "the name that sorts last in the whole table leaks, in any alphabet" {

@@ -27,6 +27,12 @@ test "a column for each category is one leak, which depends on the whole dataset
     "1 leak found at 8 cutoffs.",
     "- From input drink to the set of output columns: depends on the whole dataset.",
   ]
+
+  witness = only_leak(report).witness
+  (:column_lost(name) | :column_gained(name)) =
+    witness.difference.change else panic("a column comes or goes")
+  expect (encoded(witness.original).column(name) is none)
+    != (encoded(witness.altered).column(name) is none)
 }
 
 test "a column that both outputs have is still a leak of its own" {

@@ -355,6 +355,7 @@ proof fn needs_two(comparison: Comparison, difference: Difference, before: Table
   if identical(before, after) {
     match difference.change {
       :record_lost(row) | :record_gained(row) => is_own_partner(comparison.keys, before, row, row)
+      :column_lost(_) | :column_gained(_) => {}
       :value(change) => is_own_partner(comparison.keys, before, change.row_before, change.row_after)
     }
   }
