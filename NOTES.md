@@ -63,7 +63,7 @@
 - A calculation that insists only that a column's numbers are present and never fall, or never rise,
   is tested like any other. One that refuses nothing gets no more runs for that.
 - Any calculation that refuses `:raised` or `:lowered` gets the alterations for meters, whatever its
-  reason was. Those that it refuses count among the report's refusals.
+  reason was, unless it accepted 20 or more resampled values in the same future. Those that it refuses count among the report's refusals.
 - To look for dependence on the whole dataset, the table is continued to four times its length, with
   copies of itself.
 - A leak of columns that's bounded, or cut short by refusals, depends on the whole dataset if any of the

@@ -105,7 +105,7 @@ place: they race ahead, or they stall. The longer table starts each meter again,
 
 A clean function is run about 5 times for each column at each cutoff, or up to twice that for a
 column with a few values, and each leak adds a search. Refusing `:raised` or `:lowered` adds up to 2
-runs each.
+runs each, unless your function accepts the column's values in any order.
 In bench/main.stet, 100,000 records of 10 columns took 25 seconds when clean, and 2 minutes and
 500 MB with two leaks. Once a leak is seen, each of a column's few values is tried everywhere, so a
 column with 20 of them can take about ten times the runs of another. Each leak keeps a whole output.

@@ -28,6 +28,8 @@ pub data Probe {
   // Whether a run that gave an output had the very start of the future altered. An alteration may
   // happen to leave its first values as they were.
   is_start_tested: Bool = false,
+  // Whether a run gave an output with the columns so shuffled that none of them can be a meter.
+  is_order_free: Bool = false,
   // The way that a column was allowed to go, if it took stand-ins to alter it.
   meters: Map<Text, Trend> = Map(),
 }
@@ -79,6 +81,7 @@ pub fn Experiment.add_to<E>(
     }
   }
 
+  if probe.is_order_free { return }
   for stand_in in stand_ins {
     if @attempt(edit probe, stand_in, future, calculate) == :accepted {
       trend = stand_in.trend() else trend
@@ -113,6 +116,7 @@ fn Experiment.attempt<E>(
     probe.is_start_tested = @is_altered_at(trial.altered, future.from)
   }
 
+  if is_shuffled(alteration, @table, trial.altered) { probe.is_order_free = true }
   for witness in trial.witnesses(@output, altered_output, @comparison()) {
     Difference { output, time, .. } = witness.difference
     if probe.witnesses.get(output) is some(known) and known.difference.time <= time { continue }
@@ -149,11 +153,28 @@ fn Experiment.is_altered_at(self, altered: Table, due: Arrival) -> Bool {
   false
 }
 
-// It starts at the end, since that's the part that gets altered.
-fn differs(original: [Value], altered: [Value]) -> Bool {
+// A few resampled readings may be in order by luck. This many are about once in a million times,
+// even if each belongs to a different meter.
+const too_many_for_luck = 20
+
+fn is_shuffled(alteration: Alteration, original: Table, altered: Table) -> Bool {
+  :perturb(names, :resampled) = alteration else return false
+  for at, column in original.columns {
+    if not names.has(column.name) { continue }
+    if not differs(column.values, altered.columns[at].values, too_many_for_luck) { return false }
+  }
+
+  true
+}
+
+// Whether at least `count` values differ. It starts at the end, since that's the part that gets
+// altered.
+fn differs(original: [Value], altered: [Value], count: Int = 1) -> Bool {
   exact = Comparison {}
+  var found = 0
   for row, value in reverse original {
-    if not exact.is_same(value, altered[row]) { return true }
+    if not exact.is_same(value, altered[row]) { found += 1 }
+    if found == count { return true }
   }
 
   false

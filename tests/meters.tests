@@ -1,7 +1,7 @@
 // Calculations that refuse a meter's reading if it's missing or runs backward.
-import lookahead { Reach, Report, Table, Timing, Value, detect }
+import lookahead { Options, Reach, Report, Table, Timing, Value, detect }
 import ../src/samples { daily, day }
-import ./calculations { blamed, by_calendar, check_meter, leaks, only_leak }
+import ./calculations { BadReading, blamed, by_calendar, check_meter, leaks, only_leak, prices }
 
 fn series(value_on: fn(F64) -> F64) -> List<F64?> {
   List.filled_by(28, day => some(value_on(F64(day))))
@@ -112,4 +112,26 @@ test "a calculation that refuses nothing gets no runs for meters" {
   // Each column, and the two together, get five perturbations at each cutoff. The real table is run
   // once, and twice more both before and after the search.
   expect report.verdict is :no_leak_found and runs <= 3 * 5 * report.cutoffs.size + 5
+}
+
+test "nor does one that refuses low prices, once it has accepted many that are shuffled" {
+  var runs = 0
+  report = detect(
+    prices(),
+    by_calendar(["price"]),
+    table => {
+      runs += 1
+      if table.numbers("price").any(cell => cell is some(x) and x < 0.0) { fail BadReading {} }
+      table
+    },
+    Options { cutoffs: :at([day(0)]) },
+  )
+
+  expect report.verdict is :no_leak_found and report.refusals == 1 and runs == 5 + 5
+}
+
+test "a long table's meters are tested all the same" {
+  table = daily("meter", List.filled_by(200, day => some(F64(day * day))))
+  report = detect(table, by_calendar(["meter"]), records => checked_usage(records, true, 1, 8, 1))
+  expect_meter_leak(report, 8)
 }

@@ -8,7 +8,7 @@ import ./calculations { check_meter }
 import ./schedules { Spacing, hour }
 
 type Name = a | b | c
-type Rows = Int where 2 <= it <= 14
+type Rows = Int where 2 <= it <= 30
 type Meters = Int where 1 <= it <= 3
 type Offset = Int where -2 <= it <= 4
 type Delay = Int where -2 <= it <= 3
