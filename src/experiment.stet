@@ -116,7 +116,7 @@ fn Experiment.attempt<E>(
     probe.is_start_tested = @is_altered_at(trial.altered, future.from)
   }
 
-  if is_shuffled(alteration, @table, trial.altered) { probe.is_order_free = true }
+  if @is_shuffled(alteration, trial.altered) { probe.is_order_free = true }
   for witness in trial.witnesses(@output, altered_output, @comparison()) {
     Difference { output, time, .. } = witness.difference
     if probe.witnesses.get(output) is some(known) and known.difference.time <= time { continue }
@@ -157,9 +157,12 @@ fn Experiment.is_altered_at(self, altered: Table, due: Arrival) -> Bool {
 // even if each belongs to a different meter.
 const too_many_for_luck = 20
 
-fn is_shuffled(alteration: Alteration, original: Table, altered: Table) -> Bool {
+fn Experiment.is_shuffled(self, alteration: Alteration, altered: Table) -> Bool {
   :perturb(names, :resampled) = alteration else return false
-  for at, column in original.columns {
+
+  // Idle meters stay in order if their names are shuffled with them.
+  if names.any(name => @meters.has(name)) { return false }
+  for at, column in @table.columns {
     if not names.has(column.name) { continue }
     if not differs(column.values, altered.columns[at].values, too_many_for_luck) { return false }
   }

@@ -6,6 +6,7 @@ import ./experiment { Experiment, Instability, Probe, check_repeat }
 import ./extend { Dependence, Extension }
 import ./inputs { Input, inputs_of }
 import ./levels { Levels }
+import ./meters { Trend }
 import ./reach { Reach, Sweep }
 import ./report { Leak, Report }
 import ./tables { Table }
@@ -137,7 +138,7 @@ fn Search.leaks_from<E>(
   arrivals = input.arrivals(@experiment.table, timing)
   var levels = Levels(@experiment.table, input.names(), @experiment.options)
   fills = levels.fills()
-  var leaks = Map<Output, Leak>(), meters = @experiment.meters
+  var leaks = Map<Output, Leak>(), meters: Map<Text, Trend>? = none
   for at, cutoff in @cutoffs {
     to_come = timing.still_to_come(arrivals, cutoff)
     if to_come.is_empty() { continue }
@@ -145,7 +146,9 @@ fn Search.leaks_from<E>(
     var sweep = Sweep(@experiment, input, fills, cutoff, to_come)
     start = sweep.start(edit levels, @has_leaked, calculate)
     @coverage.add(cutoff, start)
-    for name, trend in start.meters { meters[name] = trend }
+
+    // The first cutoff has the most future, and so shows best whether its order is checked.
+    if meters is none { meters = start.meters }
     if start.witnesses.is_empty() { continue }
 
     // A level whose turn hadn't come at an earlier cutoff may peek further there.
@@ -163,7 +166,7 @@ fn Search.leaks_from<E>(
     @keep_longest(edit leaks, input, arrivals, edit sweep, start, calculate)
   }
 
-  @experiment.meters = meters
+  for name, trend in meters else Map() { @experiment.meters[name] = trend }
   if levels.were_rationed and not @has_leaked { @rationed.add(input) }
   @with_extents(leaks.values(), calculate)
 }

@@ -123,6 +123,28 @@ fn findings(report: Report) -> Map<(Input, Output), Reach> {
 }
 
 test "checking that readings are present and in order changes no leak, reach or gap" (case: Case) {
+  check_same_report(case)
+}
+
+test "even if idle meters are still in order when they're shuffled with their names" {
+  busy = Column { kind: :unchecked, delay: 0, is_whole: false, idle_share: 0 }
+  check_same_report(Case {
+    rows: 30,
+    spacing: :shared,
+    meters: 3,
+    are_meters_numbered: false,
+    columns: [busy, busy, Column { ..busy, kind: :falling, idle_share: 94 }],
+    offsets: (0, 0),
+    calm: :a,
+    wild_offset: 3,
+    rule: :excluded,
+    knows_calendar: false,
+    only_cutoff: none,
+    seed: -36_000_000_000_000,
+  })
+}
+
+fn check_same_report(case: Case) {
   (checked, unchecked) = (case.report(true), case.report(false))
   expect findings(checked) == findings(unchecked)
   expect checked.gaps == unchecked.gaps
