@@ -4,16 +4,6 @@
 - Should a leak of the records that peeks "at least" 7 days be reported beside a column's bounded peek
   of 7 days into the same output? For now it isn't, since it wasn't shown to reach further. Reporting it
   would blame the records for every leak of a calculation that takes only whole weeks.
-- Which runs have to be compared for a function to be "seen to vary", or to fail on a table that it had
-  accepted? The search sometimes gives it the same altered or longer table twice by chance, and doesn't
-  compare those runs, since that would mean keeping every output. For now, only the runs that are
-  repeated on purpose count. On 12 records of a flag, 16 of 79 runs are such chance repeats, and a
-  function that refuses all of those, or changes its last output in them, gets "No leak found".
-- Is filling a gap from the next value a short peek? It would wait for ever, like "will this ever
-  happen?", but seldom has to. For now it's short for measurements, and depends on the whole dataset
-  for a column of a few values.
-- Should the longer table repeat a column that labels periods, such as a week's number? For now it
-  does, so a mean by that label depends on the whole dataset, though one by the records' times doesn't.
 
 ## Rules that must always hold
 1. The two datasets of a leak are identical in everything that's available at its cutoff.
@@ -49,7 +39,7 @@
 - Output keys are matched exactly, whatever the tolerance.
 - NaN is the same as NaN, and 0 as -0. A missing value differs from both.
 - A function that fails on its first run fails the whole call. One that fails on a table that it had
-  accepted is unstable.
+  accepted is unstable, if that run was repeated on purpose.
 - Noise within the tolerance is ignored, unless it makes a witness whose datasets no longer differ
   when they're run again. That's unstable.
 - A cutoff where no alteration changed a column isn't a refusal. Such a column is a gap only if it was
@@ -63,7 +53,8 @@
 - A calculation that insists only that a column's numbers are present and never fall, or never rise,
   is tested like any other. One that refuses nothing gets no more runs for that.
 - Any calculation that refuses `:raised` or `:lowered` gets the alterations for meters, whatever its
-  reason was, unless it accepted 20 or more resampled values in the same future. Those that it refuses count among the report's refusals.
+  reason was, unless it accepted 20 or more resampled values in the same future. Those that it refuses
+  count among the report's refusals.
 - To look for dependence on the whole dataset, the table is continued to four times its length, with
   copies of itself.
 - A leak of columns that's bounded, or cut short by refusals, depends on the whole dataset if any of the

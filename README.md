@@ -105,7 +105,7 @@ place: they race ahead, or they stall. The longer table starts each meter again,
 
 A clean function is run about 5 times for each column at each cutoff, or up to twice that for a
 column with a few values, and each leak adds a search. Refusing `:raised` or `:lowered` adds up to 2
-runs each, unless your function accepts the column's values in any order.
+runs each, and a meter adds up to 5 more where all of the columns are altered together.
 In bench/main.stet, 100,000 records of 10 columns took 25 seconds when clean, and 2 minutes and
 500 MB with two leaks. Once a leak is seen, each of a column's few values is tried everywhere, so a
 column with 20 of them can take about ten times the runs of another. Each leak keeps a whole output.
@@ -132,10 +132,18 @@ Making a column for each of 50 categories in 3,000 records is one leak, and took
   records, which then isn't reported.
 - really endless, if the far records matter only through a value or a pattern like those above, only
   beyond four times the table's length, or your function silently drops the added records.
-- really endless, if only a run of missing values would keep the question open, as when a gap is filled
-  from the next measurement. So can a leak of `:records`, as in the mean time between even records.
+- really endless, if only a run of missing values would keep the question open. So can a leak of
+  `:records`, as in the mean time between even records.
 - really endless, if the report has the gap `:whole_dataset`, or you ruled out `extend` or some of the
   `perturbations`.
+
+**Other limits:**
+- Only runs that are repeated on purpose are compared for instability. The search may give your function
+  the same altered table twice by chance, and doesn't compare those runs.
+- Filling a gap from the next value is a short peek for measurements, and depends on the whole dataset
+  for a column of a few values.
+- The longer table repeats labels such as a week's number, so a mean by such a label depends on the
+  whole dataset. Grouping by the records' times avoids that.
 
 ## What's proved
 For every witness, whatever your function does:
@@ -150,7 +158,7 @@ And also:
 - What arrives exactly at a cutoff is available just when the rule is `:included`.
 - If comparing two outputs finds nothing, every record that's watched has a partner with the same
   values, within the tolerance. It finds at most one difference for the set of columns, one for the set
-  of records, and one for each column that both have. That the difference it does find is the earliest is only tested.
+  of records, and one for each column that both have. That each is the earliest is only tested.
 - The verdict is `:unstable` just when a check of a repeated run fails, anywhere in the search. Such a
   check fails if the run was refused or its output differs, and never if it's identical. That the
   right runs are repeated is only tested.
@@ -169,6 +177,7 @@ the search. A function that varies too rarely to do so in those runs can't be se
 
 **Only tested:** that a witness carries your table, timing and options and your function's outputs,
 that leaks are found and blamed on the right inputs, their reach and extent, and which gaps are listed.
+That includes meters, and that a peek isn't called bounded where the search was refused.
 Besides examples, these draw their cases:
 
 | Tests | What's drawn | What it's judged by |

@@ -208,7 +208,7 @@ test "whether a measurement of any kind ever occurs depends on the whole dataset
   values = case.measurements()
   var rng = random.new(case.seed +% 2)
 
-  // If only missing values left the question open, it would be a backward fill (see NOTES.md).
+  // If only missing values left the question open, it would be a backward fill (see README.md).
   wanted = values.filter(value => {
     rng.below(100) < wanted_share or (value is :missing and stranger != :ignored)
   })

@@ -128,7 +128,7 @@ test "a calculation that varies on its own table is unstable, and none is accuse
   expect answers.size >= 1 + 2 * case.repeats
 
   // A witness's output was given, and then given again by as many runs as were asked for. Other
-  // runs of the search that happen to have its table aren't compared (see NOTES.md).
+  // runs of the search that happen to have its table aren't compared (see README.md).
   :leaks(leaks) = report.verdict else return
   for leak in leaks {
     given = answers_to(log, leak.witness.altered)
