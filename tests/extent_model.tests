@@ -223,7 +223,8 @@ test "whether a measurement of any kind ever occurs depends on the whole dataset
   // The records may be blamed too, if every value that's tried and accepted is a wanted one.
   :leaks(leaks) = report.verdict else return
   expect leaks.all(leak => leak.input != :column("x") or leak.reach.extent == :whole_dataset)
-  expect report.gaps.is_empty() or (report.gaps == [:input(:column("x"))] and stranger == :refused)
+  expect report.gaps.is_empty()
+    or (report.gaps is [:refused_column("x", _)] and stranger == :refused)
 }
 
 // Where a measurement is: below one limit, between the two, or above the other.
