@@ -1,13 +1,13 @@
 # Notes
 
 ## Open questions about the spec
-- Should a leak of the records that peeks "at least" 7 days be reported beside a column's bounded peek
-  of 7 days into the same output? For now it isn't, since it wasn't shown to reach further. Reporting it
-  would blame the records for every leak of a calculation that takes only whole weeks.
+None.
 
 ## Rules that must always hold
-1. The two datasets of a leak are identical in everything that's available at its cutoff.
-2. They really give different outputs by then, so an honest calculation is never accused.
+1. The two datasets of a leak are identical in everything that's available at its cutoff, with each
+   dataset judged by its own delays.
+2. They really give different outputs by then, so a calculation whose outputs rest only on what has
+   arrived by their time is never accused, in whatever order things arrive.
 3. A value that arrives exactly at the cutoff is available if, and only if, I declared it so.
 4. A calculation that's seen to vary on unchanged input is called unstable, and never leaky or clean.
 5. A leak names the input and output that are at fault, and never overstates how far it peeks.
@@ -20,18 +20,22 @@
 10. I'm never told that no leak was found if my calculation refused every alteration of a column at a
     cutoff where it could leak.
 11. A peek is never called bounded if my calculation refused every alteration just beyond it.
+12. No alteration makes anything arrive sooner than it really did.
 
 ## Other rules
-- A delay belongs to a column, and not to a record. Values whose delays vary have to be stamped with
-  the time that they arrived.
-- If a column's delay is declared twice, the last one counts.
+- If a column's delay is declared twice, the last one counts. If it has both a fixed delay and a delay
+  column, the delay column counts.
+- A delay that's halfway between two microseconds is rounded away from 0.
+- An error about a delay or a unit names the delay column, and not the columns that it times.
+- The extra cutoff for a straggler goes by when its values arrive, even if its delay is known sooner.
 - The inclusion rule doesn't cover outputs. One that's stamped at the cutoff is always watched.
 - Each pair of an input and an output is reported once, with its longest peek. Of two that are as long,
   one that was cut short by refusals is reported in place of a bounded one.
 - An alteration begins just beyond a peek only if it really changes something that arrives next.
 - A leak of several columns, or of the records, is reported only if it reaches further than the other
   leaks into that output. Mending those may uncover it. Of two sets of columns that each leak only
-  together, the one that reaches further is reported.
+  together, the one that reaches further is reported. A leak of the records that peeks "at least" 7 days
+  doesn't reach further than a column's bounded 7 days.
 - A column that's in one output and not in the other is a difference in the set of output columns, even
   if all its values are missing. It's stamped with the earliest record that both outputs have, so the
   peek is measured from there. The order of columns, and of output records with different times, is
