@@ -1,5 +1,6 @@
 // Alters the part of a table that isn't available at a cutoff. Every altered dataset is made here.
 import ./availability { Arrival, Timing, arrival }
+import ./delays { Delays }
 import ./meters { Move, Trend, moves_in_place_of }
 import ./perturb { Perturbation }
 import ./tables { Table, Value }
@@ -30,8 +31,9 @@ pub fn Alteration.apply(self, table: Table, timing: Timing, future: Future, seed
     :fill(names, level) =>
       replaced(table, timing, future, names, (at, values) => List.filled(values.size, level[at]))
     :steer(names, moves) => replaced(table, timing, future, names, (at, values) => {
-      delay = timing.delay(names[at])
-      kept = table.times.find_where(time => future.has(timing, time, delay)) else values.size
+      delays = timing.delays_of(table, names[at])
+      kept = table.rows().find_where(row => future.has(timing, table.times[row], delays.at(row)))
+        else values.size
       moves[at].apply(values, kept, seed)
     })
   }
@@ -55,9 +57,9 @@ pub fn Alteration.trend(self) -> (Text, Trend)? {
 fn truncated(table: Table, timing: Timing, future: Future) -> Table {
   claim timing.agree(table, result, future.cutoff)
 
-  delay = timing.record_delay()
-  last_kept = table.times.find_last_where(time => not future.has(timing, time, delay)) else -1
-  table.first_records(last_kept + 1)
+  delays = timing.record_delays(table)
+  kept = table.rows().filter(row => not future.has(timing, table.times[row], delays.at(row)))
+  table.picked(kept, kept.map(row => table.times[row]))
 }
 
 // `replacements_for` is given a column's position among the names, and its values.
@@ -73,9 +75,12 @@ fn replaced(
   var altered = copy table
   for at, column in table.columns {
     position = names.find(column.name) else continue
-    delay = timing.delay(column.name)
+    delays = timing.delays_of(table, column.name)
     replacements = replacements_for(position, column.values)
-    altered.set_values(at, spliced(column.values, replacements, table.times, timing, delay, future))
+    altered.set_values(
+      at,
+      spliced(column.values, replacements, table.times, timing, delays, future),
+    )
   }
 
   altered
@@ -87,17 +92,19 @@ fn spliced(
   take replacements: List<Value>,
   times: [Moment],
   timing: Timing,
-  delay: Duration,
+  delays: Delays,
   future: Future,
 ) -> List<Value> {
   require values.size == times.size and replacements.size == times.size
   claim result.size == times.size
   claim every row in 0..times.size {
-    if timing.has_arrived(times[row], delay, future.cutoff) { identical(result[row], values[row]) }
+    if timing.has_arrived(times[row], delays.at(row), future.cutoff) {
+      identical(result[row], values[row])
+    }
   }
 
   for row, time in times {
-    if not future.has(timing, time, delay) { replacements[row] = values[row] }
+    if not future.has(timing, time, delays.at(row)) { replacements[row] = values[row] }
   }
 
   replacements

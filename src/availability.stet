@@ -1,4 +1,5 @@
 // When each input becomes available, and what it means for two tables to agree at a cutoff.
+import ./delays { Delays }
 import ./tables { Table }
 
 // Whether something that arrives exactly at a cutoff is available there.
@@ -41,18 +42,31 @@ internal fn Timing.still_to_come(self, arrivals: [Arrival], cutoff: Moment) -> [
   arrivals[arrivals.partition_point(due => @is_due(due, cutoff))..]
 }
 
-internal fn Timing.delay(self, column: Str) -> Duration {
-  @delays.get(column) else panic("every column has a delay")
+// How long after each record's time its value in a column arrives.
+internal fn Timing.delays_of(self, _table: Table, column: Str) -> Delays {
+  :fixed(@delays.get(column) else panic("every column has a delay"))
 }
 
-// How long after a record's time it's known to exist, which is no later than its first value.
-internal fn Timing.record_delay(self) -> Duration {
-  claim every time: Moment, cutoff: Moment {
-    @has_arrived(time, result, cutoff) == @knows_record(time, cutoff)
+// How long after each record's time it's known to exist, which is no later than its first value.
+internal fn Timing.record_delays(self, table: Table) -> Delays {
+  claim every row in 0..table.times.size {
+    every cutoff: Moment {
+      @has_arrived(table.times[row], result.at(row), cutoff)
+        == @knows_record(table.times[row], cutoff)
+    }
   }
 
-  shortest = @delays.values().min() else return @timestamp_delay else 0s
-  min(shortest, @timestamp_delay else shortest)
+  first = table.columns.first() else return :fixed(@timestamp_delay else 0s)
+  var soonest = @delays_of(table, first.name)
+  for column in table.columns[1..] {
+    soonest = soonest.sooner(@delays_of(table, column.name), table.size())
+  }
+
+  if @timestamp_delay is some(delay) {
+    soonest.sooner(:fixed(delay), table.size())
+  } else {
+    soonest
+  }
 }
 
 // The claims are written in these terms, which follow the wording of SPEC.md.

@@ -1,4 +1,4 @@
-import ./samples { day }
+import ./samples { daily, day }
 
 test "only what arrives exactly at the cutoff depends on the rule" {
   rule = each(Inclusion.all)
@@ -20,8 +20,9 @@ test "a delay that passes the end of time is never over" {
 
 test "a record is known from its first value, or from its timestamp if that's sooner" {
   timing = Timing([("sales", 48h), ("price", 1h)], :included)
-  expect timing.record_delay() == 1h
-  expect Timing { ..timing, timestamp_delay: -24h }.record_delay() == -24h
-  expect Timing { ..timing, timestamp_delay: 24h }.record_delay() == 1h
-  expect Timing([], :included).record_delay() == 0s
+  table = daily("sales", [1.0]).with_numbers("price", [2.0])
+  expect timing.record_delays(table) == :fixed(1h)
+  expect Timing { ..timing, timestamp_delay: -24h }.record_delays(table) == :fixed(-24h)
+  expect Timing { ..timing, timestamp_delay: 24h }.record_delays(table) == :fixed(1h)
+  expect Timing([], :included).record_delays(Table([day(0)])) == :fixed(0s)
 }

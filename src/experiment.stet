@@ -2,6 +2,7 @@
 import ./alter { Alteration, Future }
 import ./availability { Arrival, Timing, arrival }
 import ./compare { Comparison, Difference, Output }
+import ./delays { Delays }
 import ./evidence { Trial, Witness }
 import ./inputs { Input }
 import ./meters { Trend }
@@ -113,7 +114,7 @@ fn Experiment.attempt<E>(
   probe.answers += 1
   probe.tested.extend(changed)
   if not probe.is_start_tested {
-    probe.is_start_tested = @is_altered_at(trial.altered, future.from)
+    probe.is_start_tested = @is_altered_at(trial.altered, changed, future.from)
   }
 
   if @is_shuffled(alteration, trial.altered) { probe.is_order_free = true }
@@ -141,16 +142,31 @@ fn changed_inputs(alteration: Alteration, original: Table, altered: Table) -> Li
 }
 
 // Whether an alteration that begins at `due` changed anything that arrives just then.
-fn Experiment.is_altered_at(self, altered: Table, due: Arrival) -> Bool {
+fn Experiment.is_altered_at(self, altered: Table, changed: [Input], due: Arrival) -> Bool {
   if altered.size() < @table.size() { return true }
   for at, column in @table.columns {
-    delay = @timing.delay(column.name)
-    start = @table.times.partition_point(time => arrival(time, delay) < due)
-    end = @table.times.partition_point(time => arrival(time, delay) <= due)
-    if differs(column.values[start..end], altered.columns[at].values[start..end]) { return true }
+    if not changed.has(:column(column.name)) { continue }
+    rows = rows_arriving_at(@table.times, @timing.delays_of(@table, column.name), due)
+    values = altered.columns[at].values
+    if differs(rows.map(row => column.values[row]), rows.map(row => values[row])) { return true }
   }
 
   false
+}
+
+fn rows_arriving_at(times: [Moment], delays: Delays, due: Arrival) -> List<Int> {
+  var start = 0, end = times.size
+  if delays is :fixed(delay) {
+    start = times.partition_point(time => arrival(time, delay) < due)
+    end = times.partition_point(time => arrival(time, delay) <= due)
+  }
+
+  var rows = List<Int>()
+  for row in start..end {
+    if arrival(times[row], delays.at(row)) == due { rows.push(row) }
+  }
+
+  rows
 }
 
 // A few resampled readings may be in order by luck. This many are about once in a million times,

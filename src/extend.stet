@@ -53,10 +53,13 @@ pub fn Extension.dependence<E>(
   claim fails == (check_repeat failed _)
 
   Leak { input, output, .. } = leak
-  Experiment { timing, options, .. } = @experiment
+  Experiment { table, timing, options, .. } = @experiment
   far = Future {
     cutoff: @last_watched(leak),
-    from: arrival(max(@far_start, leak.time() + @period), input.longest_delay(timing)),
+    from: arrival(
+      max(@far_start, leak.time() + @period),
+      input.longest_delays(table, timing).at(0),
+    ),
   }
 
   alterations = input.alterations(options) + @decisive_holds(leak)
@@ -118,7 +121,8 @@ fn Extension.lull_dependence<E>(
   // The records before the end of the peek didn't settle the question, and if it's a yes or a no,
   // one of the witness's datasets never does.
   Witness { original, altered, .. } = leak.witness
-  holds = @holds(leak, [arrived_before(leak, original, leak.due()), original, altered])
+  ever = Int.max_value()
+  holds = @holds(leak, [(original, leak.due()), (original, ever), (altered, ever)])
 
   lull = Future { cutoff: leak.time(), from: leak.due(), until: far.from }
   var refusals = 0
@@ -144,31 +148,29 @@ fn Extension.lull_dependence<E>(
 // may have been a lucky draw, which no other alteration repeats.
 fn Extension.decisive_holds(self, leak: Leak) -> List<Alteration> {
   Witness { original, altered, .. } = leak.witness
-  @holds(leak, [original, altered].map(table => arrived_before(leak, table, leak.due() + 1)))
+  @holds(leak, [(original, leak.due() + 1), (altered, leak.due() + 1)])
 }
 
-// Fills a leak's input with its latest values in each of the tables. That's part of resampling.
-fn Extension.holds(self, leak: Leak, tables: [Table]) -> List<Alteration> {
-  if not @experiment.options.perturbations.has(:resampled) { return [] }
+// Fills a leak's input with the last values to arrive before some time in each of its witness's
+// tables. That's part of resampling.
+fn Extension.holds(self, leak: Leak, sources: [(Table, Arrival)]) -> List<Alteration> {
   names = leak.input.names()
+  if names.is_empty() or not @experiment.options.perturbations.has(:resampled) { return [] }
+  arrivals = leak.input.record_arrivals(@original, @experiment.timing)
+  by_arrival = @original.rows().sorted_by(row => arrivals[row])
   var fills = List<Alteration>()
-  for table in tables {
-    if latest_values(table, names) is some(values) { fills.push_unique(:fill(names, values)) }
+  for (table, end) in sources {
+    rows = by_arrival[..by_arrival.partition_point(row => arrivals[row] < end)]
+    if latest_values(table, names, rows) is some(values) { fills.push_unique(:fill(names, values)) }
   }
 
   fills
 }
 
-// The records in which all of a leak's input arrives before `end`.
-fn arrived_before(leak: Leak, table: Table, end: Arrival) -> Table {
-  delay = leak.input.longest_delay(leak.witness.timing)
-  table.first_records(table.times.partition_point(time => arrival(time, delay) < end))
-}
-
 // Missing values are passed over, or else filling a gap from the next value would be endless.
-fn latest_values(table: Table, names: [Text]) -> List<Value>? {
+fn latest_values(table: Table, names: [Text], rows: [Int]) -> List<Value>? {
   columns = names.map(name => table.column(name)?.values else panic("an input is in its table"))
-  for row in reverse 0..table.size() {
+  for row in reverse rows {
     values = columns.map(column => column[row])
     if values.any(value => value is not :missing) { return values }
   }
@@ -269,7 +271,8 @@ fn Extension.last_watched(self, leak: Leak) -> Moment {
   // A leak of the records mostly repeats a column's, and mustn't outdo it just by being bounded.
   if leak.reach.extent == :to_end_of_data or leak.input is :records { return leak.time() }
   last_record = @original.times.last() else panic("a table that leaks has records")
-  last_arrival = last_record + leak.input.longest_delay(@experiment.timing)
+  last_due = leak.input.last_arrival(@original, @experiment.timing) else panic("it has records")
+  last_arrival = last_record + 1us * (last_due - last_record.micros())
   last_output = @original_output.times.max() else last_record
   var last = min(last_arrival, max(last_record, last_output))
   if @experiment.output.times.filter(time => time > last_output).min() is some(first_added) {

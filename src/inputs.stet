@@ -1,6 +1,7 @@
 // The parts of a table that a leak can be traced to.
 import ./alter { Alteration }
 import ./availability { Arrival, Timing, arrival }
+import ./delays { Delays }
 import ./setup { Options }
 import ./tables { Table }
 
@@ -48,25 +49,40 @@ internal fn Input.alterations(self, options: Options) -> List<Alteration> {
   options.perturbations.map(perturbation => Alteration.perturb(@names(), perturbation))
 }
 
-internal fn Input.delays(self, timing: Timing) -> List<Duration> {
-  if self is :records { [timing.record_delay()] } else { @names().map(name => timing.delay(name)) }
+// The delays of this input's parts. Columns that arrive together count once.
+fn Input.delays(self, table: Table, timing: Timing) -> List<Delays> {
+  if self is :records { return [timing.record_delays(table)] }
+  var distinct = List<Delays>()
+  for name in @names() { distinct.push_unique(timing.delays_of(table, name)) }
+  distinct
 }
 
-// How long after a record's time all of this input has arrived.
-internal fn Input.longest_delay(self, timing: Timing) -> Duration {
-  @delays(timing).max() else panic("an input has a delay")
+// How long after each record's time all of this input has arrived.
+internal fn Input.longest_delays(self, table: Table, timing: Timing) -> Delays {
+  var parts = @delays(table, timing)
+  var longest = parts.pop() else panic("an input has a delay")
+  for delays in parts { longest = longest.later(delays, table.size()) }
+  longest
+}
+
+// When all of this input has arrived in each record.
+internal fn Input.record_arrivals(self, table: Table, timing: Timing) -> List<Arrival> {
+  arrivals_in(table, @longest_delays(table, timing))
 }
 
 // When all of this input has arrived, or none if the table is empty.
 internal fn Input.last_arrival(self, table: Table, timing: Timing) -> Arrival? {
-  arrival(try table.times.max(), @longest_delay(timing))
+  @record_arrivals(table, timing).max()
 }
 
 // The times at which more of this input arrives, in order and once each.
 internal fn Input.arrivals(self, table: Table, timing: Timing) -> List<Arrival> {
-  delays = Set.of(@delays(timing)).keys()
-  var arrivals = delays.flat_map(delay => table.times.map(time => arrival(time, delay)))
+  var arrivals = @delays(table, timing).flat_map(delays => arrivals_in(table, delays))
   arrivals.sort()
   arrivals.dedup()
   arrivals
+}
+
+fn arrivals_in(table: Table, delays: Delays) -> List<Arrival> {
+  List.filled_by(table.size(), row => arrival(table.times[row], delays.at(row)))
 }

@@ -101,19 +101,19 @@ pub fn Levels.swapped(self, take table: Table, level: Size, other: Size) -> Tabl
   table
 }
 
-// Returns at most `count` fills, for a cutoff at which the first `known` records are available.
+// Returns at most `count` fills, for a cutoff at which `is_known` picks the available rows.
 // The level that's best placed to become the most common comes first, and the others take turns.
 // If there's room for just one, it's those two ways alternately.
-pub fn Levels.next_fills(edit self, count: Int, known: Size) -> List<Alteration> {
+pub fn Levels.next_fills(edit self, count: Int, is_known: fn(Size) -> Bool) -> List<Alteration> {
   claim result.size <= max(count, 0)
 
   if count >= @size() { return @fills() }
 
   @were_rationed = true
   var chosen = List<Size>()
-  leader = @most_common(@of_row, none)
+  leader = @most_common(_ => true, none)
   room = if @is_turn_owed { count - 1 } else { count }
-  if room > 0 and @most_common(@of_row[..known], leader) is some(rival) { chosen.push(rival) }
+  if room > 0 and @most_common(is_known, leader) is some(rival) { chosen.push(rival) }
   @is_turn_owed = chosen.size == count
   while chosen.size < count {
     chosen.push_unique(@turn)
@@ -124,9 +124,12 @@ pub fn Levels.next_fills(edit self, count: Int, known: Size) -> List<Alteration>
 }
 
 // A tie goes to the smallest, and a missing value doesn't compete.
-fn Levels.most_common(self, rows: [Size], except: Size?) -> Size? {
+fn Levels.most_common(self, is_counted: fn(Size) -> Bool, except: Size?) -> Size? {
   var counts = List.filled(@size(), 0)
-  for level in rows { counts[level] += 1 }
+  for row, level in @of_row {
+    if is_counted(row) { counts[level] += 1 }
+  }
+
   List
     .filled_by(@size(), level => level)
     .filter(level => level != except and not is_missing(@levels[level]))

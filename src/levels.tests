@@ -26,12 +26,12 @@ test "only values that the options allow are levels" {
 
 test "the runner-up so far is tried first, and the other levels take turns" {
   var levels = levels_of([3.0, 5.0, 4.0, 3.0, 3.0, 1.0, 2.0, 1.0])
-  expect levels.next_fills(3, 3) == [4.0, 1.0, 2.0].map(fill)
-  expect levels.next_fills(3, 3) == [4.0, 3.0, 5.0].map(fill)
-  expect levels.next_fills(1, 8) == [fill(1.0)]
-  expect levels.next_fills(1, 3) == [fill(1.0)]
-  expect levels.next_fills(1, 3) == [fill(4.0)]
-  expect levels.next_fills(0, 8).is_empty()
+  expect levels.next_fills(3, row => row < 3) == [4.0, 1.0, 2.0].map(fill)
+  expect levels.next_fills(3, row => row < 3) == [4.0, 3.0, 5.0].map(fill)
+  expect levels.next_fills(1, row => row < 8) == [fill(1.0)]
+  expect levels.next_fills(1, row => row < 3) == [fill(1.0)]
+  expect levels.next_fills(1, row => row < 3) == [fill(4.0)]
+  expect levels.next_fills(0, row => row < 8).is_empty()
 }
 
 test "a level is swapped for another in every copy of its table" {

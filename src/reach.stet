@@ -125,9 +125,11 @@ pub fn Sweep.start<E>(
   future = @future(0)
   var probe = @experiment.probe(@input.alterations(options), future, calculate)
   if not has_leaked and probe.witnesses.is_empty() {
-    delay = @input.longest_delay(timing)
-    known = table.times.partition_point(time => timing.is_available(time, delay, @cutoff))
-    ration = levels.next_fills(probe.answers + probe.refusals, known)
+    delays = @input.longest_delays(table, timing)
+    ration = levels.next_fills(probe.answers + probe.refusals, row => {
+      timing.is_available(table.times[row], delays.at(row), @cutoff)
+    })
+
     @experiment.add_to(edit probe, ration, future, calculate)
   }
 

@@ -76,6 +76,9 @@ pub fn Table.with_numbers(take self, name: Str, numbers: [F64?]) -> Table fails 
 
 pub fn Table.size(self) -> Size { @times.size }
 
+// The position of each record.
+internal fn Table.rows(self) -> List<Int> { List.filled_by(@size(), row => row) }
+
 pub fn Table.column(self, name: Str) -> read Column? {
   @columns.first_where(column => column.name == name)
 }
@@ -101,7 +104,7 @@ pub fn Table.records(self) -> List<Record> {
 
 // Returns the records in order of time. Those with the same time keep their order.
 pub fn Table.sorted(self) -> Table {
-  rows = List.filled_by(@size(), row => row).sorted_by(row => @times[row])
+  rows = @rows().sorted_by(row => @times[row])
   @picked(rows, rows.map(row => @times[row]))
 }
 
