@@ -6,6 +6,7 @@ import ./src/availability
 import ./src/compare
 import ./src/coverage
 import ./src/cutoffs
+import ./src/delays
 import ./src/evidence
 import ./src/experiment { Experiment }
 import ./src/inputs
@@ -25,6 +26,7 @@ pub type TableError = tables.TableError
 
 // What the analyst declares.
 pub type Timing = availability.Timing
+pub type DelayColumn = delays.DelayColumn
 pub type Inclusion = availability.Inclusion
 pub type Options = setup.Options
 pub type Cutoffs = cutoffs.Cutoffs

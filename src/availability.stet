@@ -1,5 +1,5 @@
 // When each input becomes available, and what it means for two tables to agree at a cutoff.
-import ./delays { Delays }
+import ./delays { DelayColumn, Delays, stated_delay }
 import ./tables { Table }
 
 // Whether something that arrives exactly at a cutoff is available there.
@@ -12,11 +12,37 @@ pub data Timing {
   // How long after a record's time it's known to exist, if that can be before any of its values
   // arrive. For a calendar that's fixed a week ahead, it's -168h.
   timestamp_delay: Duration? = none,
+  // For each column whose delay varies, the column that says what it is. That takes the place of a
+  // fixed delay.
+  delay_columns: Map<Text, DelayColumn> = Map(),
 }
 
 pub fn Timing.new(delays: [(Text, Duration)], at_cutoff: Inclusion) -> Timing {
   Timing { delays: Map.of_pairs(delays), at_cutoff }
 }
+
+// Returns the timing with each of a column's values arriving as many units after its record's time
+// as the delay column says.
+pub fn Timing.with_delay_column(
+  take self,
+  column: Str,
+  delay_column: Str,
+  unit: Duration,
+) -> Timing {
+  @delay_columns[column] = DelayColumn { name: delay_column, unit }
+  self
+}
+
+// The unit of a delay column, or none for any other column.
+internal fn Timing.unit_of(self, column: Str) -> Duration? {
+  for _, by in @delay_columns {
+    if by.name == column { return by.unit }
+  }
+
+  none
+}
+
+internal fn Timing.is_delay_column(self, column: Str) -> Bool { @unit_of(column) is not none }
 
 // Whether something that's stamped `time`, and arrives `delay` later, may be used at the cutoff.
 pub fn Timing.is_available(self, time: Moment, delay: Duration, cutoff: Moment) -> Bool {
@@ -43,8 +69,24 @@ internal fn Timing.still_to_come(self, arrivals: [Arrival], cutoff: Moment) -> [
 }
 
 // How long after each record's time its value in a column arrives.
-internal fn Timing.delays_of(self, _table: Table, column: Str) -> Delays {
+internal fn Timing.delays_of(self, table: Table, column: Str) -> Delays {
+  if @is_delay_column(column) {
+    stated = @stated_delays(table, column)
+    return if @delays.get(column) is some(delay) {
+      stated.sooner(:fixed(delay), table.size())
+    } else {
+      stated
+    }
+  }
+
+  if @delay_columns.get(column) is some(by) { return @stated_delays(table, by.name) }
   :fixed(@delays.get(column) else panic("every column has a delay"))
+}
+
+fn Timing.stated_delays(self, table: Table, delay_column: Str) -> Delays {
+  unit = @unit_of(delay_column) else panic("a delay column has a unit")
+  column = table.column(delay_column) else panic("a delay column is in its table")
+  :varying(column.values.map(value => stated_delay(value, unit) else panic("every delay is valid")))
 }
 
 // How long after each record's time it's known to exist, which is no later than its first value.

@@ -26,3 +26,21 @@ test "a record is known from its first value, or from its timestamp if that's so
   expect Timing { ..timing, timestamp_delay: 24h }.record_delays(table) == :fixed(1h)
   expect Timing([], :included).record_delays(Table([day(0)])) == :fixed(0s)
 }
+
+fn filings() -> Table { daily("sales", [1.0, 2.0]).with_numbers("lag", [3.0, -0.5]) }
+
+test "a delay arrives with the values that it times, or sooner if that's declared" {
+  timing = Timing([], :included).with_delay_column("sales", "lag", 2h)
+  expect timing.delays_of(filings(), each("sales", "lag")) == :varying([6h, -1h])
+  expect timing.record_delays(filings()) == :varying([6h, -1h])
+
+  published = Timing([("lag", 0s)], :included).with_delay_column("sales", "lag", 2h)
+  expect published.delays_of(filings(), "sales") == :varying([6h, -1h])
+  expect published.delays_of(filings(), "lag") == :varying([0s, -1h])
+  expect published.record_delays(filings()) == :varying([0s, -1h])
+}
+
+test "a delay column takes the place of a fixed delay" {
+  timing = Timing([("sales", 0s)], :included).with_delay_column("sales", "lag", 2h)
+  expect timing.delays_of(filings(), "sales") == :varying([6h, -1h])
+}

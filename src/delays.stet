@@ -1,4 +1,18 @@
 // How long after each record's time something arrives.
+import ./tables { Value }
+
+// A column that says how many units after its record's time another column's value arrives.
+pub data DelayColumn { name: Text, unit: Duration }
+
+// Returns a number of units to the nearest microsecond, or none if that's no Duration.
+pub fn stated_delay(value: Value, unit: Duration) -> Duration? {
+  units = try value.to_number()
+
+  // Whole units are multiplied exactly, since a float loses microseconds after 285 years.
+  whole = try units.to_int()
+  rest = try ((units - F64(whole)) * F64(unit.micros())).round().to_int()
+  Duration.checked_from_micros(try (try whole.checked_mul(unit.micros())).checked_add(rest))
+}
 
 pub type Delays = fixed(Duration) | varying(List<Duration>)
 

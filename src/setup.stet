@@ -1,6 +1,7 @@
 // What the analyst can choose, and the checks on all that they supply.
 import ./availability { Timing }
 import ./cutoffs { Count, Cutoffs }
+import ./delays { DelayColumn, stated_delay }
 import ./perturb { Perturbation }
 import ./tables { Table }
 
@@ -30,6 +31,13 @@ pub type SetupError =
   | unknown_input(Text)
   | unknown_output_key(Text)
   | bad_tolerance
+  // The rest name a delay column.
+  | unknown_delay_column(Text)
+  | delayed_delay_column(Text)
+  | bad_unit(Text)
+  | two_units(Text)
+  // With the first record whose delay is missing, text, not finite or too large for a Duration.
+  | bad_delay(Text, Size)
 
 SetupError is Shown {
   fn text(self) -> Text {
@@ -39,6 +47,12 @@ SetupError is Shown {
       :unknown_input(name) => "a delay is declared for {name}, which isn't a column"
       :unknown_output_key(name) => "the key {name} isn't a column of the output"
       :bad_tolerance => "the tolerance has to be at least 0 and less than 1"
+      :unknown_delay_column(name) => "the delay column {name} isn't in the table"
+      :delayed_delay_column(name) => "the delay column {name} can't have a delay column itself"
+      :bad_unit(name) => "the unit of the delay column {name} has to be positive"
+      :two_units(name) => "the delay column {name} is given two different units"
+      :bad_delay(name, row) =>
+        "the delay in column {name} of record {row} has to be a number that fits in a duration"
     }
   }
 }
@@ -53,12 +67,33 @@ pub fn check_setup(table: Table, timing: Timing, options: Options) fails SetupEr
     if table.column(name) is none { fail :unknown_input(name) }
   }
 
+  for name, by in timing.delay_columns {
+    if table.column(name) is none { fail :unknown_input(name) }
+    check_delay_column(table, timing, by)
+  }
+
   for column in table.columns {
-    if not timing.delays.has(column.name) { fail :no_delay(column.name) }
+    name = column.name
+    if not (timing.delays.has(name)
+        or timing.delay_columns.has(name)
+        or timing.is_delay_column(name)) {
+      fail :no_delay(name)
+    }
   }
 
   // From 1 up, any two numbers of one sign would be the same.
   if not (0.0 <= options.tolerance < 1.0) { fail :bad_tolerance }
+}
+
+fn check_delay_column(table: Table, timing: Timing, by: DelayColumn) fails SetupError {
+  DelayColumn { name, unit } = by
+  column = table.column(name) else fail :unknown_delay_column(name)
+  if timing.delay_columns.has(name) { fail :delayed_delay_column(name) }
+  if unit <= 0s { fail :bad_unit(name) }
+  if timing.unit_of(name) != unit { fail :two_units(name) }
+  if column.values.find_where(value => stated_delay(value, unit) is none) is some(row) {
+    fail :bad_delay(name, row)
+  }
 }
 
 pub fn check_output_keys(output: Table, options: Options) fails SetupError {
