@@ -1,10 +1,12 @@
 // Alters the part of a table that isn't available at a cutoff. Every altered dataset is made here.
 import ./availability { Arrival, Timing, arrival }
 import ./delays { Delays }
+import ./lengthen { Lengthening }
 import ./meters { Move, Trend, moves_in_place_of }
 import ./perturb { Perturbation }
 import ./tables { Table, Value }
 
+// Whichever of these names a delay column, it's only lengthened.
 pub type Alteration =
   | truncate
   | perturb(List<Text>, Perturbation)
@@ -12,6 +14,8 @@ pub type Alteration =
   | fill(List<Text>, List<Value>)
   // Moves each of the columns in its own way, so that meters stay in order.
   | steer(List<Text>, List<Move>)
+  // For delay columns alone.
+  | lengthen(List<Text>, Lengthening)
 
 // The part of a table to alter: what isn't available at the cutoff, and arrives at `from` or later
 // but before `until`.
@@ -24,18 +28,67 @@ fn Future.has(self, timing: Timing, time: Moment, delay: Duration) -> Bool {
 pub fn Alteration.apply(self, table: Table, timing: Timing, future: Future, seed: Int) -> Table {
   claim timing.agree(table, result, future.cutoff)
 
+  if self is :truncate { return truncated(table, timing, future) }
+
+  var altered = copy table
+  for at, column in table.columns {
+    position = @names().find(column.name) else continue
+    delays = timing.delays_of(table, column.name)
+    replacements = if timing.unit_of(column.name) is some(unit) {
+      @lengthening().apply(column.values, unit, table.span(), seed)
+    } else {
+      @replacements(
+        position,
+        column.values,
+        seed,
+        row => future.has(timing, table.times[row], delays.at(row)),
+      )
+    }
+
+    altered.set_values(
+      at,
+      spliced(column.values, replacements, table.times, timing, delays, future),
+    )
+  }
+
+  altered
+}
+
+// The columns that it alters.
+pub fn Alteration.names(self) -> [Text] {
   match self {
-    :truncate => truncated(table, timing, future)
-    :perturb(names, perturbation) =>
-      replaced(table, timing, future, names, (_, values) => perturbation.apply(values, seed))
-    :fill(names, level) =>
-      replaced(table, timing, future, names, (at, values) => List.filled(values.size, level[at]))
-    :steer(names, moves) => replaced(table, timing, future, names, (at, values) => {
-      delays = timing.delays_of(table, names[at])
-      kept = table.rows().find_where(row => future.has(timing, table.times[row], delays.at(row)))
-        else values.size
-      moves[at].apply(values, kept, seed)
-    })
+    :truncate => []
+    :perturb(names, _) | :fill(names, _) | :steer(names, _) | :lengthen(names, _) => names[..]
+  }
+}
+
+// Returns a replacement for each value of the column that's at a position among the names.
+fn Alteration.replacements(
+  self,
+  position: Size,
+  values: [Value],
+  seed: Int,
+  is_in_future: fn(Int) -> Bool,
+) -> List<Value> {
+  match self {
+    :perturb(_, perturbation) => perturbation.apply(values, seed)
+    :fill(_, level) => List.filled(values.size, level[position])
+    :steer(_, moves) => {
+      var kept = 0
+      while kept < values.size and not is_in_future(kept) { kept += 1 }
+      moves[position].apply(values, kept, seed)
+    }
+    :truncate | :lengthen(_, _) => panic("it names no ordinary column")
+  }
+}
+
+// What becomes of a delay column that's altered along with others.
+fn Alteration.lengthening(self) -> Lengthening {
+  match self {
+    :lengthen(_, lengthening) => lengthening
+    :perturb(_, :raised | :lowered) => :far
+    :perturb(_, :rescaled | :blanked) => :slightly
+    :perturb(_, :resampled) | :fill(_, _) | :steer(_, _) | :truncate => :to_longest
   }
 }
 
@@ -60,30 +113,6 @@ fn truncated(table: Table, timing: Timing, future: Future) -> Table {
   delays = timing.record_delays(table)
   kept = table.rows().filter(row => not future.has(timing, table.times[row], delays.at(row)))
   table.picked(kept, kept.map(row => table.times[row]))
-}
-
-// `replacements_for` is given a column's position among the names, and its values.
-fn replaced(
-  table: Table,
-  timing: Timing,
-  future: Future,
-  names: [Text],
-  replacements_for: fn(Size, [Value]) -> List<Value>,
-) -> Table {
-  claim timing.agree(table, result, future.cutoff)
-
-  var altered = copy table
-  for at, column in table.columns {
-    position = names.find(column.name) else continue
-    delays = timing.delays_of(table, column.name)
-    replacements = replacements_for(position, column.values)
-    altered.set_values(
-      at,
-      spliced(column.values, replacements, table.times, timing, delays, future),
-    )
-  }
-
-  altered
 }
 
 // Returns the replacements for the values that are in the future, and the originals for the rest.

@@ -129,8 +129,8 @@ fn Experiment.attempt<E>(
 
 // An alteration may change nothing, as when it blanks values that are already missing.
 fn changed_inputs(alteration: Alteration, original: Table, altered: Table) -> List<Input> {
-  (:perturb(names, _) | :fill(names, _) | :steer(names, _)) = alteration
-    else return if altered.size() < original.size() { [:records] } else { [] }
+  if altered.size() < original.size() { return [:records] }
+  names = alteration.names()
   var changed = List<Input>()
   for at, column in original.columns {
     if names.has(column.name) and differs(column.values, altered.columns[at].values) {

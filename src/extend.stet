@@ -62,7 +62,7 @@ pub fn Extension.dependence<E>(
     ),
   }
 
-  alterations = input.alterations(options) + @decisive_holds(leak)
+  alterations = input.alterations(timing, options) + @decisive_holds(leak)
   probe = confirmed_probe(@experiment, alterations, far, output, calculate)
   if probe.witnesses.has(output) { return :found }
 
@@ -154,7 +154,7 @@ fn Extension.decisive_holds(self, leak: Leak) -> List<Alteration> {
 // Fills a leak's input with the last values to arrive before some time in each of its witness's
 // tables. That's part of resampling.
 fn Extension.holds(self, leak: Leak, sources: [(Table, Arrival)]) -> List<Alteration> {
-  names = leak.input.names()
+  names = leak.input.ordinary_names(@experiment.timing)
   if names.is_empty() or not @experiment.options.perturbations.has(:resampled) { return [] }
   arrivals = leak.input.record_arrivals(@original, @experiment.timing)
   by_arrival = @original.rows().sorted_by(row => arrivals[row])
@@ -192,13 +192,14 @@ fn Extension.passes_threshold<E>(
 
   Leak { input, output, .. } = leak
   allowed = @experiment.options.perturbations
-  if input is :records or not (allowed.has(:raised) and allowed.has(:lowered)) { return false }
+  names = input.ordinary_names(@experiment.timing)
+  if names.is_empty() or not (allowed.has(:raised) and allowed.has(:lowered)) { return false }
 
   near = Future { cutoff: leak.time(), from: Int.min_value(), until: far.from }
   for (away, back) in [(Perturbation.lowered, Perturbation.raised), (:raised, :lowered)] {
-    clear = Alteration.perturb(input.names(), away)
+    clear = Alteration.perturb(names, away)
     experiment = @experiment.on(@altered(clear, near), calculate) else continue
-    alterations = [clear, :perturb(input.names(), back)] + fills
+    alterations = [clear, :perturb(names, back)] + fills
     probe = confirmed_probe(experiment, alterations, far, output, calculate)
     if probe.witnesses.has(output) { return true }
   }
@@ -257,9 +258,10 @@ fn Extension.altered(self, alteration: Alteration, future: Future) -> Table {
 
 // The levels of an input's columns together, or of each by itself if that would be too many.
 fn Extension.levels_of(self, input: Input) -> List<Levels> {
-  together = Levels(@original, input.names(), @experiment.options)
+  names = input.ordinary_names(@experiment.timing)
+  together = Levels(@original, names, @experiment.options)
   if together.size() > 0 { return [together] }
-  apart = input.names().map(name => Levels(@original, [name], @experiment.options))
+  apart = names.map(name => Levels(@original, [name], @experiment.options))
   apart.filter(levels => levels.size() > 0)
 }
 

@@ -2,6 +2,7 @@
 import ./alter { Alteration }
 import ./availability { Arrival, Timing, arrival }
 import ./delays { Delays }
+import ./lengthen { Lengthening }
 import ./setup { Options }
 import ./tables { Table }
 
@@ -40,10 +41,19 @@ internal fn Input.names(self) -> List<Text> {
   }
 }
 
+// Those that aren't delay columns, and so may be given any value.
+internal fn Input.ordinary_names(self, timing: Timing) -> List<Text> {
+  @names().filter(name => not timing.is_delay_column(name))
+}
+
 // The ways to alter this input.
-internal fn Input.alterations(self, options: Options) -> List<Alteration> {
+internal fn Input.alterations(self, timing: Timing, options: Options) -> List<Alteration> {
   if self is :records {
     return if options.truncate { [:truncate] } else { [] }
+  }
+
+  if @ordinary_names(timing).is_empty() {
+    return Lengthening.all.map(lengthening => Alteration.lengthen(@names(), lengthening))
   }
 
   options.perturbations.map(perturbation => Alteration.perturb(@names(), perturbation))

@@ -123,7 +123,7 @@ pub fn Sweep.start<E>(
 ) -> Probe {
   Experiment { table, timing, options, .. } = @experiment
   future = @future(0)
-  var probe = @experiment.probe(@input.alterations(options), future, calculate)
+  var probe = @experiment.probe(@input.alterations(timing, options), future, calculate)
   if not has_leaked and probe.witnesses.is_empty() {
     delays = @input.longest_delays(table, timing)
     ration = levels.next_fills(probe.answers + probe.refusals, row => {
@@ -166,7 +166,7 @@ pub fn Sweep.farthest<E>(
 
 fn Sweep.probe<E>(edit self, start: Int, calculate: fn(Table) -> Table fails E) {
   if @probes.has(start) { return }
-  alterations = @input.alterations(@experiment.options) + @fills
+  alterations = @input.alterations(@experiment.timing, @experiment.options) + @fills
   @probes[start] = @experiment.probe(alterations, @future(start), calculate)
 }
 

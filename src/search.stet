@@ -136,7 +136,7 @@ fn Search.leaks_from<E>(
 
   timing = @experiment.timing
   arrivals = input.arrivals(@experiment.table, timing)
-  var levels = Levels(@experiment.table, input.names(), @experiment.options)
+  var levels = Levels(@experiment.table, input.ordinary_names(timing), @experiment.options)
   fills = levels.fills()
   var leaks = Map<Output, Leak>(), meters: Map<Text, Trend>? = none
   for at, cutoff in @cutoffs {

@@ -32,7 +32,7 @@ test "fills at most double the runs of a clean calculation" (
     for cutoff in search.cutoffs {
       future = Future { cutoff, from: Int.min_value() }
       without_fills += experiment.probe(
-        input.alterations(options),
+        input.alterations(timing, options),
         future,
         records => records,
       ).answers

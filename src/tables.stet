@@ -79,6 +79,9 @@ pub fn Table.size(self) -> Size { @times.size }
 // The position of each record.
 internal fn Table.rows(self) -> List<Int> { List.filled_by(@size(), row => row) }
 
+// The time from the first record to the last.
+internal fn Table.span(self) -> Duration { (@times.last() else return 0s) - @times[0] }
+
 pub fn Table.column(self, name: Str) -> read Column? {
   @columns.first_where(column => column.name == name)
 }

@@ -1,0 +1,134 @@
+// Values that arrive late, each by its own record's delay.
+import lookahead { Options, Perturbation, Reach, Table, Timing, detect }
+import ../src/samples { day, days }
+import ./calculations { blamed, leaks, only_leak, output }
+import ./filings {
+  arrivals, earlier_sales, lagged, latest_sales, sales_table, sales_timing, sales_with_lags,
+}
+
+test "a calculation that waits for each figure is clean" {
+  report = detect(sales_table(), sales_timing(), table => latest_sales(table, :included))
+  expect report.verdict is :no_leak_found and report.gaps.is_empty()
+}
+
+test "the inclusion rule applies to each arrival, and to its delay" {
+  timing = sales_timing(:excluded)
+  report = detect(sales_table(), timing, table => latest_sales(table, :included))
+  expect leaks(report).map(leak => (leak.input, leak.reach.peek))
+    == [(:column("sales"), 0s), (:column("lag"), 0s)]
+  expect detect(sales_table(), timing, table => latest_sales(table, :excluded)).verdict
+    is :no_leak_found
+}
+
+test "one that assumes the usual delay peeks until the late figure arrives, in any unit" {
+  (per_day, unit) = each((1.0, 24h), (24.0, 1h))
+  table = sales_with_lags(sales_table().numbers("lag").filter_map(lag => (try lag) * per_day))
+  leak =
+    only_leak(detect(table, sales_timing().with_delay_column("sales", "lag", unit), earlier_sales))
+  expect leak.input == :column("sales") and leak.witness.difference.time == day(7)
+  expect leak.reach == Reach { peek: 180h, steps: 8, extent: :bounded }
+}
+
+test "it's clean if no figure is late" {
+  expect detect(sales_table(2.0), sales_timing(), earlier_sales).verdict is :no_leak_found
+}
+
+// Each record's own lag. It also checks that no lag has been made invalid or shorter.
+fn own_lag(table: Table) -> Table {
+  lags = table.numbers("lag")
+  if table.times[..] == days(20) {
+    for row, real in sales_table().numbers("lag") {
+      expect lags[row] is some(lag) and lag.is_finite() and real is some(least) and lag >= least
+    }
+  }
+
+  output(table, lags)
+}
+
+fn with_fixed_lag(delay: Duration) -> Timing {
+  Timing { ..sales_timing(), delays: Map.of_pairs([("lag", delay)]) }
+}
+
+test "knowing that a filing will be late is a leak, whichever perturbations are chosen" {
+  perturbations: List<Perturbation> = each(Options {}.perturbations, [:lowered], [:blanked], [])
+  timing = each(sales_timing(), with_fixed_lag(24h * 30))
+  leak = only_leak(detect(sales_table(), timing, own_lag, Options { perturbations }))
+  expect leak.input == :column("lag") and leak.reach.peek == 228h and leak.reach.extent == :bounded
+}
+
+test "unless the lags are published beforehand" {
+  expect detect(sales_table(), with_fixed_lag(-24h * 365), own_lag).verdict is :no_leak_found
+}
+
+data BadLag {}
+
+test "a calculation that limits the lags is still tested, unless none could be longer" {
+  limit = each(2.0, 9.5)
+  report = detect(sales_table(limit, 19), sales_timing(), table => {
+    if table.numbers("lag").any(lag => lag is some(days) and days > limit) { fail BadLag {} }
+    latest_sales(table, :included)
+  })
+
+  expect report.gaps == if limit == 2.0 { [:refused_column("lag", days(20))] } else { [] }
+}
+
+// Records on these days, each with its lag, and its position plus 0.5 in the named column.
+fn numbered(name: Str, records: [(Int, F64)]) -> Table {
+  Table(records.map(record => day(record.0)))
+    .with_numbers(name, List.filled_by(records.size, row => some(F64(row) + 0.5)))
+    .with_numbers("lag", records.map(record => some(record.1)))
+}
+
+fn distinct_times(table: Table) -> List<Moment> { Set.of(table.times).keys() }
+
+// Day 3 has a second order, which comes 4 days late.
+fn orders() -> Table {
+  var records = List.filled_by(10, number => (number, 0.0))
+  records.insert(4, (3, 4.0))
+  numbered("amount", records)
+}
+
+fn counts(table: Table, stamps: [Moment]) -> Table {
+  times = distinct_times(table)
+  Table(times)
+    .with_numbers("orders", times.map(now => some(F64(stamps.count(time => time == now)))))
+}
+
+test "a late record is withheld from the middle of the table" {
+  report = detect(orders(), lagged("amount"), table => counts(table, table.times))
+  expect blamed(report) == [(:records, :column("orders"))]
+  leak = only_leak(report)
+  expect leak.reach == Reach { peek: 96h, steps: 4, extent: :bounded }
+  expect leak.witness.altered.times[..] == days(7)
+  expect leak.witness.altered.numbers("amount") == [0.5, 1.5, 2.5, 3.5, 5.5, 6.5, 7.5]
+}
+
+test "counting orders as they arrive is clean" {
+  expect detect(orders(), lagged("amount"), table => counts(table, arrivals(table))).verdict
+    is :no_leak_found
+}
+
+test "a revised figure leaks, and the first one doesn't" {
+  is_revised = each(true, false)
+  figures = numbered("figure", [0, 10, 20, 30].flat_map(number => [(number, 3.0), (number, 25.0)]))
+  report = detect(figures, lagged("figure"), table => {
+    times = distinct_times(table)
+    Table(times.map(time => time + 72h)).with_numbers("out", times.map(now => {
+      row = if is_revised {
+        table.times.find_last_where(time => time == now)
+      } else {
+        table.times.find(now)
+      }
+
+      table.numbers("figure")[try row]
+    }))
+  })
+
+  if is_revised {
+    leak = only_leak(report)
+    expect leak.input == :column("figure") and leak.reach.peek == 24h * 22
+    expect leak.reach.extent == :bounded
+  } else {
+    expect report.verdict is :no_leak_found
+  }
+}
