@@ -17,13 +17,25 @@ pub type Alteration =
   // For delay columns alone.
   | lengthen(List<Text>, Lengthening)
 
-// The part of a table to alter: what isn't available at the cutoff, and arrives at `from` or later
-// but before `until`.
-pub data Future { cutoff: Moment, from: Arrival, until: Arrival = Int.max_value() }
+// The part of a table to alter: what isn't available at the cutoff, arrives at `from` or later, and
+// is in the region.
+pub data Future { cutoff: Moment, from: Arrival, region: Region = :anywhere }
+
+pub type Region = anywhere | near(Horizon) | far(Horizon)
+
+// Something is far if its record's time and its arrival are both at least this late.
+pub data Horizon { time: Moment, due: Arrival }
 
 fn Future.has(self, timing: Timing, time: Moment, delay: Duration) -> Bool {
-  not timing.is_available(time, delay, @cutoff) and @from <= arrival(time, delay) < @until
+  due = arrival(time, delay)
+  not timing.is_available(time, delay, @cutoff) and @from <= due and match @region {
+    :anywhere => true
+    :near(horizon) => not horizon.is_passed(time, due)
+    :far(horizon) => horizon.is_passed(time, due)
+  }
 }
+
+fn Horizon.is_passed(self, time: Moment, due: Arrival) -> Bool { time >= @time and due >= @due }
 
 pub fn Alteration.apply(self, table: Table, timing: Timing, future: Future, seed: Int) -> Table {
   claim timing.agree(table, result, future.cutoff)

@@ -3,7 +3,7 @@
 // The real data can't settle that. A short peek reaches the last record if the cutoff is near it,
 // and a median may ignore the last record. So the table is continued with copies of itself, and
 // only the part that's more than the table's whole length away from the output is altered.
-import ./alter { Alteration, Future }
+import ./alter { Alteration, Future, Horizon }
 import ./availability { Arrival, arrival }
 import ./compare { Output }
 import ./evidence { Witness }
@@ -53,15 +53,8 @@ pub fn Extension.dependence<E>(
   claim fails == (check_repeat failed _)
 
   Leak { input, output, .. } = leak
-  Experiment { table, timing, options, .. } = @experiment
-  far = Future {
-    cutoff: @last_watched(leak),
-    from: arrival(
-      max(@far_start, leak.time() + @period),
-      input.longest_delays(table, timing).at(0),
-    ),
-  }
-
+  Experiment { timing, options, .. } = @experiment
+  far = Future { cutoff: @last_watched(leak), from: Int.min_value(), region: :far(@horizon(leak)) }
   alterations = input.alterations(timing, options) + @decisive_holds(leak)
   probe = confirmed_probe(@experiment, alterations, far, output, calculate)
   if probe.witnesses.has(output) { return :found }
@@ -85,6 +78,15 @@ pub fn Extension.dependence<E>(
   fills = all_levels.flat_map(levels => levels.fills())
   if @passes_threshold(leak, fills, far, calculate) { return :found }
   if is_tested and @shows(leak, alterations + fills, calculate) { :not_found } else { :untested }
+}
+
+// Where the far part begins. A late value of a near record is never part of it, however late.
+fn Extension.horizon(self, leak: Leak) -> Horizon {
+  time = max(@far_start, leak.time() + @period)
+  match leak.input.longest_delays(@original, @experiment.timing) {
+    :fixed(delay) => Horizon { time, due: arrival(time, delay) }
+    :varying(_) => Horizon { time, due: Int.min_value() }
+  }
 }
 
 // Whether the longer table shows the leak at all. If it doesn't, as when the calculation gives only
@@ -124,7 +126,7 @@ fn Extension.lull_dependence<E>(
   ever = Int.max_value()
   holds = @holds(leak, [(original, leak.due()), (original, ever), (altered, ever)])
 
-  lull = Future { cutoff: leak.time(), from: leak.due(), until: far.from }
+  lull = Future { cutoff: leak.time(), from: leak.due(), region: :near(@horizon(leak)) }
   var refusals = 0
   for hold in holds {
     experiment = @experiment.on(@altered(hold, lull), calculate) else {
@@ -195,7 +197,7 @@ fn Extension.passes_threshold<E>(
   names = input.ordinary_names(@experiment.timing)
   if names.is_empty() or not (allowed.has(:raised) and allowed.has(:lowered)) { return false }
 
-  near = Future { cutoff: leak.time(), from: Int.min_value(), until: far.from }
+  near = Future { cutoff: leak.time(), from: Int.min_value(), region: :near(@horizon(leak)) }
   for (away, back) in [(Perturbation.lowered, Perturbation.raised), (:raised, :lowered)] {
     clear = Alteration.perturb(names, away)
     experiment = @experiment.on(@altered(clear, near), calculate) else continue
@@ -277,11 +279,28 @@ fn Extension.last_watched(self, leak: Leak) -> Moment {
   last_arrival = last_record + 1us * (last_due - last_record.micros())
   last_output = @original_output.times.max() else last_record
   var last = min(last_arrival, max(last_record, last_output))
-  if @experiment.output.times.filter(time => time > last_output).min() is some(first_added) {
-    last = min(last, first_added - 1us)
-  }
+  if @first_added_output(last_output) is some(first_added) { last = min(last, first_added - 1us) }
 
   max(leak.time(), last)
+}
+
+// When the first output is stamped that only the longer table has.
+fn Extension.first_added_output(self, last_output: Moment) -> Moment? {
+  times = @experiment.output.times
+  if @experiment.timing.delay_columns.is_empty() {
+    return times.filter(time => time > last_output).min()
+  }
+
+  // If outputs are stamped on arrival, the copies' may come before a straggler's.
+  var real = Map<Moment, Int>()
+  for time in @original_output.times[..] { real.increment(time) }
+  for time in times.sorted() {
+    edit left = real.get_or_insert(time, 0)
+    if left == 0 { return time }
+    left -= 1
+  }
+
+  none
 }
 
 // A probe whose witness for this output, if it has one, is known to repeat.

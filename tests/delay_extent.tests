@@ -1,0 +1,48 @@
+// A long delay isn't dependence on the whole dataset.
+import lookahead { Extent, Input, Report, Table, detect }
+import ./calculations { leaks, mean, only_leak, output, window }
+import ./filings { arrivals, earlier_sales, sales_table, sales_timing }
+
+fn extents(report: Report) -> List<(Input, Extent)> {
+  leaks(report).map(leak => (leak.input, leak.reach.extent))
+}
+
+test "a figure that comes long after the table's end is a long peek, and no more" {
+  report = detect(sales_table(100.0), sales_timing(), earlier_sales)
+  expect extents(report) == [(:column("sales"), :to_end_of_data)] and report.gaps.is_empty()
+  expect only_leak(report).reach.peek == 24h * 98
+}
+
+test "that holds wherever the straggler is" {
+  report = detect(sales_table(100.0, each(0, 17)), sales_timing(), earlier_sales)
+  expect extents(report) == [(:column("sales"), :to_end_of_data)]
+}
+
+test "a mean of all the sales, or of all the lags, depends on the whole dataset" {
+  name = each("sales", "lag")
+  report = detect(sales_table(each(9.5, 100.0)), sales_timing(), table => {
+    output(table, table.times.map(_ => mean(table.numbers(name))))
+  })
+
+  expect extents(report) == [(:column(name), :whole_dataset)]
+}
+
+test "outputs that are stamped on arrival don't bring the far records near" {
+  report = detect(sales_table(100.0, 0), sales_timing(), table => {
+    Table(arrivals(table)).with_numbers("out", window(table, "sales", 1, 1))
+  })
+
+  expect extents(report) == [(:column("sales"), :bounded)]
+}
+
+test "the next figure to arrive is a short peek" {
+  report = detect(sales_table(), sales_timing(), table => {
+    dues = arrivals(table)
+    rows = List.filled_by(table.size(), row => row)
+    output(table, table.times.map(now => {
+      table.numbers("sales")[try rows.filter(row => dues[row] > now).min_by(row => dues[row])]
+    }))
+  })
+
+  expect extents(report) == [(:column("sales"), :bounded), (:column("lag"), :bounded)]
+}
