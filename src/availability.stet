@@ -83,6 +83,16 @@ internal fn Timing.delays_of(self, table: Table, column: Str) -> Delays {
   :fixed(@delays.get(column) else panic("every column has a delay"))
 }
 
+// For each delay column, the last of the times at which its most delayed value isn't available. Of
+// values that tie, it takes the earliest record's.
+internal fn Timing.before_stragglers(self, table: Table, times: [Moment]) -> List<Moment> {
+  table.columns.filter(column => @is_delay_column(column.name)).filter_map(column => {
+    delays = @stated_delays(table, column.name)
+    row = try table.rows().find_min_by(row => -delays.at(row))
+    times.filter(time => not @is_available(table.times[row], delays.at(row), time)).max()
+  })
+}
+
 fn Timing.stated_delays(self, table: Table, delay_column: Str) -> Delays {
   unit = @unit_of(delay_column) else panic("a delay column has a unit")
   column = table.column(delay_column) else panic("a delay column is in its table")

@@ -4,19 +4,21 @@ import random
 pub type Count = Int where it >= 1
 
 pub type Cutoffs =
-  // At most this many, spread over the times of the outputs and the records.
+  // At most this many, spread over the times of the outputs and the records, and up to one more for
+  // each delay column.
   | spread(Count)
   // The time of every output and every record.
   | every_time
   | at(List<Moment>)
 
 // Returns the cutoffs in order. The times are those of the outputs and records at which some input
-// is still to come.
+// is still to come. A spread also gets the cutoffs for stragglers, which it could step over.
 internal fn Cutoffs.choose(
   self,
   output_times: [Moment],
   record_times: [Moment],
   seed: Int,
+  for_stragglers: [Moment] = [],
 ) -> List<Moment> {
   match self {
     :at(cutoffs) => distinct_sorted(cutoffs)
@@ -28,7 +30,7 @@ internal fn Cutoffs.choose(
       outputs = Set.of(output_times)
       chosen = sample(distinct_sorted(output_times), count, edit rng)
       others = distinct_sorted(record_times.filter(time => not outputs.has(time)))
-      distinct_sorted(chosen + sample(others, count - chosen.size, edit rng))
+      distinct_sorted(chosen + sample(others, count - chosen.size, edit rng) + for_stragglers)
     }
   }
 }

@@ -33,6 +33,7 @@ pub fn Search.new(take experiment: Experiment) -> Search {
     output.times.filter(time => not timing.is_due(last, time)),
     table.times.filter(time => not timing.is_due(last, time)),
     options.seed,
+    timing.before_stragglers(table, output.times),
   )
 
   Search { experiment, cutoffs }
