@@ -75,7 +75,13 @@ fn Search.find_leaks<E>(edit self, calculate: fn(Table) -> Table fails E) -> Lis
 
   names = @experiment.table.columns.map(column => column.name)
   var from_columns = names.map(name => @leaks_from(:column(name), calculate))
-  from_all: List<Leak> = if names.size > 1 { @leaks_from(:columns(names), calculate) } else { [] }
+
+  // A longer delay may take a record out of the calculation's sight, and with it a leak of the
+  // other columns. So those are also altered together without the delay columns.
+  var from_all = List<Leak>()
+  ordinary = Input.columns(names).ordinary_names(@experiment.timing)
+  if 1 < ordinary.size < names.size { from_all = @leaks_from(:columns(ordinary), calculate) }
+  if names.size > 1 { from_all.extend(@leaks_from(:columns(names), calculate)) }
 
   // A column that was searched before the first leak was seen gets the levels that it missed.
   var leaks = List<Leak>()

@@ -132,3 +132,32 @@ test "a revised figure leaks, and the first one doesn't" {
     expect report.verdict is :no_leak_found
   }
 }
+
+// Whether both columns will be huge in a filing that arrives tomorrow.
+fn both_huge_tomorrow(table: Table) -> Table {
+  (sales, costs, dues) = (table.numbers("sales"), table.numbers("costs"), arrivals(table))
+  output(table, table.times.map(now => {
+    row = dues.find(now + 24h) else return some(0.0)
+    some(F64(Int(is_huge(sales[row]) and is_huge(costs[row]))))
+  }))
+}
+
+fn is_huge(number: F64?) -> Bool { number is some(x) and x > 500.0 }
+
+test "longer delays don't hide a leak of other columns together" {
+  table = sales_table().with_numbers("costs", sales_table().numbers("sales"))
+  timing = sales_timing().with_delay_column("costs", "lag", 24h)
+  leak = only_leak(detect(table, timing, both_huge_tomorrow))
+  expect leak.input == :columns(["sales", "costs"]) and leak.reach.peek == 24h
+}
+
+test "a column may leak only together with its delay" {
+  leak = only_leak(detect(sales_table(), sales_timing(), table => {
+    (sales, lags) = (table.numbers("sales"), table.numbers("lag"))
+    output(table, List.filled_by(sales.size, row => {
+      some(F64(Int(is_huge(sales[row]) and is_huge(lags[row]))))
+    }))
+  }))
+
+  expect leak.input == :columns(["sales", "lag"]) and leak.reach.peek == 228h
+}
