@@ -77,6 +77,7 @@ pub fn Extension.dependence<E>(
 
   fills = all_levels.flat_map(levels => levels.fills())
   if @passes_threshold(leak, fills, far, calculate) { return :found }
+  if @awaits_short_delay(leak, calculate) { return :found }
   if is_tested and @shows(leak, alterations + fills, calculate) { :not_found } else { :untested }
 }
 
@@ -207,6 +208,32 @@ fn Extension.passes_threshold<E>(
   }
 
   false
+}
+
+// Whether anything will come on time may be settled by the nearer records, so those are made late.
+// All that the peek read still arrives before the far ones, or a wait for the next arrival would be
+// endless.
+fn Extension.awaits_short_delay<E>(self, leak: Leak, calculate: fn(Table) -> Table fails E) -> Bool
+    fails Instability {
+  claim fails == (check_repeat failed _)
+
+  Leak { input, output, .. } = leak
+  Experiment { table, timing, options, .. } = @experiment
+  names = input.names().filter(name => timing.is_delay_column(name))
+  if names.is_empty() { return false }
+
+  horizon = @horizon(leak)
+  first_far = table.times.partition_point(time => time < horizon.time)
+  soonest_far =
+    Input.of_columns(names).record_arrivals(table, timing)[first_far..].min() else return false
+  if soonest_far <= leak.due() { return false }
+
+  near = Future { cutoff: leak.time(), from: Int.min_value(), region: :near(horizon) }
+  late = Alteration.lengthen(names, :within(1us * ((soonest_far - leak.due()) / 2)))
+  experiment = @experiment.on(@altered(late, near), calculate) else return false
+  far = Future { ..near, region: :far(horizon) }
+  probe = confirmed_probe(experiment, input.alterations(timing, options), far, output, calculate)
+  probe.witnesses.has(output)
 }
 
 // Fills the far part with each level. Any one of them may be the level that's asked about, so it's

@@ -2,7 +2,7 @@
 import ./alter { Alteration }
 import ./availability { Arrival, Timing, arrival }
 import ./delays { Delays }
-import ./lengthen { Lengthening }
+import ./lengthen { usual_lengthenings }
 import ./setup { Options }
 import ./tables { Table }
 
@@ -53,7 +53,7 @@ internal fn Input.alterations(self, timing: Timing, options: Options) -> List<Al
   }
 
   if @ordinary_names(timing).is_empty() {
-    return Lengthening.all.map(lengthening => Alteration.lengthen(@names(), lengthening))
+    return usual_lengthenings.map(lengthening => Alteration.lengthen(@names(), lengthening))
   }
 
   options.perturbations.map(perturbation => Alteration.perturb(@names(), perturbation))

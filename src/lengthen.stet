@@ -4,6 +4,8 @@ import random
 import ./delays { stated_delay }
 import ./tables { Value }
 
+type Room = Duration where it >= 0s
+
 pub type Lengthening =
   // To the longest delay in the column, so it's as valid as the data is.
   | to_longest
@@ -11,6 +13,11 @@ pub type Lengthening =
   | slightly
   // Far beyond the whole column and the table's length, by a different amount in each record.
   | far
+  // By as many whole units as fit in this.
+  | within(Room)
+
+// Those that are tried at every cutoff.
+pub const usual_lengthenings: List<Lengthening> = [:to_longest, :slightly, :far]
 
 // Returns a replacement for each delay, and whole numbers stay whole. `span` is the time from the
 // first record to the last.
@@ -36,6 +43,7 @@ internal fn Lengthening.apply(
     longer = match self {
       :to_longest => longest
       :slightly => number + 1.0
+      :within(room) => number + F64(room / unit)
       // It stops well short of the limit, so that a calculation can still add it to a time.
       :far => number + (min(far, (limit - number) / 8.0) * (1.0 + rng.float())).floor()
     }

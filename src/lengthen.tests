@@ -7,6 +7,10 @@ test "delays go to the longest, or grow by a unit" {
   expect lengthened(:slightly, [2.0, 9.5, -1.0], 24h) == [3.0, 10.5, 0.0]
 }
 
+test "or by the whole units that there's room for" {
+  expect lengthened(:within(60h), [2.0, 9.5, -1.0], 24h) == [4.0, 11.5, 1.0]
+}
+
 test "a far delay is whole if it was, and passes both the column and the table's length" {
   expect lengthened(:far, [-7.0, 2.0], 24h).all(delay => delay > 6000.0 and delay == delay.trunc())
   expect lengthened(:far, [0.0, 0.0], 1s, 24h).all(delay => delay >= 86_400.0)

@@ -46,3 +46,32 @@ test "the next figure to arrive is a short peek" {
 
   expect extents(report) == [(:column("sales"), :bounded), (:column("lag"), :bounded)]
 }
+
+test "the shortest lag of all, or whether a filing is ever on time, depends on the whole dataset" {
+  allowed = each(none, some(2.0), some(5.0))
+  report = detect(sales_table(), sales_timing(), table => {
+    shortest = table.numbers("lag").filter_map(lag => lag).min()
+    answer = if allowed is some(days) {
+      shortest.map(lag => F64(Int(lag <= days)))
+    } else {
+      shortest
+    }
+
+    output(table, table.times.map(_ => answer))
+  })
+
+  expect extents(report) == [(:column("lag"), :whole_dataset)]
+}
+
+test "the wait for the next few arrivals doesn't, however late a straggler is" {
+  skipped = each(0, 2, 15)
+  report = detect(sales_table(each(2.0, 9.5, 30.0, 100.0)), sales_timing(), table => {
+    dues = arrivals(table).sorted()
+    output(table, table.times.map(now => {
+      some(((try dues.filter(due => due > now).get(skipped)) - now).float_seconds())
+    }))
+  })
+
+  expect only_leak(report).input == :column("lag")
+  expect only_leak(report).reach.extent != :whole_dataset
+}
