@@ -58,3 +58,30 @@ test "one that gives every record the last value is caught whenever that's late"
   expect is_late
     == (report.verdict is :leaks(leaks) and leaks.any(leak => leak.input == :column("a")))
 }
+
+data Filing { time: Moment, value: Value, lag: Duration }
+type Filings = List<Filing> where it.size <= 6
+
+test "nor is one that waits for each value, however long its own delay is" (
+  filings: Filings,
+  rule: Inclusion,
+) {
+  table = Table.from_records(["a", "lag"], filings.map(filing => Record {
+    time: filing.time,
+    values: [filing.value, :number(F64(filing.lag.micros()))],
+  })).sorted()
+
+  report = detect(table, Timing([], rule).with_delay_column("a", "lag", 1us), records => {
+    Table(table.times).with_values("arrived", table.times.map(now => {
+      arrived = records.records().filter(record => {
+        lag = record.values[1].to_number()?.to_int() else panic("a lag is a number")
+        due = record.time.micros() + lag
+        due < now.micros() or (due == now.micros() and rule == :included)
+      })
+
+      Value.text("{arrived}")
+    }))
+  })
+
+  expect report.verdict is :no_leak_found | :inconclusive
+}
