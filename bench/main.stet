@@ -26,6 +26,40 @@ fn features(table: Table, offset: Int, is_total_of_all: Bool) -> Table {
     }))
 }
 
+// Times a clean check in which one more column is a lag of 1 to 9 minutes, first as an input like
+// any other and then as the delay column of the rest.
+fn compare_delays(records: Size, columns: Size) {
+  var rng = random.new(2)
+  values = noise(records, columns)
+  table = values.with_numbers("lag", values.times.map(_ => some(1.0 + 8.0 * rng.float())))
+  fixed = Timing {
+    ..Timing(table.columns.map(column => (column.name, 9m)), :included),
+    timestamp_delay: 0s,
+  }
+
+  var varying = Timing { ..fixed, delays: Map() }
+  for column in values.columns { varying = varying.with_delay_column(column.name, "lag", 1m) }
+  for (kind, timing) in [("fixed delays", fixed), ("a delay column", varying)] {
+    Console.print("With {kind}:")
+    time_check(table, timing, given => {
+      numbers = given.numbers("x0")
+      Table(given.times)
+        .with_numbers("old", List.filled_by(numbers.size, row => try numbers.get(row - 9)))
+    })
+  }
+}
+
+fn time_check<E>(table: Table, timing: Timing, calculate: fn(Table) -> Table fails E) {
+  start = Clock.monotonic()
+  var runs = 0
+  report = detect(table, timing, records => {
+    runs += 1
+    calculate(records)
+  })
+
+  Console.print("{report}\n{runs} runs in {Clock.monotonic() - start}")
+}
+
 fn main() -> u8 {
   sizes = Env.args().filter_map(arg => Size.of(try arg.to_int()))
   if not (sizes is [_, (2..)]) {
@@ -36,15 +70,9 @@ fn main() -> u8 {
   table = noise(sizes[0], sizes[1])
   timing = Timing(table.columns.map(column => (column.name, 0s)), :included)
   for (offset, is_total_of_all) in [(-5, false), (5, true)] {
-    start = Clock.monotonic()
-    var runs = 0
-    report = detect(table, timing, records => {
-      runs += 1
-      features(records, offset, is_total_of_all)
-    })
-
-    Console.print("{report}\n{runs} runs in {Clock.monotonic() - start}")
+    time_check(table, timing, records => features(records, offset, is_total_of_all))
   }
 
+  compare_delays(sizes[0], sizes[1])
   0
 }

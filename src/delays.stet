@@ -7,8 +7,12 @@ pub data DelayColumn { name: Text, unit: Duration }
 // Returns a number of units to the nearest microsecond, or none if that's no Duration.
 pub fn stated_delay(value: Value, unit: Duration) -> Duration? {
   units = try value.to_number()
+  micros = units * F64(unit.micros())
+  if micros.abs() < 1e15 {
+    return Duration.checked_from_micros(try micros.round().to_int())
+  }
 
-  // Whole units are multiplied exactly, since a float loses microseconds after 285 years.
+  // Beyond some decades, a float would lose microseconds, so whole units are multiplied exactly.
   whole = try units.to_int()
   rest = try ((units - F64(whole)) * F64(unit.micros())).round().to_int()
   Duration.checked_from_micros(try (try whole.checked_mul(unit.micros())).checked_add(rest))

@@ -200,9 +200,9 @@ fn Extension.passes_threshold<E>(
 
   near = Future { cutoff: leak.time(), from: Int.min_value(), region: :near(@horizon(leak)) }
   for (away, back) in [(Perturbation.lowered, Perturbation.raised), (:raised, :lowered)] {
-    clear = Alteration.perturb(names, away)
+    clear = Alteration.perturb(copy names, away)
     experiment = @experiment.on(@altered(clear, near), calculate) else continue
-    alterations = [clear, :perturb(names, back)] + fills
+    alterations = [clear, :perturb(copy names, back)] + fills
     probe = confirmed_probe(experiment, alterations, far, output, calculate)
     if probe.witnesses.has(output) { return true }
   }

@@ -25,6 +25,9 @@ const far = 1000.0
 internal fn Perturbation.apply(self, values: [Value], seed: Int) -> List<Value> {
   claim result.size == values.size
 
+  // This needs no profile and no draws, which are most of the work.
+  if self == :blanked { return List.filled(values.size, Value.missing) }
+
   profile = Profile(values)
   var rng = random.new(seed), replacements = List<Value>()
   replacements.reserve(values.size)

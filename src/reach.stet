@@ -124,7 +124,7 @@ pub fn Sweep.start<E>(
   Experiment { table, timing, options, .. } = @experiment
   future = @future(0)
   var probe = @experiment.probe(@input.alterations(timing, options), future, calculate)
-  if not has_leaked and probe.witnesses.is_empty() {
+  if not has_leaked and probe.witnesses.is_empty() and levels.size() > 0 {
     delays = @input.longest_delays(table, timing)
     ration = levels.next_fills(probe.answers + probe.refusals, row => {
       timing.is_available(table.times[row], delays.at(row), @cutoff)
