@@ -1,10 +1,12 @@
 // Alters the part of a table that isn't available at a cutoff. Every altered dataset is made here.
-import ./availability { Arrival, Timing, arrival }
+import ./availability { Arrival, Timing, arrival, have_same_columns }
 import ./delays { Delays }
-import ./lengthen { Lengthening }
+import ./lengthen { Lengthening, is_no_sooner }
 import ./meters { Move, Trend, moves_in_place_of }
 import ./perturb { Perturbation }
 import ./tables { Table, Value }
+
+part proofs/alter
 
 // Whichever of these names a delay column, it's only lengthened.
 pub type Alteration =
@@ -44,6 +46,20 @@ pub fn Alteration.apply(self, table: Table, timing: Timing, future: Future, seed
 
   var altered = copy table
   for at, column in table.columns {
+    invariant have_same_columns(table, altered) and identical(altered.times, table.times)
+    invariant every position in 0..table.columns.size {
+      every row in 0..table.times.size {
+        is_allowed(
+          timing,
+          table,
+          position,
+          row,
+          altered.columns[position].values[row],
+          future.cutoff,
+        )
+      }
+    }
+
     position = @names().find(column.name) else continue
     delays = timing.delays_of(table, column.name)
     replacements = if timing.unit_of(column.name) is some(unit) {
@@ -63,6 +79,7 @@ pub fn Alteration.apply(self, table: Table, timing: Timing, future: Future, seed
     )
   }
 
+  proof agrees(timing, table, altered, table.rows(), future.cutoff)
   altered
 }
 
@@ -124,7 +141,9 @@ fn truncated(table: Table, timing: Timing, future: Future) -> Table {
 
   delays = timing.record_delays(table)
   kept = table.rows().filter(row => not future.has(timing, table.times[row], delays.at(row)))
-  table.picked(kept, kept.map(row => table.times[row]))
+  shorter = table.picked(kept, kept.map(row => table.times[row]))
+  proof agrees(timing, table, shorter, kept, future.cutoff)
+  shorter
 }
 
 // Returns the replacements for the values that are in the future, and the originals for the rest.
@@ -138,6 +157,10 @@ fn spliced(
 ) -> List<Value> {
   require values.size == times.size and replacements.size == times.size
   claim result.size == times.size
+  claim every row in 0..times.size {
+    identical(result[row], values[row]) or identical(result[row], (old replacements)[row])
+  }
+
   claim every row in 0..times.size {
     if timing.has_arrived(times[row], delays.at(row), future.cutoff) {
       identical(result[row], values[row])

@@ -70,6 +70,9 @@ internal fn Timing.still_to_come(self, arrivals: [Arrival], cutoff: Moment) -> [
 
 // How long after each record's time its value in a column arrives.
 internal fn Timing.delays_of(self, table: Table, column: Str) -> Delays {
+  claim result.covers(table.times.size)
+  claim every row in 0..table.times.size { @delay_in(table, column, row) == some(result.at(row)) }
+
   if @is_delay_column(column) {
     stated = @stated_delays(table, column)
     return if @delays.get(column) is some(delay) {
@@ -94,6 +97,11 @@ internal fn Timing.before_stragglers(self, table: Table, times: [Moment]) -> Lis
 }
 
 fn Timing.stated_delays(self, table: Table, delay_column: Str) -> Delays {
+  claim result.covers(table.times.size)
+  claim every row in 0..table.times.size {
+    @stated_in(table, delay_column, row) == some(result.at(row))
+  }
+
   unit = @unit_of(delay_column) else panic("a delay column has a unit")
   column = table.column(delay_column) else panic("a delay column is in its table")
   :varying(column.values.map(value => stated_delay(value, unit) else panic("every delay is valid")))
@@ -101,17 +109,25 @@ fn Timing.stated_delays(self, table: Table, delay_column: Str) -> Delays {
 
 // How long after each record's time it's known to exist, which is no later than its first value.
 internal fn Timing.record_delays(self, table: Table) -> Delays {
+  claim result.covers(table.times.size)
   claim every row in 0..table.times.size {
     every cutoff: Moment {
-      @has_arrived(table.times[row], result.at(row), cutoff)
-        == @knows_record(table.times[row], cutoff)
+      @has_arrived(table.times[row], result.at(row), cutoff) == @knows_record(table, row, cutoff)
     }
   }
 
   first = table.columns.first() else return :fixed(@timestamp_delay else 0s)
   var soonest = @delays_of(table, first.name)
-  for column in table.columns[1..] {
-    soonest = soonest.sooner(@delays_of(table, column.name), table.size())
+  for at in 1..table.columns.size {
+    invariant soonest.covers(table.times.size)
+    invariant every row in 0..table.times.size {
+      every cutoff: Moment {
+        @has_arrived(table.times[row], soonest.at(row), cutoff)
+          == any done in 0..at { @knows_value(table, table.columns[done].name, row, cutoff) }
+      }
+    }
+
+    soonest = soonest.sooner(@delays_of(table, table.columns[at].name), table.size())
   }
 
   if @timestamp_delay is some(delay) {
@@ -128,32 +144,99 @@ pub spec fn Timing.has_arrived(self, time: Moment, delay: Duration, cutoff: Mome
   due < cutoff.micros() or (due == cutoff.micros() and @at_cutoff == :included)
 }
 
-pub spec fn Timing.knows_value(self, column: Str, time: Moment, cutoff: Moment) -> Bool {
-  @delays.get(column) is some(delay) and @has_arrived(time, delay, cutoff)
+// How long after its record's time a value arrives, by the delays in its own table.
+pub spec fn Timing.delay_in(self, table: Table, column: Str, row: Int) -> Duration? {
+  if @is_delay_column(column) {
+    stated = try @stated_in(table, column, row)
+    return min(stated, @delays.get(column) else stated)
+  }
+
+  if @delay_columns.get(column) is some(by) { return @stated_in(table, by.name, row) }
+  @delays.get(column)
 }
 
-pub spec fn Timing.knows_record(self, time: Moment, cutoff: Moment) -> Bool {
-  (any _, delay in @delays { @has_arrived(time, delay, cutoff) })
+pub spec fn Timing.stated_in(self, table: Table, delay_column: Str, row: Int) -> Duration? {
+  at = try table.columns.find_where(column => column.name == delay_column)
+  stated_delay(try table.columns[at].values.get(row), try @unit_of(delay_column))
+}
+
+pub spec fn Timing.knows_value(self, table: Table, column: Str, row: Int, cutoff: Moment) -> Bool {
+  table.times.get(row) is some(time)
+    and @delay_in(table, column, row) is some(delay)
+    and @has_arrived(time, delay, cutoff)
+}
+
+pub spec fn Timing.knows_record(self, table: Table, row: Int, cutoff: Moment) -> Bool {
+  time = table.times.get(row) else return false
+  (any column in table.columns { @knows_value(table, column.name, row, cutoff) })
     or (@timestamp_delay is some(delay) and @has_arrived(time, delay, cutoff))
-    or (@delays.is_empty() and @timestamp_delay is none and @has_arrived(time, 0s, cutoff))
+    or (table.columns.is_empty() and @timestamp_delay is none and @has_arrived(time, 0s, cutoff))
 }
 
-// Whether the tables are identical in everything that's available at the cutoff.
-pub spec fn Timing.agree(self, a: Table, b: Table, cutoff: Moment) -> Bool {
-  @is_kept(a, b, cutoff) and @is_kept(b, a, cutoff)
+// Whether the tables are identical in everything that's available at the cutoff, each by its own
+// delays, and nothing arrives sooner in the altered one.
+pub spec fn Timing.agree(self, real: Table, altered: Table, cutoff: Moment) -> Bool {
+  any rows: List<Int> { @agree_by(real, altered, rows, cutoff) }
 }
 
-// Whether every column of `a`, and every record and value that's available, has its place in `b`.
-pub spec fn Timing.is_kept(self, a: Table, b: Table, cutoff: Moment) -> Bool {
+// `rows` says which real record each altered one stands for. They keep their order, and none that's
+// known is left out.
+pub spec fn Timing.agree_by(
+  self,
+  real: Table,
+  altered: Table,
+  rows: [Int],
+  cutoff: Moment,
+) -> Bool {
+  have_same_columns(real, altered)
+    and rows.size == altered.times.size
+    and (every at in 1..rows.size { rows[at - 1] < rows[at] })
+    and (every row in 0..real.times.size {
+      if @knows_record(real, row, cutoff) { rows.has(row) }
+    })
+    and every at, row in rows { @stands_for(real, row, altered, at, cutoff) }
+}
+
+pub spec fn have_same_columns(a: Table, b: Table) -> Bool {
   a.columns.size == b.columns.size
-    and (every at, column in a.columns { column.name == b.columns[at].name })
-    and every row in 0..a.times.size {
-      if @knows_record(a.times[row], cutoff) {
-        row < b.times.size and b.times[row] == a.times[row] and every at, column in a.columns {
-          if @knows_value(column.name, a.times[row], cutoff) {
-            identical(column.values[row], b.columns[at].values[row])
-          }
+    and every at, column in a.columns { column.name == b.columns[at].name }
+}
+
+// Whether two records look the same at the cutoff, and none of the altered one arrives sooner.
+pub spec fn Timing.stands_for(
+  self,
+  real: Table,
+  row: Int,
+  altered: Table,
+  at: Int,
+  cutoff: Moment,
+) -> Bool {
+  0 <= row < real.times.size
+    and 0 <= at < altered.times.size
+    and have_same_columns(real, altered)
+    and real.times[row] == altered.times[at]
+    and @knows_record(real, row, cutoff) == @knows_record(altered, at, cutoff)
+    and every position, column in real.columns {
+      @arrives_alike(real, row, altered, at, column.name, cutoff)
+        and if @knows_value(real, column.name, row, cutoff) {
+          identical(column.values[row], altered.columns[position].values[at])
         }
-      }
+    }
+}
+
+// Whether a value is available in both records or in neither, and comes no sooner in the altered
+// one.
+pub spec fn Timing.arrives_alike(
+  self,
+  real: Table,
+  row: Int,
+  altered: Table,
+  at: Int,
+  column: Str,
+  cutoff: Moment,
+) -> Bool {
+  @knows_value(real, column, row, cutoff) == @knows_value(altered, column, at, cutoff)
+    and if @delay_in(real, column, row) is some(before) {
+      @delay_in(altered, column, at) is some(after) and before <= after
     }
 }

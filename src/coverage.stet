@@ -128,10 +128,11 @@ spec fn is_marked(marks: Map<Moment, Set<Input>>, input: Input, cutoff: Moment) 
 
 // Whether there's an output by the cutoff, and some of the input isn't available there.
 spec fn could_leak(input: Input, experiment: Experiment, cutoff: Moment) -> Bool {
-  has_output_by(experiment, cutoff) and any time in experiment.table.times[..] {
+  Experiment { table, timing, options, .. } = experiment
+  has_output_by(experiment, cutoff) and any row in 0..table.times.size {
     match input {
-      :column(name) => not experiment.timing.knows_value(name, time, cutoff)
-      :records => experiment.options.truncate and not experiment.timing.knows_record(time, cutoff)
+      :column(name) => not timing.knows_value(table, name, row, cutoff)
+      :records => options.truncate and not timing.knows_record(table, row, cutoff)
       :columns(_) => false
     }
   }

@@ -27,8 +27,16 @@ pub fn Delays.at(self, row: Int) -> Duration {
   }
 }
 
+// Whether there's a delay for each of so many records.
+pub spec fn Delays.covers(self, rows: Int) -> Bool {
+  if self is :varying(delays) { delays.size == rows }
+}
+
 // The shorter of two delays, for each of a table's records.
 pub fn Delays.sooner(self, other: Delays, rows: Size) -> Delays {
+  claim result.covers(rows)
+  claim every row in 0..rows { result.at(row) == min(@at(row), other.at(row)) }
+
   if (self, other) is (:fixed(a), :fixed(b)) { return :fixed(min(a, b)) }
   :varying(List.filled_by(rows, row => min(@at(row), other.at(row))))
 }

@@ -69,19 +69,41 @@ fn Input.delays(self, table: Table, timing: Timing) -> List<Delays> {
 
 // How long after each record's time all of this input has arrived.
 internal fn Input.longest_delays(self, table: Table, timing: Timing) -> Delays {
-  var parts = @delays(table, timing)
-  var longest = parts.pop() else panic("an input has a delay")
-  for delays in parts { longest = longest.later(delays, table.size()) }
-  longest
+  match self {
+    :column(name) => timing.delays_of(table, name)
+    :records => timing.record_delays(table)
+    :columns(_) => {
+      var parts = @delays(table, timing)
+      var longest = parts.pop() else panic("an input has a delay")
+      for delays in parts { longest = longest.later(delays, table.size()) }
+      longest
+    }
+  }
 }
 
 // When all of this input has arrived in each record.
 internal fn Input.record_arrivals(self, table: Table, timing: Timing) -> List<Arrival> {
+  claim result.size == table.times.size
+  claim every row in 0..table.times.size {
+    every cutoff: Moment {
+      if timing.is_due(result[row], cutoff) { @is_known(table, timing, row, cutoff) }
+    }
+  }
+
   arrivals_in(table, @longest_delays(table, timing))
 }
 
 // When all of this input has arrived, or none if the table is empty.
 internal fn Input.last_arrival(self, table: Table, timing: Timing) -> Arrival? {
+  claim (result is none) == table.times.is_empty()
+  claim every row in 0..table.times.size {
+    every cutoff: Moment {
+      if result is some(last) and timing.is_due(last, cutoff) {
+        @is_known(table, timing, row, cutoff)
+      }
+    }
+  }
+
   @record_arrivals(table, timing).max()
 }
 
@@ -95,4 +117,19 @@ internal fn Input.arrivals(self, table: Table, timing: Timing) -> List<Arrival> 
 
 fn arrivals_in(table: Table, delays: Delays) -> List<Arrival> {
   List.filled_by(table.size(), row => arrival(table.times[row], delays.at(row)))
+}
+
+// Whether a record's part of an input is available. No claim asks that of several columns together.
+internal spec fn Input.is_known(
+  self,
+  table: Table,
+  timing: Timing,
+  row: Int,
+  cutoff: Moment,
+) -> Bool {
+  match self {
+    :column(name) => timing.knows_value(table, name, row, cutoff)
+    :records => timing.knows_record(table, row, cutoff)
+    :columns(_) => true
+  }
 }
