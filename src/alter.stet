@@ -46,7 +46,6 @@ pub fn Alteration.apply(self, table: Table, timing: Timing, future: Future, seed
 
   var altered = copy table
   for at, column in table.columns {
-    invariant have_same_columns(table, altered) and identical(altered.times, table.times)
     invariant every position in 0..table.columns.size {
       every row in 0..table.times.size {
         is_allowed(

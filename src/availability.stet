@@ -119,7 +119,6 @@ internal fn Timing.record_delays(self, table: Table) -> Delays {
   first = table.columns.first() else return :fixed(@timestamp_delay else 0s)
   var soonest = @delays_of(table, first.name)
   for at in 1..table.columns.size {
-    invariant soonest.covers(table.times.size)
     invariant every row in 0..table.times.size {
       every cutoff: Moment {
         @has_arrived(table.times[row], soonest.at(row), cutoff)

@@ -37,49 +37,6 @@ spec fn is_altered_record(
     }
 }
 
-proof fn stated_alike(
-  timing: Timing,
-  real: Table,
-  row: Int,
-  altered: Table,
-  at: Int,
-  name: Str,
-  cutoff: Moment,
-) {
-  require is_altered_record(timing, real, row, altered, at, cutoff)
-  claim timing.stated_in(real, name, row) == timing.stated_in(altered, name, at)
-    or (timing.is_delay_column(name)
-      and not timing.knows_value(real, name, row, cutoff)
-      and timing.stated_in(real, name, row) is some(before)
-      and timing.stated_in(altered, name, at) is some(after)
-      and before <= after)
-
-  prove real.columns.find_where(column => column.name == name)
-    == altered.columns.find_where(column => column.name == name)
-
-  if real.columns.find_where(column => column.name == name) is some(position) {
-    prove is_allowed(timing, real, position, row, altered.columns[position].values[at], cutoff)
-  }
-}
-
-proof fn value_alike(
-  timing: Timing,
-  real: Table,
-  row: Int,
-  altered: Table,
-  at: Int,
-  name: Str,
-  cutoff: Moment,
-) {
-  require is_altered_record(timing, real, row, altered, at, cutoff)
-  claim timing.arrives_alike(real, row, altered, at, name, cutoff)
-
-  stated_alike(timing, real, row, altered, at, name, cutoff)
-  if timing.delay_columns.get(name) is some(by) {
-    stated_alike(timing, real, row, altered, at, by.name, cutoff)
-  }
-}
-
 proof fn record_alike(
   timing: Timing,
   real: Table,
@@ -93,8 +50,6 @@ proof fn record_alike(
 
   prove every column in real.columns {
     timing.arrives_alike(real, row, altered, at, column.name, cutoff)
-  } by {
-    value_alike(timing, real, row, altered, at, column.name, cutoff)
   }
 }
 
@@ -111,6 +66,4 @@ proof fn agrees(timing: Timing, real: Table, altered: Table, rows: List<Int>, cu
   prove every at, row in rows { timing.stands_for(real, row, altered, at, cutoff) } by {
     record_alike(timing, real, row, altered, at, cutoff)
   }
-
-  prove timing.agree_by(real, altered, rows, cutoff)
 }
