@@ -1,7 +1,7 @@
 // Values that arrive late, each by its own record's delay.
 import lookahead { Options, Perturbation, Reach, Table, Timing, detect }
-import ../src/samples { day, days }
-import ./calculations { blamed, leaks, only_leak, output }
+import ../src/samples { daily, day, days }
+import ./calculations { blamed, check_meter, leaks, only_leak, output }
 import ./filings {
   arrivals, earlier_sales, lagged, latest_sales, sales_table, sales_timing, sales_with_lags,
 }
@@ -160,4 +160,47 @@ test "a column may leak only together with its delay" {
   }))
 
   expect leak.input == :columns(["sales", "lag"]) and leak.reach.peek == 228h
+}
+
+test "a meter whose readings arrive in order is tested like any other" {
+  table = sales_with_lags(List.filled_by(20, row => 2.0 + F64(row % 2) / 2.0))
+  leak = only_leak(detect(table, sales_timing(), records => {
+    check_meter(records.numbers("sales"), true)
+    earlier_sales(records)
+  }))
+
+  expect leak.input == :column("sales")
+  expect leak.reach == Reach { peek: 12h, steps: 1, extent: :bounded }
+}
+
+test "one whose late reading is read too soon is never called clean" {
+  report = detect(sales_table(each(3.0, 9.5, 100.0), each(0..18)), sales_timing(), records => {
+    check_meter(records.numbers("sales"), true)
+    earlier_sales(records)
+  })
+
+  expect report.verdict is :leaks(_) | :inconclusive
+}
+
+data Unexpected {}
+
+test "a peek isn't bounded if the next arrival can't be altered first, wherever its record is" {
+  // Day 1's sales arrive on day 10, straight after day 5's, and may not change unless those do.
+  table = sales_with_lags([2.0, 9.0, 2.0, 2.0, 2.0, 4.0, 2.0, 4.0])
+  report = detect(table, sales_timing(), records => {
+    sales = records.numbers("sales")
+    if sales[1] != 1.5 and sales[5] == 5.5 { fail Unexpected {} }
+    Table([day(7)]).with_numbers("out", [sales[5]])
+  })
+
+  expect only_leak(report).reach == Reach { peek: 48h, steps: 2, extent: :refused_beyond }
+}
+
+test "a figure that hasn't come yet is a missing value with a long delay" {
+  var sales = sales_table().numbers("sales")
+  sales[5] = none
+  table = daily("sales", sales).with_numbers("lag", sales_table(36_500.0).numbers("lag"))
+  expect detect(table, sales_timing(), records => latest_sales(records, :included)).verdict
+    is :no_leak_found
+  expect only_leak(detect(table, sales_timing(), earlier_sales)).reach.extent == :to_end_of_data
 }

@@ -3,7 +3,7 @@
 import lookahead {
   Inclusion, Input, Leak, Options, Output, Report, Table, Timing, Value, Witness, detect,
 }
-import ./calculations { output }
+import ./calculations { endless, occurs, output }
 import ./schedules { Distance, has_arrived, hour, hour_of }
 
 type Gap = Int where 0 <= it <= 3
@@ -209,4 +209,12 @@ test "a total of a column depends on the whole dataset, whenever its values arri
     } else {
       []
     }
+}
+
+test "so does whether one of a few values ever occurs" (case: Case, wanted: Offset) {
+  value = Value.number(F64(wanted))
+  if not case.table().values("a").has(value) { return }
+  report = case.report(long_before, table => occurs(table, "a", [value], -endless, endless))
+  expect found_in(report)
+    .all(leak => leak.input == :column("a") and leak.reach.extent == :whole_dataset)
 }
