@@ -96,6 +96,18 @@ internal fn Timing.before_stragglers(self, table: Table, times: [Moment]) -> Lis
   })
 }
 
+// The longest that a delay column has any value arrive before its record's time, or else 0.
+internal fn Timing.longest_lead(self, table: Table) -> Duration {
+  var lead = 0s
+  for column in table.columns {
+    if not @is_delay_column(column.name) { continue }
+    delays = @stated_delays(table, column.name)
+    for row in 0..table.size() { lead = max(lead, -delays.at(row)) }
+  }
+
+  lead
+}
+
 fn Timing.stated_delays(self, table: Table, delay_column: Str) -> Delays {
   claim result.covers(table.times.size)
   claim every row in 0..table.times.size {

@@ -83,8 +83,19 @@ pub fn Extension.dependence<E>(
 
 // Where the far part begins. A late value of a near record is never part of it, however late.
 fn Extension.horizon(self, leak: Leak) -> Horizon {
-  time = max(@far_start, leak.time() + @period)
-  match leak.input.longest_delays(@original, @experiment.timing) {
+  timing = @experiment.timing
+  var start = leak.time() + @period
+
+  // If outputs are stamped on arrival, some of the copies' may be watched too. Their records may be
+  // later than they are, and the far part has to be more than the table's length beyond those.
+  if not timing.delay_columns.is_empty()
+      and @first_added_output() is some(first_added)
+      and first_added <= leak.time() {
+    start += timing.longest_lead(@original) + 1us
+  }
+
+  time = max(@far_start, start)
+  match leak.input.longest_delays(@original, timing) {
     :fixed(delay) => Horizon { time, due: arrival(time, delay) }
     :varying(_) => Horizon { time, due: Int.min_value() }
   }
@@ -306,15 +317,16 @@ fn Extension.last_watched(self, leak: Leak) -> Moment {
   last_arrival = last_record + 1us * (last_due - last_record.micros())
   last_output = @original_output.times.max() else last_record
   var last = min(last_arrival, max(last_record, last_output))
-  if @first_added_output(last_output) is some(first_added) { last = min(last, first_added - 1us) }
+  if @first_added_output() is some(first_added) { last = min(last, first_added - 1us) }
 
   max(leak.time(), last)
 }
 
 // When the first output is stamped that only the longer table has.
-fn Extension.first_added_output(self, last_output: Moment) -> Moment? {
+fn Extension.first_added_output(self) -> Moment? {
   times = @experiment.output.times
   if @experiment.timing.delay_columns.is_empty() {
+    last_output = @original_output.times.max() else try @original.times.last()
     return times.filter(time => time > last_output).min()
   }
 

@@ -1,5 +1,6 @@
 // A long delay isn't dependence on the whole dataset.
 import lookahead { Extent, Input, Report, Table, detect }
+import ../src/samples { day }
 import ./calculations { leaks, mean, only_leak, output, window }
 import ./filings { arrivals, earlier_sales, sales_table, sales_timing }
 
@@ -74,4 +75,16 @@ test "the wait for the next few arrivals doesn't, however late a straggler is" {
 
   expect only_leak(report).input == :column("lag")
   expect only_leak(report).reach.extent != :whole_dataset
+}
+
+test "nor does an output that's stamped on an arrival long before its record's time" {
+  table = Table([day(0), day(1), day(1)])
+    .with_numbers("sales", [0.5, 1.5, 2.5])
+    .with_numbers("lag", [0.0, 0.0, -3.0])
+  report = detect(table, sales_timing(:excluded), records => {
+    Table(arrivals(records)).with_numbers("out", window(records, "sales", 1, 1))
+  })
+
+  expect leaks(report)[0].input == :column("sales")
+  expect leaks(report).all(leak => leak.reach.extent != :whole_dataset)
 }

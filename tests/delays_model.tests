@@ -218,3 +218,47 @@ test "so does whether one of a few values ever occurs" (case: Case, wanted: Offs
   expect found_in(report)
     .all(leak => leak.input == :column("a") and leak.reach.extent == :whole_dataset)
 }
+
+test "stamping outputs on arrival makes no copy endless, and no total short" (
+  case: Case,
+  offset: Offset?,
+) {
+  check_stamped_on_arrival(case, offset)
+}
+
+test "even if a copy's output reads exactly the table's length ahead" {
+  row = Row { gap: 0, value: none, lag: 0, wait: 0, is_straggler: false }
+  rows: Rows = [
+    Row { ..row, is_straggler: true },
+    Row { ..row, gap: 1 },
+    row,
+    Row { ..row, lag: -2 },
+  ]
+  check_stamped_on_arrival(
+    Case { rows, delay_c: 1, published_lag: none, timestamp_delay: none, rule: :included, seed: 0 },
+    2,
+  )
+}
+
+// Each output is a copy of the value at an offset, or else the total.
+fn check_stamped_on_arrival(case: Case, offset: Offset?) {
+  if case.rows.size <= (offset else 0).abs() { return }
+  report = case.report(long_before, table => {
+    numbers = table.numbers("c")
+    Table(rows_of(table).map(row => hour(case.due(table, :a, row))))
+      .with_numbers("out", rows_of(table).map(row => {
+        if offset is some(rows) {
+          try numbers.get(row + rows)
+        } else {
+          some(numbers.sum(x => x else 0.0))
+        }
+      }))
+  })
+
+  leak = found_in(report).first_where(leak => leak.input == :column("c")) else return
+  if offset is none {
+    expect leak.reach.extent == :whole_dataset or report.gaps.has(:whole_dataset)
+  } else {
+    expect leak.reach.extent != :whole_dataset
+  }
+}
