@@ -59,11 +59,17 @@ None.
 - Any calculation that refuses `:raised` or `:lowered` gets the alterations for meters, whatever its
   reason was, unless it accepted 20 or more resampled values in the same future. Those that it refuses
   count among the report's refusals.
+- If there's a delay column, the other columns are altered together both with it and without it.
 - To look for dependence on the whole dataset, the table is continued to four times its length, with
   copies of itself.
 - A leak of columns that's bounded, or cut short by refusals, depends on the whole dataset if any of the
   real table's outputs does. For any other leak, only the outputs up to the one with the longest peek
   count.
+- With a delay column, outputs count for that only until the first that the longer table adds, or the
+  one with the longest peek if that's later.
+- Whether anything ever comes on time depends on the whole dataset, if that shows once the nearer delays
+  are lengthened by half of the time from the peek's end to the first far arrival. A wait for the next
+  arrival is a short peek.
 - A leak also has the gap for the whole dataset if the longer table is accepted, but doesn't show the
   leak, or no alteration of its far part gives an output, or it's refused with the input held at one
   value. For an input with a few values, it has that gap if any run with one of them filled in or

@@ -44,7 +44,8 @@ demo/main.stet is a longer example, with a delayed column and a total over the w
   values, outliers, and shorter (even empty) or longer tables. It may fail on those, which only skips
   that run, but a panic isn't caught.
 - **A `Timing`,** with a delay for every column, which is negative for one that's known in advance.
-  `:included` or `:excluded` says whether what arrives exactly at a cutoff is available there.
+  A column whose delay varies has a delay column instead, as shown below. `:included` or `:excluded`
+  says whether what arrives exactly at a cutoff is available there.
 
 A record is unknown until its first value arrives. So if you exclude the cutoff or delay every
 column, even having an output at each record's time is a leak. If the times are a calendar that's
@@ -61,6 +62,60 @@ known beforehand, say so with `Timing { ..timing, timestamp_delay: -24h }`.
 | `truncate`, `extend` | `true` | Whether the function may be given shorter tables, and longer ones. |
 | `repeats` | `2` | How many times a run is repeated to see whether it varies. |
 | `seed` | `0` | The same seed tries the same cutoffs and values. |
+
+## Values that arrive late
+If each record says how late its values are, give those columns a **delay column** and its unit, in place
+of a fixed delay:
+
+```stet
+import local/lookahead { Table, Timing, detect }
+
+// Assumes that every filing is in after two days.
+fn reported(records: Table) -> Table {
+  sales = records.numbers("sales")
+  Table(records.times)
+    .with_numbers("reported", List.filled_by(sales.size, day => try sales.get(day - 2)))
+}
+
+fn main() {
+  days = List.filled_by(8, day => Moment.epoch() + 24h * day)
+  records = Table(days)
+    .with_numbers("sales", [10.5, 12.0, 11.5, 14.0, 13.5, 15.0, 12.5, 16.0])
+    .with_numbers("lag", [2.0, 2.0, 5.0, 2.0, 1.0, 2.0, 2.0, 2.0])
+
+  // Sales arrive `lag` days after their record's time. It's known that each day has a record.
+  calendar = Timing { ..Timing([], :included), timestamp_delay: 0s }
+  timing = calendar.with_delay_column("sales", "lag", 24h)
+  Console.print("{detect(records, timing, reported)}")
+}
+```
+```text
+1 leak found at 8 cutoffs.
+- From input sales to output reported: peeks 3 days (2 steps) ahead.
+  With the same data available at 1970-01-05T00:00:00.000Z,
+  output reported at 1970-01-05T00:00:00.000Z goes from 11.5 to 10.5.
+```
+- A delay may be fractional or negative, and is taken to the nearest microsecond. Columns may share a
+  delay column, while others have another, or fixed delays.
+- **A figure that hasn't come yet** is a missing value with a delay that ends after your last output, such
+  as 36,500 days. The delay itself can't be missing or infinite. A peek at that figure is measured to the
+  arrival that you made up. **A revision** is another record with the same time and a longer delay.
+- The call fails before any run if a delay is missing, text, not finite or too large for a `Duration`, if
+  a delay column isn't in the table or has a delay column itself, or if a unit isn't positive or one
+  delay column has two. The `SetupError` names the delay column, and the first record with a bad delay.
+- A delay is available with the values that it times, so a delay column needs no delay of its own. A
+  fixed one, as for a published schedule, can make it known sooner, but never later.
+- Records can become known out of order, so your function may be given a table that lacks some from the
+  middle. The rest keep their order.
+- A delay column is an input too, since knowing that a filing will be late is a leak. Whatever the
+  `perturbations` are, its delays are only made longer: to the column's longest, by one unit, and by a
+  great deal. They stay valid, and never count as a few values.
+- A peek runs to the real arrival of what it read, and steps count the input's distinct arrivals. Only
+  records whose own times are far away make it `:whole_dataset`, however long a delay is.
+- `:spread` gets up to one more cutoff for each delay column: the last output's time at which its most
+  delayed value isn't available. Of values that tie, it's the earliest record's. Other stragglers can
+  still slip between the cutoffs, unless you use `:every_time`.
+- A meter whose readings arrive out of order may get a gap.
 
 ## What you get
 | `report.verdict` | Meaning |
@@ -110,7 +165,8 @@ In bench/main.stet, 100,000 records of 10 columns took 25 seconds when clean, an
 500 MB with two leaks. Once a leak is seen, each of a column's few values is tried everywhere, so a
 column with 20 of them can take about ten times the runs of another. Each leak keeps a whole output.
 Making a column for each of 50 categories in 3,000 records is one leak, and took under a second and
-93 MB.
+93 MB. With a delay column, a clean check of 20,000 records took about 1.5 times as long as with fixed
+delays.
 
 ## What it can still miss
 **"No leak found"** can miss a leak that:
@@ -119,6 +175,7 @@ Making a column for each of 50 categories in 3,000 records is one leak, and took
   after a leak is found.
 - needs a value that isn't in the column, such as a status that never occurs, one particular value of
   a column with more than 20, or a pattern, such as one status straight after another.
+- needs a delay to be shorter than it really was, or to have one particular length.
 - shows only at a cutoff that wasn't tried, or only for a value whose turn came at other cutoffs.
   Until a leak is seen, a cutoff gets at most as many fills as other runs: usually 4 or 5.
 - shows only in alterations that your function refused, while it accepted others, or only at cutoffs
@@ -130,6 +187,8 @@ Making a column for each of 50 categories in 3,000 records is one leak, and took
 - too short, if your function accepted some alterations just beyond it and refused those that would
   have shown more. Refusals may also cut short a longer peek by another output record, or into the
   records, which then isn't reported.
+- too short, or really endless, if it's of a delay column and only shorter delays would show more. "Is
+  this filing late?" is seen to peek only at the filings that were on time.
 - really endless, if the far records matter only through a value or a pattern like those above, only
   beyond four times the table's length, or your function silently drops the added records.
 - really endless, if only a run of missing values would keep the question open. So can a leak of
@@ -147,8 +206,12 @@ Making a column for each of 50 categories in 3,000 records is one leak, and took
 
 ## What's proved
 For every witness, whatever your function does:
-- Its two datasets have the same records and values wherever those are available at its cutoff, by
-  the timing that it carries.
+- Its two datasets have the same records, in the same order, and the same values, wherever those are
+  available at its cutoff. That's by the timing that it carries, and each dataset's own delays.
+- The altered dataset's records stand for some of the original's, in order, and none of their values
+  arrives sooner than it did. Both of these are proved of every altered future, even one that makes no
+  witness. Turning a number of units into a duration is only tested, and so is that the longer tables
+  have no shorter delays.
 - Its two outputs really differ at or before the cutoff, by the comparison that it carries. Either a
   record of one has no partner in the other, or two partners differ in the named column by more than
   the tolerance, or only one output has the named column. Partners have the same time and keys, and the
@@ -177,7 +240,8 @@ the search. A function that varies too rarely to do so in those runs can't be se
 
 **Only tested:** that a witness carries your table, timing and options and your function's outputs,
 that leaks are found and blamed on the right inputs, their reach and extent, and which gaps are listed.
-That includes meters, and that a peek isn't called bounded where the search was refused.
+That includes meters, that a peek isn't called bounded where the search was refused, the checks on delay
+columns, and the cutoffs for stragglers.
 Besides examples, these draw their cases:
 
 | Tests | What's drawn | What it's judged by |
@@ -187,6 +251,7 @@ Besides examples, these draw their cases:
 | tests/extent_model.tests | Totals, means and questions about measurements or a few values, with delays, shared times, uneven gaps and shifted outputs | The peek, steps and extent are worked out |
 | tests/few_values_model.tests | Questions about up to 12 values, with refusals and fewer perturbations | The same |
 | tests/meters_model.tests | Rising and falling meters, several to a column, with delays and shared times | The same function without its checks |
+| tests/delays_model.tests | Two delay columns beside a fixed delay, with stragglers, negative delays and published lags | What has arrived is worked out, and every read is known |
 | tests/refused_reach_model.tests | Records at which an alteration may not begin | A log of the accepted tables, and every read is known |
 | tests/output_columns.tests | Columns that are named after an input's values | The peek and extent are worked out |
 | tests/untested_extent.tests | Obstacles to testing the longer table | The gap has to be reported |
@@ -194,6 +259,7 @@ Besides examples, these draw their cases:
 | tests/gaps_model.tests | Reasons to refuse a table | A log of the accepted and refused tables |
 | tests/odd_input.tests | Any times, delays and values at all | An honest function and a leaky one |
 | src/perturb.tests | Any column of text | Raised and lowered text sorts beyond it |
+| src/lengthen.tests | Any valid delays and unit | They stay valid, and none gets shorter |
 | src/meters.tests | Any readings | Two that were in order still are |
 | src/search.tests | Columns of a few values | A clean function's runs at most double |
 
