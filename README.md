@@ -97,9 +97,10 @@ fn main() {
 ```
 - A delay may be fractional or negative, and is taken to the nearest microsecond. Columns may share a
   delay column, while others have another, or fixed delays.
-- **A figure that hasn't come yet** is a missing value with a delay that ends after your last output, such
-  as 36,500 days. The delay itself can't be missing or infinite. A peek at that figure is measured to the
-  arrival that you made up. **A revision** is another record with the same time and a longer delay.
+- **A figure that hasn't come yet** is a missing value with a delay that ends after your last output,
+  such as 36,500 days. The delay itself can't be missing or infinite. A peek at that figure is measured
+  to the arrival that you made up.
+- **A revision** is another record with the same time and a longer delay.
 - The call fails before any run if a delay is missing, text, not finite or too large for a `Duration`, if
   a delay column isn't in the table or has a delay column itself, or if a unit isn't positive or one
   delay column has two. The `SetupError` names the delay column, and the first record with a bad delay.
