@@ -1,7 +1,10 @@
 # Notes
 
 ## Open questions about the spec
-None.
+- Should an allowance cover a peek of "at least" some time, if that time is within it? For now it
+  doesn't, since the true peek may be longer. If the calculation refused what would have shown more,
+  allowing it would break rule 11. If the data ran out first, it may be a total over the whole table
+  (rule 6). The cost is that an honest label is still reported if it's only seen to reach the last record.
 
 ## Rules that must always hold
 1. The two datasets of a leak are identical in everything that's available at its cutoff, with each
@@ -21,6 +24,9 @@ None.
     cutoff where it could leak.
 11. A peek is never called bounded if my calculation refused every alteration just beyond it.
 12. No alteration makes anything arrive sooner than it really did.
+13. An allowance for one output never hides a leak into another.
+14. Allowances only move leaks from the verdict's list to the allowed list. The cutoffs, the runs and the
+    gaps are the same, and with no allowances nothing is moved.
 
 ## Other rules
 - If a column's delay is declared twice, the last one counts. If it has both a fixed delay and a delay
@@ -74,3 +80,11 @@ None.
   leak, or no alteration of its far part gives an output, or it's refused with the input held at one
   value. For an input with a few values, it has that gap if any run with one of them filled in or
   swapped is refused, or if the output that leaked is stamped later than the start of the second copy.
+- A leak is allowed only if it's bounded, and its peek is no longer than its output column's last
+  allowance. One that depends on the whole dataset never is, however short the peek that was shown.
+- A bounded leak that couldn't be tested for the whole dataset can be allowed. It keeps its gap, so the
+  verdict is then inconclusive at best.
+- An allowed leak still stands for the leaks of several columns, or of the records, that reach no
+  further into that output. Those are in neither list.
+- An allowance that isn't positive fails the call, even if a later one for that column replaces it.
+- A calculation with an allowed leak isn't "clean" in rule 8. It's run as often as any that leaks.
