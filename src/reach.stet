@@ -91,6 +91,12 @@ internal fn Reach.covers(self, other: Reach) -> Bool {
   @extent == :whole_dataset or (other.extent != :whole_dataset and @peek >= other.peek)
 }
 
+// Whether this is known to stop within the allowance. Unless it's bounded, the peek is only the
+// least that it could be.
+internal fn Reach.is_within(self, allowance: Duration) -> Bool {
+  @extent == :bounded and @peek <= allowance
+}
+
 // The probes of one input at one cutoff. They're kept, since one probe answers for every output.
 pub type Sweep {
   experiment: read Experiment,

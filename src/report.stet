@@ -6,6 +6,7 @@ import ./evidence { Witness }
 import ./experiment { Instability }
 import ./inputs { Input }
 import ./reach { Reach }
+import ./setup { Options }
 
 // If the calculation is unstable, the other fields are empty.
 pub data Report {
@@ -15,10 +16,13 @@ pub data Report {
   gaps: List<Gap>,
   // How many times the calculation failed when all of an input's future was altered.
   refusals: Int,
+  // The leaks that stay within their output's allowance, and so don't count toward the verdict.
+  allowed: List<Leak> = [],
 }
 
 pub type Verdict =
-  // No alteration that was tried changed an earlier output. That doesn't prove that none could.
+  // No alteration that was tried changed an earlier output, except as allowed. That doesn't prove
+  // that none could.
   | no_leak_found
   | leaks(List<Leak>)
   // The calculation varied on unchanged input, so a change in its output would show nothing.
@@ -34,15 +38,24 @@ internal fn Leak.time(self) -> Moment { @witness.difference.time }
 // When the first thing arrives that the witness alters.
 internal fn Leak.due(self) -> Arrival { arrival(@time(), @reach.peek) }
 
+fn Leak.is_allowed(self, options: Options) -> Bool {
+  :column(name) = @output else return false
+  options.allowance_of(name) is some(allowance) and @reach.is_within(allowance)
+}
+
 internal fn Report.of(
-  take leaks: List<Leak>,
+  found: [Leak],
+  options: Options,
   cutoffs: [Moment],
   gaps: [Gap],
   refusals: Int,
 ) -> Report {
-  claim (result.verdict is :no_leak_found) == (leaks.is_empty() and gaps.is_empty())
+  claim (result.verdict is :no_leak_found)
+    == (found.all(leak => leak.is_allowed(options)) and gaps.is_empty())
   claim result.verdict is not :unstable(_) and result.cutoffs == cutoffs
 
+  allowed = found.filter(leak => leak.is_allowed(options))
+  leaks = found.filter(leak => not leak.is_allowed(options))
   verdict: Verdict = if not leaks.is_empty() {
     :leaks(leaks)
   } else if gaps.is_empty() {
@@ -51,7 +64,7 @@ internal fn Report.of(
     :inconclusive
   }
 
-  Report { verdict, cutoffs, gaps, refusals }
+  Report { verdict, cutoffs, gaps, refusals, allowed }
 }
 
 Report is Shown {

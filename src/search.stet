@@ -63,7 +63,7 @@ pub fn Search.report<E>(edit self, calculate: fn(Table) -> Table fails E) -> Rep
     gaps.push(:whole_dataset)
   }
 
-  Report.of(leaks, @cutoffs, gaps, @coverage.refusals)
+  Report.of(leaks, @experiment.options, @cutoffs, gaps, @coverage.refusals)
 }
 
 fn Search.find_leaks<E>(edit self, calculate: fn(Table) -> Table fails E) -> List<Leak>

@@ -23,6 +23,14 @@ pub data Options {
   // How many times a run is repeated to see whether it varies.
   repeats: Count = 2,
   seed: Int = 0,
+  // The output columns that are meant to look ahead, such as labels, and how far each may peek.
+  allowances: List<(Text, Duration)> = [],
+}
+
+// How far an output column may peek. If it's given two allowances, the last one counts.
+internal fn Options.allowance_of(self, column: Str) -> Duration? {
+  (_, allowance) = try @allowances.last_where(((name, _)) => name == column)
+  allowance
 }
 
 pub type SetupError =

@@ -1,0 +1,232 @@
+// Labels that are meant to look ahead, and are given an allowance for it.
+import lookahead { Input, Leak, Options, Output, Reach, Report, Table, Timing, detect }
+import ../src/samples { daily, day }
+import ./calculations { by_calendar, endless, leaks, only_leak, prompt, window }
+
+// Numbers that rise by 1 on each of 20 days.
+fn rising(first: F64) -> List<F64?> { List.filled_by(20, day => some(first + F64(day))) }
+
+fn market() -> Table { daily("price", rising(0.5)) }
+
+fn with_volume() -> Table { market().with_numbers("volume", rising(100.25)) }
+
+fn volume_timing(delay: Duration) -> Timing {
+  Timing([("price", 0s), ("volume", delay)], :included)
+}
+
+// Each record's value from `offset` records later.
+fn later(table: Table, column: Str, offset: Int) -> List<F64?> {
+  numbers = table.numbers(column)
+  List.filled_by(numbers.size, row => try numbers.get(row + offset))
+}
+
+fn label(table: Table, numbers: [F64?]) -> Table {
+  Table(table.times).with_numbers("next5", numbers)
+}
+
+fn next5(table: Table) -> Table { label(table, later(table, "price", 5)) }
+
+fn allowing(allowance: Duration) -> Options { Options { allowances: [("next5", allowance)] } }
+
+// What each leak is from and to, and its peek in days, which has to be bounded.
+fn peeks(found: [Leak]) -> List<(Input, Output, Int)> {
+  expect found.all(leak => leak.reach.extent == :bounded and leak.reach.peek % 24h == 0s)
+  found.map(leak => (leak.input, leak.output, leak.reach.peek / 24h))
+}
+
+fn price_to(column: Str, days: Int) -> (Input, Output, Int) {
+  (:column("price"), :column(column), days)
+}
+
+fn report_and_runs(options: Options) -> (Report, Int) {
+  var runs = 0
+  report = detect(market(), prompt(), table => {
+    runs += 1
+    next5(table)
+  }, options)
+
+  (report, runs)
+}
+
+test "a leak within its allowance moves to the allowed list, after just as many runs" {
+  (plain, plain_runs) = report_and_runs(Options {})
+  expect peeks(leaks(plain)) == [price_to("next5", 5)] and plain.allowed.is_empty()
+
+  (report, runs) = report_and_runs(allowing(24h * each(5, 6)))
+  expect report.verdict is :no_leak_found and report.gaps.is_empty()
+  expect report.allowed == leaks(plain)
+  expect runs == plain_runs and report.cutoffs == plain.cutoffs
+}
+
+test "a longer peek is reported as with no allowance" {
+  expect report_and_runs(allowing(each(24h * 4, 24h * 5 - 1us))) == report_and_runs(Options {})
+}
+
+test "the last of a column's allowances counts" {
+  shortened = Options { allowances: [("next5", 24h * 5), ("next5", 24h * 4)] }
+  expect report_and_runs(shortened) == report_and_runs(Options {})
+
+  lengthened = Options { allowances: [("next5", 24h * 4), ("next5", 24h * 5)] }
+  expect report_and_runs(lengthened) == report_and_runs(allowing(24h * 5))
+}
+
+fn with_step(table: Table) -> Table { next5(table).with_numbers("step", later(table, "price", 1)) }
+
+test "an allowance covers only its own column" {
+  report = detect(market(), prompt(), with_step, allowing(24h * 5))
+  expect peeks(leaks(report)) == [price_to("step", 1)]
+  expect peeks(report.allowed) == [price_to("next5", 5)]
+}
+
+test "allowed leaks keep the order of the leaks, and not that of the allowances" {
+  options = Options { allowances: [("step", 24h), ("next5", 24h * 5)] }
+  report = detect(market(), prompt(), with_step, options)
+  expect report.verdict is :no_leak_found
+  expect peeks(report.allowed) == [price_to("next5", 5), price_to("step", 1)]
+}
+
+fn price_plus_volume(table: Table) -> Table {
+  prices = later(table, "price", 5)
+  volumes = later(table, "volume", 5)
+  label(table, List.filled_by(table.size(), row => some((try prices[row]) + (try volumes[row]))))
+}
+
+test "each input's leak is judged by itself" {
+  from_volume = (Input.column("volume"), Output.column("next5"), 7)
+  short = detect(with_volume(), volume_timing(48h), price_plus_volume, allowing(24h * 5))
+  expect peeks(short.allowed) == [price_to("next5", 5)] and peeks(leaks(short)) == [from_volume]
+
+  long = detect(with_volume(), volume_timing(48h), price_plus_volume, allowing(24h * 7))
+  expect long.verdict is :no_leak_found
+  expect peeks(long.allowed) == [price_to("next5", 5), from_volume]
+}
+
+// The label also says whether there's a record 7 later, or whether both columns spike there.
+fn reaching_further(table: Table, input: Input) -> Table {
+  prices = later(table, "price", 5)
+  far = [later(table, "price", 7), later(table, "volume", 7)]
+  label(table, List.filled_by(table.size(), row => {
+    is_spike = far.all(column => column[row] is some(x) and x > 500.0)
+    is_marked = if input is :records { row + 7 < table.size() } else { is_spike }
+    some((prices[row] else 0.0) + F64(Int(is_marked)))
+  }))
+}
+
+test "and so is a leak of the records, or of several columns" {
+  input = each(Input.records, :columns(["price", "volume"]))
+  further = (input, Output.column("next5"), 7)
+  (table, timing) = (with_volume(), volume_timing(0s))
+  short = detect(table, timing, given => reaching_further(given, input), allowing(24h * 5))
+  expect peeks(short.allowed) == [price_to("next5", 5)] and peeks(leaks(short)) == [further]
+
+  long = detect(table, timing, given => reaching_further(given, input), allowing(24h * 7))
+  expect long.verdict is :no_leak_found and peeks(long.allowed) == [price_to("next5", 5), further]
+}
+
+test "an allowance is a time and not a count of steps, even if the cutoff is excluded" {
+  report = detect(
+    market(),
+    Timing { ..by_calendar(["price"]), at_cutoff: :excluded },
+    table => next5(table).with_numbers("today", table.numbers("price")),
+    allowing(24h * 5),
+  )
+
+  expect peeks(report.allowed) == [price_to("next5", 5)] and report.allowed[0].reach.steps == 6
+  expect peeks(leaks(report)) == [price_to("today", 0)]
+}
+
+test "dropping the records that have no label is still a leak" {
+  report = detect(
+    market(),
+    prompt(),
+    table => next5(table).first_records(max(table.size() - 5, 0)),
+    allowing(24h * 5),
+  )
+
+  expect peeks(report.allowed) == [price_to("next5", 5)]
+  expect peeks(leaks(report)) == [(:records, :records, 5)]
+}
+
+data Refusal {}
+
+fn insisting_on_volumes(table: Table) -> Table {
+  volumes = table.numbers("volume").first_items(20)
+  if volumes != rising(100.25)[..volumes.size] { fail Refusal {} }
+  next5(table)
+}
+
+test "with gaps and only allowed leaks, the verdict is inconclusive" {
+  report = detect(with_volume(), volume_timing(0s), insisting_on_volumes, allowing(24h * 5))
+  expect report.verdict is :inconclusive and report.gaps is [:refused_column("volume", _)]
+  expect peeks(report.allowed) == [price_to("next5", 5)]
+}
+
+test "an allowance doesn't excuse instability" {
+  var runs = 0.0
+  report = detect(market(), prompt(), table => {
+    numbers = later(table, "price", 5).map(price => some((try price) + runs))
+    runs += 1.0
+    label(table, numbers)
+  }, allowing(24h * 5))
+
+  expect report.verdict is :unstable(_) and report.allowed.is_empty()
+}
+
+test "dependence on the whole dataset is never allowed, even if the data answers it in a day" {
+  report = detect(
+    market(),
+    prompt(),
+    table => {
+      numbers = table.numbers("price")
+      label(table, List.filled_by(table.size(), row => {
+        some(F64(Int(numbers[row + 1..].any(cell => cell is some(x) and x > 0.0))))
+      }))
+    },
+    Options { ..allowing(24h * 365), cutoffs: :at([day(18)]) },
+  )
+
+  expect only_leak(report).reach == Reach { peek: 24h, steps: 1, extent: :whole_dataset }
+  expect report.allowed.is_empty()
+}
+
+test "nor is a peek that the data was too short to measure" {
+  (last, extend) = each((25, true), (endless, false))
+  report = detect(
+    market(),
+    prompt(),
+    table => label(table, window(table, "price", 1, last)),
+    Options { ..allowing(24h * 20), extend, cutoffs: :at([day(0)]) },
+  )
+
+  expect only_leak(report).reach == Reach { peek: 24h * 19, steps: 19, extent: :to_end_of_data }
+  expect report.allowed.is_empty()
+}
+
+test "nor is one that refusals cut short" {
+  report = detect(
+    market(),
+    by_calendar(["price"]),
+    table => {
+      // The first four prices are a batch, and later ones may be restated only along with it.
+      numbers = table.numbers("price")
+      if numbers[..4] == rising(0.5)[..4] and numbers[..20] != rising(0.5) { fail Refusal {} }
+      label(table, window(table, "price", 1, 8))
+    },
+    Options { ..allowing(24h * 5), cutoffs: :at([day(0)]) },
+  )
+
+  expect only_leak(report).reach == Reach { peek: 24h * 3, steps: 3, extent: :refused_beyond }
+  expect report.allowed.is_empty()
+}
+
+test "an allowed leak keeps its gap, if it couldn't be tested for the whole dataset" {
+  report = detect(
+    market(),
+    prompt(),
+    table => if table.size() > 20 { fail Refusal {} } else { next5(table) },
+    allowing(24h * 5),
+  )
+
+  expect report.verdict is :inconclusive and report.gaps == [:whole_dataset]
+  expect peeks(report.allowed) == [price_to("next5", 5)]
+}
