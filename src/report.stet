@@ -79,6 +79,10 @@ Report is Shown {
         ["Unstable: the calculation varies on unchanged input."] + variations(instability)
     }
 
+    for leak in @allowed {
+      lines.push("Allowed: from {leak.input} to {leak.output}: {leak.reach}.")
+    }
+
     for gap in @gaps { lines.push("Not tested: {gap}.") }
     if @refusals > 0 {
       lines.push(

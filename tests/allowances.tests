@@ -48,6 +48,8 @@ fn report_and_runs(options: Options) -> (Report, Int) {
   (report, runs)
 }
 
+const allowed_line = "Allowed: from input price to output next5: peeks 5 days (5 steps) ahead."
+
 test "a leak within its allowance moves to the allowed list, after just as many runs" {
   (plain, plain_runs) = report_and_runs(Options {})
   expect peeks(leaks(plain)) == [price_to("next5", 5)] and plain.allowed.is_empty()
@@ -56,6 +58,7 @@ test "a leak within its allowance moves to the allowed list, after just as many 
   expect report.verdict is :no_leak_found and report.gaps.is_empty()
   expect report.allowed == leaks(plain)
   expect runs == plain_runs and report.cutoffs == plain.cutoffs
+  expect "{report}".lines() == ["No leak found at 19 cutoffs.", allowed_line]
 }
 
 test "a longer peek is reported as with no allowance" {
@@ -76,6 +79,7 @@ test "an allowance covers only its own column" {
   report = detect(market(), prompt(), with_step, allowing(24h * 5))
   expect peeks(leaks(report)) == [price_to("step", 1)]
   expect peeks(report.allowed) == [price_to("next5", 5)]
+  expect "{report}" == "1 leak found at 19 cutoffs.\n{only_leak(report)}\n{allowed_line}"
 }
 
 test "allowed leaks keep the order of the leaks, and not that of the allowances" {
@@ -83,6 +87,8 @@ test "allowed leaks keep the order of the leaks, and not that of the allowances"
   report = detect(market(), prompt(), with_step, options)
   expect report.verdict is :no_leak_found
   expect peeks(report.allowed) == [price_to("next5", 5), price_to("step", 1)]
+  expect "{report}".lines()[1..]
+    == [allowed_line, "Allowed: from input price to output step: peeks 1 day (1 step) ahead."]
 }
 
 fn price_plus_volume(table: Table) -> Table {
@@ -159,6 +165,11 @@ test "with gaps and only allowed leaks, the verdict is inconclusive" {
   report = detect(with_volume(), volume_timing(0s), insisting_on_volumes, allowing(24h * 5))
   expect report.verdict is :inconclusive and report.gaps is [:refused_column("volume", _)]
   expect peeks(report.allowed) == [price_to("next5", 5)]
+  expect "{report}".lines()[..3] == [
+    "Inconclusive: no leak found, but not everything could be tested.",
+    allowed_line,
+    "Not tested: {report.gaps[0]}.",
+  ]
 }
 
 test "an allowance doesn't excuse instability" {
