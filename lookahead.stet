@@ -14,7 +14,7 @@ import ./src/perturb
 import ./src/reach
 import ./src/report
 import ./src/search { Search }
-import ./src/setup { check_output_keys, check_setup }
+import ./src/setup { check_allowed_outputs, check_output_keys, check_setup }
 import ./src/tables
 
 // The data.
@@ -64,6 +64,7 @@ pub fn detect<E>(
   check_setup(table, timing, options)
   output = calculate(table)
   check_output_keys(output, options)
+  check_allowed_outputs(output, options)
 
   var search = Search(Experiment { table, output, timing, options })
   search.report(calculate)

@@ -39,6 +39,9 @@ pub type SetupError =
   | unknown_input(Text)
   | unknown_output_key(Text)
   | bad_tolerance
+  // These two name the output column that's given an allowance.
+  | bad_allowance(Text)
+  | unknown_allowed_output(Text)
   // The rest name a delay column.
   | unknown_delay_column(Text)
   | delayed_delay_column(Text)
@@ -55,6 +58,9 @@ SetupError is Shown {
       :unknown_input(name) => "a delay is declared for {name}, which isn't a column"
       :unknown_output_key(name) => "the key {name} isn't a column of the output"
       :bad_tolerance => "the tolerance has to be at least 0 and less than 1"
+      :bad_allowance(name) => "the allowance for {name} has to be positive"
+      :unknown_allowed_output(name) =>
+        "an allowance is given for {name}, which isn't a column of the output"
       :unknown_delay_column(name) => "the delay column {name} isn't in the table"
       :delayed_delay_column(name) => "the delay column {name} can't have a delay column itself"
       :bad_unit(name) => "the unit of the delay column {name} has to be positive"
@@ -91,6 +97,10 @@ pub fn check_setup(table: Table, timing: Timing, options: Options) fails SetupEr
 
   // From 1 up, any two numbers of one sign would be the same.
   if not (0.0 <= options.tolerance < 1.0) { fail :bad_tolerance }
+
+  for (name, allowance) in options.allowances {
+    if allowance <= 0s { fail :bad_allowance(name) }
+  }
 }
 
 fn check_delay_column(table: Table, timing: Timing, by: DelayColumn) fails SetupError {
@@ -107,5 +117,11 @@ fn check_delay_column(table: Table, timing: Timing, by: DelayColumn) fails Setup
 pub fn check_output_keys(output: Table, options: Options) fails SetupError {
   if options.output_keys.first_where(key => output.column(key) is none) is some(key) {
     fail :unknown_output_key(key)
+  }
+}
+
+pub fn check_allowed_outputs(output: Table, options: Options) fails SetupError {
+  for (name, _) in options.allowances {
+    if output.column(name) is none { fail :unknown_allowed_output(name) }
   }
 }

@@ -1,5 +1,5 @@
 // Labels that are meant to look ahead, and are given an allowance for it.
-import lookahead { Input, Leak, Options, Output, Reach, Report, Table, Timing, detect }
+import lookahead { Input, Leak, Options, Output, Reach, Report, SetupError, Table, Timing, detect }
 import ../src/samples { daily, day }
 import ./calculations { by_calendar, endless, leaks, only_leak, prompt, window }
 
@@ -170,6 +170,30 @@ test "with gaps and only allowed leaks, the verdict is inconclusive" {
     allowed_line,
     "Not tested: {report.gaps[0]}.",
   ]
+}
+
+fn never_run(options: Options) -> Report {
+  detect(market(), prompt(), _ => panic("the calculation isn't run"), options)
+}
+
+test "an allowance that isn't positive is refused before any run, even if it's replaced" {
+  bad = each(0s, -24h)
+  expect never_run(allowing(bad)) fails :bad_allowance("next5")
+  replaced = Options { allowances: [("next5", bad), ("next5", 24h * 5)] }
+  expect never_run(replaced) fails :bad_allowance("next5")
+  expect "{SetupError.bad_allowance("next5")}" == "the allowance for next5 has to be positive"
+}
+
+test "the shortest positive allowance is accepted" {
+  expect report_and_runs(allowing(1us)) == report_and_runs(Options {})
+}
+
+test "an allowance has to be for a column of the output, and not an input or a set" {
+  name: Text = each("next6", "price", "records", "columns")
+  options = Options { allowances: [("next5", 24h * 5), (name, 24h * 5)] }
+  expect detect(market(), prompt(), next5, options) fails :unknown_allowed_output(name)
+  expect "{SetupError.unknown_allowed_output(name)}"
+    == "an allowance is given for {name}, which isn't a column of the output"
 }
 
 test "an allowance doesn't excuse instability" {
