@@ -265,3 +265,15 @@ test "an allowed leak keeps its gap, if it couldn't be tested for the whole data
   expect report.verdict is :inconclusive and report.gaps == [:whole_dataset]
   expect peeks(report.allowed) == [price_to("next5", 5)]
 }
+
+test "an allowed leak stands for a leak of the records that reaches no further" {
+  report = detect(
+    market(),
+    prompt(),
+    table => if table.size() % 4 != 0 { fail Refusal {} } else { next5(table) },
+    allowing(24h * 5),
+  )
+
+  expect report.verdict is :no_leak_found and report.refusals > 0
+  expect peeks(report.allowed) == [price_to("next5", 5)]
+}

@@ -326,3 +326,73 @@ test "the cutoffs are those that were asked for" (case: Case) {
     }
   }
 }
+
+type Hours = Int where 1 <= it <= 12
+data Allowance { is_for_first: Bool, hours: Hours }
+type Allowances = List<Allowance> where it.size <= 3
+
+fn Allowance.column(self) -> Text {
+  if @is_for_first { "0" } else { "1" }
+}
+
+fn is_within(allowances: Allowances, output: Output, hours: Int) -> Bool {
+  own = allowances.filter(allowance => output == :column(allowance.column()))
+  own is [.., last] and hours <= last.hours
+}
+
+// Returns the report, and each table that the calculation was given.
+fn Case.logged_report(self, allowances: Allowances) -> (Report, List<Table>) {
+  options = Options {
+    ..@options(),
+    allowances: allowances.map(allowance => (allowance.column(), 1h * allowance.hours)),
+  }
+
+  var given = List<Table>()
+  report = detect(@table(), @timing(), table => {
+    given.push(table)
+    @calculate(table)
+  }, options)
+
+  (report, given)
+}
+
+test "allowances move the bounded leaks that are within them, and change nothing else" (
+  case: Case,
+  allowances: Allowances,
+) {
+  (plain, plain_runs) = case.logged_report([])
+  (report, runs) = case.logged_report(allowances)
+  expect runs == plain_runs and plain.allowed.is_empty()
+  expect (report.cutoffs, report.gaps) == (plain.cutoffs, plain.gaps)
+
+  var allowed = List<Leak>(), others = List<Leak>()
+  for leak in leaks_of(plain) {
+    hours = Distance.of(leak.reach).hours
+    if leak.reach.extent == :bounded and is_within(allowances, leak.output, hours) {
+      allowed.push(leak)
+    } else {
+      others.push(leak)
+    }
+  }
+
+  expect report.allowed == allowed and leaks_of(report) == others
+  expect (report.verdict is :no_leak_found) == (others.is_empty() and plain.gaps.is_empty())
+}
+
+test "no allowance hides a read that goes beyond it, or a read by another output" (
+  case: Case,
+  allowances: Allowances,
+) {
+  (report, _) = case.logged_report(allowances)
+  leaks = leaks_of(report)
+  for read in case.reads() {
+    now = hour(read.now)
+    if not (read.must_show and report.cutoffs.has(now) and case.is_early(read, now)) { continue }
+    if is_within(allowances, read.output, read.due - read.now) { continue }
+    expect leaks.any(leak => {
+      leak.output == read.output
+        and (leak.input == read.input or read.input is not :column(_))
+        and Distance.of(leak.reach).hours >= read.due - read.now
+    })
+  }
+}
