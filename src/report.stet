@@ -39,8 +39,26 @@ internal fn Leak.time(self) -> Moment { @witness.difference.time }
 internal fn Leak.due(self) -> Arrival { arrival(@time(), @reach.peek) }
 
 fn Leak.is_allowed(self, options: Options) -> Bool {
+  claim result == @stays_within(options.allowances)
+
   :column(name) = @output else return false
   options.allowance_of(name) is some(allowance) and @reach.is_within(allowance)
+}
+
+// Whether a leak is bounded, and peeks no further than the last allowance for its own output
+// column.
+internal spec fn Leak.stays_within(self, allowances: [(Text, Duration)]) -> Bool {
+  @reach.extent == :bounded and any at in 0..allowances.size {
+    @output is :column(name)
+      and allowances[at].0 == name
+      and @reach.peek <= allowances[at].1
+      and every later in at + 1..allowances.size { allowances[later].0 != name }
+  }
+}
+
+// The leaks that count toward the verdict.
+spec fn Report.counted(self) -> [Leak] {
+  if @verdict is :leaks(leaks) { leaks } else { [] }
 }
 
 internal fn Report.of(
@@ -51,8 +69,23 @@ internal fn Report.of(
   refusals: Int,
 ) -> Report {
   claim (result.verdict is :no_leak_found)
-    == (found.all(leak => leak.is_allowed(options)) and gaps.is_empty())
-  claim result.verdict is not :unstable(_) and result.cutoffs == cutoffs
+    == (found.all(leak => leak.stays_within(options.allowances)) and gaps.is_empty())
+  claim result.verdict is not :unstable(_) and result.cutoffs == cutoffs and result.gaps == gaps
+
+  // Each leak goes to just one of the lists, unchanged and in order.
+  claim identical(result.allowed, found.filter(leak => leak.stays_within(options.allowances)))
+  claim identical(result.counted(), found.filter(leak => not leak.stays_within(options.allowances)))
+
+  // An allowance never hides a leak into another output, or one that may peek further than it.
+  claim every leak in found {
+    if leak.reach.extent != :bounded or every given in options.allowances {
+      leak.output != :column(given.0) or leak.reach.peek > given.1
+    } {
+      any counted in result.counted() { identical(counted, leak) }
+    }
+  }
+
+  claim if options.allowances.is_empty() { identical(result.counted(), found) }
 
   allowed = found.filter(leak => leak.is_allowed(options))
   leaks = found.filter(leak => not leak.is_allowed(options))

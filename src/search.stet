@@ -47,6 +47,10 @@ pub fn Search.report<E>(edit self, calculate: fn(Table) -> Table fails E) -> Rep
   // It's never clean if an input went untested.
   claim if result.verdict is :no_leak_found { @coverage.is_complete(@experiment, result.cutoffs) }
 
+  // Nothing is allowed but what the analyst asked for, and nothing at all if it's unstable.
+  claim every leak in result.allowed { leak.stays_within(old @experiment.options.allowances) }
+  claim if result.verdict is :unstable(_) { result.allowed.is_empty() }
+
   leaks = {
     @experiment.check_stable(calculate)
     found = @find_leaks(calculate)
