@@ -62,6 +62,47 @@ known beforehand, say so with `Timing { ..timing, timestamp_delay: -24h }`.
 | `truncate`, `extend` | `true` | Whether the function may be given shorter tables, and longer ones. |
 | `repeats` | `2` | How many times a run is repeated to see whether it varies. |
 | `seed` | `0` | The same seed tries the same cutoffs and values. |
+| `allowances` | none | Output columns that are meant to look ahead, each with how far it may peek. |
+
+## Labels that are meant to look ahead
+Give a label an **allowance**, and the check passes until it looks further than you meant:
+
+```stet
+import local/lookahead { Options, Table, Timing, detect }
+
+// Yesterday's price is a feature, and the price five days later is the label.
+fn training_set(records: Table) -> Table {
+  prices = records.numbers("price")
+  Table(records.times)
+    .with_numbers("yesterday", List.filled_by(prices.size, day => try prices.get(day - 1)))
+    .with_numbers("next5", List.filled_by(prices.size, day => try prices.get(day + 5)))
+}
+
+fn main() {
+  days = List.filled_by(20, day => Moment.epoch() + 24h * day)
+  records = Table(days).with_numbers("price", List.filled_by(20, day => some(F64(day) + 0.5)))
+
+  options = Options { allowances: [("next5", 24h * 5)] }
+  Console.print("{detect(records, Timing([("price", 0s)], :included), training_set, options)}")
+}
+```
+```text
+No leak found at 19 cutoffs.
+Allowed: from input price to output next5: peeks 5 days (5 steps) ahead.
+```
+- A leak into that column is **allowed** if it's `:bounded` and its peek is no longer than the allowance,
+  under either inclusion rule. It moves from the verdict to `report.allowed`, with its reach and witness.
+  A longer one is reported at its full length.
+- A leak that "peeks at least" some time, or depends on the whole dataset, is never allowed, since it may
+  go further than any allowance. So use a table that goes on beyond the label's reach.
+- Each input's leak is judged by itself, and so is one of the records or of several columns. A peek runs to
+  the input's arrival, so a label that reads 5 days ahead in a column that's 2 days late needs 7 days.
+- The set of output records and the set of output columns can't have an allowance. So leave a label
+  missing where there's none yet, and don't drop its record.
+- If a column is given two allowances, the last one counts. The call fails, naming the column, if an
+  allowance isn't positive, which is before any run, or if the output for your table lacks the column.
+- The cutoffs, the runs and the gaps are the same as without allowances, so an allowed leak takes as long
+  to find as any other.
 
 ## Values that arrive late
 If each record says how late its values are, give those columns a **delay column** and its unit, in place
@@ -126,6 +167,8 @@ fn main() {
 | `:inconclusive` | No leak was found, but `report.gaps` lists what couldn't be tested. |
 | `:no_leak_found` | Nothing that was tried changed an earlier output. That's evidence, and not proof. |
 
+Allowed leaks don't count in any of those. They're in `report.allowed`, which is empty if it's unstable.
+
 - An **input** is a column, several columns that leak only together, or `:records`, which is which
   records there will be. An **output** is a column that both outputs have, `:records` if output records
   come or go, or `:columns` if output columns do. That's one leak for each input, however many columns
@@ -182,7 +225,8 @@ delays.
 - shows only in alterations that your function refused, while it accepted others, or only at cutoffs
   where it refused a shorter table. So look at `report.refusals`, and turn checks off if you can.
 
-**A bounded reach** is the longest peek that was shown, so allow more if you can. It can be:
+**A bounded reach** is the longest peek that was shown, so leave a wider margin if you can. An allowance
+goes by that peek too, so these can pass as allowed. It can be:
 - too short, if nearer records always settle the answer. "Is any of the next three ok?" peeks only 2
   days in a table that never has two other statuses in a row.
 - too short, if your function accepted some alterations just beyond it and refused those that would
@@ -223,16 +267,22 @@ And also:
 - If comparing two outputs finds nothing, every record that's watched has a partner with the same
   values, within the tolerance. It finds at most one difference for the set of columns, one for the set
   of records, and one for each column that both have. That each is the earliest is only tested.
+- When the report is made from the leaks that were found, those within an allowance go to the allowed list
+  and all of the others to the verdict's, unchanged and in order. So that step never hides a leak into
+  another output, and moves nothing if there are no allowances. That allowances leave the search itself
+  alone, with its cutoffs, runs and gaps, is only tested.
 - The verdict is `:unstable` just when a check of a repeated run fails, anywhere in the search. Such a
   check fails if the run was refused or its output differs, and never if it's identical. That the
   right runs are repeated is only tested.
+- A leak is listed as allowed only if its reach is bounded, and its peek is no longer than the last
+  allowance for its own output column. An unstable report lists none.
 - The verdict is `:no_leak_found` only if every column that could leak at one of the report's cutoffs
   is marked as tested at some cutoff, and the records too unless you ruled out `truncate`. A column also
   has to be marked as tested at each cutoff where it could leak and is marked as refused. An input
   could leak if there's an output by then and some of it is still to come. That the marks match the
   tables that your function accepted and refused is only tested.
 
-The last two are proved with the functions that this project's own programs pass, and take it that
+The last three are proved with the functions that this project's own programs pass, and take it that
 yours doesn't call `detect` itself.
 
 **Checked at run time:** both of a witness's datasets are run again before it's reported, and have to
@@ -242,13 +292,13 @@ the search. A function that varies too rarely to do so in those runs can't be se
 **Only tested:** that a witness carries your table, timing and options and your function's outputs,
 that leaks are found and blamed on the right inputs, their reach and extent, and which gaps are listed.
 That includes meters, that a peek isn't called bounded where the search was refused, the checks on delay
-columns, and the cutoffs for stragglers.
+columns and allowances, and the cutoffs for stragglers.
 Besides examples, these draw their cases:
 
 | Tests | What's drawn | What it's judged by |
 |-|-|-|
 | tests/model.tests | Copies of one value, with delays and shared times | Every read is known |
-| tests/formulas_model.tests | Totals of values, two columns together and later records, with sampled cutoffs, keys and a tolerance | Every read is known |
+| tests/formulas_model.tests | Totals of values, two columns together and later records, with sampled cutoffs, keys, a tolerance and allowances | Every read is known |
 | tests/extent_model.tests | Totals, means and questions about measurements or a few values, with delays, shared times, uneven gaps and shifted outputs | The peek, steps and extent are worked out |
 | tests/few_values_model.tests | Questions about up to 12 values, with refusals and fewer perturbations | The same |
 | tests/meters_model.tests | Rising and falling meters, several to a column, with delays and shared times | The same function without its checks |
