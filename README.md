@@ -250,49 +250,60 @@ goes by that peek too, so these can pass as allowed. It can be:
   whole dataset. Grouping by the records' times avoids that.
 
 ## What's proved
+The proofs are about the evidence for a leak, and how the report is put together. **That a leak is found
+at all, and how far it really peeks, is only tested.**
+
 For every witness, whatever your function does:
 - Its two datasets have the same records, in the same order, and the same values, wherever those are
   available at its cutoff. That's by the timing that it carries, and each dataset's own delays.
-- The altered dataset's records stand for some of the original's, in order, and none of their values
-  arrives sooner than it did. Both of these are proved of every altered future, even one that makes no
-  witness. Turning a number of units into a duration is only tested, and so is that the longer tables
-  have no shorter delays.
-- Its two outputs really differ at or before the cutoff, by the comparison that it carries. Either a
-  record of one has no partner in the other, or two partners differ in the named column by more than
-  the tolerance, or only one output has the named column. Partners have the same time and keys, and the
-  same place among the records that share those. So identical outputs never make a witness.
+- The altered dataset adds no record, and nothing in it arrives sooner than it really did. This rule and
+  the one above hold for every altered future, even one that makes no witness.
+- Its two outputs really differ at or before the cutoff, by the keys and tolerance that it carries. Either
+  a record of one has no partner in the other, or two partners differ in the named column, or only one
+  output has that column. Partners have the same time and keys, and the same place among the records that
+  share those.
 
-And also:
-- What arrives exactly at a cutoff is available just when the rule is `:included`.
-- If comparing two outputs finds nothing, every record that's watched has a partner with the same
-  values, within the tolerance. It finds at most one difference for the set of columns, one for the set
-  of records, and one for each column that both have. That each is the earliest is only tested.
-- When the report is made from the leaks that were found, those within an allowance go to the allowed list
-  and all of the others to the verdict's, unchanged and in order. So that step never hides a leak into
-  another output, and moves nothing if there are no allowances. That allowances leave the search itself
-  alone, with its cutoffs, runs and gaps, is only tested.
-- The verdict is `:unstable` just when a check of a repeated run fails, anywhere in the search. Such a
-  check fails if the run was refused or its output differs, and never if it's identical. That the
-  right runs are repeated is only tested.
-- A leak is listed as allowed only if its reach is bounded, and its peek is no longer than the last
-  allowance for its own output column. An unstable report lists none.
-- The verdict is `:no_leak_found` only if every column that could leak at one of the report's cutoffs
-  is marked as tested at some cutoff, and the records too unless you ruled out `truncate`. A column also
-  has to be marked as tested at each cutoff where it could leak and is marked as refused. An input
-  could leak if there's an output by then and some of it is still to come. That the marks match the
-  tables that your function accepted and refused is only tested.
+For cutoffs and comparisons:
+- What arrives exactly at a cutoff counts as available just when the rule is `:included`, and is then left
+  alone. That it does get altered under `:excluded` is only tested.
+- If comparing two outputs finds nothing, every record up to the cutoff has a partner with the same
+  values, within the tolerance. A comparison finds at most one difference for the set of columns, one for
+  the set of records, and one for each column. That each is the earliest is only tested.
 
-The last three are proved with the functions that this project's own programs pass, and take it that
-yours doesn't call `detect` itself.
+For allowances:
+- When the report is made, each leak that was found goes to either the allowed list or the verdict's,
+  unchanged and in order.
+- It's allowed just when it was *measured* as bounded, with a peek no longer than the last allowance for
+  its own output column. So that step never hides a leak into another output, and moves nothing if there
+  are no allowances.
+- It isn't proved that an allowed label stays within its allowance, since the measured peek can be too
+  short. That allowances leave the cutoffs, runs and gaps alone is only tested.
 
-**Checked at run time:** both of a witness's datasets are run again before it's reported, and have to
-give the same outputs, which have to differ again. The unaltered table is run again before and after
-the search. A function that varies too rarely to do so in those runs can't be seen to be unstable.
+For the verdict:
+- It's `:unstable` just when a run that's repeated on purpose fails its check, and then no leak is listed
+  as allowed. The check fails if the run is refused or its output differs by more than the tolerance, and
+  never if the output is identical. That the right runs are repeated is only tested.
+- It's `:no_leak_found` only if every input that could leak is marked as tested at one or more of the
+  report's cutoffs. An input could leak at a cutoff if there's an output by then, and some of the input is
+  still to come. The records don't count if you ruled out `truncate`. A column that's marked as refused
+  where it could leak has to be marked as tested there too. That the marks match the tables that your
+  function accepted and refused is only tested.
 
-**Only tested:** that a witness carries your table, timing and options and your function's outputs,
-that leaks are found and blamed on the right inputs, their reach and extent, and which gaps are listed.
-That includes meters, that a peek isn't called bounded where the search was refused, the checks on delay
-columns and allowances, and the cutoffs for stragglers.
+The rules for the verdict, and that nothing else gets into the allowed list, are proved with the functions
+that this project's own programs pass. They take it that yours doesn't call `detect` itself.
+
+**Checked at run time:** both of a witness's datasets are run again before it's reported. Each has to give
+the same output as before, and the two have to differ again. The unaltered table is run again before and
+after the search. A function that varies too rarely to do so in those runs can't be seen to be unstable.
+
+**Only tested,** besides what's named above:
+- that a witness carries your table, timing and options, and the outputs that your function gave
+- which cutoffs are chosen, including those for stragglers
+- which input a leak is blamed on, and its reach and extent, even with meters or refusals
+- which gaps are listed, the checks on what you supply, and the printed report
+- looking up a delay column's unit and turning its numbers into durations, which the proofs rely on, and
+  that the longer tables have no shorter delays
+
 Besides examples, these draw their cases:
 
 | Tests | What's drawn | What it's judged by |
