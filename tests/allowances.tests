@@ -2,11 +2,14 @@
 import lookahead { Input, Leak, Options, Output, Reach, Report, SetupError, Table, Timing, detect }
 import ../src/samples { daily, day }
 import ./calculations { by_calendar, endless, leaks, only_leak, prompt, window }
+import ./filings { lagged }
 
-// Numbers that rise by 1 on each of 20 days.
-fn rising(first: F64) -> List<F64?> { List.filled_by(20, day => some(first + F64(day))) }
+// Numbers that rise by 1 on each day.
+fn rising(first: F64, count: Size = 20) -> List<F64?> {
+  List.filled_by(count, day => some(first + F64(day)))
+}
 
-fn market() -> Table { daily("price", rising(0.5)) }
+fn market(count: Size = 20) -> Table { daily("price", rising(0.5, count)) }
 
 fn with_volume() -> Table { market().with_numbers("volume", rising(100.25)) }
 
@@ -276,4 +279,27 @@ test "an allowed leak stands for a leak of the records that reaches no further" 
 
   expect report.verdict is :no_leak_found and report.refusals > 0
   expect peeks(report.allowed) == [price_to("next5", 5)]
+}
+
+fn with_late_price(count: Size, late_day: Int, lag: F64, options: Options) -> Report {
+  lags = List.filled_by(count, row => some(if row == late_day { lag } else { 0.0 }))
+  timing = Timing { ..lagged("price"), timestamp_delay: 0s }
+  detect(market(count).with_numbers("lag", lags), timing, next5, options)
+}
+
+test "one late price among a thousand takes a label beyond its allowance" {
+  report = with_late_price(1000, each(300, 500), 5.0, allowing(24h * 5))
+  expect peeks(leaks(report)) == [price_to("next5", 10)] and report.allowed.is_empty()
+  expect only_leak(report).reach.steps == 9
+}
+
+test "an allowance that covers the late price lets it pass" {
+  report = with_late_price(1000, 500, 5.0, allowing(24h * 10))
+  expect report.verdict is :no_leak_found and peeks(report.allowed) == [price_to("next5", 10)]
+}
+
+test "the longest peek at a cutoff needn't be the one that reads the latest arrival" {
+  report = with_late_price(20, 10, 3.0, Options { ..allowing(24h * 5), cutoffs: :at([day(12)]) })
+  expect peeks(leaks(report)) == [price_to("next5", 8)] and report.allowed.is_empty()
+  expect only_leak(report).reach.steps == 7 and only_leak(report).witness.difference.time == day(5)
 }
