@@ -27,6 +27,7 @@
 13. An allowance for one output never hides a leak into another.
 14. Allowances only move leaks from the verdict's list to the allowed list. The cutoffs, the runs and the
     gaps are the same, and with no allowances nothing is moved.
+15. A leak's peek is never shorter than its own search showed it to be.
 
 ## Other rules
 - If a column's delay is declared twice, the last one counts. If it has both a fixed delay and a delay
@@ -37,6 +38,8 @@
 - The inclusion rule doesn't cover outputs. One that's stamped at the cutoff is always watched.
 - Each pair of an input and an output is reported once, with its longest peek. Of two that are as long,
   one that was cut short by refusals is reported in place of a bounded one.
+- A run shows a peek from the earliest output that it changed by the cutoff, to the first arrival that it
+  really changed.
 - An alteration begins just beyond a peek only if it really changes something that arrives next.
 - A leak of several columns, or of the records, is reported only if it reaches further than the other
   leaks into that output. Mending those may uncover it. Of two sets of columns that each leak only

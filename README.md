@@ -229,6 +229,8 @@ delays.
 goes by that peek too, so these can pass as allowed. It can be:
 - too short, if nearer records always settle the answer. "Is any of the next three ok?" peeks only 2
   days in a table that never has two other statuses in a row.
+- too short, if the output with the longest peek has no cutoff at its own time, as with a label that
+  spans a holiday. A later cutoff may show it too, but only `:every_time` leaves none out.
 - too short, if your function accepted some alterations just beyond it and refused those that would
   have shown more. Refusals may also cut short a longer peek by another output record, or into the
   records, which then isn't reported.
@@ -314,6 +316,7 @@ Besides examples, these draw their cases:
 | tests/few_values_model.tests | Questions about up to 12 values, with refusals and fewer perturbations | The same |
 | tests/meters_model.tests | Rising and falling meters, several to a column, with delays and shared times | The same function without its checks |
 | tests/delays_model.tests | Two delay columns beside a fixed delay, with stragglers, negative delays and published lags | What has arrived is worked out, and every read is known |
+| tests/shown_peeks_model.tests | Late values, uneven times and refusals, at one cutoff | A log of what each run altered and changed |
 | tests/refused_reach_model.tests | Records at which an alteration may not begin | A log of the accepted tables, and every read is known |
 | tests/output_columns.tests | Columns that are named after an input's values | The peek and extent are worked out |
 | tests/untested_extent.tests | Obstacles to testing the longer table | The gap has to be reported |

@@ -28,7 +28,7 @@ pub type Region = anywhere | near(Horizon) | far(Horizon)
 // Something is far if its record's time and its arrival are both at least this late.
 pub data Horizon { time: Moment, due: Arrival }
 
-fn Future.has(self, timing: Timing, time: Moment, delay: Duration) -> Bool {
+internal fn Future.has(self, timing: Timing, time: Moment, delay: Duration) -> Bool {
   due = arrival(time, delay)
   not timing.is_available(time, delay, @cutoff) and @from <= due and match @region {
     :anywhere => true

@@ -16,8 +16,10 @@ pub type Variation = differed(List<Difference>) | failed
 
 // What came of several alterations of one future.
 pub data Probe {
-  // The earliest change to each part of the output.
+  // The longest peek by each part of the output.
   witnesses: Map<Output, Witness> = Map(),
+  // When the first thing arrives that each of those witnesses really alters.
+  dues: Map<Output, Arrival> = Map(),
   // The inputs that were really altered in a run that gave an output.
   tested: Set<Input> = Set(),
   // Those that were in a run that failed.
@@ -37,6 +39,13 @@ pub data Probe {
 
 // Whether the calculation refused every alteration that begins where the future does.
 pub fn Probe.is_start_refused(self) -> Bool { @refusals > 0 and not @is_start_tested }
+
+// From the output that changed to the first arrival that was altered, or none if it didn't change.
+pub fn Probe.peek(self, output: Output) -> Duration? {
+  peek_from((try @witnesses.get(output)).difference.time, @dues[output])
+}
+
+pub fn peek_from(time: Moment, due: Arrival) -> Duration { 1us * (due - time.micros()) }
 
 // A table, and the output that the calculation gave for it.
 pub data Experiment {
@@ -118,9 +127,14 @@ fn Experiment.attempt<E>(
   }
 
   if @is_shuffled(alteration, trial.altered) { probe.is_order_free = true }
-  for witness in trial.witnesses(@output, altered_output, @comparison()) {
+  witnesses = trial.witnesses(@output, altered_output, @comparison())
+  if witnesses.is_empty() { return :accepted }
+
+  due = @first_altered(trial.altered, changed, future)
+  for witness in take witnesses {
     Difference { output, time, .. } = witness.difference
-    if probe.witnesses.get(output) is some(known) and known.difference.time <= time { continue }
+    if probe.peek(output) is some(known) and known >= peek_from(time, due) { continue }
+    probe.dues[output] = due
     probe.witnesses[output] = witness
   }
 
@@ -152,6 +166,43 @@ fn Experiment.is_altered_at(self, altered: Table, changed: [Input], due: Arrival
   }
 
   false
+}
+
+// When the first thing arrives that an alteration really changed. It may have left its first values
+// as they were, and then it shows a longer peek than it set out to.
+fn Experiment.first_altered(self, altered: Table, changed: [Input], future: Future) -> Arrival {
+  firsts = changed.filter_map(input => {
+    at = @table.columns.find_where(column => input == :column(column.name))
+    @first_arrival(input, future, row => {
+      column = at else return true
+      not is_untouched(@table.columns[column].values[row], altered.columns[column].values[row])
+    })
+  })
+
+  firsts.min() else panic("what changed is in the future")
+}
+
+// When an input first arrives in the future, among the records that are picked.
+fn Experiment.first_arrival(
+  self,
+  input: Input,
+  future: Future,
+  is_picked: fn(Int) -> Bool,
+) -> Arrival? {
+  delays = input.longest_delays(@table, @timing)
+  var first: Arrival? = none
+  for row, time in @table.times[..] {
+    due = arrival(time, delays.at(row))
+    if first is some(known) and known <= due { continue }
+    if future.has(@timing, time, delays.at(row)) and is_picked(row) { first = due }
+  }
+
+  first
+}
+
+// This goes by a number's bits, since a calculation can tell 0 from -0.
+fn is_untouched(real: Value, altered: Value) -> Bool {
+  if real is :number(x) and altered is :number(y) { x.bits() == y.bits() } else { real == altered }
 }
 
 fn rows_arriving_at(times: [Moment], delays: Delays, due: Arrival) -> List<Int> {

@@ -3,7 +3,7 @@ import ./alter { Alteration, Future }
 import ./availability { Arrival, Timing }
 import ./compare { Output }
 import ./evidence { Witness }
-import ./experiment { Experiment, Probe }
+import ./experiment { Experiment, Probe, peek_from }
 import ./inputs { Input }
 import ./levels { Levels }
 import ./tables { Table }
@@ -62,7 +62,7 @@ internal fn Reach.new(
   extent: Extent,
 ) -> Reach {
   Reach {
-    peek: 1us * (due - time.micros()),
+    peek: peek_from(time, due),
     steps: timing.still_to_come(arrivals, time).partition_point(other => other <= due),
     extent,
   }
@@ -147,18 +147,50 @@ pub fn Sweep.start<E>(
   probe
 }
 
-// For an output that changed at the start, returns the latest arrival from which altering still
-// changes it, why the search went no further, and the witness.
-pub fn Sweep.farthest<E>(
-  edit self,
-  output: Output,
-  calculate: fn(Table) -> Table fails E,
-) -> (Arrival, Extent, Witness) {
-  at = last_passing(@to_come.size, start => {
-    @probe(start, calculate)
-    @probes[start].witnesses.has(output)
-  })
+// A peek of up to this many arrivals is probed from each of them. Doing that for a longer one would
+// take as many probes as it has steps.
+const most_steps_in_full = 16
 
+// Searches on from the start, and returns each part of the output that any probe changed. The hint
+// is where a peek at another input was seen to end.
+pub fn Sweep.search<E>(
+  edit self,
+  hint: Arrival?,
+  calculate: fn(Table) -> Table fails E,
+) -> List<Output> {
+  for output in @changed() {
+    earliest = @probes[0].witnesses[output].difference.time
+    last = @probe_while(0, probe => probe.witnesses.has(output), calculate)
+
+    // That's the latest arrival that's read, but an earlier output may have peeked for longer, as
+    // at a late value.
+    if last >= most_steps_in_full { continue }
+    for start in 0..last {
+      (peek, _, _) = @longest_shown(output)
+      if peek_from(earliest, @to_come[start]) >= peek { @probe(start, calculate) }
+    }
+  }
+
+  if hint is some(due) and @position(due) < @to_come.size { @probe(@position(due), calculate) }
+
+  // Following one peek to its end may show a longer one, by any output.
+  var probed = 0
+  while probed < @probes.size {
+    probed = @probes.size
+    for output in @changed() {
+      (peek, at, _) = @longest_shown(output)
+      if at == @to_come.size - 1 or @probes.has(at + 1) { continue }
+      _ = @probe_while(at, probe => probe.peek(output) is some(other) and other >= peek, calculate)
+    }
+  }
+
+  @changed()
+}
+
+// For an output that the search returned, gives the arrival at which its longest peek ends, why it
+// goes no further, and the witness.
+pub fn Sweep.longest(self, output: Output) -> (Arrival, Extent, Witness) {
+  (_, at, start) = @longest_shown(output)
   extent: Extent = if at == @to_come.size - 1 {
     :to_end_of_data
   } else if @probes[at + 1].is_start_refused() {
@@ -167,7 +199,39 @@ pub fn Sweep.farthest<E>(
     :bounded
   }
 
-  (@to_come[at], extent, @probes[at].witnesses[output])
+  (@to_come[at], extent, @probes[start].witnesses[output])
+}
+
+fn Sweep.changed(self) -> List<Output> {
+  var outputs = Set<Output>()
+  for _, probe in @probes { outputs.extend(probe.witnesses.keys()) }
+  outputs.keys()
+}
+
+// An output's longest peek so far, the position of the arrival where it ends, and the start of the
+// probe that showed it. A tie goes to the latest.
+fn Sweep.longest_shown(self, output: Output) -> (Duration, Int, Int) {
+  shown = @probes.filter_map((start, probe) => {
+    peek = try probe.peek(output)
+    (peek, @position(probe.dues[output]), start)
+  })
+
+  shown.max() else panic("some probe changed the output")
+}
+
+fn Sweep.position(self, due: Arrival) -> Int { @to_come.partition_point(other => other < due) }
+
+// Probes the starts after `first`, and returns one that passes and whose next one doesn't.
+fn Sweep.probe_while<E>(
+  edit self,
+  first: Int,
+  passes: fn(Probe) -> Bool,
+  calculate: fn(Table) -> Table fails E,
+) -> Int {
+  first + last_passing(@to_come.size - first, offset => {
+    @probe(first + offset, calculate)
+    passes(@probes[first + offset])
+  })
 }
 
 fn Sweep.probe<E>(edit self, start: Int, calculate: fn(Table) -> Table fails E) {

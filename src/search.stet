@@ -2,7 +2,7 @@
 import ./availability { Arrival }
 import ./compare { Output }
 import ./coverage { Coverage }
-import ./experiment { Experiment, Instability, Probe, check_repeat }
+import ./experiment { Experiment, Instability, check_repeat }
 import ./extend { Dependence, Extension }
 import ./inputs { Input, inputs_of }
 import ./levels { Levels }
@@ -22,6 +22,8 @@ pub type Search {
   // The leaks that couldn't be tested for dependence on the whole dataset. Only those that end up
   // in the report make a gap.
   untested_extents: Set<(Input, Output)> = Set(),
+  // If this is a second search at one cutoff, where the peek ended that it's trying to explain.
+  hint: Arrival? = none,
 }
 
 pub fn Search.new(take experiment: Experiment) -> Search {
@@ -101,40 +103,70 @@ fn Search.find_leaks<E>(edit self, calculate: fn(Table) -> Table fails E) -> Lis
   // reported only where they show a longer reach.
   for leak in take from_all {
     if is_explained(leak, leaks) { continue }
-    narrowest = @narrowed(leak, calculate)
-    leaks.retain(known => (known.input, known.output) != (narrowest.input, narrowest.output))
-    leaks.push(narrowest)
+    narrowest = @narrowed(leak, edit leaks, calculate)
+    if not leaks.any(known => known.is_same_pair(narrowest)) { leaks.push(narrowest) }
+  }
+
+  for leak in from_records {
+    for known in leaks.filter(known => known.output == leak.output) {
+      if not is_explained(leak, leaks) { _ = @retraced(leak, known.input, edit leaks, calculate) }
+    }
   }
 
   leaks + from_records.filter(leak => not is_explained(leak, leaks))
 }
 
-fn is_explained(leak: Leak, known: [Leak]) -> Bool {
-  known.any(other => other.output == leak.output and other.reach.covers(leak.reach))
-}
+fn is_explained(leak: Leak, known: [Leak]) -> Bool { known.any(other => other.explains(leak)) }
 
 // Leaves out each column that isn't needed to show all of the reach of a leak of several.
-fn Search.narrowed<E>(edit self, take leak: Leak, calculate: fn(Table) -> Table fails E) -> Leak
-    fails Instability {
+fn Search.narrowed<E>(
+  edit self,
+  take leak: Leak,
+  edit leaks: List<Leak>,
+  calculate: fn(Table) -> Table fails E,
+) -> Leak fails Instability {
+  claim fails == (check_repeat failed _)
+
+  for name in leak.input.names() {
+    others = leak.input.names().filter(other => other != name)
+    if others.is_empty() { break }
+    if @retraced(leak, Input.of_columns(others), edit leaks, calculate) is some(found) {
+      leak = found
+    }
+  }
+
+  leak
+}
+
+// Returns another input's leak that reaches as far at the same cutoff, if there is one. The first
+// search of that input may have stepped over this peek, so its leaks are brought up to date.
+fn Search.retraced<E>(
+  edit self,
+  leak: Leak,
+  input: Input,
+  edit leaks: List<Leak>,
+  calculate: fn(Table) -> Table fails E,
+) -> Leak? fails Instability {
   claim fails == (check_repeat failed _)
 
   var at_its_cutoff = Search {
     experiment: copy @experiment,
     cutoffs: [leak.witness.cutoff],
     has_leaked: true,
+    hint: leak.due(),
   }
 
-  for name in leak.input.names() {
-    others = leak.input.names().filter(other => other != name)
-    if others.is_empty() { break }
-
-    for found in at_its_cutoff.leaks_from(Input.of_columns(others), calculate) {
-      if found.output == leak.output and found.reach.covers(leak.reach) { leak = found }
+  found = at_its_cutoff.leaks_from(input, calculate)
+  @untested_extents.add_all(at_its_cutoff.untested_extents)
+  for other in found {
+    if edit leaks.first_where(known => known.is_same_pair(other)) is some(known) {
+      known.lengthen(other)
+    } else if input is :column(_) {
+      leaks.push(other)
     }
   }
 
-  @untested_extents.add_all(at_its_cutoff.untested_extents)
-  leak
+  found.first_where(other => other.explains(leak))
 }
 
 // Returns the longest peek into this input by each part of the output that has one.
@@ -160,7 +192,7 @@ fn Search.leaks_from<E>(
 
     // The first cutoff has the most future, and so shows best whether its order is checked.
     if meters is none { meters = start.meters }
-    if start.witnesses.is_empty() { continue }
+    if start.witnesses.is_empty() and @hint is none { continue }
 
     // A level whose turn hadn't come at an earlier cutoff may peek further there.
     if levels.were_rationed and not @has_leaked {
@@ -169,12 +201,12 @@ fn Search.leaks_from<E>(
           Sweep(@experiment, input, fills, earlier, timing.still_to_come(arrivals, earlier))
         restart = again.start(edit levels, true, calculate)
         @coverage.add(earlier, restart)
-        @keep_longest(edit leaks, input, arrivals, edit again, restart, calculate)
+        @keep_longest(edit leaks, input, arrivals, edit again, calculate)
       }
     }
 
     @has_leaked = true
-    @keep_longest(edit leaks, input, arrivals, edit sweep, start, calculate)
+    @keep_longest(edit leaks, input, arrivals, edit sweep, calculate)
   }
 
   for name, trend in meters else Map() { @experiment.meters[name] = trend }
@@ -182,21 +214,19 @@ fn Search.leaks_from<E>(
   @with_extents(leaks.values(), calculate)
 }
 
-// Measures each change that a sweep's start showed, and keeps it if it's that output's longest
-// peek.
+// Measures each change that a sweep shows, and keeps it if it's that output's longest peek.
 fn Search.keep_longest<E>(
   self,
   edit leaks: Map<Output, Leak>,
   input: Input,
   arrivals: [Arrival],
   edit sweep: Sweep,
-  start: Probe,
   calculate: fn(Table) -> Table fails E,
 ) fails Instability {
   claim fails == (check_repeat failed _)
 
-  for output, _ in start.witnesses {
-    (due, extent, witness) = sweep.farthest(output, calculate)
+  for output in sweep.search(@hint, calculate) {
+    (due, extent, witness) = sweep.longest(output)
     var reach = Reach(@experiment.timing, arrivals, witness.difference.time, due, extent)
     if leaks.get(output) is some(known) { reach = known.reach.lengthened(reach) else continue }
     @experiment.confirm(witness, calculate)

@@ -2,6 +2,8 @@
 // came to try it, the peek is at least the time from that output to the first altered arrival.
 import lookahead { Inclusion, Leak, Options, Perturbation, Table, Timing, detect }
 import random
+import ../src/samples { wiggles }
+import ./calculations { blamed }
 import ./schedules { Spacing, hour }
 
 type Rows = Int where 2 <= it <= 16
@@ -106,12 +108,45 @@ fn Case.shown(self, altered: Table, column: Str) -> Int? {
 test "a peek is the longest that any run showed, and its witness shows it" (case: Case) {
   (leaks, accepted) = case.run()
   for column in ["0", "1"] {
-    leak = leaks.first_where(leak => {
-      leak.input == :column(case.source.name) and leak.output == :column(column)
-    })
+    // Altering both columns may happen to change just one, and that run is part of their search.
+    found = leaks.filter(leak => leak.output == :column(column))
+    for shown in accepted.filter_map(table => case.shown(table, column)) {
+      expect found.any(leak => leak.reach.peek >= 1h * shown)
+    }
 
-    peek = leak.map(found => found.reach.peek / 1h)
-    expect peek == accepted.filter_map(table => case.shown(table, column)).max()
-    if leak is some(found) { expect case.shown(found.witness.altered, column) == peek }
+    if found.first_where(leak => leak.input is :column(_)) is some(leak) {
+      expect case.shown(leak.witness.altered, column) == leak.reach.peek / 1h
+    }
   }
+}
+
+type Ahead = Int where 17 <= it <= 40
+
+test "a long peek that one input's search steps over isn't blamed on another's" (
+  aheads: [Ahead; 2],
+  cutoff_row: Row,
+  seed: Int,
+) {
+  times = Spacing.uneven.hours(100, seed).map(hour)
+  table = Table(times).with_numbers("x", wiggles(100)).with_numbers("idle", wiggles(100))
+  timing = Timing([("x", 0s), ("idle", 30m)], :included)
+  report = detect(
+    table,
+    timing,
+    records => {
+      numbers = records.numbers("x")
+      var labels = Table(records.times)
+      for at, ahead in aheads {
+        labels = labels.with_numbers(
+          "{at}",
+          List.filled_by(numbers.size, row => try numbers.get(row + ahead)),
+        )
+      }
+
+      labels
+    },
+    Options { cutoffs: :at([times[40 + cutoff_row]]), extend: false, seed },
+  )
+
+  expect blamed(report) == [(:column("x"), :column("0")), (:column("x"), :column("1"))]
 }
