@@ -1,8 +1,8 @@
 // A long delay isn't dependence on the whole dataset.
-import lookahead { Extent, Input, Report, Table, detect }
-import ../src/samples { day }
-import ./calculations { leaks, mean, only_leak, output, window }
-import ./filings { arrivals, earlier_sales, sales_table, sales_timing }
+import lookahead { Extent, Input, Options, Report, Table, Timing, detect }
+import ../src/samples { daily, day, days }
+import ./calculations { leaks, mean, most_common, only_leak, output, window }
+import ./filings { arrivals, earlier_sales, lagged, sales_table, sales_timing }
 
 fn extents(report: Report) -> List<(Input, Extent)> {
   leaks(report).map(leak => (leak.input, leak.reach.extent))
@@ -87,4 +87,61 @@ test "nor does an output that's stamped on an arrival long before its record's t
 
   expect leaks(report)[0].input == :column("sales")
   expect leaks(report).all(leak => leak.reach.extent != :whole_dataset)
+}
+
+fn known_on_time(column: Str) -> Timing { Timing { ..lagged(column), timestamp_delay: 0s } }
+
+test "one very late rating doesn't make the most common one a short peek" {
+  lag = each(60.0, 70.0, 100.0, 200.0, 36_500.0)
+  table = daily(
+    "rating",
+    List.filled_by(20, row => some([4.0, 4.0, 4.0, 4.0, 3.0, 4.0, 4.0, 4.0, 4.0, 5.0][row % 10])),
+  ).with_numbers("lag", List.filled_by(20, row => some(if row == 10 { lag } else { 0.0 })))
+  report = detect(
+    table,
+    known_on_time("rating"),
+    records => Table(days(365))
+      .with_values("y", List.filled(365, most_common(records.values("rating")))),
+    Options { allowances: [("y", 24h * 30)] },
+  )
+
+  expect extents(report) == [(:column("rating"), :whole_dataset)]
+}
+
+// For each day of a calendar, the total of the sales that have arrived by the next.
+fn total_by_tomorrow(table: Table, calendar: Size) -> Table {
+  (sales, dues) = (table.numbers("sales"), arrivals(table))
+  var total = 0.0
+  var waiting = List.filled_by(table.size(), row => row).sorted_by(row => dues[row]).reversed()
+  Table(days(calendar)).with_numbers("y", days(calendar).map(now => {
+    while waiting.last() is some(row) and dues[row] <= now + 24h {
+      total += sales[row] else 0.0
+      _ = waiting.pop()
+    }
+
+    some(total)
+  }))
+}
+
+fn check_peeks_a_day(table: Table, calendar: Size) {
+  timing = known_on_time("sales")
+  report = detect(table, timing, records => total_by_tomorrow(records, calendar))
+  expect extents(report) == [(:column("sales"), :bounded), (:column("lag"), :bounded)]
+  expect leaks(report).all(leak => leak.reach.peek == 24h) and report.gaps.is_empty()
+
+  options = Options { allowances: [("y", 24h)] }
+  expect detect(table, timing, records => total_by_tomorrow(records, calendar), options).verdict
+    is :no_leak_found
+}
+
+test "a figure that hasn't come yet doesn't make a day's peek depend on the whole dataset" {
+  table = sales_table(36_500.0, 10, each(90, 92, 120, 180))
+  var sales = table.numbers("sales")
+  sales[10] = none
+  check_peeks_a_day(daily("sales", sales).with_numbers("lag", table.numbers("lag")), 365)
+}
+
+test "nor does one that comes on the calendar's last day" {
+  lag = each(55, 60, 100)
+  check_peeks_a_day(sales_table(F64(lag), 10, 30), 10 + lag + 1)
 }
