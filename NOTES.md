@@ -28,6 +28,8 @@
 14. Allowances only move leaks from the verdict's list to the allowed list. The cutoffs, the runs and the
     gaps are the same, and with no allowances nothing is moved.
 15. A leak's peek is never shorter than its own search showed it to be.
+16. How late one value is never makes a short peek depend on the whole dataset. It never makes such a
+    dependence a short peek either, unless the report has the gap.
 
 ## Other rules
 - If a column's delay is declared twice, the last one counts. If it has both a fixed delay and a delay
@@ -72,10 +74,13 @@
 - To look for dependence on the whole dataset, the table is continued to four times its length, with
   copies of itself.
 - A leak of columns that's bounded, or cut short by refusals, depends on the whole dataset if any of the
-  real table's outputs does. For any other leak, only the outputs up to the one with the longest peek
-  count.
+  real table's outputs does, and so does one whose delays vary. For any other leak, only the outputs up
+  to the one with the longest peek count.
 - With a delay column, outputs count for that only until the first that the longer table adds, or the
   one with the longest peek if that's later.
+- An output that's later than the last record plus the shortest delay is only waiting for late values.
+  If it follows the far part too, it's tested against the records that are far from its own time, and
+  the report has the gap if the longer table has none.
 - Whether anything ever comes on time depends on the whole dataset, if that shows once the nearer delays
   are lengthened by half of the time from the peek's end to the first far arrival. A wait for the next
   arrival is a short peek.

@@ -238,6 +238,8 @@ goes by that peek too, so these can pass as allowed. It can be:
   this filing late?" is seen to peek only at the filings that were on time.
 - really endless, if the far records matter only through a value or a pattern like those above, only
   beyond four times the table's length, or your function silently drops the added records.
+- really endless, if only outputs well after the table's last record ask about the whole of it, and they
+  peek no further than an earlier one that reads the same late value.
 - really endless, if only a run of missing values would keep the question open. So can a leak of
   `:records`, as in the mean time between even records.
 - really endless, if the report has the gap `:whole_dataset`, or you ruled out `extend` or some of the
@@ -316,6 +318,7 @@ Besides examples, these draw their cases:
 | tests/few_values_model.tests | Questions about up to 12 values, with refusals and fewer perturbations | The same |
 | tests/meters_model.tests | Rising and falling meters, several to a column, with delays and shared times | The same function without its checks |
 | tests/delays_model.tests | Two delay columns beside a fixed delay, with stragglers, negative delays and published lags | What has arrived is worked out, and every read is known |
+| tests/late_value_model.tests | One value of any lateness, and outputs on a calendar of any length | Whether it's short or endless is known |
 | tests/shown_peeks_model.tests | Late values, uneven times and refusals, at one cutoff | A log of what each run altered and changed |
 | tests/refused_reach_model.tests | Records at which an alteration may not begin | A log of the accepted tables, and every read is known |
 | tests/output_columns.tests | Columns that are named after an input's values | The peek and extent are worked out |

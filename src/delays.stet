@@ -27,6 +27,14 @@ pub fn Delays.at(self, row: Int) -> Duration {
   }
 }
 
+// The shortest and the longest, or none if they vary and there are no records.
+pub fn Delays.range(self) -> (Duration, Duration)? {
+  match self {
+    :fixed(delay) => (delay, delay)
+    :varying(delays) => (try delays.min(), try delays.max())
+  }
+}
+
 // Whether there's a delay for each of so many records.
 pub spec fn Delays.covers(self, rows: Int) -> Bool {
   if self is :varying(delays) { delays.size == rows }

@@ -54,7 +54,7 @@ pub fn Extension.dependence<E>(
 
   Leak { input, output, .. } = leak
   Experiment { timing, options, .. } = @experiment
-  far = Future { cutoff: @last_watched(leak), from: Int.min_value(), region: :far(@horizon(leak)) }
+  far = @far_from(input, leak.time(), @last_watched(leak))
   alterations = input.alterations(timing, options) + @decisive_holds(leak)
   probe = confirmed_probe(@experiment, alterations, far, output, calculate)
   if probe.witnesses.has(output) { return :found }
@@ -78,26 +78,38 @@ pub fn Extension.dependence<E>(
   fills = all_levels.flat_map(levels => levels.fills())
   if @passes_threshold(leak, fills, far, calculate) { return :found }
   if @awaits_short_delay(leak, calculate) { return :found }
+  match @late_dependence(leak, alterations + fills, calculate) {
+    :found => return :found
+    :not_found => {}
+    :untested => is_tested = false
+  }
+
   if is_tested and @shows(leak, alterations + fills, calculate) { :not_found } else { :untested }
 }
 
-// Where the far part begins. A late value of a near record is never part of it, however late.
-fn Extension.horizon(self, leak: Leak) -> Horizon {
+// The part of an input that's far from an output's time, and isn't available at the cutoff.
+fn Extension.far_from(self, input: Input, time: Moment, cutoff: Moment) -> Future {
+  Future { cutoff, from: Int.min_value(), region: :far(@horizon(input, time)) }
+}
+
+// Where the part begins that's far from an output's time. A late value of a near record is never
+// part of it, however late, and nor is one that arrives near the output.
+fn Extension.horizon(self, input: Input, output_time: Moment) -> Horizon {
   timing = @experiment.timing
-  var start = leak.time() + @period
+  var start = output_time + @period
 
   // If outputs are stamped on arrival, some of the copies' may be watched too. Their records may be
   // later than they are, and the far part has to be more than the table's length beyond those.
   if not timing.delay_columns.is_empty()
       and @first_added_output() is some(first_added)
-      and first_added <= leak.time() {
+      and first_added <= output_time {
     start += timing.longest_lead(@original) + 1us
   }
 
   time = max(@far_start, start)
-  match leak.input.longest_delays(@original, timing) {
+  match input.longest_delays(@original, timing) {
     :fixed(delay) => Horizon { time, due: arrival(time, delay) }
-    :varying(_) => Horizon { time, due: Int.min_value() }
+    :varying(_) => Horizon { time, due: arrival(output_time, @period) }
   }
 }
 
@@ -135,10 +147,15 @@ fn Extension.lull_dependence<E>(
   // The records before the end of the peek didn't settle the question, and if it's a yes or a no,
   // one of the witness's datasets never does.
   Witness { original, altered, .. } = leak.witness
-  ever = Int.max_value()
-  holds = @holds(leak, [(original, leak.due()), (original, ever), (altered, ever)])
+  (sooner, all) = (@count_before(leak, leak.due()), original.size())
+  holds = @holds(leak, [(original, sooner), (original, all), (altered, all)])
 
-  lull = Future { cutoff: leak.time(), from: leak.due(), region: :near(@horizon(leak)) }
+  lull = Future {
+    cutoff: leak.time(),
+    from: leak.due(),
+    region: :near(@horizon(leak.input, leak.time())),
+  }
+
   var refusals = 0
   for hold in holds {
     experiment = @experiment.on(@altered(hold, lull), calculate) else {
@@ -159,23 +176,31 @@ fn Extension.lull_dependence<E>(
 }
 
 // Fills with the values where the peek ends, which gave the witness its two answers. One of them
-// may have been a lucky draw, which no other alteration repeats.
+// may have been a lucky draw, which no other alteration repeats. If several arrive then, it takes
+// the last, and the first, which is the one that was late.
 fn Extension.decisive_holds(self, leak: Leak) -> List<Alteration> {
   Witness { original, altered, .. } = leak.witness
-  @holds(leak, [(original, leak.due() + 1), (altered, leak.due() + 1)])
+  (last, first) = (@count_before(leak, leak.due() + 1), @count_before(leak, leak.due()) + 1)
+  @holds(leak, [(original, last), (altered, last), (original, first), (altered, first)])
 }
 
-// Fills a leak's input with the last values to arrive before some time in each of its witness's
+// How many records have all of a leak's input before some time.
+fn Extension.count_before(self, leak: Leak, end: Arrival) -> Int {
+  leak.input.record_arrivals(@original, @experiment.timing).count(due => due < end)
+}
+
+// Fills a leak's input with the last values among so many to arrive in each of its witness's
 // tables. That's part of resampling.
-fn Extension.holds(self, leak: Leak, sources: [(Table, Arrival)]) -> List<Alteration> {
+fn Extension.holds(self, leak: Leak, sources: [(Table, Int)]) -> List<Alteration> {
   names = leak.input.ordinary_names(@experiment.timing)
   if names.is_empty() or not @experiment.options.perturbations.has(:resampled) { return [] }
   arrivals = leak.input.record_arrivals(@original, @experiment.timing)
   by_arrival = @original.rows().sorted_by(row => arrivals[row])
   var fills = List<Alteration>()
-  for (table, end) in sources {
-    rows = by_arrival[..by_arrival.partition_point(row => arrivals[row] < end)]
-    if latest_values(table, names, rows) is some(values) { fills.push_unique(:fill(names, values)) }
+  for (table, count) in sources {
+    if latest_values(table, names, by_arrival.first_items(count)) is some(values) {
+      fills.push_unique(:fill(names, values))
+    }
   }
 
   fills
@@ -209,7 +234,12 @@ fn Extension.passes_threshold<E>(
   names = input.ordinary_names(@experiment.timing)
   if names.is_empty() or not (allowed.has(:raised) and allowed.has(:lowered)) { return false }
 
-  near = Future { cutoff: leak.time(), from: Int.min_value(), region: :near(@horizon(leak)) }
+  near = Future {
+    cutoff: leak.time(),
+    from: Int.min_value(),
+    region: :near(@horizon(leak.input, leak.time())),
+  }
+
   for (away, back) in [(Perturbation.lowered, Perturbation.raised), (:raised, :lowered)] {
     clear = Alteration.perturb(copy names, away)
     experiment = @experiment.on(@altered(clear, near), calculate) else continue
@@ -233,7 +263,7 @@ fn Extension.awaits_short_delay<E>(self, leak: Leak, calculate: fn(Table) -> Tab
   names = input.names().filter(name => timing.is_delay_column(name))
   if names.is_empty() { return false }
 
-  horizon = @horizon(leak)
+  horizon = @horizon(leak.input, leak.time())
   first_far = table.times.partition_point(time => time < horizon.time)
   soonest_far =
     Input.of_columns(names).record_arrivals(table, timing)[first_far..].min() else return false
@@ -245,6 +275,55 @@ fn Extension.awaits_short_delay<E>(self, leak: Leak, calculate: fn(Table) -> Tab
   far = Future { ..near, region: :far(horizon) }
   probe = confirmed_probe(experiment, input.alterations(timing, options), far, output, calculate)
   probe.witnesses.has(output)
+}
+
+// The outputs after the last one that's watched are waiting only for late values, and the far part
+// may be near them. So any that follow what arrives far beyond them all are tested by themselves.
+fn Extension.late_dependence<E>(
+  self,
+  leak: Leak,
+  alterations: [Alteration],
+  calculate: fn(Table) -> Table fails E,
+) -> Dependence fails Instability {
+  claim fails == (check_repeat failed _)
+
+  Leak { input, output, .. } = leak
+  last = @last_open(leak)
+  if last == @last_watched(leak) { return :not_found }
+
+  beyond = Future { ..@far_from(input, leak.time(), last), from: arrival(last, @period) }
+  changed = @experiment.probe(alterations, beyond, calculate)
+  witness = changed.witnesses.get(output) else return :not_found
+
+  // The first may just read a copy that's near it, and hide one that peeks at the last arrival.
+  var suspects: List<Moment> = [witness.difference.time]
+  if first_change(witness, last - leak.reach.peek) is some(time) { suspects.push_unique(time) }
+
+  // If records are known beforehand, those that are near an output have later times than it has.
+  (shortest, _) = @delay_range(input)
+  lead = max(0s, -shortest)
+  var is_tested = true
+  for time in suspects {
+    far = @far_from(input, time + lead, time)
+    probe = confirmed_probe(@experiment, alterations, far, output, calculate)
+    if probe.witnesses.has(output) { return :found }
+    if probe.answers == 0 { is_tested = false }
+  }
+
+  if is_tested { :not_found } else { :untested }
+}
+
+// When a witness's output first differs, among the records from `start` to its cutoff.
+fn first_change(witness: Witness, start: Moment) -> Moment? {
+  Witness { original_output, altered_output, comparison, cutoff, difference, .. } = witness
+  found =
+    comparison.differences(since(original_output, start), since(altered_output, start), cutoff)
+  (try found.first_where(other => other.output == difference.output)).time
+}
+
+fn since(table: Table, start: Moment) -> Table {
+  rows = table.rows().filter(row => table.times[row] >= start)
+  table.picked(rows, rows.map(row => table.times[row]))
 }
 
 // Fills the far part with each level. Any one of them may be the level that's asked about, so it's
@@ -305,14 +384,23 @@ fn Extension.levels_of(self, input: Input) -> List<Levels> {
   apart.filter(levels => levels.size() > 0)
 }
 
-// Other records than the one with the longest peek may ask about the whole table, such as those
-// with a gap to fill. So if a peek stopped before the end of the data, all of the real table's
-// outputs are watched, as far as any of the input was still to come. Those of its copies aren't, as
-// they're near the far part.
+// The last output that's far from all of the far part. It's the same however late one value is.
 fn Extension.last_watched(self, leak: Leak) -> Moment {
+  (shortest, _) = @delay_range(leak.input)
+  max(leak.time(), min(@last_open(leak), @last_record() + shortest))
+}
+
+// Other records than the one with the longest peek may ask about the whole table, such as those
+// with a gap to fill. So if a peek stopped before the end of the data, or may have got there by
+// waiting for a late value, all of the real table's outputs count, as far as any of the input was
+// still to come. Those of its copies don't, as they're near the far part.
+fn Extension.last_open(self, leak: Leak) -> Moment {
   // A leak of the records mostly repeats a column's, and mustn't outdo it just by being bounded.
-  if leak.reach.extent == :to_end_of_data or leak.input is :records { return leak.time() }
-  last_record = @original.times.last() else panic("a table that leaks has records")
+  if leak.input is :records { return leak.time() }
+  (shortest, longest) = @delay_range(leak.input)
+  if leak.reach.extent == :to_end_of_data and shortest == longest { return leak.time() }
+
+  last_record = @last_record()
   last_due = leak.input.last_arrival(@original, @experiment.timing) else panic("it has records")
   last_arrival = last_record + 1us * (last_due - last_record.micros())
   last_output = @original_output.times.max() else last_record
@@ -320,6 +408,14 @@ fn Extension.last_watched(self, leak: Leak) -> Moment {
   if @first_added_output() is some(first_added) { last = min(last, first_added - 1us) }
 
   max(leak.time(), last)
+}
+
+fn Extension.delay_range(self, input: Input) -> (Duration, Duration) {
+  input.longest_delays(@original, @experiment.timing).range() else panic("it has records")
+}
+
+fn Extension.last_record(self) -> Moment {
+  @original.times.last() else panic("a table that leaks has records")
 }
 
 // When the first output is stamped that only the longer table has.

@@ -117,6 +117,22 @@ test "a question about the whole table is never a short peek, unless the report 
   expect is_whole_or_untested(report)
 }
 
+test "even if only a lucky draw for the late value shows it, and another arrives with that" {
+  case = Case {
+    rows: 10,
+    usual: :prompt,
+    late_at: 56,
+    lateness: 1,
+    overrun: 0,
+    has_few_values: false,
+    rule: :excluded,
+    seed: -1,
+  }
+
+  report = case.report(table => List.filled(case.calendar().size, Question.ever_low.answer(table)))
+  expect leaks_of(report).map(leak => leak.reach.extent) == [:whole_dataset]
+}
+
 test "nor is a mean of it that just one day asks for, among days that peek" (
   case: Case,
   peek: Peek,
@@ -125,12 +141,18 @@ test "nor is a mean of it that just one day asks for, among days that peek" (
 ) {
   last_due = arrivals(case.table()).max() else panic("there are records")
   open = case.calendar().count(now => day(now) < last_due)
+  asker = (open - 1) * asker_at / 100
   report = case.report(table => {
     var answers = case.peeks(table, peek, ahead)
-    answers[(open - 1) * asker_at / 100] = Question.mean.answer(table)
+    answers[asker] = Question.mean.answer(table)
     answers
   })
 
   from_x = leaks_of(report).first_where(leak => leak.input == :column("x")) else return
+
+  // An earlier day may read the late value too. That's no short peek, and see README.md's limits.
+  is_waiting =
+    from_x.reach.peek > 24h * ahead and from_x.witness.difference.time < day(case.calendar()[asker])
+  if peek == :record_ahead and is_waiting and asker > case.rows { return }
   expect from_x.reach.extent == :whole_dataset or report.gaps.has(:whole_dataset)
 }
