@@ -1,7 +1,7 @@
 // Labels that are meant to look ahead, and are given an allowance for it.
 import lookahead { Input, Leak, Options, Output, Reach, Report, SetupError, Table, Timing, detect }
 import ../src/samples { daily, day }
-import ./calculations { by_calendar, endless, leaks, only_leak, prompt, window }
+import ./calculations { by_calendar, endless, leaks, mean, only_leak, prompt, window }
 import ./filings { lagged }
 
 // Numbers that rise by 1 on each day.
@@ -302,4 +302,39 @@ test "the longest peek at a cutoff needn't be the one that reads the latest arri
   report = with_late_price(20, 10, 3.0, Options { ..allowing(24h * 5), cutoffs: :at([day(12)]) })
   expect peeks(leaks(report)) == [price_to("next5", 8)] and report.allowed.is_empty()
   expect only_leak(report).reach.steps == 7 and only_leak(report).witness.difference.time == day(5)
+}
+
+// The mean and the standard deviation of the numbers that are present.
+fn spread(numbers: [F64?]) -> (F64, F64)? {
+  center = try mean(numbers)
+  (center, (try mean(numbers.map(x => some(((try x) - center).powi(2))))).sqrt())
+}
+
+// Treats each label by 3 deviations of the prices up to `last` records after its own.
+fn judged(table: Table, is_flag: Bool, last: Int) -> Table {
+  (prices, labels) = (table.numbers("price"), later(table, "price", 5))
+  of_all = spread(prices)
+  label(table, List.filled_by(table.size(), row => {
+    price = try labels[row]
+    (center, deviation) = try if last == endless { of_all } else { spread(prices[..=row + last]) }
+    (low, high) = (center - 3.0 * deviation, center + 3.0 * deviation)
+    some(if is_flag { F64(Int(price > high)) } else { price.clamp(low, high) })
+  }))
+}
+
+test "a label that's clipped or flagged by all of the prices depends on the whole dataset" {
+  is_flag = each(false, true)
+  report = detect(
+    market(each(60, 80)),
+    prompt(),
+    table => judged(table, is_flag, endless),
+    allowing(24h * 5),
+  )
+  expect only_leak(report).input == :column("price") and report.allowed.is_empty()
+  expect only_leak(report).reach.extent == :whole_dataset
+}
+
+test "one that's clipped by the prices so far is allowed" {
+  report = detect(market(60), prompt(), table => judged(table, false, 0), allowing(24h * 5))
+  expect report.verdict is :no_leak_found and peeks(report.allowed) == [price_to("next5", 5)]
 }
