@@ -1,7 +1,7 @@
 // Labels that are meant to look ahead, and are given an allowance for it.
 import lookahead { Input, Leak, Options, Output, Reach, Report, SetupError, Table, Timing, detect }
 import ../src/samples { daily, day }
-import ./calculations { by_calendar, endless, leaks, mean, only_leak, prompt, window }
+import ./calculations { by_calendar, endless, leaks, only_leak, prompt, spread, window }
 import ./filings { lagged }
 
 // Numbers that rise by 1 on each day.
@@ -302,12 +302,6 @@ test "the longest peek at a cutoff needn't be the one that reads the latest arri
   report = with_late_price(20, 10, 3.0, Options { ..allowing(24h * 5), cutoffs: :at([day(12)]) })
   expect peeks(leaks(report)) == [price_to("next5", 8)] and report.allowed.is_empty()
   expect only_leak(report).reach.steps == 7 and only_leak(report).witness.difference.time == day(5)
-}
-
-// The mean and the standard deviation of the numbers that are present.
-fn spread(numbers: [F64?]) -> (F64, F64)? {
-  center = try mean(numbers)
-  (center, (try mean(numbers.map(x => some(((try x) - center).powi(2))))).sqrt())
 }
 
 // Treats each label by 3 deviations of the prices up to `last` records after its own.

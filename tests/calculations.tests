@@ -37,6 +37,12 @@ pub fn mean(numbers: [F64?]) -> F64? {
   if known.is_empty() { none } else { known.sum() / F64(known.size) }
 }
 
+// The mean and the standard deviation of the numbers that are present.
+pub fn spread(numbers: [F64?]) -> (F64, F64)? {
+  center = try mean(numbers)
+  (center, (try mean(numbers.map(x => some(((try x) - center).powi(2))))).sqrt())
+}
+
 // Gives each record the mean of a column from `first` to `last` records after it.
 pub fn window(table: Table, column: Str, first: Int, last: Int) -> List<F64?> {
   numbers = table.numbers(column)
