@@ -84,6 +84,8 @@
 - Whether anything ever comes on time depends on the whole dataset, if that shows once the nearer delays
   are lengthened by half of the time from the peek's end to the first far arrival. A wait for the next
   arrival is a short peek.
+- A leak depends on the whole dataset if the far records matter once the values where its peek ends are
+  raised, or lowered, to outliers. It's no gap if the calculation refuses those outliers.
 - A leak also has the gap for the whole dataset if the longer table is accepted, but doesn't show the
   leak, or no alteration of its far part gives an output, or it's refused with the input held at one
   value. For an input with a few values, it has that gap if any run with one of them filled in or

@@ -179,7 +179,9 @@ Allowed leaks don't count in any of those. They're in `report.allowed`, which is
   just beyond it. Those two print as "peeks at least". Ahead of them all, it's `:whole_dataset` if the
   output also follows records that are added further away than the table is long. That includes a
   question that stays open until something happens, such as whether a price ever leaves a range, however
-  soon the real data answers it.
+  soon the real data answers it. It also includes a label that's clipped or flagged by limits from the
+  whole table, even if no real label is beyond them. For that, the value where the peek ends is made an
+  outlier, once in each direction.
 - **`report.gaps`** can come with leaks too.
   - It has `:refused_column(name, cutoffs)`, once for the column, with the cutoffs where that could leak
     and your function refused every alteration of it, alone or with other columns. The records need only
@@ -240,6 +242,9 @@ goes by that peek too, so these can pass as allowed. It can be:
   beyond four times the table's length, or your function silently drops the added records.
 - really endless, if only outputs well after the table's last record ask about the whole of it, and they
   peek no further than an earlier one that reads the same late value.
+- really endless, if the whole table sets limits that one outlier at the peek's end doesn't show. That's so
+  if your function refuses outliers, if it takes several, or if the limits are too wide: in a table of n
+  records, that outlier is at most about √(4n) deviations out.
 - really endless, if only a run of missing values would keep the question open. So can a leak of
   `:records`, as in the mean time between even records.
 - really endless, if the report has the gap `:whole_dataset`, or you ruled out `extend` or some of the
@@ -319,6 +324,7 @@ Besides examples, these draw their cases:
 | tests/meters_model.tests | Rising and falling meters, several to a column, with delays and shared times | The same function without its checks |
 | tests/delays_model.tests | Two delay columns beside a fixed delay, with stragglers, negative delays and published lags | What has arrived is worked out, and every read is known |
 | tests/late_value_model.tests | One value of any lateness, and outputs on a calendar of any length | Whether it's short or endless is known |
+| tests/outliers_model.tests | Labels that are clipped, dropped or flagged, by deviations or quartiles | Where their limits come from |
 | tests/shown_peeks_model.tests | Late values, uneven times and refusals, at one cutoff | A log of what each run altered and changed |
 | tests/refused_reach_model.tests | Records at which an alteration may not begin | A log of the accepted tables, and every read is known |
 | tests/output_columns.tests | Columns that are named after an input's values | The peek and extent are worked out |

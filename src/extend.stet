@@ -77,6 +77,7 @@ pub fn Extension.dependence<E>(
 
   fills = all_levels.flat_map(levels => levels.fills())
   if @passes_threshold(leak, fills, far, calculate) { return :found }
+  if @judges_outliers(leak, far, calculate) { return :found }
   if @awaits_short_delay(leak, calculate) { return :found }
   match @late_dependence(leak, alterations + fills, calculate) {
     :found => return :found
@@ -246,6 +247,32 @@ fn Extension.passes_threshold<E>(
     alterations = [clear, :perturb(copy names, back)] + fills
     probe = confirmed_probe(experiment, alterations, far, output, calculate)
     if probe.witnesses.has(output) { return true }
+  }
+
+  false
+}
+
+// Limits that come from the whole table, as for clipping a label, show only on a value beyond them.
+// So the values where the peek ends are made outliers, and then the far ones are too.
+fn Extension.judges_outliers<E>(
+  self,
+  leak: Leak,
+  far: Future,
+  calculate: fn(Table) -> Table fails E,
+) -> Bool fails Instability {
+  claim fails == (check_repeat failed _)
+
+  Experiment { table, timing, options, .. } = @experiment
+  names = leak.input.ordinary_names(timing)
+  if names.is_empty() { return false }
+
+  after_peek = Horizon { time: table.times[0], due: leak.due() + 1 }
+  peek_end = Future { cutoff: leak.time(), from: leak.due(), region: :near(after_peek) }
+  for way in [Perturbation.raised, :lowered].filter(way => options.perturbations.has(way)) {
+    outliers = Alteration.perturb(copy names, way)
+    experiment = @experiment.on(@altered(outliers, peek_end), calculate) else continue
+    probe = confirmed_probe(experiment, [outliers], far, leak.output, calculate)
+    if probe.witnesses.has(leak.output) { return true }
   }
 
   false
