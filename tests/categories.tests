@@ -1,0 +1,79 @@
+// Categories that are numbers cost about what named ones do, and counts still show their leaks.
+import lookahead { Options, Reach, Report, Table, Value, detect }
+import ../src/samples { daily, days }
+import ./calculations { blamed, only_leak, output, prompt_column }
+
+// A column of 0 and 1 for each store that's in the table.
+fn encoded(table: Table) -> Table {
+  var flags = Map<Text, List<Value>>()
+  for row, store in table.values("store") {
+    if store is :missing { continue }
+    flags.get_or_insert_by("{store}", () => List.filled(table.size(), Value.number(0.0)))[row] =
+      :number(1.0)
+  }
+
+  var encoding = Table(table.times)
+  for name, values in take flags { encoding = encoding.with_values(name, values) }
+  encoding
+}
+
+// How many values the calculation returned, which is what a check's time and memory go by.
+data Cost { in_all: Int = 0, at_most: Int = 0 }
+
+fn Cost.add(edit self, output: Table) {
+  cells = output.size() * output.columns.size
+  @in_all += cells
+  @at_most = max(@at_most, cells)
+}
+
+fn Cost.is_near(self, named: Cost) -> Bool {
+  @in_all <= 3 * named.in_all and @at_most <= 3 * named.at_most
+}
+
+fn cost_of(stores: [Value]) -> Cost {
+  var cost = Cost {}
+  report = detect(
+    Table(days(stores.size)).with_values("store", copy stores),
+    prompt_column("store"),
+    table => {
+      encoding = encoded(table)
+      cost.add(encoding)
+      encoding
+    },
+    Options { cutoffs: :spread(4) },
+  )
+
+  expect blamed(report) == [(:column("store"), :columns)]
+  expect only_leak(report).reach.extent == :whole_dataset
+  cost
+}
+
+test "numbered stores cost at most three times what named ones do" {
+  (first, count) = each((1, 50), (1001, 50), (1, 7))
+  numbered = cost_of(List.filled_by(400, row => Value.number(F64(first + row % count))))
+  named = cost_of(List.filled_by(400, row => Value.text("s{1 + row % count}")))
+  expect numbered.is_near(named)
+}
+
+fn sales_report<E>(calculate: fn([F64]) -> List<F64> fails E) -> Report {
+  detect(
+    daily("sold", List.filled_by(200, row => some(F64(1 + row % 50)))),
+    prompt_column("sold"),
+    table => output(table, calculate(table.numbers("sold").map(x => x else 0.0)).map(x => some(x))),
+  )
+}
+
+test "a sum of the next three counts still peeks three days" {
+  report =
+    sales_report(sold => List.filled_by(sold.size, row => sold[row + 1..].first_items(3).sum()))
+  expect only_leak(report).reach == Reach { peek: 72h, steps: 3, extent: :bounded }
+}
+
+test "a count's share of the total still depends on the whole dataset" {
+  report = sales_report(sold => {
+    total = sold.sum()
+    sold.map(count => count / total)
+  })
+
+  expect only_leak(report).reach == Reach { peek: 24h * 199, steps: 199, extent: :whole_dataset }
+}
