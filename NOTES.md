@@ -64,6 +64,8 @@
   with no columns it defaults to 0.
 - Fractions in records that never repeat aren't "a few values", however short the table is. Several
   columns have a few values if they have at most 20 combinations.
+- Columns that are altered together with one whose numbers repeat are treated as categories too, so that
+  they keep their relations. A delay column never is.
 - A column that has just one value, apart from gaps, is also filled with a lowered or raised one.
 - A calculation that insists only that a column's numbers are present and never fall, or never rise,
   is tested like any other. One that refuses nothing gets no more runs for that.

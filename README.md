@@ -198,6 +198,11 @@ A column with **a few values** (up to 20, counting a missing one), such as a sta
 rating, also has its future filled with each of them in turn. That's part of `:resampled`. It shows
 questions such as whether a value ever occurs, or which is the most common.
 
+A column whose **numbers repeat,** so that it has at most half as many as there are records, may hold
+categories such as stores. Beyond the first 8 records of an alteration, its equal numbers get the same
+outlier, and `:rescaled` only halves or doubles them. So your function is never given many more than
+three times as many as the column has.
+
 A **meter** is a column whose numbers your function insists never fall, or never rise, such as
 readings or a running total. One column may hold several that are each checked by themselves. If
 `:raised` or `:lowered` is refused, two alterations that keep readings in order are tried in its
@@ -210,8 +215,8 @@ runs each, and a meter adds up to 5 more where all of the columns are altered to
 In bench/main.stet, 100,000 records of 10 columns took 25 seconds when clean, and 2 minutes and
 500 MB with two leaks. Once a leak is seen, each of a column's few values is tried everywhere, so a
 column with 20 of them can take about ten times the runs of another. Each leak keeps a whole output.
-Making a column for each of 50 categories in 3,000 records is one leak, and took under a second and
-93 MB. With a delay column, a clean check of 20,000 records took about 1.5 times as long as with fixed
+In bench/stores.stet, making a column for each of 50 categories in 3,000 records is one leak, and took
+under a second and 80 to 120 MB, whether they were names or numbers. With a delay column, a clean check of 20,000 records took about 1.5 times as long as with fixed
 delays.
 
 ## What it can still miss
@@ -325,6 +330,7 @@ Besides examples, these draw their cases:
 | tests/delays_model.tests | Two delay columns beside a fixed delay, with stragglers, negative delays and published lags | What has arrived is worked out, and every read is known |
 | tests/late_value_model.tests | One value of any lateness, and outputs on a calendar of any length | Whether it's short or endless is known |
 | tests/outliers_model.tests | Labels that are clipped, dropped or flagged, by deviations or quartiles | Where their limits come from |
+| tests/categories_model.tests | Numbers that repeat, beside meters and gaps | A count of them in every table, and every read is known |
 | tests/shown_peeks_model.tests | Late values, uneven times and refusals, at one cutoff | A log of what each run altered and changed |
 | tests/refused_reach_model.tests | Records at which an alteration may not begin | A log of the accepted tables, and every read is known |
 | tests/output_columns.tests | Columns that are named after an input's values | The peek and extent are worked out |
@@ -337,4 +343,4 @@ Besides examples, these draw their cases:
 | src/meters.tests | Any readings | Two that were in order still are |
 | src/search.tests | Columns of a few values | A clean function's runs at most double |
 
-None of those tables has more than 30 records.
+None of those tables has more than 100 records, and most have at most 30.

@@ -10,7 +10,7 @@ import ./src/delays
 import ./src/evidence
 import ./src/experiment { Experiment }
 import ./src/inputs
-import ./src/perturb
+import ./src/perturb { numbered_categories }
 import ./src/reach
 import ./src/report
 import ./src/search { Search }
@@ -66,6 +66,7 @@ pub fn detect<E>(
   check_output_keys(output, options)
   check_allowed_outputs(output, options)
 
-  var search = Search(Experiment { table, output, timing, options })
+  categories = numbered_categories(table, timing)
+  var search = Search(Experiment { table, output, timing, options, categories })
   search.report(calculate)
 }

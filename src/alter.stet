@@ -39,11 +39,21 @@ internal fn Future.has(self, timing: Timing, time: Moment, delay: Duration) -> B
 
 fn Horizon.is_passed(self, time: Moment, due: Arrival) -> Bool { time >= @time and due >= @due }
 
-pub fn Alteration.apply(self, table: Table, timing: Timing, future: Future, seed: Int) -> Table {
+// `categories` names the columns whose numbers may be categories.
+pub fn Alteration.apply(
+  self,
+  table: Table,
+  timing: Timing,
+  future: Future,
+  seed: Int,
+  categories: Set<Text> = Set(),
+) -> Table {
   claim timing.agree(table, result, future.cutoff)
 
   if self is :truncate { return truncated(table, timing, future) }
 
+  // If one of the columns is treated as categories they all are, so that they keep their relations.
+  has_categories = @names().any(name => categories.has(name))
   var altered = copy table
   for at, column in table.columns {
     invariant every position in 0..table.columns.size {
@@ -68,6 +78,7 @@ pub fn Alteration.apply(self, table: Table, timing: Timing, future: Future, seed
         position,
         column.values,
         seed,
+        has_categories,
         row => future.has(timing, table.times[row], delays.at(row)),
       )
     }
@@ -96,18 +107,38 @@ fn Alteration.replacements(
   position: Size,
   values: [Value],
   seed: Int,
+  has_categories: Bool,
   is_in_future: fn(Int) -> Bool,
 ) -> List<Value> {
+  alike_from = if has_categories {
+    future_row(own_draws, values.size, is_in_future)
+  } else {
+    values.size
+  }
+
   match self {
-    :perturb(_, perturbation) => perturbation.apply(values, seed)
+    :perturb(_, perturbation) => perturbation.apply(values, seed, alike_from)
     :fill(_, level) => List.filled(values.size, level[position])
-    :steer(_, moves) => {
-      var kept = 0
-      while kept < values.size and not is_in_future(kept) { kept += 1 }
-      moves[position].apply(values, kept, seed)
-    }
+    :steer(_, moves) =>
+      moves[position].apply(values, future_row(0, values.size, is_in_future), seed, alike_from)
     :truncate | :lengthen(_, _) => panic("it names no ordinary column")
   }
+}
+
+// How many records at the start of a future get draws of their own, even if they may be categories.
+// Counts repeat too, and a peek at one is measured by altering from just where it ends.
+const own_draws = 8
+
+// The first row that's in the future, apart from the first `skipped`, or else the number of rows.
+fn future_row(skipped: Size, rows: Size, is_in_future: fn(Int) -> Bool) -> Size {
+  var passed = 0
+  for row in 0..rows {
+    if not is_in_future(row) { continue }
+    if passed == skipped { return row }
+    passed += 1
+  }
+
+  rows
 }
 
 // What becomes of a delay column that's altered along with others.

@@ -32,8 +32,9 @@ pub fn Trial.new(
   alteration: Alteration,
   future: Future,
   seed: Int,
+  categories: Set<Text>,
 ) -> Trial {
-  altered = alteration.apply(table, timing, future, seed)
+  altered = alteration.apply(table, timing, future, seed, categories)
   Trial { timing, cutoff: future.cutoff, original: table, altered }
 }
 

@@ -55,12 +55,21 @@ pub data Experiment {
   options: Options,
   // The columns that the calculation has been seen to treat as meters.
   meters: Map<Text, Trend> = Map(),
+  // The columns of the analyst's own table whose numbers may be categories.
+  categories: Set<Text> = Set(),
 }
 
 // Returns the same experiment on another table, or none if the calculation refuses that.
 pub fn Experiment.on<E>(self, table: Table, calculate: fn(Table) -> Table fails E) -> Experiment? {
   output = calculate(table) catch _ { return none }
-  Experiment { table, output, timing: @timing, options: @options, meters: @meters }
+  Experiment {
+    table,
+    output,
+    timing: @timing,
+    options: @options,
+    meters: @meters,
+    categories: @categories,
+  }
 }
 
 pub fn Experiment.probe<E>(
@@ -110,7 +119,7 @@ fn Experiment.attempt<E>(
   future: Future,
   calculate: fn(Table) -> Table fails E,
 ) -> Outcome {
-  trial = Trial(@table, @timing, alteration, future, @options.seed)
+  trial = Trial(@table, @timing, alteration, future, @options.seed, @categories)
   changed = changed_inputs(alteration, @table, trial.altered)
   if changed.is_empty() { return :changed_nothing }
 

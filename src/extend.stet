@@ -398,8 +398,8 @@ fn Extension.cleared(self, alteration: Alteration, cutoff: Moment) -> Table {
 }
 
 fn Extension.altered(self, alteration: Alteration, future: Future) -> Table {
-  Experiment { table, timing, options, .. } = @experiment
-  alteration.apply(table, timing, future, options.seed)
+  Experiment { table, timing, options, categories, .. } = @experiment
+  alteration.apply(table, timing, future, options.seed, categories)
 }
 
 // The levels of an input's columns together, or of each by itself if that would be too many.

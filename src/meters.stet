@@ -19,24 +19,36 @@ pub type Move =
   // They stay as near as they can to those that were kept.
   | stalled(Trend)
 
-// Returns a replacement for each value. The first `kept` of them won't be used.
-internal fn Move.apply(self, values: [Value], kept: Size, seed: Int) -> List<Value> {
+// Returns a replacement for each value. The first `kept` of them won't be used, and those from the
+// row `alike_from` on are treated as categories.
+internal fn Move.apply(
+  self,
+  values: [Value],
+  kept: Size,
+  seed: Int,
+  alike_from: Int = Int.max_value(),
+) -> List<Value> {
   claim result.size == values.size
 
   match self {
-    :perturbed(perturbation) => perturbation.apply(values, seed)
-    :racing(trend) => trend.raced(values, seed)
+    :perturbed(perturbation) => perturbation.apply(values, seed, alike_from)
+    :racing(trend) => trend.raced(values, seed, alike_from)
     :stalled(trend) => trend.stalled(values, kept, seed)
   }
 }
 
-// A running total of outliers.
-fn Trend.raced(self, values: [Value], seed: Int) -> List<Value> {
+// A running total of outliers. Those of categories are in the readings' own order already, so they
+// aren't added up.
+fn Trend.raced(self, values: [Value], seed: Int, alike_from: Int) -> List<Value> {
   var total = 0.0, replacements = copy values
-  for row, outlier in @outliers.apply(values, seed) {
+  for row, outlier in @outliers.apply(values, seed, alike_from) {
     :number(step) = outlier else continue
-    total += step
-    replacements[row] = :number(total)
+    if row < alike_from {
+      total += step
+      replacements[row] = :number(total)
+    } else if reading(values[row]) is not none {
+      replacements[row] = :number(total + step)
+    }
   }
 
   replacements

@@ -1,6 +1,7 @@
 // Makes up other values that a column could have had.
 import random
-import ./tables { Value }
+import ./availability { Timing }
+import ./tables { Table, Value }
 
 // No single perturbation shows every leak. A maximum ignores lower values, a threshold ignores
 // small changes, and a calculation may refuse values that are unlike the real ones.
@@ -20,9 +21,30 @@ pub type Perturbation =
 // long column by more than a tolerance.
 const far = 1000.0
 
+// The columns whose numbers repeat so often that they may be categories, such as stores. A
+// calculation may make a column for each, so a new number in every record would take the square of
+// the table's size.
+pub fn numbered_categories(table: Table, timing: Timing) -> Set<Text> {
+  repeating = table.columns.filter(column => {
+    if timing.is_delay_column(column.name) { return false }
+    distinct = Set.of(column.values.filter_map(value => (try value.to_number()).bits()))
+    0 < 2 * distinct.size <= table.size()
+  })
+
+  Set.of(repeating.map(column => column.name))
+}
+
 // Returns a replacement for each value. The random draws depend only on the seed and the row, so
 // columns that are resampled or rescaled together keep their relations, such as low <= high.
-internal fn Perturbation.apply(self, values: [Value], seed: Int) -> List<Value> {
+//
+// From the row `alike_from` on, numbers are treated as categories. Equal ones get the same outlier,
+// as text does, and are only halved or doubled.
+internal fn Perturbation.apply(
+  self,
+  values: [Value],
+  seed: Int,
+  alike_from: Int = Int.max_value(),
+) -> List<Value> {
   claim result.size == values.size
 
   // This needs no profile and no draws, which are most of the work.
@@ -34,11 +56,18 @@ internal fn Perturbation.apply(self, values: [Value], seed: Int) -> List<Value> 
   for row, value in values {
     other_row = (row + 1 + rng.below(max(1, values.size - 1))) % values.size
     draw = rng.float()
+    is_alike = row >= alike_from
     replacements.push(match self {
       :resampled => values[other_row]
-      :rescaled => profile.rescaled(value, 0.5 + 1.5 * draw)
-      :raised => profile.outlier(value, 1.0 + draw, text => profile.late(text))
-      :lowered => profile.outlier(value, -1.0 - draw, text => profile.early(text))
+      :rescaled => profile.rescaled(value, 0.5 + 1.5 * draw, is_alike)
+      :raised => {
+        distance = if is_alike { 1.5 + profile.offset(value) } else { 1.0 + draw }
+        profile.outlier(value, distance, text => profile.late(text))
+      }
+      :lowered => {
+        distance = if is_alike { -1.5 + profile.offset(value) } else { -1.0 - draw }
+        profile.outlier(value, distance, text => profile.early(text))
+      }
       :blanked => :missing
     })
   }
@@ -76,8 +105,18 @@ fn Profile.new(values: [Value]) -> Profile {
   Profile { magnitude, is_whole, last_text, has_early_text }
 }
 
-fn Profile.rescaled(self, value: Value, factor: F64) -> Value {
-  if value is :number(number) { @number(number * factor) } else { value }
+// A category stays as it is if the factor would round back to it, so that this changes no more
+// tables than it would otherwise, and a clean calculation gets no more runs.
+fn Profile.rescaled(self, value: Value, factor: F64, is_category: Bool) -> Value {
+  :number(number) = value else return value
+  drawn = @number(number * factor)
+  if not is_category or drawn == value { return drawn }
+  @number(number * if factor < 1.0 { 0.5 } else { 2.0 })
+}
+
+// From -1/2 to 1/2, in the order of the column's numbers.
+fn Profile.offset(self, value: Value) -> F64 {
+  if value is :number(number) and number.is_finite() { number / @magnitude / 2.0 } else { 0.0 }
 }
 
 // This fills in a missing value too, since a calculation may peek at whether there will be one.
