@@ -332,3 +332,42 @@ test "one that's clipped by the prices so far is allowed" {
   report = detect(market(60), prompt(), table => judged(table, false, 0), allowing(24h * 5))
   expect report.verdict is :no_leak_found and peeks(report.allowed) == [price_to("next5", 5)]
 }
+
+// The label is blank unless there's a record nine later.
+fn refusing_short_tables(table: Table) -> Table {
+  if 6 <= table.size() <= 19 { fail Refusal {} }
+  prices = later(table, "price", 5)
+  label(table, List.filled_by(table.size(), row => if row + 9 < table.size() {
+    prices[row]
+  } else {
+    none
+  }))
+}
+
+const cut_short = Reach { peek: 24h * 5, steps: 5, extent: :refused_beyond }
+
+test "an allowed leak doesn't hide a leak of the records that refusals cut short" {
+  cutoffs = each(Options {}.cutoffs, :at([day(0)]))
+  report =
+    detect(market(), prompt(), refusing_short_tables, Options { ..allowing(24h * 5), cutoffs })
+  leak = only_leak(report)
+  expect (leak.input, leak.output, leak.reach) == (:records, :column("next5"), cut_short)
+  expect peeks(report.allowed) == [price_to("next5", 5)]
+}
+
+test "with no allowance, both are reported" {
+  expect leaks(detect(market(), prompt(), refusing_short_tables))
+      .map(leak => (leak.input, leak.reach))
+    == [(:column("price"), Reach { ..cut_short, extent: :bounded }), (:records, cut_short)]
+}
+
+test "refusing only tables that are too short cuts no peek short" {
+  report = detect(
+    market(),
+    prompt(),
+    table => if table.size() < 10 { fail Refusal {} } else { next5(table) },
+    allowing(24h * 5),
+  )
+
+  expect report.verdict is :no_leak_found and peeks(report.allowed) == [price_to("next5", 5)]
+}
