@@ -114,3 +114,56 @@ test "a margin of a bounded peek keeps its output from reading any further" (cas
     expect hours[min(change.row_before + case.ahead, case.rows - 1)] == case.last_shown(leak)
   }
 }
+
+// A label that reads a value, and further on asks whether there's a record or both columns spike.
+data Label { ahead: Ahead, further: Ahead, asks_of_records: Bool, refused_starts: Set<Row> }
+
+const label_rows = 12
+
+fn Label.calculate(self, table: Table, real: Table) -> Table {
+  // It takes any alteration of one column alone.
+  starts = ["x", "y"].filter_map(name => {
+    List
+      .filled_by(table.size(), row => table.values(name)[row] == real.values(name)[row])
+      .find(false)
+  })
+
+  start = if table.size() < label_rows {
+    table.size()
+  } else if starts is [row, _] {
+    row
+  } else {
+    0
+  }
+
+  if start > 1 and @refused_starts.has(start) { fail Refusal {} }
+
+  far = ["x", "y"].map(name => table.numbers(name).get(@further) else none)
+  is_marked = if @asks_of_records {
+    @further < table.size()
+  } else {
+    far.all(x => x is some(n) and n > 500.0)
+  }
+
+  value = table.numbers("x").get(@ahead) else none
+  Table([hour(0)]).with_numbers("out", [(value else 0.0) + F64(Int(is_marked))])
+}
+
+test "whatever is refused, a label passes only if all that it reads is within its allowance" (
+  label: Label,
+  allowance: Ahead,
+) {
+  numbers = List.filled_by(label_rows, row => some(F64(row) + 0.5))
+  real =
+    Table(List.filled_by(label_rows, hour)).with_numbers("x", numbers).with_numbers("y", numbers)
+  report = detect(
+    real,
+    Timing([("x", 0s), ("y", 0s)], :included),
+    table => label.calculate(table, real),
+    Options { allowances: [("out", 1h * allowance)], cutoffs: :at([hour(0)]), extend: false },
+  )
+
+  is_within = max(label.ahead, label.further) <= allowance
+  expect is_within or report.verdict is :leaks(_)
+  expect report.verdict is :no_leak_found or not (is_within and label.refused_starts.is_empty())
+}
