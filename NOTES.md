@@ -1,10 +1,7 @@
 # Notes
 
 ## Open questions about the spec
-- Should an allowance cover a peek of "at least" some time, if that time is within it? For now it
-  doesn't, since the true peek may be longer. If the calculation refused what would have shown more,
-  allowing it would break rule 11. If the data ran out first, it may be a total over the whole table
-  (rule 6). The cost is that an honest label is still reported if it's only seen to reach the last record.
+None.
 
 ## Rules that must always hold
 1. The two datasets of a leak are identical in everything that's available at its cutoff, with each
@@ -45,8 +42,9 @@
 - An alteration begins just beyond a peek only if it really changes something that arrives next.
 - A leak of several columns, or of the records, is reported only if it reaches further than the other
   leaks into that output. Mending those may uncover it. Of two sets of columns that each leak only
-  together, the one that reaches further is reported. A leak of the records that peeks "at least" 7 days
-  doesn't reach further than a column's bounded 7 days.
+  together, the one that reaches further is reported. One that refusals cut short always reaches
+  further than a bounded one, however short it is. One that peeks "at least" 7 days to the end of the
+  data doesn't reach further than a bounded 7 days.
 - A column that's in one output and not in the other is a difference in the set of output columns, even
   if all its values are missing. It's stamped with the earliest record that both outputs have, so the
   peek is measured from there. The order of columns, and of output records with different times, is
@@ -93,7 +91,8 @@
   value. For an input with a few values, it has that gap if any run with one of them filled in or
   swapped is refused, or if the output that leaked is stamped later than the start of the second copy.
 - A leak is allowed only if it's bounded, and its peek is no longer than its output column's last
-  allowance. One that depends on the whole dataset never is, however short the peek that was shown.
+  allowance. One that peeks "at least" some time or depends on the whole dataset never is, however short
+  the peek that was shown.
 - A bounded leak that couldn't be tested for the whole dataset can be allowed. It keeps its gap, so the
   verdict is then inconclusive at best.
 - An allowed leak still stands for the leaks of several columns, or of the records, that reach no

@@ -97,6 +97,8 @@ Allowed: from input price to output next5: peeks 5 days (5 steps) ahead.
   go further than any allowance. So use a table that goes on beyond the label's reach.
 - Each input's leak is judged by itself, and so is one of the records or of several columns. A peek runs to
   the input's arrival, so a label that reads 5 days ahead in a column that's 2 days late needs 7 days.
+- A bounded leak never stands for a leak of the records, or of several columns, that refusals cut short.
+  So a function that takes only whole weeks may have its records blamed, beside a label that's allowed.
 - The set of output records and the set of output columns can't have an allowance. So leave a label
   missing where there's none yet, and don't drop its record.
 - If a column is given two allowances, the last one counts. The call fails, naming the column, if an
@@ -239,8 +241,8 @@ goes by that peek too, so these can pass as allowed. It can be:
 - too short, if the output with the longest peek has no cutoff at its own time, as with a label that
   spans a holiday. A later cutoff may show it too, but only `:every_time` leaves none out.
 - too short, if your function accepted some alterations just beyond it and refused those that would
-  have shown more. Refusals may also cut short a longer peek by another output record, or into the
-  records, which then isn't reported.
+  have shown more. Refusals may also cut short a longer peek by another output record. That isn't
+  reported if the same input was seen to peek further elsewhere, and to stop.
 - too short, or really endless, if it's of a delay column and only shorter delays would show more. "Is
   this filing late?" is seen to peek only at the filings that were on time.
 - really endless, if the far records matter only through a value or a pattern like those above, only
@@ -332,7 +334,7 @@ Besides examples, these draw their cases:
 | tests/outliers_model.tests | Labels that are clipped, dropped or flagged, by deviations or quartiles | Where their limits come from |
 | tests/categories_model.tests | Numbers that repeat, beside meters and gaps | A count of them in every table, and every read is known |
 | tests/shown_peeks_model.tests | Late values, uneven times and refusals, at one cutoff | A log of what each run altered and changed |
-| tests/refused_reach_model.tests | Records at which an alteration may not begin | A log of the accepted tables, and every read is known |
+| tests/refused_reach_model.tests | Records at which an alteration may not begin, and allowances | A log of the accepted tables, and every read is known |
 | tests/output_columns.tests | Columns that are named after an input's values | The peek and extent are worked out |
 | tests/untested_extent.tests | Obstacles to testing the longer table | The gap has to be reported |
 | tests/stability_model.tests | Glitches, drift and outages | A log of every run |

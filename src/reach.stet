@@ -86,8 +86,10 @@ internal fn Reach.lengthened(self, other: Reach) -> Reach? {
   }
 }
 
-// Whether this goes at least as far as another.
+// Whether this goes at least as far as another. A bounded peek may be allowed, so it's never taken
+// to cover one that was cut short by refusals, which may be of any length.
 internal fn Reach.covers(self, other: Reach) -> Bool {
+  if @extent == :bounded and other.extent == :refused_beyond { return false }
   @extent == :whole_dataset or (other.extent != :whole_dataset and @peek >= other.peek)
 }
 

@@ -269,7 +269,7 @@ test "an allowed leak keeps its gap, if it couldn't be tested for the whole data
   expect peeks(report.allowed) == [price_to("next5", 5)]
 }
 
-test "an allowed leak stands for a leak of the records that reaches no further" {
+test "a calculation that takes only whole batches has its records blamed too" {
   report = detect(
     market(),
     prompt(),
@@ -277,8 +277,8 @@ test "an allowed leak stands for a leak of the records that reaches no further" 
     allowing(24h * 5),
   )
 
-  expect report.verdict is :no_leak_found and report.refusals > 0
-  expect peeks(report.allowed) == [price_to("next5", 5)]
+  expect only_leak(report).input == :records and only_leak(report).reach == cut_short
+  expect peeks(report.allowed) == [price_to("next5", 5)] and report.refusals > 0
 }
 
 fn with_late_price(count: Size, late_day: Int, lag: F64, options: Options) -> Report {
