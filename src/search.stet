@@ -156,6 +156,11 @@ fn Search.retraced<E>(
     hint: leak.due(),
   }
 
+  // If some of the leak's columns are categories, all were altered as such, and have to be again.
+  if leak.input.names().any(name => @experiment.categories.has(name)) {
+    at_its_cutoff.experiment.categories.extend(input.names())
+  }
+
   found = at_its_cutoff.leaks_from(input, calculate)
   @untested_extents.add_all(at_its_cutoff.untested_extents)
   for other in found {

@@ -1,7 +1,7 @@
 // Categories that are numbers cost about what named ones do, and counts still show their leaks.
 import lookahead { Options, Reach, Report, Table, Value, detect }
-import ../src/samples { daily, days }
-import ./calculations { blamed, only_leak, output, prompt_column }
+import ../src/samples { daily, day, days, wiggles }
+import ./calculations { blamed, by_calendar, only_leak, output, prompt_column }
 
 // A column of 0 and 1 for each store that's in the table.
 fn encoded(table: Table) -> Table {
@@ -76,4 +76,21 @@ test "a count's share of the total still depends on the whole dataset" {
   })
 
   expect only_leak(report).reach == Reach { peek: 24h * 199, steps: 199, extent: :whole_dataset }
+}
+
+test "a column isn't blamed along with categories, for a leak that shows when it's treated as one" {
+  table =
+    daily("price", wiggles(60)).with_numbers("store", List.filled_by(60, row => some(F64(row % 2))))
+  report = detect(
+    table,
+    by_calendar(["price", "store"]),
+    records => {
+      prices = records.numbers("price")
+      is_doubled = prices[20] == table.numbers("price")[20].map(x => 2.0 * x)
+      Table([day(0)]).with_numbers("out", [some(F64(Int(is_doubled)))])
+    },
+    Options { seed: each(0..4), extend: false },
+  )
+
+  expect report.verdict is :no_leak_found or blamed(report) == [(:column("price"), :column("out"))]
 }
