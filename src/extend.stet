@@ -319,8 +319,11 @@ fn Extension.late_dependence<E>(
   if last == @last_watched(leak) { return :not_found }
 
   beyond = Future { ..@far_from(input, leak.time(), last), from: arrival(last, @period) }
-  changed = @experiment.probe(alterations, beyond, calculate)
-  witness = changed.witnesses.get(output) else return :not_found
+  witnesses = alterations.filter_map(alteration => {
+    copy try @experiment.probe([alteration], beyond, calculate).witnesses.get(output)
+  })
+
+  witness = witnesses.min_by(each => each.difference.time) else return :not_found
 
   // The first may just read a copy that's near it, and hide one that peeks at the last arrival.
   var suspects: List<Moment> = [witness.difference.time]

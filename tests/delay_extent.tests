@@ -145,3 +145,17 @@ test "nor does one that comes on the calendar's last day" {
   lag = each(55, 60, 100)
   check_peeks_a_day(sales_table(F64(lag), 10, 30), 10 + lag + 1)
 }
+
+test "a calendar that reads one late record by its time has no gap, whichever record it is" {
+  report = detect(
+    sales_table(45.0, each(3..12), 12),
+    known_on_time("sales"),
+    table => {
+      sales = table.numbers("sales")
+      Table(days(150)).with_numbers("y", List.filled_by(150, row => try sales.get(row + 3)))
+    },
+    Options { cutoffs: :spread(16), seed: each(0..4) },
+  )
+
+  expect only_leak(report).reach.extent != :whole_dataset and report.gaps.is_empty()
+}
