@@ -417,7 +417,10 @@ fn Extension.levels_of(self, input: Input) -> List<Levels> {
 // The last output that's far from all of the far part. It's the same however late one value is.
 fn Extension.last_watched(self, leak: Leak) -> Moment {
   (shortest, _) = @delay_range(leak.input)
-  max(leak.time(), min(@last_open(leak), @last_record() + shortest))
+
+  // Outputs that follow the records may be stamped on arrival, but a fixed calendar's aren't.
+  delay = if @first_added_output() is none { min(shortest, 0s) } else { shortest }
+  max(leak.time(), min(@last_open(leak), @last_record() + delay))
 }
 
 // Other records than the one with the longest peek may ask about the whole table, such as those

@@ -2,7 +2,7 @@
 import lookahead { Extent, Input, Options, Report, Table, Timing, detect }
 import ../src/samples { daily, day, days }
 import ./calculations { leaks, mean, most_common, only_leak, output, window }
-import ./filings { arrivals, earlier_sales, lagged, sales_table, sales_timing }
+import ./filings { arrivals, earlier_sales, lagged, sales_table, sales_timing, sales_with_lags }
 
 fn extents(report: Report) -> List<(Input, Extent)> {
   leaks(report).map(leak => (leak.input, leak.reach.extent))
@@ -158,4 +158,23 @@ test "a calendar that reads one late record by its time has no gap, whichever re
   )
 
   expect only_leak(report).reach.extent != :whole_dataset and report.gaps.is_empty()
+}
+
+test "a calendar's short peek isn't endless if every value is later than the table is long" {
+  timing = each(known_on_time("sales"), Timing {
+    ..Timing([("sales", 2400h), ("lag", 0s)], :included),
+    timestamp_delay: 0s,
+  })
+
+  report = detect(
+    sales_with_lags(List.filled(10, 100.0)),
+    timing,
+    table => {
+      sales = table.numbers("sales")
+      Table(days(150)).with_numbers("y", List.filled_by(150, row => try sales.get(row + 1)))
+    },
+    Options { cutoffs: :at([day(0)]) },
+  )
+
+  expect extents(report) == [(:column("sales"), :bounded)] and report.gaps.is_empty()
 }
