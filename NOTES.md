@@ -36,7 +36,7 @@ None.
 - The extra cutoff for a straggler goes by when its values arrive, even if its delay is known sooner.
 - The inclusion rule doesn't cover outputs. One that's stamped at the cutoff is always watched.
 - Each pair of an input and an output is reported once, with its longest peek. Of two that are as long,
-  one that was cut short by refusals is reported in place of a bounded one.
+  one that was cut short by refusals is reported in place of a bounded one. A shorter one isn't.
 - A run shows a peek from the earliest output that it changed by the cutoff, to the first arrival that it
   really changed.
 - An alteration begins just beyond a peek only if it really changes something that arrives next.
@@ -79,8 +79,9 @@ None.
 - With a delay column, outputs count for that only until the first that the longer table adds, or the
   one with the longest peek if that's later.
 - An output that's later than the last record plus the shortest delay is only waiting for late values,
-  and so is one after the last record on a calendar that the longer table doesn't add to. If it follows the far part too, it's tested against the records that are far from its own time, and
-  the report has the gap if the longer table has none.
+  and so is one after the last record on a calendar that the longer table doesn't add to. If it follows
+  the far part too, it's tested against the records that are far from its own time, and the report has
+  the gap if the longer table has none.
 - Whether anything ever comes on time depends on the whole dataset, if that shows once the nearer delays
   are lengthened by half of the time from the peek's end to the first far arrival. A wait for the next
   arrival is a short peek.

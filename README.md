@@ -159,6 +159,8 @@ fn main() {
 - `:spread` gets up to one more cutoff for each delay column: the last output's time at which its most
   delayed value isn't available. Of values that tie, it's the earliest record's. Other stragglers can
   still slip between the cutoffs, unless you use `:every_time`.
+- An output that's stamped long after the last record can't be tested for the whole dataset. So expect
+  that gap if such an output has the longest peek.
 - A meter whose readings arrive out of order may get a gap.
 
 ## What you get
@@ -214,12 +216,12 @@ place: they race ahead, or they stall. The longer table starts each meter again,
 A clean function is run about 5 times for each column at each cutoff, or up to twice that for a
 column with a few values, and each leak adds a search. Refusing `:raised` or `:lowered` adds up to 2
 runs each, and a meter adds up to 5 more where all of the columns are altered together.
-In bench/main.stet, 100,000 records of 10 columns took 25 seconds when clean, and 2 minutes and
-500 MB with two leaks. Once a leak is seen, each of a column's few values is tried everywhere, so a
+In bench/main.stet, 100,000 records of 10 columns took 13 seconds when clean and a minute with two
+leaks, in at most 630 MB. Once a leak is seen, each of a column's few values is tried everywhere, so a
 column with 20 of them can take about ten times the runs of another. Each leak keeps a whole output.
 In bench/stores.stet, making a column for each of 50 categories in 3,000 records is one leak, and took
-under a second and 80 to 120 MB, whether they were names or numbers. With a delay column, a clean check of 20,000 records took about 1.5 times as long as with fixed
-delays.
+under a second and 80 to 120 MB, whether they were names or numbers. With a delay column, a clean
+check of 20,000 records took about 1.5 times as long as with fixed delays.
 
 ## What it can still miss
 **"No leak found"** can miss a leak that:
@@ -228,6 +230,7 @@ delays.
   after a leak is found.
 - needs a value that isn't in the column, such as a status that never occurs, one particular value of
   a column with more than 20, or a pattern, such as one status straight after another.
+- needs a lucky number more than 8 records beyond a cutoff, in a column whose numbers repeat.
 - needs a delay to be shorter than it really was, or to have one particular length.
 - shows only at a cutoff that wasn't tried, or only for a value whose turn came at other cutoffs.
   Until a leak is seen, a cutoff gets at most as many fills as other runs: usually 4 or 5.
