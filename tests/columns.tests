@@ -1,7 +1,7 @@
 // Which calculations leak, and which columns are blamed.
 import lookahead { Inclusion, Options, Table, Timing, Value, detect }
 import ../src/samples { daily, day, days, wiggles }
-import ./calculations { average, blamed, only_leak, output, prices, prompt, window }
+import ./helpers/calculations { average, blamed, only_leak, output, prices, prompt, window }
 
 test "a trailing average doesn't leak" {
   report = detect(prices(), prompt(), table => average(table, -2, 0))

@@ -1,8 +1,8 @@
 // Values that arrive late, each by its own record's delay.
 import lookahead { Options, Perturbation, Reach, Table, Timing, detect }
 import ../src/samples { daily, day, days }
-import ./calculations { blamed, check_meter, leaks, only_leak, output }
-import ./filings {
+import ./helpers/calculations { blamed, check_meter, leaks, only_leak, output }
+import ./helpers/filings {
   arrivals, earlier_sales, lagged, latest_sales, sales_table, sales_timing, sales_with_lags,
 }
 

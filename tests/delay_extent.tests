@@ -1,8 +1,10 @@
 // A long delay isn't dependence on the whole dataset.
 import lookahead { Extent, Input, Options, Report, Table, Timing, detect }
 import ../src/samples { daily, day, days }
-import ./calculations { leaks, mean, most_common, only_leak, output, window }
-import ./filings { arrivals, earlier_sales, lagged, sales_table, sales_timing, sales_with_lags }
+import ./helpers/calculations { leaks, mean, most_common, only_leak, output, window }
+import ./helpers/filings {
+  arrivals, earlier_sales, lagged, sales_table, sales_timing, sales_with_lags,
+}
 
 fn extents(report: Report) -> List<(Input, Extent)> {
   leaks(report).map(leak => (leak.input, leak.reach.extent))

@@ -1,7 +1,7 @@
 // Delay columns that are refused before any run.
 import lookahead { Report, SetupError, Table, Timing, Value, detect }
 import ../src/samples { daily }
-import ./filings { lagged, sales_table, sales_timing }
+import ./helpers/filings { lagged, sales_table, sales_timing }
 
 fn never_run(table: Table, timing: Timing) -> Report {
   detect(table, timing, _ => panic("the calculation isn't run"))

@@ -3,8 +3,8 @@
 import lookahead {
   Inclusion, Input, Leak, Options, Output, Report, Table, Timing, Value, Witness, detect,
 }
-import ./calculations { endless, occurs, output }
-import ./schedules { Distance, has_arrived, hour, hour_of }
+import ./helpers/calculations { endless, occurs, output }
+import ./helpers/schedules { Distance, has_arrived, hour, hour_of }
 
 type Gap = Int where 0 <= it <= 3
 type Offset = Int where -3 <= it <= 3

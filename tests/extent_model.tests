@@ -3,10 +3,10 @@
 import lookahead { Extent, Inclusion, Leak, Options, Report, Table, Timing, Value, detect }
 import random
 import ../src/samples { daily }
-import ./calculations {
+import ./helpers/calculations {
   endless, fill_gaps, mean, most_common, occurs, only_leak, output, prompt_column,
 }
-import ./schedules { Distance, Spacing, has_arrived, hour, hour_of, known_values }
+import ./helpers/schedules { Distance, Spacing, has_arrived, hour, hour_of, known_values }
 
 type Rows = Int where 2 <= it <= 16
 type Kinds = Int where 2 <= it <= 6

@@ -3,7 +3,7 @@ import lookahead {
   Extent, Inclusion, Input, Options, Output, Reach, Report, Table, Timing, Value, detect,
 }
 import ../src/samples { daily, day, days }
-import ./calculations {
+import ./helpers/calculations {
   blamed, by_calendar, endless, fill_gaps, leaks, occurs, only_leak, output, prompt_column, window,
 }
 

@@ -2,7 +2,9 @@
 import lookahead { Options, Perturbation, Reach, Report, Table, Timing, Value, detect }
 import random
 import ../src/samples { day, days }
-import ./calculations { endless, fill_gaps, most_common, occurs, only_leak, output, prompt_column }
+import ./helpers/calculations {
+  endless, fill_gaps, most_common, occurs, only_leak, output, prompt_column,
+}
 
 type Rows = Int where 2 <= it <= 24
 type Kinds = Int where 1 <= it <= 12

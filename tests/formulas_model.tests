@@ -6,7 +6,9 @@ import lookahead {
   detect,
 }
 import random
-import ./schedules { Distance, Spacing, has_arrived, hour, hour_of, known_times, known_values }
+import ./helpers/schedules {
+  Distance, Spacing, has_arrived, hour, hour_of, known_times, known_values,
+}
 
 type Name = a | b | c
 type Offset = Int where -2 <= it <= 3

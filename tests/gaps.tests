@@ -1,7 +1,7 @@
 // What couldn't be tested is never passed as clean.
 import lookahead { Options, Reach, Table, Timing, detect }
 import ../src/samples { daily, day, days, wiggles }
-import ./calculations {
+import ./helpers/calculations {
   average, blamed, by_calendar, only_leak, output, prices, prompt, prompt_column, window,
 }
 

@@ -4,7 +4,7 @@ import lookahead {
   Cutoffs, Gap, Inclusion, Input, Options, Perturbation, Report, Table, Timing, Value, detect,
 }
 import random
-import ./schedules { Spacing, has_arrived, hour, hour_of, known_times, known_values }
+import ./helpers/schedules { Spacing, has_arrived, hour, hour_of, known_times, known_values }
 
 type Name = a | b
 type Rows = Int where 0 <= it <= 8

@@ -3,8 +3,8 @@
 import lookahead { Inclusion, Leak, Options, Report, Table, Timing, Value, detect }
 import random
 import ../src/samples { day, days }
-import ./calculations { mean, most_common }
-import ./filings { arrivals, lagged }
+import ./helpers/calculations { mean, most_common }
+import ./helpers/filings { arrivals, lagged }
 
 type Rows = Int where 8 <= it <= 14
 type Percent = Int where 0 <= it <= 100

@@ -4,8 +4,8 @@ import lookahead {
   Cutoffs, Inclusion, Input, Options, Output, Reach, Report, Table, Timing, Value, detect,
 }
 import random
-import ./calculations { check_meter }
-import ./schedules { Spacing, hour }
+import ./helpers/calculations { check_meter }
+import ./helpers/schedules { Spacing, hour }
 
 type Name = a | b | c
 type Rows = Int where 2 <= it <= 30

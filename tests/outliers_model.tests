@@ -3,7 +3,7 @@
 import lookahead { Cutoffs, Options, Table, detect }
 import random
 import ../src/samples { daily, day }
-import ./calculations { by_calendar, only_leak, output, spread }
+import ./helpers/calculations { by_calendar, only_leak, output, spread }
 
 type Rows = Int where 12 <= it <= 30
 type Ahead = Int where 1 <= it <= 5

@@ -1,7 +1,7 @@
 // How far a leak peeks.
 import lookahead { Inclusion, Options, Reach, Table, detect }
 import ../src/samples { daily, day, wiggles }
-import ./calculations {
+import ./helpers/calculations {
   average, blamed, by_calendar, mean, only_leak, output, prices, prompt, scheduled, window,
 }
 

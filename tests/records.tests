@@ -1,7 +1,7 @@
 // Leaks that no single column explains.
 import lookahead { Inclusion, Options, Reach, Table, Timing, detect }
 import ../src/samples { daily, day, days }
-import ./calculations {
+import ./helpers/calculations {
   average, blamed, leaks, only_leak, output, prices, prompt, scheduled, window,
 }
 

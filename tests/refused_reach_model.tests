@@ -2,8 +2,8 @@
 // a log of where the accepted ones began.
 import lookahead { Cutoffs, Leak, Options, Table, Timing, detect }
 import random
-import ./calculations { output }
-import ./schedules { Spacing, hour, hour_of }
+import ./helpers/calculations { output }
+import ./helpers/schedules { Spacing, hour, hour_of }
 
 type Rows = Int where 3 <= it <= 12
 type Row = Int where 0 <= it <= 11

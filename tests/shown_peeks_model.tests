@@ -3,8 +3,8 @@
 import lookahead { Inclusion, Leak, Options, Perturbation, Table, Timing, detect }
 import random
 import ../src/samples { wiggles }
-import ./calculations { blamed }
-import ./schedules { Spacing, hour }
+import ./helpers/calculations { blamed }
+import ./helpers/schedules { Spacing, hour }
 
 type Rows = Int where 2 <= it <= 16
 type Row = Int where 0 <= it <= 15

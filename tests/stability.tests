@@ -1,7 +1,7 @@
 // A calculation that varies on unchanged input is unstable, and neither leaky nor clean.
 import lookahead { Options, Reach, Report, Table, Timing, detect }
 import random
-import ./calculations { average, only_leak, output, prices, prompt, window }
+import ./helpers/calculations { average, only_leak, output, prices, prompt, window }
 
 data Outage {}
 

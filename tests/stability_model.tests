@@ -1,7 +1,7 @@
 // Gives a calculation a drawn fault, and judges the report by a log of every run.
 import lookahead { Options, Report, Table, Timing, detect }
 import ../src/samples { day, days, wiggles }
-import ./calculations { output, window }
+import ./helpers/calculations { output, window }
 
 type Rows = Int where 2 <= it <= 6
 type Run = Int where 1 <= it <= 150

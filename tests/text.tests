@@ -1,7 +1,7 @@
 // How a report reads.
 import lookahead { Options, Table, Timing, detect }
 import ../src/samples { daily, day }
-import ./calculations { average, only_leak, output, prices, prompt, scheduled }
+import ./helpers/calculations { average, only_leak, output, prices, prompt, scheduled }
 
 test "a clean report says how much was tried" {
   expect "{detect(prices(), prompt(), table => average(table, -1, 0))}"

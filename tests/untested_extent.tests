@@ -1,7 +1,7 @@
 // Whatever stands in the way of the check for the whole dataset, a report never hides it.
 import lookahead { Options, Record, Report, Table, Timing, Value, detect }
 import ../src/samples { daily, day }
-import ./calculations { endless, fill_gaps, occurs, prompt_column }
+import ./helpers/calculations { endless, fill_gaps, occurs, prompt_column }
 
 type Rating = Int where 1 <= it <= 4
 type Ratings = List<Rating?> where 2 <= it.size <= 10

@@ -1,6 +1,6 @@
 // A table whose values arrive late, each by its own delay.
 import lookahead { Inclusion, Table, Timing }
-import ../src/samples { daily }
+import ../../src/samples { daily }
 import ./calculations { output }
 
 // A day's sales are the day plus 0.5. They arrive 2 days late, except on one day.

@@ -1,6 +1,6 @@
 // Calculations for the detector to examine, and ways to read its reports.
 import lookahead { Inclusion, Input, Leak, Output, Report, Table, Timing, Value }
-import ../src/samples { daily, wiggles }
+import ../../src/samples { daily, wiggles }
 
 pub fn prices(count: Size = 30) -> Table { daily("price", wiggles(count)) }
 
