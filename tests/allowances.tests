@@ -1,8 +1,9 @@
 // Labels that are meant to look ahead, and are given an allowance for it.
 import lookahead { Input, Leak, Options, Output, Reach, Report, SetupError, Table, Timing, detect }
 import ../src/samples { daily, day }
-import ./helpers/calculations { by_calendar, endless, leaks, only_leak, prompt, spread, window }
+import ./helpers/calculations { by_calendar, endless, prompt, spread, window }
 import ./helpers/filings { lagged }
+import ./helpers/reports { leaks, only_leak }
 
 // Numbers that rise by 1 on each day.
 fn rising(first: F64, count: Size = 20) -> List<F64?> {

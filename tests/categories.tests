@@ -1,7 +1,8 @@
 // Categories that are numbers cost about what named ones do, and counts still show their leaks.
 import lookahead { Options, Reach, Report, Table, Value, detect }
 import ../src/samples { daily, day, days, wiggles }
-import ./helpers/calculations { blamed, by_calendar, only_leak, output, prompt_column }
+import ./helpers/calculations { by_calendar, output, prompt_column }
+import ./helpers/reports { blamed, only_leak }
 
 // A column of 0 and 1 for each store that's in the table.
 fn encoded(table: Table) -> Table {

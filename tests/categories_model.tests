@@ -3,7 +3,8 @@
 import lookahead { Options, Reach, Table, detect }
 import random
 import ../src/samples { day, days }
-import ./helpers/calculations { by_calendar, check_meter, only_leak, output }
+import ./helpers/calculations { by_calendar, check_meter, output }
+import ./helpers/reports { only_leak }
 
 type Kinds = Int where 1 <= it <= 12
 type Rows = Int where 60 <= it <= 100

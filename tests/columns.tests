@@ -1,7 +1,8 @@
 // Which calculations leak, and which columns are blamed.
 import lookahead { Inclusion, Options, Table, Timing, Value, detect }
 import ../src/samples { daily, day, days, wiggles }
-import ./helpers/calculations { average, blamed, only_leak, output, prices, prompt, window }
+import ./helpers/calculations { average, output, prices, prompt, window }
+import ./helpers/reports { blamed, only_leak }
 
 test "a trailing average doesn't leak" {
   report = detect(prices(), prompt(), table => average(table, -2, 0))

@@ -1,10 +1,11 @@
 // Values that arrive late, each by its own record's delay.
 import lookahead { Options, Perturbation, Reach, Table, Timing, detect }
 import ../src/samples { daily, day, days }
-import ./helpers/calculations { blamed, check_meter, leaks, only_leak, output }
+import ./helpers/calculations { check_meter, output }
 import ./helpers/filings {
   arrivals, earlier_sales, lagged, latest_sales, sales_table, sales_timing, sales_with_lags,
 }
+import ./helpers/reports { blamed, leaks, only_leak }
 
 test "a calculation that waits for each figure is clean" {
   report = detect(sales_table(), sales_timing(), table => latest_sales(table, :included))

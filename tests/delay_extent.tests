@@ -1,14 +1,11 @@
 // A long delay isn't dependence on the whole dataset.
-import lookahead { Extent, Input, Options, Report, Table, Timing, detect }
+import lookahead { Options, Table, Timing, detect }
 import ../src/samples { daily, day, days }
-import ./helpers/calculations { leaks, mean, most_common, only_leak, output, window }
+import ./helpers/calculations { mean, most_common, output, window }
 import ./helpers/filings {
   arrivals, earlier_sales, lagged, sales_table, sales_timing, sales_with_lags,
 }
-
-fn extents(report: Report) -> List<(Input, Extent)> {
-  leaks(report).map(leak => (leak.input, leak.reach.extent))
-}
+import ./helpers/reports { extents, leaks, only_leak }
 
 test "a figure that comes long after the table's end is a long peek, and no more" {
   report = detect(sales_table(100.0), sales_timing(), earlier_sales)

@@ -1,9 +1,8 @@
 // Values that arrive in any order. What's known when is worked out from README.md, in whole
 // hours, and without the detector's own arithmetic.
-import lookahead {
-  Inclusion, Input, Leak, Options, Output, Report, Table, Timing, Value, Witness, detect,
-}
+import lookahead { Inclusion, Options, Report, Table, Timing, Value, Witness, detect }
 import ./helpers/calculations { endless, occurs, output }
+import ./helpers/reports { leaks_of }
 import ./helpers/schedules { Distance, has_arrived, hour, hour_of }
 
 type Gap = Int where 0 <= it <= 3
@@ -105,8 +104,7 @@ fn Case.report<E>(self, calendar: Int?, calculate: fn(Table) -> Table fails E) -
     Options { seed: @seed },
   )
 
-  expect report.verdict is not :unstable(_)
-  for leak in found_in(report) { @check(leak.witness, calendar) }
+  for leak in leaks_of(report) { @check(leak.witness, calendar) }
   report
 }
 
@@ -125,10 +123,6 @@ fn Case.check_no_sooner(self, real: Table, table: Table) {
 fn Case.check(self, witness: Witness, calendar: Int?) {
   now = hour_of(witness.cutoff)
   expect @seen(witness.original, now, calendar) == @seen(witness.altered, now, calendar)
-}
-
-fn found_in(report: Report) -> List<Leak> {
-  if report.verdict is :leaks(leaks) { leaks } else { [] }
 }
 
 // The longest of the peeks from an hour to an arrival, among those that come too soon.
@@ -164,11 +158,11 @@ test "a copy of another record's value peeks until that really arrives, and no f
   dues = rows_of(table).map(row => case.due(table, source, row))
   reads = rows_of(table).filter_map(row => (case.hours()[row], try dues.get(row + offset)))
   expected = case.longest(reads, dues) else {
-    expect found_in(report).is_empty()
+    expect leaks_of(report).is_empty()
     return
   }
 
-  [leak] = found_in(report) else panic("there's one leak")
+  [leak] = leaks_of(report) else panic("there's one leak")
   expect leak.input == :column(source.name) and Distance.of(leak.reach) == expected
 
   // With no more records than the offset, a copy does read further than the table is long.
@@ -186,9 +180,9 @@ test "a count of the records that share a time peeks until the last of them is k
   table = case.table()
   dues = rows_of(table).map(row => case.record_due(table, row, calendar))
   expected = case.longest(rows_of(table).map(row => (case.hours()[row], dues[row])), dues)
-  expect found_in(report).map(leak => (leak.input, Distance.of(leak.reach)))
+  expect leaks_of(report).map(leak => (leak.input, Distance.of(leak.reach)))
     == if expected is some(distance) { [(:records, distance)] } else { [] }
-  expect found_in(report).all(leak => leak.reach.extent != :whole_dataset)
+  expect leaks_of(report).all(leak => leak.reach.extent != :whole_dataset)
 }
 
 test "a total of a column depends on the whole dataset, whenever its values arrive" (
@@ -203,7 +197,7 @@ test "a total of a column depends on the whole dataset, whenever its values arri
   table = case.table()
   dues = rows_of(table).map(row => case.due(table, source, row))
   expected = case.longest(dues.map(due => (case.hours()[0], due)), dues)
-  expect found_in(report).map(leak => (leak.input, Distance.of(leak.reach), leak.reach.extent))
+  expect leaks_of(report).map(leak => (leak.input, Distance.of(leak.reach), leak.reach.extent))
     == if expected is some(distance) {
       [(:column(source.name), distance, :whole_dataset)]
     } else {
@@ -215,7 +209,7 @@ test "so does whether one of a few values ever occurs" (case: Case, wanted: Offs
   value = Value.number(F64(wanted))
   if not case.table().values("a").has(value) { return }
   report = case.report(long_before, table => occurs(table, "a", [value], -endless, endless))
-  expect found_in(report)
+  expect leaks_of(report)
     .all(leak => leak.input == :column("a") and leak.reach.extent == :whole_dataset)
 }
 
@@ -255,7 +249,7 @@ fn check_stamped_on_arrival(case: Case, offset: Offset?) {
       }))
   })
 
-  leak = found_in(report).first_where(leak => leak.input == :column("c")) else return
+  leak = leaks_of(report).first_where(leak => leak.input == :column("c")) else return
   if offset is none {
     expect leak.reach.extent == :whole_dataset or report.gaps.has(:whole_dataset)
   } else {

@@ -1,7 +1,8 @@
 // Short peeks are told from dependence on the entire dataset.
-import lookahead { Extent, Options, Reach, Table, detect }
+import lookahead { Options, Reach, Table, detect }
 import ../src/samples { daily, day, days, wiggles }
-import ./helpers/calculations { average, mean, only_leak, output, prices, prompt, scheduled }
+import ./helpers/calculations { average, mean, output, prices, prompt, scheduled }
+import ./helpers/reports { only_leak }
 
 type Summary = mean | largest | smallest | median | last | total_from_here
 

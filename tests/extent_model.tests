@@ -4,9 +4,10 @@ import lookahead { Extent, Inclusion, Leak, Options, Report, Table, Timing, Valu
 import random
 import ../src/samples { daily }
 import ./helpers/calculations {
-  endless, fill_gaps, mean, most_common, occurs, only_leak, output, prompt_column,
+  endless, fill_gaps, mean, most_common, occurs, output, prompt_column,
 }
-import ./helpers/schedules { Distance, Spacing, has_arrived, hour, hour_of, known_values }
+import ./helpers/reports { only_leak }
+import ./helpers/schedules { Distance, Spacing, has_arrived, hour, known_values }
 
 type Rows = Int where 2 <= it <= 16
 type Kinds = Int where 2 <= it <= 6

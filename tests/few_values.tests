@@ -1,21 +1,10 @@
 // Questions about columns that hold a few distinct values, such as statuses, flags and ratings.
-import lookahead {
-  Extent, Inclusion, Input, Options, Output, Reach, Report, Table, Timing, Value, detect,
-}
+import lookahead { Inclusion, Input, Options, Output, Reach, Report, Table, Timing, Value, detect }
 import ../src/samples { daily, day, days }
 import ./helpers/calculations {
-  blamed, by_calendar, endless, fill_gaps, leaks, occurs, only_leak, output, prompt_column, window,
+  by_calendar, endless, fill_gaps, occurs, output, prompt_column, window,
 }
-
-fn extents(report: Report) -> List<(Input, Output, Extent)> {
-  leaks(report).map(leak => (leak.input, leak.output, leak.reach.extent))
-}
-
-fn is_whole_dataset(report: Report, column: Str) -> Bool {
-  report.verdict is :leaks(_)
-    and extents(report) == [(:column(column), :column("out"), :whole_dataset)]
-    and report.gaps.is_empty()
-}
+import ./helpers/reports { blamed, is_whole_dataset, leaks, only_leak }
 
 fn ratings() -> Table {
   daily("rating", [3.0, 3.0, 3.0, none, 3.0, 2.0, 3.0, 3.0, 5.0, 3.0, 4.0, 3.0])
@@ -47,7 +36,8 @@ test "columns that have to match are filled together" {
     fill_gaps(records, "rating", none)
   })
 
-  expect extents(report) == [(:columns(["rating", "twin"]), :column("out"), :whole_dataset)]
+  expect blamed(report) == [(:columns(["rating", "twin"]), :column("out"))]
+  expect only_leak(report).reach.extent == :whole_dataset
   expect report.gaps.is_empty()
 }
 
@@ -110,7 +100,8 @@ test "so does whether a later record churns" {
 
 test "whether one of the next three churns is a short peek" {
   report = churn_report(1, 3)
-  expect extents(report) == [(:column("status"), :column("out"), :bounded)]
+  expect blamed(report) == [(:column("status"), :column("out"))]
+  expect only_leak(report).reach.extent == :bounded
   expect only_leak(report).reach == Reach { peek: 72h, steps: 3, extent: :bounded }
   expect report.gaps.is_empty()
 }
@@ -134,7 +125,8 @@ test "whether either of two columns ever has a value depends on the whole datase
     output(records, List.filled_by(records.size(), row => max(try a[row], try b[row])))
   })
 
-  expect extents(report) == [(:columns(["plan", "region"]), :column("out"), :whole_dataset)]
+  expect blamed(report) == [(:columns(["plan", "region"]), :column("out"))]
+  expect only_leak(report).reach.extent == :whole_dataset
 }
 
 test "a status that's delayed, or known in advance, is still traced to the whole dataset" {

@@ -2,9 +2,8 @@
 import lookahead { Options, Perturbation, Reach, Report, Table, Timing, Value, detect }
 import random
 import ../src/samples { day, days }
-import ./helpers/calculations {
-  endless, fill_gaps, most_common, occurs, only_leak, output, prompt_column,
-}
+import ./helpers/calculations { endless, fill_gaps, most_common, occurs, output, prompt_column }
+import ./helpers/reports { is_whole_dataset, only_leak }
 
 type Rows = Int where 2 <= it <= 24
 type Kinds = Int where 1 <= it <= 12
@@ -27,12 +26,6 @@ fn Case.report<E>(self, values: [Value], calculate: fn(Table) -> Table fails E) 
   detect(table, prompt_column("x"), calculate, Options { seed: @seed })
 }
 
-// Whether one leak is reported, from the column, and it depends on the whole dataset.
-fn is_whole_dataset(report: Report) -> Bool {
-  :leaks([leak]) = report.verdict else return false
-  leak.input == :column("x") and leak.reach.extent == :whole_dataset and report.gaps.is_empty()
-}
-
 test "the most common value depends on the whole dataset wherever the future could change it" (
   case: Case,
   gap_at: Percent,
@@ -46,7 +39,7 @@ test "the most common value depends on the whole dataset wherever the future cou
   })
 
   report = case.report(values, table => fill_gaps(table, "x", none))
-  if could_change or report.verdict is :leaks(_) { expect is_whole_dataset(report) }
+  if could_change or report.verdict is :leaks(_) { expect is_whole_dataset(report, "x") }
 }
 
 test "the most common value so far is never accused" (case: Case, gap_at: Percent) {
@@ -83,7 +76,7 @@ test "whether some values ever occur depends on the whole dataset wherever the f
     not wanted.has(values[0])
   }
 
-  if could_change or not is_picky and is_only_later { expect is_whole_dataset(report) }
+  if could_change or not is_picky and is_only_later { expect is_whole_dataset(report, "x") }
 }
 
 test "nor does a longer peek by other records hide that" (case: Case, pick: Percent, ahead: Kinds) {
@@ -151,5 +144,5 @@ test "with any cutoff and few perturbations, a leak that's found is still its co
 
   // Only a made-up value can take the place of a column's only one.
   if values.all(value => wanted.has(value)) { return }
-  if report.verdict is :leaks(_) { expect is_whole_dataset(report) }
+  if report.verdict is :leaks(_) { expect is_whole_dataset(report, "x") }
 }

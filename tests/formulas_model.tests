@@ -6,6 +6,7 @@ import lookahead {
   detect,
 }
 import random
+import ./helpers/reports { leaks_of }
 import ./helpers/schedules {
   Distance, Spacing, has_arrived, hour, hour_of, known_times, known_values,
 }
@@ -217,11 +218,6 @@ fn Case.is_early(self, read: Read, cutoff: Moment) -> Bool {
 
 fn Case.report(self) -> Report {
   detect(@table(), @timing(), table => @calculate(table), @options())
-}
-
-fn leaks_of(report: Report) -> List<Leak> {
-  expect report.verdict is not :unstable(_)
-  if report.verdict is :leaks(leaks) { leaks } else { [] }
 }
 
 fn Case.check(self, witness: Witness) {

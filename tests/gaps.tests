@@ -2,8 +2,9 @@
 import lookahead { Options, Reach, Table, Timing, detect }
 import ../src/samples { daily, day, days, wiggles }
 import ./helpers/calculations {
-  average, blamed, by_calendar, only_leak, output, prices, prompt, prompt_column, window,
+  average, by_calendar, output, prices, prompt, prompt_column, window,
 }
+import ./helpers/reports { blamed, only_leak }
 
 data Refusal {}
 

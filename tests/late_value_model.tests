@@ -1,10 +1,11 @@
 // One value is late by any amount, and the outputs are on a calendar of any length. Whether a
 // calculation peeks a short way or depends on the whole dataset has nothing to do with either.
-import lookahead { Inclusion, Leak, Options, Report, Table, Timing, Value, detect }
+import lookahead { Inclusion, Options, Report, Table, Timing, Value, detect }
 import random
 import ../src/samples { day, days }
 import ./helpers/calculations { mean, most_common }
 import ./helpers/filings { arrivals, lagged }
+import ./helpers/reports { leaks_of }
 
 type Rows = Int where 8 <= it <= 14
 type Percent = Int where 0 <= it <= 100
@@ -56,11 +57,6 @@ fn Case.report<E>(self, answers: fn(Table) -> List<Value> fails E) -> Report {
     table => Table(@calendar().map(day)).with_values("y", answers(table)),
     Options { cutoffs: :spread(12), seed: @seed },
   )
-}
-
-fn leaks_of(report: Report) -> List<Leak> {
-  expect report.verdict is not :unstable(_)
-  if report.verdict is :leaks(leaks) { leaks } else { [] }
 }
 
 fn value_of(number: F64?) -> Value {

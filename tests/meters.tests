@@ -1,9 +1,8 @@
 // Calculations that refuse a meter's reading if it's missing or runs backward.
 import lookahead { Options, Reach, Report, Table, Timing, Value, detect }
 import ../src/samples { daily, day }
-import ./helpers/calculations {
-  BadReading, blamed, by_calendar, check_meter, leaks, only_leak, prices,
-}
+import ./helpers/calculations { BadReading, by_calendar, check_meter, prices }
+import ./helpers/reports { blamed, leaks, only_leak }
 
 fn series(value_on: fn(F64) -> F64) -> List<F64?> {
   List.filled_by(28, day => some(value_on(F64(day))))

@@ -3,7 +3,8 @@
 import lookahead { Cutoffs, Options, Table, detect }
 import random
 import ../src/samples { daily, day }
-import ./helpers/calculations { by_calendar, only_leak, output, spread }
+import ./helpers/calculations { by_calendar, output, spread }
+import ./helpers/reports { only_leak }
 
 type Rows = Int where 12 <= it <= 30
 type Ahead = Int where 1 <= it <= 5

@@ -1,7 +1,8 @@
 // Output columns that come or go are one output, however many they are.
 import lookahead { Table, Value, detect }
 import ../src/samples { days }
-import ./helpers/calculations { by_calendar, endless, only_leak, prompt_column }
+import ./helpers/calculations { by_calendar, endless, prompt_column }
+import ./helpers/reports { only_leak }
 
 fn drinks() -> Table {
   names: List<Text> = ["tea", "coffee", "tea", "coffee", "tea", "tea", "juice", "tea", "coffee"]

@@ -2,8 +2,9 @@
 import lookahead { Inclusion, Options, Reach, Table, detect }
 import ../src/samples { daily, day, wiggles }
 import ./helpers/calculations {
-  average, blamed, by_calendar, mean, only_leak, output, prices, prompt, scheduled, window,
+  average, by_calendar, mean, output, prices, prompt, scheduled, window,
 }
+import ./helpers/reports { blamed, only_leak }
 
 test "a centered average peeks by half of its width" {
   half = each(1, 2, 7)

@@ -1,9 +1,8 @@
 // Leaks that no single column explains.
 import lookahead { Inclusion, Options, Reach, Table, Timing, detect }
-import ../src/samples { daily, day, days }
-import ./helpers/calculations {
-  average, blamed, leaks, only_leak, output, prices, prompt, scheduled, window,
-}
+import ../src/samples { daily, days }
+import ./helpers/calculations { average, output, prices, prompt, scheduled, window }
+import ./helpers/reports { blamed, leaks, only_leak }
 
 test "counting the records leaks which ones there will be" {
   report = detect(

@@ -3,6 +3,7 @@
 import lookahead { Cutoffs, Leak, Options, Table, Timing, detect }
 import random
 import ./helpers/calculations { output }
+import ./helpers/reports { leaks_of }
 import ./helpers/schedules { Spacing, hour, hour_of }
 
 type Rows = Int where 3 <= it <= 12
@@ -74,7 +75,7 @@ fn Case.leaks(self, edit accepted: List<Start>) -> List<Leak> {
     Options { cutoffs, extend: false, seed: @seed },
   )
 
-  if report.verdict is :leaks(leaks) { leaks } else { [] }
+  leaks_of(report)
 }
 
 // The hour of the last record that a leak is shown to peek at.

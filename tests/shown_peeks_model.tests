@@ -3,7 +3,7 @@
 import lookahead { Inclusion, Leak, Options, Perturbation, Table, Timing, detect }
 import random
 import ../src/samples { wiggles }
-import ./helpers/calculations { blamed }
+import ./helpers/reports { blamed, leaks_of }
 import ./helpers/schedules { Spacing, hour }
 
 type Rows = Int where 2 <= it <= 16
@@ -90,7 +90,7 @@ fn Case.run(self) -> (List<Leak>, List<Table>) {
     },
   )
 
-  (if report.verdict is :leaks(leaks) { leaks } else { [] }, accepted)
+  (leaks_of(report), accepted)
 }
 
 // In hours, the peek that a table shows for an output column, if just the source was altered.

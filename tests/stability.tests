@@ -1,7 +1,8 @@
 // A calculation that varies on unchanged input is unstable, and neither leaky nor clean.
 import lookahead { Options, Reach, Report, Table, Timing, detect }
 import random
-import ./helpers/calculations { average, only_leak, output, prices, prompt, window }
+import ./helpers/calculations { average, output, prices, prompt, window }
+import ./helpers/reports { only_leak }
 
 data Outage {}
 

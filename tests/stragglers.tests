@@ -1,8 +1,8 @@
 // One late value mustn't slip between the cutoffs.
 import lookahead { Cutoffs, Inclusion, Options, Table, Timing, detect }
 import ../src/samples { day }
-import ./helpers/calculations { only_leak }
 import ./helpers/filings { earlier_sales, sales_table, sales_timing, sales_with_lags }
+import ./helpers/reports { only_leak }
 
 test "one straggler among a thousand records is found, whatever the seed" {
   options = Options { seed: each(0..10) }

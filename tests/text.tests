@@ -1,7 +1,8 @@
 // How a report reads.
 import lookahead { Options, Table, Timing, detect }
 import ../src/samples { daily, day }
-import ./helpers/calculations { average, only_leak, output, prices, prompt, scheduled }
+import ./helpers/calculations { average, output, prices, prompt, scheduled }
+import ./helpers/reports { only_leak }
 
 test "a clean report says how much was tried" {
   expect "{detect(prices(), prompt(), table => average(table, -1, 0))}"

@@ -1,5 +1,5 @@
-// Calculations for the detector to examine, and ways to read its reports.
-import lookahead { Inclusion, Input, Leak, Output, Report, Table, Timing, Value }
+// Calculations for the detector to examine, and the tables and timings to run them on.
+import lookahead { Inclusion, Table, Timing, Value }
 import ../../src/samples { daily, wiggles }
 
 pub fn prices(count: Size = 30) -> Table { daily("price", wiggles(count)) }
@@ -89,17 +89,3 @@ pub fn occurs(table: Table, column: Str, wanted: [Value], first: Int, last: Int)
 
 // More records than any table here has.
 pub const endless = 1_000_000
-
-pub fn leaks(report: Report) -> List<Leak> {
-  :leaks(found) = report.verdict else panic("the calculation leaks")
-  found
-}
-
-pub fn only_leak(report: Report) -> Leak {
-  [leak] = leaks(report) else panic("there is just one leak")
-  leak
-}
-
-pub fn blamed(report: Report) -> List<(Input, Output)> {
-  leaks(report).map(leak => (leak.input, leak.output))
-}
