@@ -1,4 +1,4 @@
-import ./samples { daily, day }
+import ./samples { Refusal, daily, day }
 
 fn total(table: Table) -> Table {
   sum = table.numbers("x").sum(x => x else 0.0)
@@ -16,8 +16,6 @@ fn experiment() -> Experiment {
 }
 
 const after_day_1 = Future { cutoff: day(1), from: Int.min_value() }
-
-data Refusal {}
 
 test "a witness holds both datasets and both outputs" {
   witness = experiment().probe([:truncate], after_day_1, total).witnesses[:column("total")]

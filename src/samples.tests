@@ -1,6 +1,9 @@
 // Helpers that the tests share.
 import ./tables { Table }
 
+// What a calculation fails with, when it won't take a table.
+pub data Refusal {}
+
 pub fn day(number: Int) -> Moment { Moment.epoch() + 24h * number }
 
 pub fn days(count: Size) -> List<Moment> { List.filled_by(count, number => day(number)) }

@@ -1,6 +1,6 @@
 // Labels that are meant to look ahead, and are given an allowance for it.
 import lookahead { Input, Leak, Options, Output, Reach, Report, SetupError, Table, Timing, detect }
-import ../src/samples { daily, day }
+import ../src/samples { Refusal, daily, day }
 import ./helpers/calculations { by_calendar, endless, prompt, spread, window }
 import ./helpers/filings { lagged }
 import ./helpers/reports { leaks, only_leak }
@@ -156,8 +156,6 @@ test "dropping the records that have no label is still a leak" {
   expect peeks(report.allowed) == [price_to("next5", 5)]
   expect peeks(leaks(report)) == [(:records, :records, 5)]
 }
-
-data Refusal {}
 
 fn insisting_on_volumes(table: Table) -> Table {
   volumes = table.numbers("volume").first_items(20)

@@ -1,22 +1,8 @@
 // Categories that are numbers cost about what named ones do, and counts still show their leaks.
 import lookahead { Options, Reach, Report, Table, Value, detect }
 import ../src/samples { daily, day, days, wiggles }
-import ./helpers/calculations { by_calendar, output, prompt_column }
+import ./helpers/calculations { by_calendar, encoded, output, prompt_column }
 import ./helpers/reports { blamed, only_leak }
-
-// A column of 0 and 1 for each store that's in the table.
-fn encoded(table: Table) -> Table {
-  var flags = Map<Text, List<Value>>()
-  for row, store in table.values("store") {
-    if store is :missing { continue }
-    flags.get_or_insert_by("{store}", () => List.filled(table.size(), Value.number(0.0)))[row] =
-      :number(1.0)
-  }
-
-  var encoding = Table(table.times)
-  for name, values in take flags { encoding = encoding.with_values(name, values) }
-  encoding
-}
 
 // How many values the calculation returned, which is what a check's time and memory go by.
 data Cost { in_all: Int = 0, at_most: Int = 0 }
@@ -37,7 +23,7 @@ fn cost_of(stores: [Value]) -> Cost {
     Table(days(stores.size)).with_values("store", copy stores),
     prompt_column("store"),
     table => {
-      encoding = encoded(table)
+      encoding = encoded(table, "store")
       cost.add(encoding)
       encoding
     },

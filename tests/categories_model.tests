@@ -2,7 +2,7 @@
 // long the table is, it's never given many more of them. Their leaks still have to show in full.
 import lookahead { Options, Reach, Table, detect }
 import random
-import ../src/samples { day, days }
+import ../src/samples { Refusal, day, days }
 import ./helpers/calculations { by_calendar, check_meter, output }
 import ./helpers/reports { only_leak }
 
@@ -27,8 +27,6 @@ fn Case.numbers(self) -> List<F64?> {
 
 // What else the calculation does, each of which brings other alterations with it.
 data Habits { checks_meter: Bool, refuses_negatives: Bool, peeks: Bool, has_gaps: Bool }
-
-data Refusal {}
 
 test "no table has more than three times the categories, and a few" (case: Case, habits: Habits) {
   var stores = case.numbers()

@@ -1,7 +1,7 @@
 // Which calculations leak, and which columns are blamed.
 import lookahead { Inclusion, Options, Table, Timing, Value, detect }
 import ../src/samples { daily, day, days, wiggles }
-import ./helpers/calculations { average, output, prices, prompt, window }
+import ./helpers/calculations { average, encoded, output, prices, prompt, window }
 import ./helpers/reports { blamed, only_leak }
 
 test "a trailing average doesn't leak" {
@@ -83,22 +83,7 @@ test "an alert that comes early leaks, even if the real data never raises one" {
 
 test "a column for each category leaks the categories that are still to come" {
   table = Table(days(3)).with_values("kind", [:text("tea"), :text("tea"), :text("jam")])
-  report = detect(table, Timing([("kind", 0s)], :included), records => {
-    kinds = records.values("kind")
-    var encoded = Table(records.times)
-    for kind in kinds {
-      if kind is :text(name) and encoded.column(name) is none {
-        encoded = encoded.with_numbers(name, kinds.map(other => if other == kind {
-          some(1.0)
-        } else {
-          0.0
-        }))
-      }
-    }
-
-    encoded
-  })
-
+  report = detect(table, Timing([("kind", 0s)], :included), records => encoded(records, "kind"))
   expect blamed(report) == [(:column("kind"), :columns)]
 }
 

@@ -2,7 +2,7 @@
 // and either inclusion rule.
 import lookahead { Extent, Inclusion, Leak, Options, Report, Table, Timing, Value, detect }
 import random
-import ../src/samples { daily }
+import ../src/samples { Refusal, daily }
 import ./helpers/calculations {
   endless, fill_gaps, mean, most_common, occurs, output, prompt_column,
 }
@@ -198,8 +198,6 @@ test "a peek is bounded only if no record's total is of the whole table, however
 // What a calculation makes of a value that the real column doesn't have.
 type Stranger = ignored | counted | refused
 
-data Unknown {}
-
 test "whether a measurement of any kind ever occurs depends on the whole dataset" (
   case: Case,
   wanted_share: Percent,
@@ -216,7 +214,7 @@ test "whether a measurement of any kind ever occurs depends on the whole dataset
 
   report = case.report(values, table => {
     given = table.values("x")
-    if stranger == :refused and not given.all(value => values.has(value)) { fail Unknown {} }
+    if stranger == :refused and not given.all(value => values.has(value)) { fail Refusal {} }
     strangers = given.filter(value => stranger == :counted and not values.has(value))
     occurs(table, "x", wanted + strangers, if is_only_later { 1 } else { -endless }, endless)
   })

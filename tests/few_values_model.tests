@@ -1,7 +1,7 @@
 // Draws columns of a few values, and works out what has to be reported without the detector's help.
 import lookahead { Options, Perturbation, Reach, Report, Table, Timing, Value, detect }
 import random
-import ../src/samples { day, days }
+import ../src/samples { Refusal, day, days }
 import ./helpers/calculations { endless, fill_gaps, most_common, occurs, output, prompt_column }
 import ./helpers/reports { is_whole_dataset, only_leak }
 
@@ -55,8 +55,6 @@ fn picked(values: [Value], picks: Picks) -> List<Value> {
   picks.map(pick => values[(values.size - 1) * pick / 100])
 }
 
-data Unknown {}
-
 test "whether some values ever occur depends on the whole dataset wherever the future could tell" (
   case: Case,
   picks: Picks,
@@ -66,7 +64,7 @@ test "whether some values ever occur depends on the whole dataset wherever the f
   values = case.values()
   wanted = picked(values, picks)
   report = case.report(values, table => {
-    if is_picky and not table.values("x").all(value => values.has(value)) { fail Unknown {} }
+    if is_picky and not table.values("x").all(value => values.has(value)) { fail Refusal {} }
     occurs(table, "x", wanted, if is_only_later { 1 } else { -endless }, endless)
   })
 

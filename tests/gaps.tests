@@ -1,12 +1,10 @@
 // What couldn't be tested is never passed as clean.
 import lookahead { Options, Reach, Table, Timing, detect }
-import ../src/samples { daily, day, days, wiggles }
+import ../src/samples { Refusal, daily, day, days, wiggles }
 import ./helpers/calculations {
   average, by_calendar, output, prices, prompt, prompt_column, window,
 }
 import ./helpers/reports { blamed, only_leak }
-
-data Refusal {}
 
 test "a calculation that refuses all altered data is inconclusive" {
   report = detect(prices(3), prompt(), table => {

@@ -4,6 +4,7 @@ import lookahead {
   Cutoffs, Gap, Inclusion, Input, Options, Perturbation, Report, Table, Timing, Value, detect,
 }
 import random
+import ../src/samples { Refusal }
 import ./helpers/schedules { Spacing, has_arrived, hour, hour_of, known_times, known_values }
 
 type Name = a | b
@@ -43,8 +44,6 @@ data Case {
   truncate: Bool,
   seed: Int,
 }
-
-data Refusal {}
 
 fn Case.hours(self) -> List<Int> { @spacing.hours(@rows, @seed) }
 

@@ -3,6 +3,7 @@
 import lookahead {
   Inclusion, Input, Options, Output, Record, Table, Timing, Value, Witness, detect,
 }
+import ./helpers/schedules { hour }
 
 type Hours = Int where 0 <= it <= 3
 type Offset = Int where -3 <= it <= 3
@@ -24,8 +25,6 @@ data Case {
   rule: Inclusion,
   seed: Int,
 }
-
-fn hour(number: Int) -> Moment { Moment.epoch() + 1h * number }
 
 fn Case.hour_of(self, row: Int) -> Int { @rows[..=row].sum(each => each.gap) }
 

@@ -1,7 +1,7 @@
 // Output columns that come or go are one output, however many they are.
 import lookahead { Table, Value, detect }
 import ../src/samples { days }
-import ./helpers/calculations { by_calendar, endless, prompt_column }
+import ./helpers/calculations { by_calendar, encoded, endless, prompt_column }
 import ./helpers/reports { only_leak }
 
 fn drinks() -> Table {
@@ -9,21 +9,8 @@ fn drinks() -> Table {
   Table(days(9)).with_values("drink", names.map(Value.text))
 }
 
-// A column of 0 and 1 for each drink that's in the table.
-fn encoded(table: Table) -> Table {
-  values = table.values("drink")
-  var output = Table(table.times)
-  for value in values {
-    if value is :text(name) and output.column("is_{name}") is none {
-      output = output.with_numbers("is_{name}", values.map(other => some(F64(Int(other == value)))))
-    }
-  }
-
-  output
-}
-
 test "a column for each category is one leak, which depends on the whole dataset" {
-  report = detect(drinks(), prompt_column("drink"), encoded)
+  report = detect(drinks(), prompt_column("drink"), table => encoded(table, "drink"))
   expect "{report}".lines()[..2] == [
     "1 leak found at 8 cutoffs.",
     "- From input drink to the set of output columns: depends on the whole dataset.",
@@ -32,15 +19,15 @@ test "a column for each category is one leak, which depends on the whole dataset
   witness = only_leak(report).witness
   (:column_lost(name) | :column_gained(name)) =
     witness.difference.change else panic("a column comes or goes")
-  expect (encoded(witness.original).column(name) is none)
-    != (encoded(witness.altered).column(name) is none)
+  expect (encoded(witness.original, "drink").column(name) is none)
+    != (encoded(witness.altered, "drink").column(name) is none)
 }
 
 test "a column that both outputs have is still a leak of its own" {
   report = detect(drinks(), prompt_column("drink"), table => {
     values = table.values("drink")
     next = List.filled_by(values.size, row => values.get(row + 1) else :missing)
-    encoded(table).with_values("next", next)
+    encoded(table, "drink").with_values("next", next)
   })
 
   expect "{report}".lines().filter(line => line.starts_with("- ")).sorted() == [

@@ -1,6 +1,6 @@
 // How far a leak peeks.
 import lookahead { Inclusion, Options, Reach, Table, detect }
-import ../src/samples { daily, day, wiggles }
+import ../src/samples { Refusal, daily, day, wiggles }
 import ./helpers/calculations {
   average, by_calendar, mean, output, prices, prompt, scheduled, window,
 }
@@ -69,8 +69,6 @@ test "a peek that's cut off by the end of the data says so" {
   )
   expect only_leak(report).reach.extent == :to_end_of_data
 }
-
-data Refusal {}
 
 fn eight_weeks() -> Table {
   daily("price", List.filled_by(56, day => some(F64(day) + 0.5)))

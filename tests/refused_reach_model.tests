@@ -2,6 +2,7 @@
 // a log of where the accepted ones began.
 import lookahead { Cutoffs, Leak, Options, Table, Timing, detect }
 import random
+import ../src/samples { Refusal }
 import ./helpers/calculations { output }
 import ./helpers/reports { leaks_of }
 import ./helpers/schedules { Spacing, hour, hour_of }
@@ -50,8 +51,6 @@ fn start_of(table: Table, real: Table) -> Start? {
   are_real = List.filled_by(real.size(), row => table.values("x")[row] == real.values("x")[row])
   Start { removes_records: false, row: try are_real.find(false) }
 }
-
-data Refusal {}
 
 fn Case.leaks(self, edit accepted: List<Start>) -> List<Leak> {
   real = @table()

@@ -2,7 +2,7 @@
 // came to try it, the peek is at least the time from that output to the first altered arrival.
 import lookahead { Inclusion, Leak, Options, Perturbation, Table, Timing, detect }
 import random
-import ../src/samples { wiggles }
+import ../src/samples { Refusal, wiggles }
 import ./helpers/reports { blamed, leaks_of }
 import ./helpers/schedules { Spacing, hour }
 
@@ -65,8 +65,6 @@ fn changed_rows(before: Table, after: Table, name: Str) -> List<Int> {
     .filled_by(before.size(), row => row)
     .filter(row => before.values(name)[row] != after.values(name)[row])
 }
-
-data Refusal {}
 
 // Returns the leaks, and each table that the calculation accepted.
 fn Case.run(self) -> (List<Leak>, List<Table>) {

@@ -1,10 +1,9 @@
 // A calculation that varies on unchanged input is unstable, and neither leaky nor clean.
 import lookahead { Options, Reach, Report, Table, Timing, detect }
 import random
+import ../src/samples { Refusal }
 import ./helpers/calculations { average, output, prices, prompt, window }
 import ./helpers/reports { only_leak }
-
-data Outage {}
 
 fn constant(table: Table, number: Int) -> Table {
   output(table, table.times.map(_ => some(F64(number))))
@@ -73,7 +72,7 @@ test "failing on input that worked before is unstable" {
   var calls = 0
   report = detect(prices(), prompt(), table => {
     calls += 1
-    if calls > 1 { fail Outage {} }
+    if calls > 1 { fail Refusal {} }
     table
   })
 

@@ -1,6 +1,6 @@
 // Gives a calculation a drawn fault, and judges the report by a log of every run.
 import lookahead { Options, Report, Table, Timing, detect }
-import ../src/samples { day, days, wiggles }
+import ../src/samples { Refusal, day, days, wiggles }
 import ./helpers/calculations { output, window }
 
 type Rows = Int where 2 <= it <= 6
@@ -30,8 +30,6 @@ data Case {
   repeats: Repeats,
   has_one_cutoff: Bool,
 }
-
-data Outage {}
 
 fn Case.table(self) -> Table {
   Table(days(@rows))
@@ -98,8 +96,8 @@ fn Case.report(self, edit log: Log) -> Report? {
   detect(@table(), Timing([("x", 0s), ("unused", 0s)], :included), table => {
     answer = @answer(table, log.size)
     log.push((table, answer))
-    answer else fail Outage {}
-  }, options) catch Outage(_) {
+    answer else fail Refusal {}
+  }, options) catch Refusal(_) {
     none
   }
 }

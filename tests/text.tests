@@ -1,6 +1,6 @@
 // How a report reads.
 import lookahead { Options, Table, Timing, detect }
-import ../src/samples { daily, day }
+import ../src/samples { Refusal, daily, day }
 import ./helpers/calculations { average, output, prices, prompt, scheduled }
 import ./helpers/reports { only_leak }
 
@@ -49,8 +49,6 @@ test "an unstable report shows what varied" {
     "- On a second run, output out at 1970-01-01T00:00:00.000Z goes from 1 to 2.",
   ]
 }
-
-data Refusal {}
 
 test "an inconclusive report lists its gaps" {
   report = detect(

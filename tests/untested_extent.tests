@@ -1,6 +1,6 @@
 // Whatever stands in the way of the check for the whole dataset, a report never hides it.
 import lookahead { Options, Record, Report, Table, Timing, Value, detect }
-import ../src/samples { daily, day }
+import ../src/samples { Refusal, daily, day }
 import ./helpers/calculations { endless, fill_gaps, occurs, prompt_column }
 
 type Rating = Int where 1 <= it <= 4
@@ -25,8 +25,6 @@ fn table_of(ratings: Ratings, start: Moment) -> Table {
 fn untested_count(report: Report) -> Int {
   "{report}".lines().count(line => line == "Not tested: dependence on the whole dataset.")
 }
-
-data Refusal {}
 
 type Longer = accepted | refused | past_the_end_of_time
 

@@ -87,5 +87,19 @@ pub fn occurs(table: Table, column: Str, wanted: [Value], first: Int, last: Int)
   }))
 }
 
+// A column of 0 and 1 for each value that's in a column.
+pub fn encoded(table: Table, column: Str) -> Table {
+  var flags = Map<Text, List<Value>>()
+  for row, value in table.values(column) {
+    if value is :missing { continue }
+    flags.get_or_insert_by("{value}", () => List.filled(table.size(), Value.number(0.0)))[row] =
+      :number(1.0)
+  }
+
+  var encoding = Table(table.times)
+  for name, values in take flags { encoding = encoding.with_values(name, values) }
+  encoding
+}
+
 // More records than any table here has.
 pub const endless = 1_000_000
