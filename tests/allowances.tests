@@ -1,46 +1,11 @@
 // Labels that are meant to look ahead, and are given an allowance for it.
-import lookahead { Input, Leak, Options, Output, Reach, Report, SetupError, Table, Timing, detect }
-import ../src/samples { Refusal, daily, day }
-import ./helpers/calculations { by_calendar, endless, prompt, spread, window }
-import ./helpers/filings { lagged }
+import lookahead { Input, Options, Output, Reach, Report, SetupError, Table, Timing, detect }
+import ../src/samples { Refusal, day }
+import ./helpers/calculations { by_calendar, endless, prompt, window }
+import ./helpers/labels {
+  allowing, label, later, market, next5, peeks, price_to, rising, volume_timing, with_volume,
+}
 import ./helpers/reports { leaks, only_leak }
-
-// Numbers that rise by 1 on each day.
-fn rising(first: F64, count: Size = 20) -> List<F64?> {
-  List.filled_by(count, day => some(first + F64(day)))
-}
-
-fn market(count: Size = 20) -> Table { daily("price", rising(0.5, count)) }
-
-fn with_volume() -> Table { market().with_numbers("volume", rising(100.25)) }
-
-fn volume_timing(delay: Duration) -> Timing {
-  Timing([("price", 0s), ("volume", delay)], :included)
-}
-
-// Each record's value from `offset` records later.
-fn later(table: Table, column: Str, offset: Int) -> List<F64?> {
-  numbers = table.numbers(column)
-  List.filled_by(numbers.size, row => try numbers.get(row + offset))
-}
-
-fn label(table: Table, numbers: [F64?]) -> Table {
-  Table(table.times).with_numbers("next5", numbers)
-}
-
-fn next5(table: Table) -> Table { label(table, later(table, "price", 5)) }
-
-fn allowing(allowance: Duration) -> Options { Options { allowances: [("next5", allowance)] } }
-
-// What each leak is from and to, and its peek in days, which has to be bounded.
-fn peeks(found: [Leak]) -> List<(Input, Output, Int)> {
-  expect found.all(leak => leak.reach.extent == :bounded and leak.reach.peek % 24h == 0s)
-  found.map(leak => (leak.input, leak.output, leak.reach.peek / 24h))
-}
-
-fn price_to(column: Str, days: Int) -> (Input, Output, Int) {
-  (:column("price"), :column(column), days)
-}
 
 fn report_and_runs(options: Options) -> (Report, Int) {
   var runs = 0
@@ -278,58 +243,6 @@ test "a calculation that takes only whole batches has its records blamed too" {
 
   expect only_leak(report).input == :records and only_leak(report).reach == cut_short
   expect peeks(report.allowed) == [price_to("next5", 5)] and report.refusals > 0
-}
-
-fn with_late_price(count: Size, late_day: Int, lag: F64, options: Options) -> Report {
-  lags = List.filled_by(count, row => some(if row == late_day { lag } else { 0.0 }))
-  timing = Timing { ..lagged("price"), timestamp_delay: 0s }
-  detect(market(count).with_numbers("lag", lags), timing, next5, options)
-}
-
-test "one late price among a thousand takes a label beyond its allowance" {
-  report = with_late_price(1000, each(300, 500), 5.0, allowing(24h * 5))
-  expect peeks(leaks(report)) == [price_to("next5", 10)] and report.allowed.is_empty()
-  expect only_leak(report).reach.steps == 9
-}
-
-test "an allowance that covers the late price lets it pass" {
-  report = with_late_price(1000, 500, 5.0, allowing(24h * 10))
-  expect report.verdict is :no_leak_found and peeks(report.allowed) == [price_to("next5", 10)]
-}
-
-test "the longest peek at a cutoff needn't be the one that reads the latest arrival" {
-  report = with_late_price(20, 10, 3.0, Options { ..allowing(24h * 5), cutoffs: :at([day(12)]) })
-  expect peeks(leaks(report)) == [price_to("next5", 8)] and report.allowed.is_empty()
-  expect only_leak(report).reach.steps == 7 and only_leak(report).witness.difference.time == day(5)
-}
-
-// Treats each label by 3 deviations of the prices up to `last` records after its own.
-fn judged(table: Table, is_flag: Bool, last: Int) -> Table {
-  (prices, labels) = (table.numbers("price"), later(table, "price", 5))
-  of_all = spread(prices)
-  label(table, List.filled_by(table.size(), row => {
-    price = try labels[row]
-    (center, deviation) = try if last == endless { of_all } else { spread(prices[..=row + last]) }
-    (low, high) = (center - 3.0 * deviation, center + 3.0 * deviation)
-    some(if is_flag { F64(Int(price > high)) } else { price.clamp(low, high) })
-  }))
-}
-
-test "a label that's clipped or flagged by all of the prices depends on the whole dataset" {
-  is_flag = each(false, true)
-  report = detect(
-    market(each(60, 80)),
-    prompt(),
-    table => judged(table, is_flag, endless),
-    allowing(24h * 5),
-  )
-  expect only_leak(report).input == :column("price") and report.allowed.is_empty()
-  expect only_leak(report).reach.extent == :whole_dataset
-}
-
-test "one that's clipped by the prices so far is allowed" {
-  report = detect(market(60), prompt(), table => judged(table, false, 0), allowing(24h * 5))
-  expect report.verdict is :no_leak_found and peeks(report.allowed) == [price_to("next5", 5)]
 }
 
 // The label is blank unless there's a record nine later.

@@ -1,7 +1,8 @@
 // Short peeks are told from dependence on the entire dataset.
 import lookahead { Options, Reach, Table, detect }
 import ../src/samples { daily, day, days, wiggles }
-import ./helpers/calculations { average, mean, output, prices, prompt, scheduled }
+import ./helpers/calculations { average, endless, mean, output, prices, prompt, scheduled, spread }
+import ./helpers/labels { allowing, label, later, market, peeks, price_to }
 import ./helpers/reports { only_leak }
 
 type Summary = mean | largest | smallest | median | last | total_from_here
@@ -186,4 +187,33 @@ test "if a longer table is refused or ruled out, the peek is only known to reach
 
   expect only_leak(report).reach.extent == :to_end_of_data
   expect report.gaps.has(:whole_dataset) == extend
+}
+
+// Treats each label by 3 deviations of the prices up to `last` records after its own.
+fn judged(table: Table, is_flag: Bool, last: Int) -> Table {
+  (prices, labels) = (table.numbers("price"), later(table, "price", 5))
+  of_all = spread(prices)
+  label(table, List.filled_by(table.size(), row => {
+    price = try labels[row]
+    (center, deviation) = try if last == endless { of_all } else { spread(prices[..=row + last]) }
+    (low, high) = (center - 3.0 * deviation, center + 3.0 * deviation)
+    some(if is_flag { F64(Int(price > high)) } else { price.clamp(low, high) })
+  }))
+}
+
+test "a label that's clipped or flagged by all of the prices depends on the whole dataset" {
+  is_flag = each(false, true)
+  report = detect(
+    market(each(60, 80)),
+    prompt(),
+    table => judged(table, is_flag, endless),
+    allowing(24h * 5),
+  )
+  expect only_leak(report).input == :column("price") and report.allowed.is_empty()
+  expect only_leak(report).reach.extent == :whole_dataset
+}
+
+test "one that's clipped by the prices so far is allowed" {
+  report = detect(market(60), prompt(), table => judged(table, false, 0), allowing(24h * 5))
+  expect report.verdict is :no_leak_found and peeks(report.allowed) == [price_to("next5", 5)]
 }

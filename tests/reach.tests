@@ -1,10 +1,12 @@
 // How far a leak peeks.
-import lookahead { Inclusion, Options, Reach, Table, detect }
+import lookahead { Inclusion, Options, Reach, Report, Table, Timing, detect }
 import ../src/samples { Refusal, daily, day, wiggles }
 import ./helpers/calculations {
   average, by_calendar, mean, output, prices, prompt, scheduled, window,
 }
-import ./helpers/reports { blamed, only_leak }
+import ./helpers/filings { lagged }
+import ./helpers/labels { allowing, market, next5, peeks, price_to }
+import ./helpers/reports { blamed, leaks, only_leak }
 
 test "a centered average peeks by half of its width" {
   half = each(1, 2, 7)
@@ -161,4 +163,27 @@ test "a bounded peek at one cutoff doesn't vouch for one as long that was cut sh
   )
 
   expect only_leak(report).reach == Reach { peek: 72h, steps: 3, extent: :refused_beyond }
+}
+
+fn with_late_price(count: Size, late_day: Int, lag: F64, options: Options) -> Report {
+  lags = List.filled_by(count, row => some(if row == late_day { lag } else { 0.0 }))
+  timing = Timing { ..lagged("price"), timestamp_delay: 0s }
+  detect(market(count).with_numbers("lag", lags), timing, next5, options)
+}
+
+test "one late price among a thousand takes a label beyond its allowance" {
+  report = with_late_price(1000, each(300, 500), 5.0, allowing(24h * 5))
+  expect peeks(leaks(report)) == [price_to("next5", 10)] and report.allowed.is_empty()
+  expect only_leak(report).reach.steps == 9
+}
+
+test "an allowance that covers the late price lets it pass" {
+  report = with_late_price(1000, 500, 5.0, allowing(24h * 10))
+  expect report.verdict is :no_leak_found and peeks(report.allowed) == [price_to("next5", 10)]
+}
+
+test "the longest peek at a cutoff needn't be the one that reads the latest arrival" {
+  report = with_late_price(20, 10, 3.0, Options { ..allowing(24h * 5), cutoffs: :at([day(12)]) })
+  expect peeks(leaks(report)) == [price_to("next5", 8)] and report.allowed.is_empty()
+  expect only_leak(report).reach.steps == 7 and only_leak(report).witness.difference.time == day(5)
 }
