@@ -1,11 +1,11 @@
 // Labels that are meant to look ahead, and are given an allowance for it.
-import lookahead { Input, Options, Output, Reach, Report, SetupError, Table, Timing, detect }
-import ../src/samples { Refusal, day }
+import lookahead { Input, Options, Output, Reach, Report, SetupError, Table, Timing, Value, detect }
+import ../src/samples { Refusal, day, days }
 import ./helpers/calculations { by_calendar, endless, prompt, window }
 import ./helpers/labels {
   allowing, label, later, market, next5, peeks, price_to, rising, volume_timing, with_volume,
 }
-import ./helpers/reports { leaks, only_leak }
+import ./helpers/reports { extents, leaks, only_leak }
 
 fn report_and_runs(options: Options) -> (Report, Int) {
   var runs = 0
@@ -282,4 +282,47 @@ test "refusing only tables that are too short cuts no peek short" {
   )
 
   expect report.verdict is :no_leak_found and peeks(report.allowed) == [price_to("next5", 5)]
+}
+
+// The price of the same ticker, five of its records later.
+fn next5_by_ticker(table: Table) -> Table {
+  (tickers, prices) = (table.values("ticker"), table.numbers("price"))
+  rows = List.filled_by(table.size(), row => row)
+  label(table, rows.map(row => {
+    prices[try rows[row..].filter(other => tickers[other] == tickers[row]).get(5)]
+  }))
+}
+
+fn ticker_report(ticker_delay: Duration) -> Report {
+  table = Table(List.filled_by(60, row => day(row / 3)))
+    .with_values("ticker", List.filled_by(60, row => Value.text(["A", "B", "C"][row % 3])))
+    .with_numbers("price", rising(0.5, 60))
+  timing = Timing([("ticker", ticker_delay), ("price", 0s)], :included)
+  detect(table, timing, next5_by_ticker, allowing(24h * 5))
+}
+
+test "a label that counts a ticker's own records passes only if the tickers are known ahead" {
+  (unknown, known) = (ticker_report(0s), ticker_report(-24h * 365))
+  expect extents(unknown) == [(:column("ticker"), :whole_dataset)]
+  expect known.verdict is :no_leak_found
+  for report in [unknown, known] {
+    expect peeks(report.allowed) == [price_to("next5", 5)] and report.allowed[0].reach.steps == 5
+  }
+}
+
+// The sum of the prices that are stamped later than each record, by at most 5 days.
+fn sum_of_next_days(table: Table) -> Table {
+  prices = table.numbers("price")
+  label(table, table.times.map(now => {
+    first = table.times.partition_point(time => time <= now)
+    end = table.times.partition_point(time => time <= now + 24h * 5)
+    some(prices[first..end].sum(price => price else 0.0))
+  }))
+}
+
+test "a label can't pass if it takes the most steps just where the data ends" {
+  table = Table((days(60) + [day(58) + 12h]).sorted()).with_numbers("price", rising(0.5, 61))
+  report = detect(table, prompt(), sum_of_next_days, allowing(24h * 30))
+  expect only_leak(report).input == :column("price") and report.allowed.is_empty()
+  expect only_leak(report).reach == Reach { peek: 24h * 5, steps: 6, extent: :to_end_of_data }
 }

@@ -1,8 +1,9 @@
 // Categories that are numbers cost about what named ones do, and counts still show their leaks.
-import lookahead { Options, Reach, Report, Table, Value, detect }
+import lookahead { Options, Reach, Report, Table, Timing, Value, detect }
 import ../src/samples { daily, day, days, wiggles }
 import ./helpers/calculations { by_calendar, encoded, output, prompt_column }
-import ./helpers/reports { blamed, only_leak }
+import ./helpers/labels { rising }
+import ./helpers/reports { blamed, leaks, only_leak }
 
 // How many values the calculation returned, which is what a check's time and memory go by.
 data Cost { in_all: Int = 0, at_most: Int = 0 }
@@ -80,4 +81,25 @@ test "a column isn't blamed along with categories, for a leak that shows when it
   )
 
   expect report.verdict is :no_leak_found or blamed(report) == [(:column("price"), :column("out"))]
+}
+
+// Checks the total of the prices in each record's store, either in all or so far.
+fn store_totals_report(is_so_far: Bool) -> Report {
+  table = Table(days(60))
+    .with_numbers("store", List.filled_by(60, row => some(F64(1 + row % 25))))
+    .with_numbers("price", rising(0.5, 60))
+  detect(table, Timing([("store", 0s), ("price", 0s)], :included), records => {
+    (stores, prices) = (records.values("store"), records.numbers("price"))
+    Table(records.times).with_numbers("y", List.filled_by(stores.size, row => {
+      counted = List.filled_by(if is_so_far { row + 1 } else { stores.size }, other => other)
+      some(counted.filter(other => stores[other] == stores[row]).sum(at => prices[at] else 0.0))
+    }))
+  })
+}
+
+test "a total by numbered store depends on the whole dataset, unless it's the total so far" {
+  report = store_totals_report(false)
+  expect blamed(report) == [(:column("store"), :column("y")), (:column("price"), :column("y"))]
+  expect leaks(report).all(leak => leak.reach.extent == :whole_dataset)
+  expect "{store_totals_report(true)}" == "No leak found at 59 cutoffs."
 }

@@ -1,9 +1,10 @@
 // Short peeks are told from dependence on the entire dataset.
-import lookahead { Options, Reach, Table, detect }
+import lookahead { Options, Reach, Table, Timing, detect }
 import ../src/samples { daily, day, days, wiggles }
 import ./helpers/calculations { average, endless, mean, output, prices, prompt, scheduled, spread }
-import ./helpers/labels { allowing, label, later, market, peeks, price_to }
-import ./helpers/reports { only_leak }
+import ./helpers/filings { lagged }
+import ./helpers/labels { allowing, label, late_market, later, market, peeks, price_to }
+import ./helpers/reports { extents, only_leak }
 
 type Summary = mean | largest | smallest | median | last | total_from_here
 
@@ -211,6 +212,17 @@ test "a label that's clipped or flagged by all of the prices depends on the whol
   )
   expect only_leak(report).input == :column("price") and report.allowed.is_empty()
   expect only_leak(report).reach.extent == :whole_dataset
+}
+
+test "so does one that's clipped by all of them, if a price is late" {
+  report = detect(
+    late_market(60, 30, 3.0),
+    Timing { ..lagged("price"), timestamp_delay: 0s },
+    table => judged(table, false, endless),
+    allowing(24h * 30),
+  )
+
+  expect extents(report) == [(:column("price"), :whole_dataset)] and report.allowed.is_empty()
 }
 
 test "one that's clipped by the prices so far is allowed" {

@@ -1,9 +1,10 @@
 // What couldn't be tested is never passed as clean.
-import lookahead { Options, Reach, Table, Timing, detect }
+import lookahead { Options, Reach, Report, Table, Timing, detect }
 import ../src/samples { Refusal, daily, day, days, wiggles }
 import ./helpers/calculations {
   average, by_calendar, output, prices, prompt, prompt_column, window,
 }
+import ./helpers/labels { market }
 import ./helpers/reports { blamed, only_leak }
 
 test "a calculation that refuses all altered data is inconclusive" {
@@ -72,6 +73,18 @@ test "a cutoff needs an output before it and some input after it" {
   cutoffs: List<Moment> = each([], [day(-1)], [day(29)])
   report =
     detect(prices(), prompt(), table => average(table, 0, 1), Options { cutoffs: :at(cutoffs) })
+  expect report.verdict is :inconclusive and report.gaps == [:nothing_to_watch]
+}
+
+fn own_price_at(cutoffs: [Int]) -> Report {
+  options = Options { cutoffs: :at(cutoffs.map(day)) }
+  detect(market(30), prompt(), table => output(table, table.numbers("price")), options)
+}
+
+test "one such cutoff is enough, and the others are counted too" {
+  expect "{own_price_at([-5, 3, 900, 901])}" == "No leak found at 4 cutoffs."
+
+  report = own_price_at([-5, 900, 901])
   expect report.verdict is :inconclusive and report.gaps == [:nothing_to_watch]
 }
 

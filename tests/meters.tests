@@ -1,7 +1,8 @@
 // Calculations that refuse a meter's reading if it's missing or runs backward.
 import lookahead { Options, Reach, Report, Table, Timing, Value, detect }
-import ../src/samples { daily, day }
-import ./helpers/calculations { BadReading, by_calendar, check_meter, prices }
+import ../src/samples { daily, day, days }
+import ./helpers/calculations { BadReading, by_calendar, check_meter, prices, prompt }
+import ./helpers/labels { allowing, market, next5, peeks, price_to }
 import ./helpers/reports { blamed, leaks, only_leak }
 
 fn series(value_on: fn(F64) -> F64) -> List<F64?> {
@@ -135,4 +136,19 @@ test "a long table's meters are tested all the same" {
   table = daily("meter", List.filled_by(200, day => some(F64(day * day))))
   report = detect(table, by_calendar(["meter"]), records => checked_usage(records, true, 1, 8, 1))
   expect_meter_leak(report, 8)
+}
+
+fn checked_next5(table: Table) -> Table {
+  check_meter(table.numbers("price"), true)
+  next5(table)
+}
+
+test "a label on a meter is inconclusive, unless longer tables are ruled out" {
+  report = detect(market(), prompt(), checked_next5, allowing(24h * 5))
+  expect report.verdict is :inconclusive and report.gaps == [:whole_dataset]
+  expect peeks(report.allowed) == [price_to("next5", 5)]
+
+  short = detect(market(), prompt(), checked_next5, Options { ..allowing(24h * 5), extend: false })
+  expect short.verdict is :no_leak_found and short.gaps.is_empty()
+  expect peeks(short.allowed) == [price_to("next5", 5)]
 }

@@ -5,7 +5,7 @@ import ./helpers/calculations {
   average, by_calendar, mean, output, prices, prompt, scheduled, window,
 }
 import ./helpers/filings { lagged }
-import ./helpers/labels { allowing, market, next5, peeks, price_to }
+import ./helpers/labels { allowing, late_market, next5, peeks, price_to }
 import ./helpers/reports { blamed, leaks, only_leak }
 
 test "a centered average peeks by half of its width" {
@@ -166,9 +166,8 @@ test "a bounded peek at one cutoff doesn't vouch for one as long that was cut sh
 }
 
 fn with_late_price(count: Size, late_day: Int, lag: F64, options: Options) -> Report {
-  lags = List.filled_by(count, row => some(if row == late_day { lag } else { 0.0 }))
   timing = Timing { ..lagged("price"), timestamp_delay: 0s }
-  detect(market(count).with_numbers("lag", lags), timing, next5, options)
+  detect(late_market(count, late_day, lag), timing, next5, options)
 }
 
 test "one late price among a thousand takes a label beyond its allowance" {
@@ -186,4 +185,11 @@ test "the longest peek at a cutoff needn't be the one that reads the latest arri
   report = with_late_price(20, 10, 3.0, Options { ..allowing(24h * 5), cutoffs: :at([day(12)]) })
   expect peeks(leaks(report)) == [price_to("next5", 8)] and report.allowed.is_empty()
   expect only_leak(report).reach.steps == 7 and only_leak(report).witness.difference.time == day(5)
+}
+
+test "a late price lengthens a label's peek if the cutoff is excluded too" {
+  timing = Timing { ..lagged("price", :excluded), timestamp_delay: -1h }
+  report = detect(late_market(20, 10, 4.0), timing, next5, allowing(24h * 5))
+  expect peeks(leaks(report)) == [price_to("next5", 9)] and report.allowed.is_empty()
+  expect only_leak(report).reach.steps == 9
 }

@@ -2,6 +2,7 @@
 import lookahead { Inclusion, Options, Reach, Table, Timing, detect }
 import ../src/samples { daily, days }
 import ./helpers/calculations { average, output, prices, prompt, scheduled, window }
+import ./helpers/labels { allowing, label, later, volume_timing, with_volume }
 import ./helpers/reports { blamed, leaks, only_leak }
 
 test "counting the records leaks which ones there will be" {
@@ -100,4 +101,18 @@ test "of two such pairs, the one that peeks further is blamed, whichever comes f
 
   expect blamed(report) == [(:columns(["a", "b"]), :column("out"))]
   expect only_leak(report).reach == Reach { peek: 24h * 5, steps: 5, extent: :bounded }
+}
+
+fn both_missing_in_5(table: Table) -> Table {
+  (prices, volumes) = (later(table, "price", 5), later(table, "volume", 5))
+  label(table, List.filled_by(table.size(), row => {
+    some(F64(Int(row + 5 < table.size() and prices[row] is none and volumes[row] is none)))
+  }))
+}
+
+test "a label that asks whether two columns are both missing leaks from them together" {
+  report = detect(with_volume(), volume_timing(0s), both_missing_in_5, allowing(24h * 4))
+  expect blamed(report) == [(:columns(["price", "volume"]), :column("next5"))]
+  expect only_leak(report).reach == Reach { peek: 24h * 5, steps: 5, extent: :bounded }
+  expect report.allowed.is_empty()
 }

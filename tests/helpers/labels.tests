@@ -38,3 +38,9 @@ pub fn peeks(found: [Leak]) -> List<(Input, Output, Int)> {
 pub fn price_to(column: Str, days: Int) -> (Input, Output, Int) {
   (:column("price"), :column(column), days)
 }
+
+// One day's price is late by so many days, and the others are on time.
+pub fn late_market(count: Size, late_day: Int, lag: F64) -> Table {
+  lags = List.filled_by(count, row => some(if row == late_day { lag } else { 0.0 }))
+  market(count).with_numbers("lag", lags)
+}
