@@ -19,9 +19,14 @@ pub type Alteration =
   // For delay columns alone.
   | lengthen(List<Text>, Lengthening)
 
-// The part of a table to alter: what isn't available at the cutoff, arrives at `from` or later, and
-// is in the region.
-pub data Future { cutoff: Moment, from: Arrival, region: Region = :anywhere }
+// The part of a table to alter, which is all that isn't available at the cutoff unless the other
+// fields narrow it.
+pub data Future {
+  cutoff: Moment,
+  // What arrives before this is left alone.
+  from: Arrival? = none,
+  region: Region = :anywhere,
+}
 
 pub type Region = anywhere | near(Horizon) | far(Horizon)
 
@@ -30,7 +35,8 @@ pub data Horizon { time: Moment, due: Arrival }
 
 internal fn Future.has(self, timing: Timing, time: Moment, delay: Duration) -> Bool {
   due = arrival(time, delay)
-  not timing.is_available(time, delay, @cutoff) and @from <= due and match @region {
+  if @from is some(first) and due < first { return false }
+  not timing.is_available(time, delay, @cutoff) and match @region {
     :anywhere => true
     :near(horizon) => not horizon.is_passed(time, due)
     :far(horizon) => horizon.is_passed(time, due)

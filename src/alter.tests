@@ -7,7 +7,7 @@ fn shop() -> Table {
 
 fn shop_timing(rule: Inclusion) -> Timing { Timing([("price", 0s), ("sales", 48h)], rule) }
 
-const after_day_2 = Future { cutoff: day(2), from: Int.min_value() }
+const after_day_2 = Future { cutoff: day(2) }
 
 test "truncating keeps a record once its first value is available" {
   expect Alteration.truncate.apply(shop(), shop_timing(:included), after_day_2, 0)

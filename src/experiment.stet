@@ -28,8 +28,8 @@ pub data Probe {
   answers: Int = 0,
   // How many runs failed. A failure on altered data is no evidence either way.
   refusals: Int = 0,
-  // Whether a run that gave an output had the very start of the future altered. An alteration may
-  // happen to leave its first values as they were.
+  // Whether a run that gave an output altered what arrives just at the future's `from`. An
+  // alteration may happen to leave its first values as they were.
   is_start_tested: Bool = false,
   // Whether a run gave an output with the columns so shuffled that none of them can be a meter.
   is_order_free: Bool = false,
@@ -131,8 +131,8 @@ fn Experiment.attempt<E>(
 
   probe.answers += 1
   probe.tested.extend(changed)
-  if not probe.is_start_tested {
-    probe.is_start_tested = @is_altered_at(trial.altered, changed, future.from)
+  if not probe.is_start_tested and future.from is some(start) {
+    probe.is_start_tested = @is_altered_at(trial.altered, changed, start)
   }
 
   if @is_shuffled(alteration, trial.altered) { probe.is_order_free = true }

@@ -15,7 +15,7 @@ fn experiment() -> Experiment {
   }
 }
 
-const after_day_1 = Future { cutoff: day(1), from: Int.min_value() }
+const after_day_1 = Future { cutoff: day(1) }
 
 test "a witness holds both datasets and both outputs" {
   witness = experiment().probe([:truncate], after_day_1, total).witnesses[:column("total")]

@@ -90,7 +90,7 @@ pub fn Extension.dependence<E>(
 
 // The part of an input that's far from an output's time, and isn't available at the cutoff.
 fn Extension.far_from(self, input: Input, time: Moment, cutoff: Moment) -> Future {
-  Future { cutoff, from: Int.min_value(), region: :far(@horizon(input, time)) }
+  Future { cutoff, region: :far(@horizon(input, time)) }
 }
 
 // Where the part begins that's far from an output's time. A late value of a near record is never
@@ -235,11 +235,7 @@ fn Extension.passes_threshold<E>(
   names = input.ordinary_names(@experiment.timing)
   if names.is_empty() or not (allowed.has(:raised) and allowed.has(:lowered)) { return false }
 
-  near = Future {
-    cutoff: leak.time(),
-    from: Int.min_value(),
-    region: :near(@horizon(leak.input, leak.time())),
-  }
+  near = Future { cutoff: leak.time(), region: :near(@horizon(leak.input, leak.time())) }
 
   for (away, back) in [(Perturbation.lowered, Perturbation.raised), (:raised, :lowered)] {
     clear = Alteration.perturb(copy names, away)
@@ -296,7 +292,7 @@ fn Extension.awaits_short_delay<E>(self, leak: Leak, calculate: fn(Table) -> Tab
     Input.of_columns(names).record_arrivals(table, timing)[first_far..].min() else return false
   if soonest_far <= leak.due() { return false }
 
-  near = Future { cutoff: leak.time(), from: Int.min_value(), region: :near(horizon) }
+  near = Future { cutoff: leak.time(), region: :near(horizon) }
   late = Alteration.lengthen(names, :within(1us * ((soonest_far - leak.due()) / 2)))
   experiment = @experiment.on(@altered(late, near), calculate) else return false
   far = Future { ..near, region: :far(horizon) }
@@ -397,7 +393,7 @@ fn Extension.level_dependence<E>(
 
 // The longer table, altered in all that isn't available at the cutoff.
 fn Extension.cleared(self, alteration: Alteration, cutoff: Moment) -> Table {
-  @altered(alteration, Future { cutoff, from: Int.min_value() })
+  @altered(alteration, Future { cutoff })
 }
 
 fn Extension.altered(self, alteration: Alteration, future: Future) -> Table {

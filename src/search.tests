@@ -30,7 +30,7 @@ test "fills at most double the runs of a clean calculation" (
   var without_fills = 0
   for input in inputs_of(table) + [:columns(["status", "rating"])] {
     for cutoff in search.cutoffs {
-      future = Future { cutoff, from: Int.min_value() }
+      future = Future { cutoff }
       without_fills += experiment.probe(
         input.alterations(timing, options),
         future,
