@@ -3,6 +3,7 @@
 pub module
 
 import ./src/availability
+import ./src/categories { Categories }
 import ./src/compare
 import ./src/coverage
 import ./src/cutoffs
@@ -10,7 +11,7 @@ import ./src/delays
 import ./src/evidence
 import ./src/experiment { Experiment }
 import ./src/inputs
-import ./src/perturb { numbered_categories }
+import ./src/perturb
 import ./src/reach
 import ./src/report
 import ./src/search { Search }
@@ -66,7 +67,7 @@ pub fn detect<E>(
   check_output_keys(output, options)
   check_allowed_outputs(output, options)
 
-  categories = numbered_categories(table, timing)
+  categories = Categories.of(table, timing)
   var search = Search(Experiment { table, output, timing, options, categories })
   search.report(calculate)
 }

@@ -1,5 +1,6 @@
 // Alters the part of a table that isn't available at a cutoff. Every altered dataset is made here.
 import ./availability { Arrival, Timing, arrival, have_same_columns }
+import ./categories { Categories }
 import ./delays { Delays }
 import ./lengthen { Lengthening, is_no_sooner }
 import ./meters { Move, Trend, moves_in_place_of }
@@ -45,21 +46,19 @@ internal fn Future.has(self, timing: Timing, time: Moment, delay: Duration) -> B
 
 fn Horizon.is_passed(self, time: Moment, due: Arrival) -> Bool { time >= @time and due >= @due }
 
-// `categories` names the columns whose numbers may be categories.
 pub fn Alteration.apply(
   self,
   table: Table,
   timing: Timing,
   future: Future,
   seed: Int,
-  categories: Set<Text> = Set(),
+  categories: Categories = Categories(),
 ) -> Table {
   claim timing.agree(table, result, future.cutoff)
 
   if self is :truncate { return truncated(table, timing, future) }
 
-  // If one of the columns is treated as categories they all are, so that they keep their relations.
-  has_categories = @names().any(name => categories.has(name))
+  own_categories = categories.among(@names())
   var altered = copy table
   for at, column in table.columns {
     invariant every position in 0..table.columns.size {
@@ -84,7 +83,7 @@ pub fn Alteration.apply(
         position,
         column.values,
         seed,
-        has_categories,
+        own_categories,
         row => future.has(timing, table.times[row], delays.at(row)),
       )
     }
@@ -113,38 +112,26 @@ fn Alteration.replacements(
   position: Size,
   values: [Value],
   seed: Int,
-  has_categories: Bool,
+  categories: Categories,
   is_in_future: fn(Int) -> Bool,
 ) -> List<Value> {
-  alike_from = if has_categories {
-    future_row(own_draws, values.size, is_in_future)
-  } else {
-    values.size
-  }
-
+  category_rows = categories.rows(@names()[position], values.size, is_in_future)
   match self {
-    :perturb(_, perturbation) => perturbation.apply(values, seed, alike_from)
+    :perturb(_, perturbation) => perturbation.apply(values, seed, category_rows)
     :fill(_, level) => List.filled(values.size, level[position])
     :steer(_, moves) =>
-      moves[position].apply(values, future_row(0, values.size, is_in_future), seed, alike_from)
+      moves[position].apply(values, rows_before(values.size, is_in_future), seed, category_rows)
     :truncate | :lengthen(_, _) => panic("it names no ordinary column")
   }
 }
 
-// How many records at the start of a future get draws of their own, even if they may be categories.
-// Counts repeat too, and a peek at one is measured by altering from just where it ends.
-const own_draws = 8
-
-// The first row that's in the future, apart from the first `skipped`, or else the number of rows.
-fn future_row(skipped: Size, rows: Size, is_in_future: fn(Int) -> Bool) -> Size {
-  var passed = 0
-  for row in 0..rows {
-    if not is_in_future(row) { continue }
-    if passed == skipped { return row }
-    passed += 1
+// How many rows come before the first that's in the future.
+fn rows_before(size: Size, is_in_future: fn(Int) -> Bool) -> Size {
+  for row in 0..size {
+    if is_in_future(row) { return row }
   }
 
-  rows
+  size
 }
 
 // What becomes of a delay column that's altered along with others.

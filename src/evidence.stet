@@ -2,6 +2,7 @@
 // so its claims hold whatever that function does.
 import ./alter { Alteration, Future }
 import ./availability { Timing }
+import ./categories { Categories }
 import ./compare { Comparison, Difference }
 import ./tables { Table }
 
@@ -32,7 +33,7 @@ pub fn Trial.new(
   alteration: Alteration,
   future: Future,
   seed: Int,
-  categories: Set<Text>,
+  categories: Categories,
 ) -> Trial {
   altered = alteration.apply(table, timing, future, seed, categories)
   Trial { timing, cutoff: future.cutoff, original: table, altered }

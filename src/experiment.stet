@@ -1,6 +1,7 @@
 // Runs a calculation on a table and on altered copies of it, and keeps the evidence.
 import ./alter { Alteration, Future }
 import ./availability { Arrival, Timing, arrival }
+import ./categories { Categories }
 import ./compare { Comparison, Difference, Output }
 import ./delays { Delays }
 import ./evidence { Trial, Witness }
@@ -55,8 +56,8 @@ pub data Experiment {
   options: Options,
   // The columns that the calculation has been seen to treat as meters.
   meters: Map<Text, Trend> = Map(),
-  // The columns of the analyst's own table whose numbers may be categories.
-  categories: Set<Text> = Set(),
+  // These are chosen by the analyst's own table, since every number repeats in a longer one.
+  categories: Categories = Categories(),
 }
 
 // Returns the same experiment on another table, or none if the calculation refuses that.

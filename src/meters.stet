@@ -3,6 +3,7 @@
 //
 // A column may hold several meters, and only the calculation knows which record is whose. So these
 // keep any choice of the column's records in order, if it was before.
+import ./categories { CategoryRows }
 import ./perturb { Perturbation }
 import ./tables { Value }
 
@@ -19,31 +20,30 @@ pub type Move =
   // They stay as near as they can to those that were kept.
   | stalled(Trend)
 
-// Returns a replacement for each value. The first `kept` of them won't be used, and those from the
-// row `alike_from` on are treated as categories.
+// Returns a replacement for each value. The first `kept` of them won't be used.
 internal fn Move.apply(
   self,
   values: [Value],
   kept: Size,
   seed: Int,
-  alike_from: Int = Int.max_value(),
+  categories: CategoryRows = :no_rows,
 ) -> List<Value> {
   claim result.size == values.size
 
   match self {
-    :perturbed(perturbation) => perturbation.apply(values, seed, alike_from)
-    :racing(trend) => trend.raced(values, seed, alike_from)
+    :perturbed(perturbation) => perturbation.apply(values, seed, categories)
+    :racing(trend) => trend.raced(values, seed, categories)
     :stalled(trend) => trend.stalled(values, kept, seed)
   }
 }
 
 // A running total of outliers. Those of categories are in the readings' own order already, so they
 // aren't added up.
-fn Trend.raced(self, values: [Value], seed: Int, alike_from: Int) -> List<Value> {
+fn Trend.raced(self, values: [Value], seed: Int, categories: CategoryRows) -> List<Value> {
   var total = 0.0, replacements = copy values
-  for row, outlier in @outliers.apply(values, seed, alike_from) {
+  for row, outlier in @outliers.apply(values, seed, categories) {
     :number(step) = outlier else continue
-    if row < alike_from {
+    if not categories.has(row) {
       total += step
       replacements[row] = :number(total)
     } else if reading(values[row]) is not none {

@@ -16,10 +16,10 @@ test "any two readings that were in order still are" (
   own_draws: u8?,
   seed: Int,
 ) {
-  alike_from = known.size + 1 + (own_draws.map(count => Int(count)) else to_come.size)
+  categories = own_draws.map(count => CategoryRows.from(known.size + 1 + count)) else :no_rows
   move = each(Move.racing(trend), :stalled(trend), :stalled(trend.opposite))
   real = numbers((known + to_come).map(number => F64(number)))
-  moved = real[..known.size] + move.apply(real, known.size, seed, alike_from)[known.size..]
+  moved = real[..known.size] + move.apply(real, known.size, seed, categories)[known.size..]
   for later in 0..real.size {
     for earlier in 0..later {
       if is_in_order(trend, real[earlier], real[later]) {

@@ -1,7 +1,7 @@
 // Makes up other values that a column could have had.
 import random
-import ./availability { Timing }
-import ./tables { Table, Value }
+import ./categories { CategoryRows }
+import ./tables { Value }
 
 // No single perturbation shows every leak. A maximum ignores lower values, a threshold ignores
 // small changes, and a calculation may refuse values that are unlike the real ones.
@@ -21,29 +21,13 @@ pub type Perturbation =
 // long column by more than a tolerance.
 const far = 1000.0
 
-// The columns whose numbers repeat so often that they may be categories, such as stores. A
-// calculation may make a column for each, so a new number in every record would take the square of
-// the table's size.
-pub fn numbered_categories(table: Table, timing: Timing) -> Set<Text> {
-  repeating = table.columns.filter(column => {
-    if timing.is_delay_column(column.name) { return false }
-    distinct = Set.of(column.values.filter_map(value => (try value.to_number()).bits()))
-    0 < 2 * distinct.size <= table.size()
-  })
-
-  Set.of(repeating.map(column => column.name))
-}
-
 // Returns a replacement for each value. The random draws depend only on the seed and the row, so
 // columns that are resampled or rescaled together keep their relations, such as low <= high.
-//
-// From the row `alike_from` on, numbers are treated as categories. Equal ones get the same outlier,
-// as text does, and are only halved or doubled.
 internal fn Perturbation.apply(
   self,
   values: [Value],
   seed: Int,
-  alike_from: Int = Int.max_value(),
+  categories: CategoryRows = :no_rows,
 ) -> List<Value> {
   claim result.size == values.size
 
@@ -56,18 +40,14 @@ internal fn Perturbation.apply(
   for row, value in values {
     other_row = (row + 1 + rng.below(max(1, values.size - 1))) % values.size
     draw = rng.float()
-    is_alike = row >= alike_from
     replacements.push(match self {
       :resampled => values[other_row]
-      :rescaled => profile.rescaled(value, 0.5 + 1.5 * draw, is_alike)
-      :raised => {
-        distance = if is_alike { 1.5 + profile.offset(value) } else { 1.0 + draw }
-        profile.outlier(value, distance, text => profile.late(text))
-      }
-      :lowered => {
-        distance = if is_alike { -1.5 + profile.offset(value) } else { -1.0 - draw }
-        profile.outlier(value, distance, text => profile.early(text))
-      }
+      :rescaled if categories.has(row) => profile.halved_or_doubled(value, 0.5 + 1.5 * draw)
+      :rescaled => profile.rescaled(value, 0.5 + 1.5 * draw)
+      :raised if categories.has(row) => profile.raised(value, 1.5 + profile.offset(value))
+      :raised => profile.raised(value, 1.0 + draw)
+      :lowered if categories.has(row) => profile.lowered(value, -1.5 + profile.offset(value))
+      :lowered => profile.lowered(value, -1.0 - draw)
       :blanked => :missing
     })
   }
@@ -105,18 +85,33 @@ fn Profile.new(values: [Value]) -> Profile {
   Profile { magnitude, is_whole, last_text, has_early_text }
 }
 
-// A category stays as it is if the factor would round back to it, so that this changes no more
-// tables than it would otherwise, and a clean calculation gets no more runs.
-fn Profile.rescaled(self, value: Value, factor: F64, is_category: Bool) -> Value {
-  :number(number) = value else return value
-  drawn = @number(number * factor)
-  if not is_category or drawn == value { return drawn }
-  @number(number * if factor < 1.0 { 0.5 } else { 2.0 })
+fn Profile.rescaled(self, value: Value, factor: F64) -> Value {
+  if value is :number(number) { @number(number * factor) } else { value }
 }
 
-// From -1/2 to 1/2, in the order of the column's numbers.
+// A category stays as it is if the factor would round back to it, so that this changes no more
+// tables than it would otherwise, and a clean calculation gets no more runs.
+fn Profile.halved_or_doubled(self, value: Value, factor: F64) -> Value {
+  drawn = @rescaled(value, factor)
+  if drawn == value {
+    drawn
+  } else {
+    @rescaled(value, if factor < 1.0 { 0.5 } else { 2.0 })
+  }
+}
+
+// From -1/2 to 1/2, in the order of the column's numbers. It takes the place of a category's draw,
+// so that equal ones get the same outlier.
 fn Profile.offset(self, value: Value) -> F64 {
   if value is :number(number) and number.is_finite() { number / @magnitude / 2.0 } else { 0.0 }
+}
+
+fn Profile.raised(self, value: Value, distance: F64) -> Value {
+  @outlier(value, distance, text => @late(text))
+}
+
+fn Profile.lowered(self, value: Value, distance: F64) -> Value {
+  @outlier(value, distance, text => @early(text))
 }
 
 // This fills in a missing value too, since a calculation may peek at whether there will be one.

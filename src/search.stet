@@ -157,9 +157,8 @@ fn Search.retraced<E>(
   }
 
   // If some of the leak's columns are categories, all were altered as such, and have to be again.
-  if leak.input.names().any(name => @experiment.categories.has(name)) {
-    at_its_cutoff.experiment.categories.extend(input.names())
-  }
+  at_its_cutoff.experiment.categories =
+    @experiment.categories.among(leak.input.names() + input.names())
 
   found = at_its_cutoff.leaks_from(input, calculate)
   @untested_extents.add_all(at_its_cutoff.untested_extents)
