@@ -1,14 +1,14 @@
 // Runs a calculation on a table and on altered copies of it, and keeps the evidence.
 import ./alter { Alteration, Future }
-import ./availability { Arrival, Timing, arrival }
+import ./availability { Arrival, Timing }
 import ./categories { Categories }
+import ./changes { Changes }
 import ./compare { Comparison, Difference, Output }
-import ./delays { Delays }
 import ./evidence { Trial, Witness }
 import ./inputs { Input }
 import ./meters { Trend }
 import ./setup { Options }
-import ./tables { Table, Value }
+import ./tables { Table }
 
 // An input on which the calculation didn't repeat its first output.
 pub data Instability { input: Table, first_output: Table, variation: Variation }
@@ -121,26 +121,23 @@ fn Experiment.attempt<E>(
   calculate: fn(Table) -> Table fails E,
 ) -> Outcome {
   trial = Trial(@table, @timing, alteration, future, @options.seed, @categories)
-  changed = changed_inputs(alteration, @table, trial.altered)
-  if changed.is_empty() { return :changed_nothing }
+  changes = Changes(@table, @timing, alteration, future, trial.altered) else return :changed_nothing
 
   altered_output = calculate(trial.altered) catch _ {
     probe.refusals += 1
-    probe.refused.extend(changed)
+    probe.refused.extend(changes.inputs())
     return :refused
   }
 
   probe.answers += 1
-  probe.tested.extend(changed)
-  if not probe.is_start_tested and future.from is some(start) {
-    probe.is_start_tested = @is_altered_at(trial.altered, changed, start)
-  }
+  probe.tested.extend(changes.inputs())
+  probe.is_start_tested = probe.is_start_tested or changes.includes_start()
+  probe.is_order_free = probe.is_order_free or @is_shuffled(alteration, changes)
 
-  if @is_shuffled(alteration, trial.altered) { probe.is_order_free = true }
   witnesses = trial.witnesses(@output, altered_output, @comparison())
   if witnesses.is_empty() { return :accepted }
 
-  due = @first_altered(trial.altered, changed, future)
+  due = changes.first_arrival()
   for witness in take witnesses {
     Difference { output, time, .. } = witness.difference
     if probe.peek(output) is some(known) and known >= peek_from(time, due) { continue }
@@ -151,113 +148,16 @@ fn Experiment.attempt<E>(
   :accepted
 }
 
-// An alteration may change nothing, as when it blanks values that are already missing.
-fn changed_inputs(alteration: Alteration, original: Table, altered: Table) -> List<Input> {
-  if altered.size() < original.size() { return [:records] }
-  names = alteration.names()
-  var changed = List<Input>()
-  for at, column in original.columns {
-    if names.has(column.name) and differs(column.values, altered.columns[at].values) {
-      changed.push(:column(column.name))
-    }
-  }
-
-  changed
-}
-
-// Whether an alteration that begins at `due` changed anything that arrives just then.
-fn Experiment.is_altered_at(self, altered: Table, changed: [Input], due: Arrival) -> Bool {
-  if altered.size() < @table.size() { return true }
-  for at, column in @table.columns {
-    if not changed.has(:column(column.name)) { continue }
-    rows = rows_arriving_at(@table.times, @timing.delays_of(@table, column.name), due)
-    values = altered.columns[at].values
-    if differs(rows.map(row => column.values[row]), rows.map(row => values[row])) { return true }
-  }
-
-  false
-}
-
-// When the first thing arrives that an alteration really changed. It may have left its first values
-// as they were, and then it shows a longer peek than it set out to.
-fn Experiment.first_altered(self, altered: Table, changed: [Input], future: Future) -> Arrival {
-  firsts = changed.filter_map(input => {
-    at = @table.columns.find_where(column => input == :column(column.name))
-    @first_arrival(input, future, row => {
-      column = at else return true
-      not is_untouched(@table.columns[column].values[row], altered.columns[column].values[row])
-    })
-  })
-
-  firsts.min() else panic("what changed is in the future")
-}
-
-// When an input first arrives in the future, among the records that are picked.
-fn Experiment.first_arrival(
-  self,
-  input: Input,
-  future: Future,
-  is_picked: fn(Int) -> Bool,
-) -> Arrival? {
-  delays = input.longest_delays(@table, @timing)
-  var first: Arrival? = none
-  for row, time in @table.times[..] {
-    due = arrival(time, delays.at(row))
-    if first is some(known) and known <= due { continue }
-    if future.has(@timing, time, delays.at(row)) and is_picked(row) { first = due }
-  }
-
-  first
-}
-
-// This goes by a number's bits, since a calculation can tell 0 from -0.
-fn is_untouched(real: Value, altered: Value) -> Bool {
-  if real is :number(x) and altered is :number(y) { x.bits() == y.bits() } else { real == altered }
-}
-
-fn rows_arriving_at(times: [Moment], delays: Delays, due: Arrival) -> List<Int> {
-  var start = 0, end = times.size
-  if delays is :fixed(delay) {
-    start = times.partition_point(time => arrival(time, delay) < due)
-    end = times.partition_point(time => arrival(time, delay) <= due)
-  }
-
-  var rows = List<Int>()
-  for row in start..end {
-    if arrival(times[row], delays.at(row)) == due { rows.push(row) }
-  }
-
-  rows
-}
-
 // A few resampled readings may be in order by luck. This many are about once in a million times,
 // even if each belongs to a different meter.
 const too_many_for_luck = 20
 
-fn Experiment.is_shuffled(self, alteration: Alteration, altered: Table) -> Bool {
+fn Experiment.is_shuffled(self, alteration: Alteration, changes: Changes) -> Bool {
   :perturb(names, :resampled) = alteration else return false
 
   // Idle meters stay in order if their names are shuffled with them.
   if names.any(name => @meters.has(name)) { return false }
-  for at, column in @table.columns {
-    if not names.has(column.name) { continue }
-    if not differs(column.values, altered.columns[at].values, too_many_for_luck) { return false }
-  }
-
-  true
-}
-
-// Whether at least `count` values differ. It starts at the end, since that's the part that gets
-// altered.
-fn differs(original: [Value], altered: [Value], count: Int = 1) -> Bool {
-  exact = Comparison {}
-  var found = 0
-  for row, value in reverse original {
-    if not exact.is_same(value, altered[row]) { found += 1 }
-    if found == count { return true }
-  }
-
-  false
+  changes.columns_differing(too_many_for_luck) == names.size
 }
 
 // Fails unless the unaltered table still gives its first output.
