@@ -15,12 +15,18 @@ pub data Instability { input: Table, first_output: Table, variation: Variation }
 
 pub type Variation = differed(List<Difference>) | failed
 
+// A witness, and when the first thing arrives that it really alters.
+pub data Peek { witness: Witness, due: Arrival }
+
+// From the output that changed to that arrival.
+pub fn Peek.length(self) -> Duration { peek_from(@witness.difference.time, @due) }
+
+pub fn peek_from(time: Moment, due: Arrival) -> Duration { 1us * (due - time.micros()) }
+
 // What came of several alterations of one future.
 pub data Probe {
   // The longest peek by each part of the output.
-  witnesses: Map<Output, Witness> = Map(),
-  // When the first thing arrives that each of those witnesses really alters.
-  dues: Map<Output, Arrival> = Map(),
+  peeks: Map<Output, Peek> = Map(),
   // The inputs that were really altered in a run that gave an output.
   tested: Set<Input> = Set(),
   // Those that were in a run that failed.
@@ -41,12 +47,10 @@ pub data Probe {
 // Whether the calculation refused every alteration that begins where the future does.
 pub fn Probe.is_start_refused(self) -> Bool { @refusals > 0 and not @is_start_tested }
 
-// From the output that changed to the first arrival that was altered, or none if it didn't change.
-pub fn Probe.peek(self, output: Output) -> Duration? {
-  peek_from((try @witnesses.get(output)).difference.time, @dues[output])
+// Whether it shows a peek by this output that's at least so long.
+pub fn Probe.shows(self, output: Output, length: Duration) -> Bool {
+  @peeks.get(output) is some(peek) and peek.length() >= length
 }
-
-pub fn peek_from(time: Moment, due: Arrival) -> Duration { 1us * (due - time.micros()) }
 
 // A table, and the output that the calculation gave for it.
 pub data Experiment {
@@ -139,10 +143,9 @@ fn Experiment.attempt<E>(
 
   due = changes.first_arrival()
   for witness in take witnesses {
-    Difference { output, time, .. } = witness.difference
-    if probe.peek(output) is some(known) and known >= peek_from(time, due) { continue }
-    probe.dues[output] = due
-    probe.witnesses[output] = witness
+    output = witness.difference.output
+    peek = Peek { witness, due }
+    if not probe.shows(output, peek.length()) { probe.peeks[output] = peek }
   }
 
   :accepted

@@ -18,7 +18,7 @@ fn experiment() -> Experiment {
 const after_day_1 = Future { cutoff: day(1) }
 
 test "a witness holds both datasets and both outputs" {
-  witness = experiment().probe([:truncate], after_day_1, total).witnesses[:column("total")]
+  witness = experiment().probe([:truncate], after_day_1, total).peeks[:column("total")].witness
   expect witness.original == daily("x", [1.0, 2.0, 3.0])
     and witness.altered == daily("x", [1.0, 2.0])
   expect witness.original_output == daily("total", [6.0, 6.0, 6.0])
@@ -38,7 +38,7 @@ test "of several alterations, the one that changes the earliest output is kept" 
   probe = Experiment { ..experiment(), output: size_then_total(experiment().table) }.probe(
     alterations, after_day_1, size_then_total,
   )
-  expect probe.witnesses[:column("out")].difference.time == day(0)
+  expect probe.peeks[:column("out")].witness.difference.time == day(0)
 }
 
 test "a failure on altered data is no witness" {
@@ -48,7 +48,9 @@ test "a failure on altered data is no witness" {
 
 test "a witness that doesn't repeat is an instability" {
   witness = experiment()
-    .probe([:truncate], after_day_1, _ => daily("total", [9.0, 9.0])).witnesses[:column("total")]
+    .probe([:truncate], after_day_1, _ => daily("total", [9.0, 9.0])).peeks[:column(
+      "total"
+    )].witness
   expect experiment().confirm(witness, total) fails Instability { variation: :differed(_), .. }
 }
 

@@ -57,7 +57,7 @@ pub fn Extension.dependence<E>(
   far = @far_from(input, leak.time(), @last_watched(leak))
   alterations = input.alterations(timing, options) + @decisive_holds(leak)
   probe = confirmed_probe(@experiment, alterations, far, output, calculate)
-  if probe.witnesses.has(output) { return :found }
+  if probe.peeks.has(output) { return :found }
 
   var is_tested = probe.answers > 0
   all_levels = @levels_of(input)
@@ -127,7 +127,7 @@ fn Extension.shows<E>(
   future = Future { cutoff: leak.time(), from: leak.due() }
   for alteration in alterations {
     probe = confirmed_probe(@experiment, [alteration], future, leak.output, calculate)
-    if probe.witnesses.has(leak.output) { return true }
+    if probe.peeks.has(leak.output) { return true }
   }
 
   false
@@ -165,12 +165,12 @@ fn Extension.lull_dependence<E>(
     }
 
     held = confirmed_probe(experiment, [hold], far, leak.output, calculate)
-    if held.witnesses.has(leak.output) { return :found }
+    if held.peeks.has(leak.output) { return :found }
     refusals += held.refusals
 
     // What happens in the real data may give the same answer as nothing happening.
     probe = confirmed_probe(experiment, alterations, far, leak.output, calculate)
-    if probe.witnesses.has(leak.output) { return :found }
+    if probe.peeks.has(leak.output) { return :found }
   }
 
   if refusals == 0 { :not_found } else { :untested }
@@ -242,7 +242,7 @@ fn Extension.passes_threshold<E>(
     experiment = @experiment.on(@altered(clear, near), calculate) else continue
     alterations = [clear, :perturb(copy names, back)] + fills
     probe = confirmed_probe(experiment, alterations, far, output, calculate)
-    if probe.witnesses.has(output) { return true }
+    if probe.peeks.has(output) { return true }
   }
 
   false
@@ -268,7 +268,7 @@ fn Extension.judges_outliers<E>(
     outliers = Alteration.perturb(copy names, way)
     experiment = @experiment.on(@altered(outliers, peek_end), calculate) else continue
     probe = confirmed_probe(experiment, [outliers], far, leak.output, calculate)
-    if probe.witnesses.has(leak.output) { return true }
+    if probe.peeks.has(leak.output) { return true }
   }
 
   false
@@ -297,7 +297,7 @@ fn Extension.awaits_short_delay<E>(self, leak: Leak, calculate: fn(Table) -> Tab
   experiment = @experiment.on(@altered(late, near), calculate) else return false
   far = Future { ..near, region: :far(horizon) }
   probe = confirmed_probe(experiment, input.alterations(timing, options), far, output, calculate)
-  probe.witnesses.has(output)
+  probe.peeks.has(output)
 }
 
 // The outputs after the last one that's watched are waiting only for late values, and the far part
@@ -316,7 +316,7 @@ fn Extension.late_dependence<E>(
 
   beyond = Future { ..@far_from(input, leak.time(), last), from: arrival(last, @period) }
   witnesses = alterations.filter_map(alteration => {
-    copy try @experiment.probe([alteration], beyond, calculate).witnesses.get(output)
+    copy (try @experiment.probe([alteration], beyond, calculate).peeks.get(output)).witness
   })
 
   witness = witnesses.min_by(each => each.difference.time) else return :not_found
@@ -332,7 +332,7 @@ fn Extension.late_dependence<E>(
   for time in suspects {
     far = @far_from(input, time + lead, time)
     probe = confirmed_probe(@experiment, alterations, far, output, calculate)
-    if probe.witnesses.has(output) { return :found }
+    if probe.peeks.has(output) { return :found }
     if probe.answers == 0 { is_tested = false }
   }
 
@@ -365,7 +365,7 @@ fn Extension.level_dependence<E>(
 
   output = leak.output
   filled = confirmed_probe(@experiment, levels.fills(), far, output, calculate)
-  if filled.witnesses.has(output) { return :found }
+  if filled.peeks.has(output) { return :found }
 
   // Nearer records may have settled whether a level ever occurs. So the next level takes its place,
   // first in just the records that have it, and then in the whole future. The latter is for a
@@ -381,7 +381,7 @@ fn Extension.level_dependence<E>(
       }
 
       probe = confirmed_probe(experiment, [levels.fill(level)], far, output, calculate)
-      if probe.witnesses.has(output) { return :found }
+      if probe.peeks.has(output) { return :found }
       refusals += probe.refusals
     }
   }
@@ -476,7 +476,7 @@ fn confirmed_probe<E>(
   calculate: fn(Table) -> Table fails E,
 ) -> Probe fails Instability {
   probe = experiment.probe(alterations, future, calculate)
-  if probe.witnesses.get(output) is some(witness) { experiment.confirm(witness, calculate) }
+  if probe.peeks.get(output) is some(peek) { experiment.confirm(peek.witness, calculate) }
   probe
 }
 

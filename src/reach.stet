@@ -1,12 +1,6 @@
-// Measures how far an output peeks, by moving the start of the altered part later and later.
-import ./alter { Alteration, Future }
+// How far an output peeks.
 import ./availability { Arrival, Timing }
-import ./compare { Output }
-import ./evidence { Witness }
-import ./experiment { Experiment, Probe, peek_from }
-import ./inputs { Input }
-import ./levels { Levels }
-import ./tables { Table }
+import ./experiment { peek_from }
 
 // What a witness shows, so the true reach may be longer but can't be shorter.
 pub data Reach {
@@ -97,165 +91,4 @@ internal fn Reach.covers(self, other: Reach) -> Bool {
 // least that it could be.
 internal fn Reach.is_within(self, allowance: Duration) -> Bool {
   @extent == :bounded and @peek <= allowance
-}
-
-// The probes of one input at one cutoff. They're kept, since one probe answers for every output.
-pub type Sweep {
-  experiment: read Experiment,
-  input: read Input,
-  fills: [Alteration],
-  cutoff: Moment,
-  to_come: [Arrival],
-  probes: Map<Int, Probe> = Map(),
-} where not to_come.is_empty()
-
-pub fn Sweep.new(
-  experiment: Experiment,
-  input: Input,
-  fills: [Alteration],
-  cutoff: Moment,
-  to_come: [Arrival],
-) -> Sweep {
-  require not to_come.is_empty()
-
-  Sweep { experiment, input, fills, cutoff, to_come }
-}
-
-// Alters all that's still to come. Until a leak is seen, the input gets no more fills than it
-// has had other runs, so that they can at most double the runs of a clean calculation.
-pub fn Sweep.start<E>(
-  edit self,
-  edit levels: Levels,
-  has_leaked: Bool,
-  calculate: fn(Table) -> Table fails E,
-) -> Probe {
-  Experiment { table, timing, options, .. } = @experiment
-  future = @future(0)
-  var probe = @experiment.probe(@input.alterations(timing, options), future, calculate)
-  if not has_leaked and probe.witnesses.is_empty() and levels.size() > 0 {
-    delays = @input.longest_delays(table, timing)
-    ration = levels.next_fills(probe.answers + probe.refusals, row => {
-      timing.is_available(table.times[row], delays.at(row), @cutoff)
-    })
-
-    @experiment.add_to(edit probe, ration, future, calculate)
-  }
-
-  if has_leaked or not probe.witnesses.is_empty() {
-    @experiment.add_to(edit probe, @fills, future, calculate)
-  }
-
-  @probes[0] = probe
-  probe
-}
-
-// A peek of up to this many arrivals is probed from each of them. Doing that for a longer one would
-// take as many probes as it has steps.
-const most_steps_in_full = 16
-
-// Searches on from the start, and returns each part of the output that any probe changed. The hint
-// is where a peek at another input was seen to end.
-pub fn Sweep.search<E>(
-  edit self,
-  hint: Arrival?,
-  calculate: fn(Table) -> Table fails E,
-) -> List<Output> {
-  for output in @changed() {
-    earliest = @probes[0].witnesses[output].difference.time
-    last = @probe_while(0, probe => probe.witnesses.has(output), calculate)
-
-    // That's the latest arrival that's read, but an earlier output may have peeked for longer, as
-    // at a late value.
-    if last >= most_steps_in_full { continue }
-    for start in 0..last {
-      (peek, _, _) = @longest_shown(output)
-      if peek_from(earliest, @to_come[start]) >= peek { @probe(start, calculate) }
-    }
-  }
-
-  if hint is some(due) and @position(due) < @to_come.size { @probe(@position(due), calculate) }
-
-  // Following one peek to its end may show a longer one, by any output.
-  var probed = 0
-  while probed < @probes.size {
-    probed = @probes.size
-    for output in @changed() {
-      (peek, at, _) = @longest_shown(output)
-      if at == @to_come.size - 1 or @probes.has(at + 1) { continue }
-      _ = @probe_while(at, probe => probe.peek(output) is some(other) and other >= peek, calculate)
-    }
-  }
-
-  @changed()
-}
-
-// For an output that the search returned, gives the arrival at which its longest peek ends, why it
-// goes no further, and the witness.
-pub fn Sweep.longest(self, output: Output) -> (Arrival, Extent, Witness) {
-  (_, at, start) = @longest_shown(output)
-  extent: Extent = if at == @to_come.size - 1 {
-    :to_end_of_data
-  } else if @probes[at + 1].is_start_refused() {
-    :refused_beyond
-  } else {
-    :bounded
-  }
-
-  (@to_come[at], extent, @probes[start].witnesses[output])
-}
-
-fn Sweep.changed(self) -> List<Output> {
-  var outputs = Set<Output>()
-  for _, probe in @probes { outputs.extend(probe.witnesses.keys()) }
-  outputs.keys()
-}
-
-// An output's longest peek so far, the position of the arrival where it ends, and the start of the
-// probe that showed it. A tie goes to the latest.
-fn Sweep.longest_shown(self, output: Output) -> (Duration, Int, Int) {
-  shown = @probes.filter_map((start, probe) => {
-    peek = try probe.peek(output)
-    (peek, @position(probe.dues[output]), start)
-  })
-
-  shown.max() else panic("some probe changed the output")
-}
-
-fn Sweep.position(self, due: Arrival) -> Int { @to_come.partition_point(other => other < due) }
-
-// Probes the starts after `first`, and returns one that passes and whose next one doesn't.
-fn Sweep.probe_while<E>(
-  edit self,
-  first: Int,
-  passes: fn(Probe) -> Bool,
-  calculate: fn(Table) -> Table fails E,
-) -> Int {
-  first + last_passing(@to_come.size - first, offset => {
-    @probe(first + offset, calculate)
-    passes(@probes[first + offset])
-  })
-}
-
-fn Sweep.probe<E>(edit self, start: Int, calculate: fn(Table) -> Table fails E) {
-  if @probes.has(start) { return }
-  alterations = @input.alterations(@experiment.timing, @experiment.options) + @fills
-  @probes[start] = @experiment.probe(alterations, @future(start), calculate)
-}
-
-fn Sweep.future(self, start: Int) -> Future { Future { cutoff: @cutoff, from: @to_come[start] } }
-
-// Returns a position that passes, and whose next one doesn't, given that 0 passes. Most peeks are
-// either short or endless, so it tries the end, and then takes doubling steps from the start.
-fn last_passing(count: Size, passes: fn(Int) -> Bool) -> Int {
-  if passes(count - 1) { return count - 1 }
-
-  var passing = 0, failing = count - 1
-  while failing - passing > 1 {
-    decreases failing - passing
-
-    next = passing + min(passing + 1, (failing - passing) / 2)
-    if passes(next) { passing = next } else { failing = next }
-  }
-
-  passing
 }

@@ -7,8 +7,8 @@ import ./extend { Dependence, Extension }
 import ./inputs { Input, inputs_of }
 import ./levels { Levels }
 import ./meters { Trend }
-import ./reach { Reach, Sweep }
 import ./report { Leak, Report }
+import ./sweep { Sweep }
 import ./tables { Table }
 
 pub type Search {
@@ -187,30 +187,27 @@ fn Search.leaks_from<E>(
   fills = levels.fills()
   var leaks = Map<Output, Leak>(), meters: Map<Text, Trend>? = none
   for at, cutoff in @cutoffs {
-    to_come = timing.still_to_come(arrivals, cutoff)
-    if to_come.is_empty() { continue }
-
-    var sweep = Sweep(@experiment, input, fills, cutoff, to_come)
+    var sweep = Sweep(@experiment, input, fills, arrivals, cutoff) else continue
     start = sweep.start(edit levels, @has_leaked, calculate)
     @coverage.add(cutoff, start)
 
     // The first cutoff has the most future, and so shows best whether its order is checked.
     if meters is none { meters = start.meters }
-    if start.witnesses.is_empty() and @hint is none { continue }
+    if start.peeks.is_empty() and @hint is none { continue }
 
     // A level whose turn hadn't come at an earlier cutoff may peek further there.
     if levels.were_rationed and not @has_leaked {
       for earlier in @cutoffs[..at] {
         var again =
-          Sweep(@experiment, input, fills, earlier, timing.still_to_come(arrivals, earlier))
+          Sweep(@experiment, input, fills, arrivals, earlier) else panic("more was to come then")
         restart = again.start(edit levels, true, calculate)
         @coverage.add(earlier, restart)
-        @keep_longest(edit leaks, input, arrivals, edit again, calculate)
+        @keep_longest(edit leaks, edit again, calculate)
       }
     }
 
     @has_leaked = true
-    @keep_longest(edit leaks, input, arrivals, edit sweep, calculate)
+    @keep_longest(edit leaks, edit sweep, calculate)
   }
 
   for name, trend in meters else Map() { @experiment.meters[name] = trend }
@@ -222,19 +219,19 @@ fn Search.leaks_from<E>(
 fn Search.keep_longest<E>(
   self,
   edit leaks: Map<Output, Leak>,
-  input: Input,
-  arrivals: [Arrival],
   edit sweep: Sweep,
   calculate: fn(Table) -> Table fails E,
 ) fails Instability {
   claim fails == (check_repeat failed _)
 
   for output in sweep.search(@hint, calculate) {
-    (due, extent, witness) = sweep.longest(output)
-    var reach = Reach(@experiment.timing, arrivals, witness.difference.time, due, extent)
-    if leaks.get(output) is some(known) { reach = known.reach.lengthened(reach) else continue }
-    @experiment.confirm(witness, calculate)
-    leaks[output] = Leak { input, output, reach, witness }
+    var leak = sweep.leak(output)
+    if leaks.get(output) is some(known) {
+      leak.reach = known.reach.lengthened(leak.reach) else continue
+    }
+
+    @experiment.confirm(leak.witness, calculate)
+    leaks[output] = leak
   }
 }
 
