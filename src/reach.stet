@@ -62,31 +62,6 @@ internal fn Reach.new(
   }
 }
 
-// Returns the reach to report once another has been measured, or none if that one adds nothing.
-internal fn Reach.lengthened(self, other: Reach) -> Reach? {
-  // A peek that was cut short by refusals isn't bounded just because one as long was.
-  if (other.peek, other.steps) == (@peek, @steps) {
-    return if @extent == :bounded and other.extent == :refused_beyond { other } else { none }
-  }
-
-  if (other.peek, other.steps) < (@peek, @steps) { return none }
-
-  // A peek that was seen to stop after as many steps isn't endless just because the last gap in the
-  // data is the longest.
-  if other.extent == :to_end_of_data and @extent == :bounded and @steps >= other.steps {
-    Reach { ..other, extent: :bounded }
-  } else {
-    other
-  }
-}
-
-// Whether this goes at least as far as another. A bounded peek may be allowed, so it's never taken
-// to cover one that was cut short by refusals, which may be of any length.
-internal fn Reach.covers(self, other: Reach) -> Bool {
-  if @extent == :bounded and other.extent == :refused_beyond { return false }
-  @extent == :whole_dataset or (other.extent != :whole_dataset and @peek >= other.peek)
-}
-
 // Whether this is known to stop within the allowance. Unless it's bounded, the peek is only the
 // least that it could be.
 internal fn Reach.is_within(self, allowance: Duration) -> Bool {

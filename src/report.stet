@@ -38,22 +38,6 @@ internal fn Leak.time(self) -> Moment { @witness.difference.time }
 // When the first thing arrives that the witness alters.
 internal fn Leak.due(self) -> Arrival { arrival(@time(), @reach.peek) }
 
-internal fn Leak.is_same_pair(self, other: Leak) -> Bool {
-  @input == other.input and @output == other.output
-}
-
-// Whether this can be reported in place of a leak of several columns, or of the records.
-internal fn Leak.explains(self, other: Leak) -> Bool {
-  @output == other.output and @reach.covers(other.reach)
-}
-
-// Takes in what another search showed of the same input and output.
-internal fn Leak.lengthen(edit self, other: Leak) {
-  is_endless = @reach.extent == :whole_dataset or other.reach.extent == :whole_dataset
-  if @reach.lengthened(other.reach) is some(reach) { self = Leak { ..other, reach } }
-  if is_endless { @reach.extent = :whole_dataset }
-}
-
 fn Leak.is_allowed(self, options: Options) -> Bool {
   claim result == @stays_within(options.allowances)
 

@@ -4,6 +4,7 @@ import ./compare { Output }
 import ./coverage { Coverage }
 import ./experiment { Experiment, Instability, check_repeat }
 import ./extend { Dependence, Extension }
+import ./findings { Findings, explains }
 import ./inputs { Input, inputs_of }
 import ./levels { Levels }
 import ./meters { Trend }
@@ -90,39 +91,38 @@ fn Search.find_leaks<E>(edit self, calculate: fn(Table) -> Table fails E) -> Lis
   if names.size > 1 { from_all.extend(@leaks_from(:columns(names), calculate)) }
 
   // A column that was searched before the first leak was seen gets the levels that it missed.
-  var leaks = List<Leak>()
+  var findings = Findings()
   for at, name in names {
     if @has_leaked and @rationed.has(:column(name)) {
       from_columns[at] = @leaks_from(:column(name), calculate)
     }
 
-    leaks.extend(from_columns[at])
+    for leak in from_columns[at] { findings.add(leak) }
   }
 
   // Altering every column, or removing records, repeats each leak of a single column. So those are
   // reported only where they show a longer reach.
   for leak in take from_all {
-    if is_explained(leak, leaks) { continue }
-    narrowest = @narrowed(leak, edit leaks, calculate)
-    if not leaks.any(known => known.is_same_pair(narrowest)) { leaks.push(narrowest) }
+    if findings.explain(leak) { continue }
+    narrowest = @narrowed(leak, edit findings, calculate)
+    findings.add(narrowest)
   }
 
   for leak in from_records {
-    for known in leaks.filter(known => known.output == leak.output) {
-      if not is_explained(leak, leaks) { _ = @retraced(leak, known.input, edit leaks, calculate) }
+    for input in findings.inputs_into(leak.output) {
+      if not findings.explain(leak) { _ = @retraced(leak, input, edit findings, calculate) }
     }
   }
 
-  leaks + from_records.filter(leak => not is_explained(leak, leaks))
+  unexplained = from_records.filter(leak => not findings.explain(leak))
+  findings.leaks() + unexplained
 }
-
-fn is_explained(leak: Leak, known: [Leak]) -> Bool { known.any(other => other.explains(leak)) }
 
 // Leaves out each column that isn't needed to show all of the reach of a leak of several.
 fn Search.narrowed<E>(
   edit self,
   take leak: Leak,
-  edit leaks: List<Leak>,
+  edit findings: Findings,
   calculate: fn(Table) -> Table fails E,
 ) -> Leak fails Instability {
   claim fails == (check_repeat failed _)
@@ -130,7 +130,7 @@ fn Search.narrowed<E>(
   for name in leak.input.names() {
     others = leak.input.names().filter(other => other != name)
     if others.is_empty() { break }
-    if @retraced(leak, Input.of_columns(others), edit leaks, calculate) is some(found) {
+    if @retraced(leak, Input.of_columns(others), edit findings, calculate) is some(found) {
       leak = found
     }
   }
@@ -144,7 +144,7 @@ fn Search.retraced<E>(
   edit self,
   leak: Leak,
   input: Input,
-  edit leaks: List<Leak>,
+  edit findings: Findings,
   calculate: fn(Table) -> Table fails E,
 ) -> Leak? fails Instability {
   claim fails == (check_repeat failed _)
@@ -163,14 +163,10 @@ fn Search.retraced<E>(
   found = at_its_cutoff.leaks_from(input, calculate)
   @untested_extents.add_all(at_its_cutoff.untested_extents)
   for other in found {
-    if edit leaks.first_where(known => known.is_same_pair(other)) is some(known) {
-      known.lengthen(other)
-    } else if input is :column(_) {
-      leaks.push(other)
-    }
+    if input is :column(_) or findings.has_pair_of(other) { findings.add(other) }
   }
 
-  found.first_where(other => other.explains(leak))
+  found.first_where(other => explains(other, leak))
 }
 
 // Returns the longest peek into this input by each part of the output that has one.
@@ -185,7 +181,7 @@ fn Search.leaks_from<E>(
   arrivals = input.arrivals(@experiment.table, timing)
   var levels = Levels(@experiment.table, input.ordinary_names(timing), @experiment.options)
   fills = levels.fills()
-  var leaks = Map<Output, Leak>(), meters: Map<Text, Trend>? = none
+  var findings = Findings(), meters: Map<Text, Trend>? = none
   for at, cutoff in @cutoffs {
     var sweep = Sweep(@experiment, input, fills, arrivals, cutoff) else continue
     start = sweep.start(edit levels, @has_leaked, calculate)
@@ -202,36 +198,33 @@ fn Search.leaks_from<E>(
           Sweep(@experiment, input, fills, arrivals, earlier) else panic("more was to come then")
         restart = again.start(edit levels, true, calculate)
         @coverage.add(earlier, restart)
-        @keep_longest(edit leaks, edit again, calculate)
+        @keep_longest(edit findings, edit again, calculate)
       }
     }
 
     @has_leaked = true
-    @keep_longest(edit leaks, edit sweep, calculate)
+    @keep_longest(edit findings, edit sweep, calculate)
   }
 
   for name, trend in meters else Map() { @experiment.meters[name] = trend }
   if levels.were_rationed and not @has_leaked { @rationed.add(input) }
-  @with_extents(leaks.values(), calculate)
+  @with_extents(findings.leaks(), calculate)
 }
 
 // Measures each change that a sweep shows, and keeps it if it's that output's longest peek.
 fn Search.keep_longest<E>(
   self,
-  edit leaks: Map<Output, Leak>,
+  edit findings: Findings,
   edit sweep: Sweep,
   calculate: fn(Table) -> Table fails E,
 ) fails Instability {
   claim fails == (check_repeat failed _)
 
   for output in sweep.search(@hint, calculate) {
-    var leak = sweep.leak(output)
-    if leaks.get(output) is some(known) {
-      leak.reach = known.reach.lengthened(leak.reach) else continue
-    }
-
+    leak = sweep.leak(output)
+    if not findings.is_improved_by(leak) { continue }
     @experiment.confirm(leak.witness, calculate)
-    leaks[output] = leak
+    findings.add(leak)
   }
 }
 
