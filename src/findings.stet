@@ -13,10 +13,7 @@ pub type Findings { by_pair: Map<(Input, Output), Leak> = Map() }
 
 pub fn Findings.new() -> Findings { Findings {} }
 
-pub fn Findings.leaks(take self) -> List<Leak> { @by_pair.values() }
-
-// Whether a leak of the same input and output is known.
-pub fn Findings.has_pair_of(self, leak: Leak) -> Bool { @by_pair.has((leak.input, leak.output)) }
+pub fn Findings.leaks(self) -> List<Leak> { @by_pair.values() }
 
 // Whether adding a leak would put its witness in the report.
 pub fn Findings.is_improved_by(self, leak: Leak) -> Bool {
@@ -35,11 +32,20 @@ pub fn Findings.add(edit self, take leak: Leak) {
   known.reach = reach
 }
 
+// Takes in what a second search showed. It may add a leak of one column, but one of several is only
+// brought up to date, since a new one may still have columns that it doesn't need.
+pub fn Findings.update(edit self, found: [Leak]) {
+  for leak in found {
+    if leak.input is :column(_) or @by_pair.has((leak.input, leak.output)) { @add(leak) }
+  }
+}
+
 // The inputs that are known to leak into an output.
 pub fn Findings.inputs_into(self, output: Output) -> List<Input> {
   @by_pair.filter_map((_, leak) => if leak.output == output { some(leak.input) } else { none })
 }
 
+// Whether one of them can be reported in place of this leak.
 pub fn Findings.explain(self, leak: Leak) -> Bool {
   @by_pair.any((_, known) => explains(known, leak))
 }

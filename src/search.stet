@@ -1,4 +1,5 @@
-// Traces each change in the earlier outputs to the input that causes it.
+// Traces each change in the earlier outputs to the input that causes it. This module decides what's
+// searched, and in which order. Which of two leaks is reported is for findings.stet.
 import ./availability { Arrival }
 import ./compare { Output }
 import ./coverage { Coverage }
@@ -23,8 +24,6 @@ pub type Search {
   // The leaks that couldn't be tested for dependence on the whole dataset. Only those that end up
   // in the report make a gap.
   untested_extents: Set<(Input, Output)> = Set(),
-  // If this is a second search at one cutoff, where the peek ended that it's trying to explain.
-  hint: Arrival? = none,
 }
 
 pub fn Search.new(take experiment: Experiment) -> Search {
@@ -79,94 +78,86 @@ fn Search.find_leaks<E>(edit self, calculate: fn(Table) -> Table fails E) -> Lis
 
   // The records come first, so that if they leak, no column escapes the blame for want of a level.
   from_records = @leaks_from(:records, calculate)
+  columns = @experiment.table.columns.map(column => Input.column(column.name))
+  var from_columns = columns.map(column => @leaks_from(column, calculate))
+  from_groups = groups_of(@experiment).flat_map(group => @leaks_from(group, calculate))
+  @try_missed_levels(columns, edit from_columns, calculate)
 
-  names = @experiment.table.columns.map(column => column.name)
-  var from_columns = names.map(name => @leaks_from(:column(name), calculate))
-
-  // A longer delay may take a record out of the calculation's sight, and with it a leak of the
-  // other columns. So those are also altered together without the delay columns.
-  var from_all = List<Leak>()
-  ordinary = Input.columns(names).ordinary_names(@experiment.timing)
-  if 1 < ordinary.size < names.size { from_all = @leaks_from(:columns(ordinary), calculate) }
-  if names.size > 1 { from_all.extend(@leaks_from(:columns(names), calculate)) }
-
-  // A column that was searched before the first leak was seen gets the levels that it missed.
   var findings = Findings()
-  for at, name in names {
-    if @has_leaked and @rationed.has(:column(name)) {
-      from_columns[at] = @leaks_from(:column(name), calculate)
-    }
-
-    for leak in from_columns[at] { findings.add(leak) }
+  for leaks in take from_columns {
+    for leak in take leaks { findings.add(leak) }
   }
 
-  // Altering every column, or removing records, repeats each leak of a single column. So those are
-  // reported only where they show a longer reach.
-  for leak in take from_all {
-    if findings.explain(leak) { continue }
-    narrowest = @narrowed(leak, edit findings, calculate)
-    findings.add(narrowest)
-  }
-
-  for leak in from_records {
-    for input in findings.inputs_into(leak.output) {
-      if not findings.explain(leak) { _ = @retraced(leak, input, edit findings, calculate) }
-    }
-  }
-
+  // Altering several columns, or removing records, repeats each leak of a single column. So those
+  // are reported only where they show a longer reach.
+  for leak in take from_groups { @blame_fewest_columns(leak, edit findings, calculate) }
+  for leak in from_records { @look_for_explanation(leak, edit findings, calculate) }
   unexplained = from_records.filter(leak => not findings.explain(leak))
   findings.leaks() + unexplained
 }
 
-// Leaves out each column that isn't needed to show all of the reach of a leak of several.
-fn Search.narrowed<E>(
+// The sets of columns that are altered together. A longer delay may take a record out of the
+// calculation's sight, and with it a leak of the other columns, so one set has no delay columns.
+fn groups_of(experiment: Experiment) -> List<Input> {
+  names = experiment.table.columns.map(column => column.name)
+  ordinary = Input.columns(names).ordinary_names(experiment.timing)
+  var groups = List<Input>()
+  if 1 < ordinary.size < names.size { groups.push(:columns(ordinary)) }
+  if names.size > 1 { groups.push(:columns(names)) }
+  groups
+}
+
+// Searches each column again that didn't get all of its levels before the first leak was seen.
+fn Search.try_missed_levels<E>(
+  edit self,
+  columns: [Input],
+  edit from_columns: List<List<Leak>>,
+  calculate: fn(Table) -> Table fails E,
+) fails Instability {
+  claim fails == (check_repeat failed _)
+
+  if not @has_leaked { return }
+  for at, column in columns {
+    if @rationed.has(column) { from_columns[at] = @leaks_from(column, calculate) }
+  }
+}
+
+// Adds a leak of several columns that nothing explains yet, but leaves out each column that isn't
+// needed to show all of its reach.
+fn Search.blame_fewest_columns<E>(
   edit self,
   take leak: Leak,
   edit findings: Findings,
   calculate: fn(Table) -> Table fails E,
-) -> Leak fails Instability {
+) fails Instability {
   claim fails == (check_repeat failed _)
 
+  if findings.explain(leak) { return }
   for name in leak.input.names() {
     others = leak.input.names().filter(other => other != name)
     if others.is_empty() { break }
-    if @retraced(leak, Input.of_columns(others), edit findings, calculate) is some(found) {
-      leak = found
-    }
+    found = @retrace(leak, Input.of_columns(others), calculate)
+    findings.update(found)
+    if found.first_where(other => explains(other, leak)) is some(narrower) { leak = narrower }
   }
 
-  leak
+  findings.add(leak)
 }
 
-// Returns another input's leak that reaches as far at the same cutoff, if there is one. The first
-// search of that input may have stepped over this peek, so its leaks are brought up to date.
-fn Search.retraced<E>(
+// Looks for the peek of a leak of the records in each input that leaks into the same output, until
+// one explains it.
+fn Search.look_for_explanation<E>(
   edit self,
   leak: Leak,
-  input: Input,
   edit findings: Findings,
   calculate: fn(Table) -> Table fails E,
-) -> Leak? fails Instability {
+) fails Instability {
   claim fails == (check_repeat failed _)
 
-  var at_its_cutoff = Search {
-    experiment: copy @experiment,
-    cutoffs: [leak.witness.cutoff],
-    has_leaked: true,
-    hint: leak.due(),
+  for input in findings.inputs_into(leak.output) {
+    if findings.explain(leak) { return }
+    findings.update(@retrace(leak, input, calculate))
   }
-
-  // If some of the leak's columns are categories, all were altered as such, and have to be again.
-  at_its_cutoff.experiment.categories =
-    @experiment.categories.among(leak.input.names() + input.names())
-
-  found = at_its_cutoff.leaks_from(input, calculate)
-  @untested_extents.add_all(at_its_cutoff.untested_extents)
-  for other in found {
-    if input is :column(_) or findings.has_pair_of(other) { findings.add(other) }
-  }
-
-  found.first_where(other => explains(other, leak))
 }
 
 // Returns the longest peek into this input by each part of the output that has one.
@@ -177,9 +168,8 @@ fn Search.leaks_from<E>(
 ) -> List<Leak> fails Instability {
   claim fails == (check_repeat failed _)
 
-  timing = @experiment.timing
-  arrivals = input.arrivals(@experiment.table, timing)
-  var levels = Levels(@experiment.table, input.ordinary_names(timing), @experiment.options)
+  arrivals = input.arrivals(@experiment.table, @experiment.timing)
+  var levels = levels_of(input, @experiment)
   fills = levels.fills()
   var findings = Findings(), meters: Map<Text, Trend>? = none
   for at, cutoff in @cutoffs {
@@ -189,7 +179,7 @@ fn Search.leaks_from<E>(
 
     // The first cutoff has the most future, and so shows best whether its order is checked.
     if meters is none { meters = start.meters }
-    if start.peeks.is_empty() and @hint is none { continue }
+    if start.peeks.is_empty() { continue }
 
     // A level whose turn hadn't come at an earlier cutoff may peek further there.
     if levels.were_rationed and not @has_leaked {
@@ -198,46 +188,78 @@ fn Search.leaks_from<E>(
           Sweep(@experiment, input, fills, arrivals, earlier) else panic("more was to come then")
         restart = again.start(edit levels, true, calculate)
         @coverage.add(earlier, restart)
-        @keep_longest(edit findings, edit again, calculate)
+        measure(edit again, edit findings, calculate)
       }
     }
 
     @has_leaked = true
-    @keep_longest(edit findings, edit sweep, calculate)
+    measure(edit sweep, edit findings, calculate)
   }
 
   for name, trend in meters else Map() { @experiment.meters[name] = trend }
   if levels.were_rationed and not @has_leaked { @rationed.add(input) }
-  @with_extents(findings.leaks(), calculate)
+  with_extents(findings.leaks(), @experiment, edit @untested_extents, calculate)
 }
 
-// Measures each change that a sweep shows, and keeps it if it's that output's longest peek.
-fn Search.keep_longest<E>(
-  self,
-  edit findings: Findings,
-  edit sweep: Sweep,
+// Returns another input's leaks at the cutoff of a known one. It also probes where that one's peek
+// ends, which the input's first search may have stepped over. These runs don't count as coverage.
+fn Search.retrace<E>(
+  edit self,
+  leak: Leak,
+  input: Input,
   calculate: fn(Table) -> Table fails E,
+) -> List<Leak> fails Instability {
+  claim fails == (check_repeat failed _)
+
+  // If the leak's columns were altered as categories, some of them have to be altered so again.
+  var experiment = copy @experiment
+  experiment.categories = @experiment.categories.among(leak.input.names() + input.names())
+
+  arrivals = input.arrivals(experiment.table, experiment.timing)
+  var levels = levels_of(input, experiment)
+  fills = levels.fills()
+  var sweep = Sweep(experiment, input, fills, arrivals, leak.witness.cutoff) else return []
+  start = sweep.start(edit levels, true, calculate)
+  var findings = Findings()
+  measure(edit sweep, edit findings, calculate, hint: leak.due())
+
+  for name, trend in start.meters { experiment.meters[name] = trend }
+  with_extents(findings.leaks(), experiment, edit @untested_extents, calculate)
+}
+
+fn levels_of(input: Input, experiment: Experiment) -> Levels {
+  Levels(experiment.table, input.ordinary_names(experiment.timing), experiment.options)
+}
+
+// Follows each peek that a sweep shows to its end. One that improves the findings is confirmed, and
+// then added.
+fn measure<E>(
+  edit sweep: Sweep,
+  edit findings: Findings,
+  calculate: fn(Table) -> Table fails E,
+  hint: Arrival? = none,
 ) fails Instability {
   claim fails == (check_repeat failed _)
 
-  for output in sweep.search(@hint, calculate) {
+  for output in sweep.search(hint, calculate) {
     leak = sweep.leak(output)
     if not findings.is_improved_by(leak) { continue }
-    @experiment.confirm(leak.witness, calculate)
+    sweep.experiment.confirm(leak.witness, calculate)
     findings.add(leak)
   }
 }
 
 // Marks the leaks that depend on the whole dataset, and notes those for which that can't be tested.
-fn Search.with_extents<E>(
-  edit self,
+fn with_extents<E>(
   take leaks: List<Leak>,
+  experiment: Experiment,
+  edit untested: Set<(Input, Output)>,
   calculate: fn(Table) -> Table fails E,
 ) -> List<Leak> fails Instability {
   claim fails == (check_repeat failed _)
 
-  if leaks.is_empty() or not @experiment.options.extend { return leaks }
-  longer = Extension(@experiment, calculate)
+  if leaks.is_empty() or not experiment.options.extend { return leaks }
+  longer = Extension(experiment, calculate)
   for edit leak in leaks {
     dependence: Dependence = if longer is some(extension) {
       extension.dependence(leak, calculate)
@@ -248,7 +270,7 @@ fn Search.with_extents<E>(
     match dependence {
       :found => leak.reach.extent = :whole_dataset
       :not_found => {}
-      :untested => @untested_extents.add((leak.input, leak.output))
+      :untested => untested.add((leak.input, leak.output))
     }
   }
 

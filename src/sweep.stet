@@ -11,7 +11,7 @@ import ./tables { Table }
 
 // The probes of one input at one cutoff. They're kept, since one probe answers for every output.
 pub type Sweep {
-  experiment: read Experiment,
+  pub readonly experiment: read Experiment,
   input: read Input,
   fills: [Alteration],
   // All of the input's arrivals, and those that aren't available at the cutoff.
