@@ -13,18 +13,13 @@ import ./levels { Levels }
 import ./perturb { Perturbation }
 import ./report { Leak }
 import ./tables { Table, Value }
+import ./timeline { Timeline }
 
 // The table itself, one copy to keep the distance, and two to alter. Altering half of the records
 // moves a median whatever its ties are.
 const copies = 4
 
-pub type Extension {
-  original: Table,
-  original_output: Table,
-  experiment: Experiment,
-  period: Duration,
-  far_start: Moment,
-}
+pub type Extension { original: Table, experiment: Experiment, timeline: Timeline }
 
 // Returns none if the calculation refuses the longer table, or its times would be out of range.
 pub fn Extension.new<E>(
@@ -33,13 +28,9 @@ pub fn Extension.new<E>(
 ) -> Extension? {
   period = try period_of(experiment.table.times)
   table = try repeated(experiment.table, period)
-  Extension {
-    original: experiment.table,
-    original_output: experiment.output,
-    experiment: try experiment.on(table, calculate),
-    period,
-    far_start: table.times[0] + period * 2,
-  }
+  longer = try experiment.on(table, calculate)
+  timeline = Timeline(experiment, longer.output, period)
+  Extension { original: experiment.table, experiment: longer, timeline }
 }
 
 // Whether an output depends on the far part of an input.
@@ -54,7 +45,7 @@ pub fn Extension.dependence<E>(
 
   Leak { input, output, .. } = leak
   Experiment { timing, options, .. } = @experiment
-  far = @far_from(input, leak.time(), @last_watched(leak))
+  far = @timeline.far_part(leak)
   alterations = input.alterations(timing, options) + @decisive_holds(leak)
   probe = confirmed_probe(@experiment, alterations, far, output, calculate)
   if probe.peeks.has(output) { return :found }
@@ -79,39 +70,13 @@ pub fn Extension.dependence<E>(
   if @passes_threshold(leak, fills, far, calculate) { return :found }
   if @judges_outliers(leak, far, calculate) { return :found }
   if @awaits_short_delay(leak, calculate) { return :found }
-  match @late_dependence(leak, alterations + fills, calculate) {
+  match @late_dependence(leak, alterations + fills, far, calculate) {
     :found => return :found
     :not_found => {}
     :untested => is_tested = false
   }
 
   if is_tested and @shows(leak, alterations + fills, calculate) { :not_found } else { :untested }
-}
-
-// The part of an input that's far from an output's time, and isn't available at the cutoff.
-fn Extension.far_from(self, input: Input, time: Moment, cutoff: Moment) -> Future {
-  Future { cutoff, region: :far(@horizon(input, time)) }
-}
-
-// Where the part begins that's far from an output's time. A late value of a near record is never
-// part of it, however late, and nor is one that arrives near the output.
-fn Extension.horizon(self, input: Input, output_time: Moment) -> Horizon {
-  timing = @experiment.timing
-  var start = output_time + @period
-
-  // If outputs are stamped on arrival, some of the copies' may be watched too. Their records may be
-  // later than they are, and the far part has to be more than the table's length beyond those.
-  if not timing.delay_columns.is_empty()
-      and @first_added_output() is some(first_added)
-      and first_added <= output_time {
-    start += timing.longest_lead(@original) + 1us
-  }
-
-  time = max(@far_start, start)
-  match input.longest_delays(@original, timing) {
-    :fixed(delay) => Horizon { time, due: arrival(time, delay) }
-    :varying(_) => Horizon { time, due: arrival(output_time, @period) }
-  }
 }
 
 // Whether the longer table shows the leak at all. If it doesn't, as when the calculation gives only
@@ -154,7 +119,7 @@ fn Extension.lull_dependence<E>(
   lull = Future {
     cutoff: leak.time(),
     from: leak.due(),
-    region: :near(@horizon(leak.input, leak.time())),
+    region: :near(@timeline.horizon(leak.input, leak.time())),
   }
 
   var refusals = 0
@@ -235,7 +200,7 @@ fn Extension.passes_threshold<E>(
   names = input.ordinary_names(@experiment.timing)
   if names.is_empty() or not (allowed.has(:raised) and allowed.has(:lowered)) { return false }
 
-  near = Future { cutoff: leak.time(), region: :near(@horizon(leak.input, leak.time())) }
+  near = Future { cutoff: leak.time(), region: :near(@timeline.horizon(leak.input, leak.time())) }
 
   for (away, back) in [(Perturbation.lowered, Perturbation.raised), (:raised, :lowered)] {
     clear = Alteration.perturb(copy names, away)
@@ -286,7 +251,7 @@ fn Extension.awaits_short_delay<E>(self, leak: Leak, calculate: fn(Table) -> Tab
   names = input.names().filter(name => timing.is_delay_column(name))
   if names.is_empty() { return false }
 
-  horizon = @horizon(leak.input, leak.time())
+  horizon = @timeline.horizon(leak.input, leak.time())
   first_far = table.times.partition_point(time => time < horizon.time)
   soonest_far =
     Input.of_columns(names).record_arrivals(table, timing)[first_far..].min() else return false
@@ -306,15 +271,16 @@ fn Extension.late_dependence<E>(
   self,
   leak: Leak,
   alterations: [Alteration],
+  watched: Future,
   calculate: fn(Table) -> Table fails E,
 ) -> Dependence fails Instability {
   claim fails == (check_repeat failed _)
 
   Leak { input, output, .. } = leak
-  last = @last_open(leak)
-  if last == @last_watched(leak) { return :not_found }
+  last = @timeline.last_open(leak)
+  if last == watched.cutoff { return :not_found }
 
-  beyond = Future { ..@far_from(input, leak.time(), last), from: arrival(last, @period) }
+  beyond = Future { ..watched, cutoff: last, from: arrival(last, @timeline.period) }
   witnesses = alterations.filter_map(alteration => {
     copy (try @experiment.probe([alteration], beyond, calculate).peeks.get(output)).witness
   })
@@ -325,12 +291,9 @@ fn Extension.late_dependence<E>(
   var suspects: List<Moment> = [witness.difference.time]
   if first_change(witness, last - leak.reach.peek) is some(time) { suspects.push_unique(time) }
 
-  // If records are known beforehand, those that are near an output have later times than it has.
-  (shortest, _) = @delay_range(input)
-  lead = max(0s, -shortest)
   var is_tested = true
   for time in suspects {
-    far = @far_from(input, time + lead, time)
+    far = @timeline.far_from_late_output(input, time)
     probe = confirmed_probe(@experiment, alterations, far, output, calculate)
     if probe.peeks.has(output) { return :found }
     if probe.answers == 0 { is_tested = false }
@@ -387,8 +350,7 @@ fn Extension.level_dependence<E>(
   }
 
   // Unless half of the table is far from the output, a level might not become the most common.
-  is_half_far = leak.time() + @period <= @far_start
-  if refusals == 0 and is_half_far { :not_found } else { :untested }
+  if refusals == 0 and @timeline.is_half_far(leak.time()) { :not_found } else { :untested }
 }
 
 // The longer table, altered in all that isn't available at the cutoff.
@@ -408,63 +370,6 @@ fn Extension.levels_of(self, input: Input) -> List<Levels> {
   if together.size() > 0 { return [together] }
   apart = names.map(name => Levels(@original, [name], @experiment.options))
   apart.filter(levels => levels.size() > 0)
-}
-
-// The last output that's far from all of the far part. It's the same however late one value is.
-fn Extension.last_watched(self, leak: Leak) -> Moment {
-  (shortest, _) = @delay_range(leak.input)
-
-  // Outputs that follow the records may be stamped on arrival, but a fixed calendar's aren't.
-  delay = if @first_added_output() is none { min(shortest, 0s) } else { shortest }
-  max(leak.time(), min(@last_open(leak), @last_record() + delay))
-}
-
-// Other records than the one with the longest peek may ask about the whole table, such as those
-// with a gap to fill. So if a peek stopped before the end of the data, or may have got there by
-// waiting for a late value, all of the real table's outputs count, as far as any of the input was
-// still to come. Those of its copies don't, as they're near the far part.
-fn Extension.last_open(self, leak: Leak) -> Moment {
-  // A leak of the records mostly repeats a column's, and mustn't outdo it just by being bounded.
-  if leak.input is :records { return leak.time() }
-  (shortest, longest) = @delay_range(leak.input)
-  if leak.reach.extent == :to_end_of_data and shortest == longest { return leak.time() }
-
-  last_record = @last_record()
-  last_due = leak.input.last_arrival(@original, @experiment.timing) else panic("it has records")
-  last_arrival = last_record + 1us * (last_due - last_record.micros())
-  last_output = @original_output.times.max() else last_record
-  var last = min(last_arrival, max(last_record, last_output))
-  if @first_added_output() is some(first_added) { last = min(last, first_added - 1us) }
-
-  max(leak.time(), last)
-}
-
-fn Extension.delay_range(self, input: Input) -> (Duration, Duration) {
-  input.longest_delays(@original, @experiment.timing).range() else panic("it has records")
-}
-
-fn Extension.last_record(self) -> Moment {
-  @original.times.last() else panic("a table that leaks has records")
-}
-
-// When the first output is stamped that only the longer table has.
-fn Extension.first_added_output(self) -> Moment? {
-  times = @experiment.output.times
-  if @experiment.timing.delay_columns.is_empty() {
-    last_output = @original_output.times.max() else try @original.times.last()
-    return times.filter(time => time > last_output).min()
-  }
-
-  // If outputs are stamped on arrival, the copies' may come before a straggler's.
-  var real = Map<Moment, Int>()
-  for time in @original_output.times[..] { real.increment(time) }
-  for time in times.sorted() {
-    edit left = real.get_or_insert(time, 0)
-    if left == 0 { return time }
-    left -= 1
-  }
-
-  none
 }
 
 // A probe whose witness for this output, if it has one, is known to repeat.
