@@ -77,6 +77,10 @@ pub fn Experiment.on<E>(self, table: Table, calculate: fn(Table) -> Table fails 
   }
 }
 
+pub fn Experiment.altered(self, alteration: Alteration, future: Future) -> Table {
+  alteration.apply(@table, @timing, future, @options.seed, @categories)
+}
+
 pub fn Experiment.probe<E>(
   self,
   alterations: [Alteration],

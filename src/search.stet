@@ -1,10 +1,12 @@
 // Traces each change in the earlier outputs to the input that causes it. This module decides what's
 // searched, and in which order. Which of two leaks is reported is for findings.stet.
 import ./availability { Arrival }
+import ./checks { Dependence }
 import ./compare { Output }
 import ./coverage { Coverage }
+import ./dependence { dependence_of }
 import ./experiment { Experiment, Instability, check_repeat }
-import ./extend { Dependence, Extension }
+import ./extend { Extension }
 import ./findings { Findings, explains }
 import ./inputs { Input, inputs_of }
 import ./levels { Levels }
@@ -262,7 +264,7 @@ fn with_extents<E>(
   longer = Extension(experiment, calculate)
   for edit leak in leaks {
     dependence: Dependence = if longer is some(extension) {
-      extension.dependence(leak, calculate)
+      dependence_of(leak, extension, calculate)
     } else {
       :untested
     }
