@@ -35,9 +35,10 @@ pub type Region = anywhere | near(Horizon) | far(Horizon)
 pub data Horizon { time: Moment, due: Arrival }
 
 internal fn Future.has(self, timing: Timing, time: Moment, delay: Duration) -> Bool {
+  if timing.is_available(time, delay, @cutoff) { return false }
   due = arrival(time, delay)
   if @from is some(first) and due < first { return false }
-  not timing.is_available(time, delay, @cutoff) and match @region {
+  match @region {
     :anywhere => true
     :near(horizon) => not horizon.is_passed(time, due)
     :far(horizon) => horizon.is_passed(time, due)

@@ -16,12 +16,12 @@ type Effect =
   | different
 
 fn effect_on(real: Value, altered: Value) -> Effect {
-  if not Comparison {}.is_same(real, altered) { return :different }
-  if real is :number(x) and altered is :number(y) and x.bits() != y.bits() {
-    :equivalent
-  } else {
-    :untouched
+  if real is :number(x) and altered is :number(y) {
+    if x.bits() == y.bits() { return :untouched }
+    return if Comparison {}.is_same(real, altered) { :equivalent } else { :different }
   }
+
+  if real == altered { :untouched } else { :different }
 }
 
 data AlteredColumn { name: Str, real: [Value], altered: [Value] }
@@ -126,7 +126,11 @@ fn Changes.first_among(self, delays: Delays, is_picked: fn(Int) -> Bool) -> Arri
   for row, time in @table.times[..] {
     due = arrival(time, delays.at(row))
     if first is some(known) and known <= due { continue }
-    if @future.has(@timing, time, delays.at(row)) and is_picked(row) { first = due }
+    if not (@future.has(@timing, time, delays.at(row)) and is_picked(row)) { continue }
+    first = due
+
+    // With a fixed delay, no later record can arrive sooner.
+    if delays is :fixed(_) { break }
   }
 
   first

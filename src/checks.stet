@@ -68,11 +68,11 @@ fn Check.probe_far_part<E>(
 
   probe = confirmed_probe(experiment, @alterations, @far, output, calculate)
   if probe.peeks.has(output) { return :found }
-  if confirmed_probe(experiment, @extras, @far, output, calculate).peeks.has(output) {
-    return :found
-  }
 
-  if gap.is_gap(probe) { :untested } else { :not_found }
+  // Asking now lets go of that probe's tables before the next one makes more.
+  is_gap = gap.is_gap(probe)
+  extra = confirmed_probe(experiment, @extras, @far, output, calculate)
+  if extra.peeks.has(output) { :found } else if is_gap { :untested } else { :not_found }
 }
 
 // A probe whose witness for this output, if it has one, is known to repeat.

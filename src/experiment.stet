@@ -52,6 +52,11 @@ pub fn Probe.shows(self, output: Output, length: Duration) -> Bool {
   @peeks.get(output) is some(peek) and peek.length() >= length
 }
 
+fn Probe.keep_if_longest(edit self, take peek: Peek) {
+  if @shows(peek.witness.difference.output, peek.length()) { return }
+  @peeks[peek.witness.difference.output] = peek
+}
+
 // A table, and the output that the calculation gave for it.
 pub data Experiment {
   table: Table,
@@ -146,12 +151,7 @@ fn Experiment.attempt<E>(
   if witnesses.is_empty() { return :accepted }
 
   due = changes.first_arrival()
-  for witness in take witnesses {
-    output = witness.difference.output
-    peek = Peek { witness, due }
-    if not probe.shows(output, peek.length()) { probe.peeks[output] = peek }
-  }
-
+  for witness in take witnesses { probe.keep_if_longest(Peek { witness, due }) }
   :accepted
 }
 

@@ -38,10 +38,10 @@ internal fn Perturbation.apply(
   var rng = random.new(seed), replacements = List<Value>()
   replacements.reserve(values.size)
   for row, value in values {
-    other_row = (row + 1 + rng.below(max(1, values.size - 1))) % values.size
+    rows_on = 1 + rng.below(max(1, values.size - 1))
     draw = rng.float()
     replacements.push(match self {
-      :resampled => values[other_row]
+      :resampled => values[(row + rows_on) % values.size]
       :rescaled if categories.has(row) => profile.halved_or_doubled(value, 0.5 + 1.5 * draw)
       :rescaled => profile.rescaled(value, 0.5 + 1.5 * draw)
       :raised if categories.has(row) => profile.raised(value, 1.5 + profile.offset(value))
