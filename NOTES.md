@@ -80,7 +80,8 @@ None.
   the longer table adds, or the one with the longest peek if that's later.
 - An output that's later than the last record plus the shortest delay is only waiting for late values,
   and so is one after the last record on a calendar that the longer table doesn't add to. If it follows
-  the far part too, it's tested against the records that are far from its own time.
+  the far part too, it's tested against the records that are far from its own time, and the report has the
+  gap if the longer table has none.
 - Whether anything ever comes on time depends on the whole dataset, if that shows once the nearer delays
   are lengthened by half of the time from the peek's end to the first far arrival. A wait for the next
   arrival is a short peek.

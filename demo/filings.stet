@@ -1,4 +1,4 @@
-// README.md's example of a late filing.
+// A filing that's later than the calculation assumes, by its delay column.
 import lookahead { Table, Timing, detect }
 
 // Assumes that every filing is in after two days.

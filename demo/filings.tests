@@ -1,6 +1,6 @@
 import system { FakeLog, FakeStdout }
 
-test "it prints what README.md shows" {
+test "the late filing is a peek of three days" {
   var stdout = FakeStdout.new()
   code = with Console = edit stdout, Log = FakeLog.new() { main() }
   expect code == 0

@@ -1,4 +1,4 @@
-// README.md's example of a label with an allowance.
+// A label that's meant to look ahead, and has an allowance for it.
 import lookahead { Options, Table, Timing, detect }
 
 // Yesterday's price is a feature, and the price five days later is the label.

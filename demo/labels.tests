@@ -1,6 +1,6 @@
 import system { FakeLog, FakeStdout }
 
-test "it prints what README.md shows" {
+test "the label is allowed, and the feature doesn't leak" {
   var stdout = FakeStdout.new()
   code = with Console = edit stdout, Log = FakeLog.new() { main() }
   expect code == 0
