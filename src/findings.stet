@@ -5,7 +5,7 @@
 //   reaches as far (`explains`).
 import ./compare { Output }
 import ./inputs { Input }
-import ./reach { Extent, Reach }
+import ./reach { Reach }
 import ./report { Leak }
 
 // The leak to report for each input and output, in the order in which the pairs were first seen.

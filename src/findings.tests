@@ -1,3 +1,5 @@
+import ./reach { Extent }
+
 fn reach(days: Size, steps: Size, extent: Extent) -> Reach {
   Reach { peek: 24h * days, steps, extent }
 }
